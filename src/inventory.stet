@@ -19,7 +19,7 @@ pub type EntryId = Id<Entry>
 
 type Links = Groups<Entry, Entry>
 
-pub type Refusal = blank_tag | tag_in_use(Text)
+pub type Refusal = blank_tag | tag_in_use(Text) | inside_itself
 
 // A number of links, which only proofs count.
 spec data Steps { count: Int }
@@ -46,6 +46,51 @@ spec fn reaches_top(links: Links, id: EntryId, steps: Int) -> Bool {
 
   outer = links.owner_of(id) else return true
   steps > 0 and reaches_top(links, outer, steps - 1)
+}
+
+// True if `id` is `container`, or meets it within this many links on the way out.
+spec fn meets(links: Links, id: EntryId, container: EntryId, steps: Int) -> Bool {
+  decreases max(steps, 0)
+
+  if id == container { return true }
+  outer = links.owner_of(id) else return false
+  steps > 0 and meets(links, outer, container, steps - 1)
+}
+
+// Where going outward from `id` stops, after at most this many links.
+spec fn top_of(links: Links, id: EntryId, steps: Int) -> EntryId {
+  decreases max(steps, 0)
+
+  outer = links.owner_of(id) else return id
+  if steps > 0 { top_of(links, outer, steps - 1) } else { id }
+}
+
+// True if no link but the item's own differs.
+spec fn same_except(before: Links, after: Links, item: EntryId) -> Bool {
+  every other: EntryId {
+    other == item or after.owner_of(other) == before.owner_of(other)
+  }
+}
+
+// True if `id` is `container` itself, or lies anywhere inside it.
+spec fn Inventory.lies_in(self, id: EntryId, container: EntryId) -> Bool {
+  meets(@links, id, container, @depth_bound.count)
+}
+
+spec fn Inventory.top(self, id: EntryId) -> EntryId { top_of(@links, id, @depth_bound.count) }
+
+// No container is ever inside itself.
+pub proof fn nothing_is_inside_itself(inventory: Inventory, id: EntryId) {
+  claim if inventory.links.owner_of(id) is some(outer) { not inventory.lies_in(outer, id) }
+
+  has_no_loop(inventory.links, id, inventory.depth_bound.count, inventory.depth_bound.count)
+}
+
+// An item's room is the room of every container that it's in, and so of the outermost one.
+pub proof fn shares_its_containers_room(inventory: Inventory, id: EntryId, container: EntryId) {
+  claim if inventory.lies_in(id, container) { inventory.top(id) == inventory.top(container) }
+
+  shares_top(inventory.links, id, container, inventory.depth_bound.count)
 }
 
 pub fn Inventory.new() -> Inventory { Inventory {} }
@@ -77,6 +122,47 @@ pub fn Inventory.places(self) -> List<EntryId> {
   @entries.by_id.ids().filter(id => @at(id).kind.is_place)
 }
 
+// Returns the place that `id` is in, at whatever depth. A place is its own.
+pub fn Inventory.place_of(self, id: EntryId) -> EntryId {
+  require @has(id)
+
+  claim result == @top(id)
+  claim @has(result) and @entries.at(result).kind.is_place
+  claim terminates
+
+  var current = id
+  spec var steps = @depth_bound.count
+  while @links.owner_of(current) is some(outer) {
+    invariant @has(current) and steps >= 0 and reaches_top(@links, current, steps)
+    invariant top_of(@links, current, steps) == @top(id)
+    decreases steps
+
+    current = outer
+    spec steps -= 1
+  }
+
+  current
+}
+
+// Returns whether `id` is `container` itself, or lies anywhere inside it.
+pub fn Inventory.is_within(self, id: EntryId, container: EntryId) -> Bool {
+  claim result == @lies_in(id, container)
+  claim terminates
+
+  var current = id
+  spec var steps = @depth_bound.count
+  while current != container {
+    invariant steps >= 0 and reaches_top(@links, current, steps)
+    invariant meets(@links, current, container, steps) == @lies_in(id, container)
+    decreases steps
+
+    current = @links.owner_of(current) else return false
+    spec steps -= 1
+  }
+
+  true
+}
+
 // Adds a place, which has no location, or an item, which has one.
 pub fn Inventory.add(edit self, entry: Entry, location: EntryId?) -> EntryId {
   require entry.kind.is_place == (location is none)
@@ -101,6 +187,40 @@ pub fn Inventory.add(edit self, entry: Entry, location: EntryId?) -> EntryId {
   }
 
   id
+}
+
+// Puts an item directly in `destination`, along with all that's in it.
+pub fn Inventory.move(edit self, item: EntryId, destination: EntryId) {
+  require @has(item) and @has(destination) and not @entries.at(item).kind.is_place
+
+  // **Refused exactly when** the destination is the item, or lies anywhere inside it.
+  claim fails == (old self).lies_in(destination, item)
+  claim if fails { identical(self, old self) }
+
+  // The item is now in the destination. Everything else is directly in what it was in before.
+  claim if succeeds { @links.owner_of(item) == destination }
+  claim same_except(old @links, @links, item) and identical(@entries, old @entries)
+
+  // **Contents.** The same things are inside the item.
+  claim every id: EntryId { @lies_in(id, item) == (old self).lies_in(id, item) }
+
+  // **Rooms.** They're now in the destination's room, and nothing else has changed rooms.
+  claim if succeeds {
+    every id: EntryId {
+      @top(id) == (old self).top(if (old self).lies_in(id, item) { destination } else { id })
+    }
+  }
+
+  if @is_within(destination, item) { fail Refusal.inside_itself }
+
+  spec before = @links
+  spec bound = @depth_bound.count
+  @links.put(destination, item)
+  prove every id: EntryId { survives_move(before, @links, item, destination, id, bound) } by {
+    move_keeps_the_tree(before, @links, item, destination, id, bound)
+  }
+
+  @depth_bound = proof_only(Steps { count: 2 * bound + 1 })
 }
 
 fn Entry.trimmed(self) -> Entry {

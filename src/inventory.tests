@@ -19,3 +19,28 @@ test "a tag can't be blank or used twice" {
   expect put(edit inventory, :room, "a-1", "Annex") fails :tag_in_use("a-1")
   expect shape(inventory) == school_shape
 }
+
+fn Inventory.move_tag(edit self, item: Str, destination: Str) {
+  @move(id_of(self, item), id_of(self, destination))
+}
+
+test "when a cart is wheeled to another room, everything on it goes too" {
+  var inventory = school()
+  inventory.move_tag("CT-1", "102")
+  expect shape(inventory) == "101 .A-3 102 .CT-1 ..CS-1 ...A-1 ...A-2 .A-4"
+  expect inventory.place_of(id_of(inventory, "A-1")) == id_of(inventory, "102")
+}
+
+test "a cart can't go in itself, or in anything on it" {
+  var inventory = school()
+  expect inventory.move_tag("CT-1", each("CT-1", "CS-1", "A-1")) fails :inside_itself
+  expect shape(inventory) == school_shape
+}
+
+test "no other move is refused, whatever the kinds" {
+  var inventory = school()
+  inventory.move_tag("A-1", "CS-1")
+  inventory.move_tag("CS-1", "101")
+  inventory.move_tag("CT-1", "A-1")
+  expect shape(inventory) == "101 .CS-1 ..A-1 ...CT-1 ..A-2 .A-3 102 .A-4"
+}

@@ -9,7 +9,6 @@ fn screen_after(keys: Str) -> tui.Frame {
 
 test "the tree shows each thing under what it's in" {
   text = screen_after("").text()
-  for line in text.lines() { trace(line) }
   expect text.contains("│101 Science lab") and text.contains("│      A-1 ThinkPad")
 }
 
