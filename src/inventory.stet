@@ -21,6 +21,14 @@ type Links = Groups<Entry, Entry>
 
 pub type Refusal = blank_tag | tag_in_use(Text) | inside_itself
 
+pub fn Refusal.reason(self) -> Text {
+  match self {
+    :blank_tag => "a tag can't be blank"
+    :tag_in_use(tag) => "the tag {tag} is already in use"
+    :inside_itself => "it would be inside itself"
+  }
+}
+
 // A number of links, which only proofs count.
 spec data Steps { count: Int }
 

@@ -1,17 +1,21 @@
-// custody
+// custody FILE
 //
 // Shows the tree of rooms and what's in them until the user quits.
 import cli
 import io
 import screen_io { ScreenIo }
+import system
 import terminal
 import extra/term_ui as ui
 import ./app { App }
-import ./inventory { Inventory }
+import ./file_format
+import ./store
 import ./view
 
-// Tracks tagged assets in cases, carts and rooms.
-data Options is cli.Cli {}
+// Tracks tagged assets in cases, carts and rooms, and keeps them in FILE.
+data Options { file: cli.File }
+
+Options is cli.Cli { file as "FILE" }
 
 // How long the program has to finish after a signal such as SIGTERM.
 const time_to_stop = 5s
@@ -30,8 +34,18 @@ fn run_on_screen(edit app: App) -> ui.Ending {
 }
 
 fn main() -> u8 {
-  _ = cli.read<Options>("custody") catch e { return cli.report(e) }
-  var app = App.new(Inventory.new())
+  options = cli.read<Options>("custody") catch e { return cli.report(e) }
+  inventory = store.load(options.file.path()) catch e {
+    return match e {
+      io.Error(problem) => io.report(1, "custody: can't read the inventory: {problem}")
+      file_format.Invalid(problem) => io.report(
+        1,
+        "custody: that isn't a valid inventory: {system.unquoted_line(problem.reason)}",
+      )
+    }
+  }
+
+  var app = App.new(inventory)
   ending = run_on_screen(edit app) catch e {
     return io.report(1, "custody: can't use the terminal: {e}")
   }

@@ -1,9 +1,11 @@
 // These tests run the real main on a fake terminal. Time is simulated, so waiting takes no time.
 import sockets { FakeSignals }
-import system { FakeEnv, FakeLog, FakeStdin, FakeStdout }
+import system { FakeDisk, FakeEnv, FakeLog, FakeStdin, FakeStdout }
 import unix { FakeTerminal }
+import ./samples { school }
 
-with Env = FakeEnv.new(),
+with Env = FakeEnv { vars: Map(), arguments: ["assets.json"] },
+  Fs, Disk, FileInfo, FileControl = FakeDisk.new(),
   Log = FakeLog.new(),
   Signals = FakeSignals.new(),
   Stdin = FakeStdin { input: [], stays_open: true },
@@ -34,4 +36,18 @@ test "the terminal is put back after SIGTERM" {
 test "it says so if there's no terminal" {
   Terminal.attached = false
   expect main() == 1 and Log.lines.any(line => line.contains("can't use the terminal"))
+}
+
+test "it shows what the file holds" {
+  run_as_written()
+  Fs.files["assets.json"] = file_format.encode(school()).into_bytes()
+  Stdin.after(1s, "q")
+  expect main() == 0 and Stdout.out.contains("ThinkPad")
+}
+
+test "a file that isn't an inventory is left alone" {
+  run_as_written()
+  Fs.files["assets.json"] = copy "shopping list".bytes
+  expect main() == 1 and Fs.files["assets.json"] == "shopping list"
+  expect Log.lines.any(line => line.contains("isn't a valid inventory"))
 }

@@ -1,0 +1,51 @@
+import ./samples { school, school_shape, shape }
+
+const room = `{"kind":"room","tag":"R"}`
+
+fn item(tag: Str, location: Str) -> Text {
+  "\{\"kind\":\"case\",\"tag\":\"{tag}\",\"in\":\"{location}\"}"
+}
+
+fn file_of(lines: [Text]) -> Text { "\{\"entries\":[{lines.join(",")}]}" }
+
+fn problem_with(lines: [Text]) -> Text {
+  _ = decode(file_of(lines)) catch invalid { return invalid.reason }
+  "accepted"
+}
+
+test "an inventory reads back as it was written" {
+  text = encode(school())
+  expect text.lines()[2] == `{"kind":"cart","tag":"CT-1","name":"Laptop cart","in":"101"},`
+  expect shape(decode(text)) == school_shape and encode(decode(text)) == text
+  expect shape(decode(encode(Inventory.new()))) == ""
+}
+
+test "any tag and name read back" (tag: Text, name: Text) {
+  var inventory = Inventory.new()
+  id = inventory.add(Entry { kind: :room, tag, name }, none) catch _ { return }
+  _ = inventory.add(Entry { kind: :asset, tag: "{tag}+" }, id)
+  read_back = decode(encode(inventory))
+  expect read_back.at(samples.id_of(read_back, tag)) == inventory.at(id)
+  expect shape(read_back) == shape(inventory)
+}
+
+test "entries can be in any order" {
+  expect shape(decode(file_of([item("B", "a"), item("A", "R"), room]))) == "R .A ..B"
+}
+
+test "a file that breaks a rule is refused, with the tag at fault" {
+  expect problem_with([room, item("A", "A")]) == "A is in a container that's inside itself"
+  expect problem_with([item("A", "B"), item("B", "A")])
+    == "A is in a container that's inside itself"
+  expect problem_with([item("A", "B"), item("B", "Z")]) == "B is in something that isn't listed"
+  expect problem_with([room, item("A", "R"), item("a", "R")]) == "the tag a is already in use"
+  expect problem_with([room, item(" ", "R")]) == "a tag can't be blank"
+  expect problem_with([`{"kind":"asset","tag":"A"}`]) == "A has no location"
+  expect problem_with([room, `{"kind":"room","tag":"S","in":"R"}`])
+    == "S is a room, so it can't be in anything"
+}
+
+test "an unknown field is refused, since the next save would drop it" {
+  expect problem_with([`{"kind":"room","tag":"R","floor":2}`])
+    .contains("isn't known to this version")
+}
