@@ -130,6 +130,17 @@ pub fn Inventory.places(self) -> List<EntryId> {
   @entries.by_id.ids().filter(id => @at(id).kind.is_place)
 }
 
+// Returns all that `id` is inside, starting with its place.
+pub fn Inventory.surroundings(self, id: EntryId) -> List<EntryId> {
+  var outward = List<EntryId>(), current = id
+  while @location_of(current) is some(outer) {
+    outward.push(outer)
+    current = outer
+  }
+
+  outward.reversed()
+}
+
 // Returns the place that `id` is in, at whatever depth. A place is its own.
 pub fn Inventory.place_of(self, id: EntryId) -> EntryId {
   require @has(id)

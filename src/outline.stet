@@ -3,13 +3,14 @@ import ./inventory { EntryId, Inventory, tag_key }
 
 pub data Row { id: EntryId, depth: Size }
 
-// Returns each of `tops`, followed by everything that's in it. This doesn't recurse, since nothing
-// limits how deeply items are nested.
-pub fn rows_from(inventory: Inventory, tops: [EntryId]) -> List<Row> {
+// Returns each of `tops`, followed by everything that's in it, unless it's folded. This doesn't
+// recurse, since nothing limits how deeply items are nested.
+pub fn rows_from(inventory: Inventory, tops: [EntryId], folded: Set<EntryId>) -> List<Row> {
   var rows = List<Row>(), pending = List<Row>()
   for _, id in reverse in_order(inventory, tops) { pending.push(Row { id, depth: 0 }) }
   while pending.pop() is some(row) {
     rows.push(row)
+    if folded.has(row.id) { continue }
     for _, id in reverse in_order(inventory, inventory.contents_of(row.id)) {
       pending.push(Row { id, depth: row.depth + 1 })
     }
@@ -18,7 +19,9 @@ pub fn rows_from(inventory: Inventory, tops: [EntryId]) -> List<Row> {
   rows
 }
 
-pub fn all_rows(inventory: Inventory) -> List<Row> { rows_from(inventory, inventory.places()) }
+pub fn all_rows(inventory: Inventory) -> List<Row> {
+  rows_from(inventory, inventory.places(), Set())
+}
 
 // Sorts by kind, and then by tag.
 fn in_order(inventory: Inventory, ids: [EntryId]) -> List<EntryId> {

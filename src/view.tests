@@ -1,17 +1,42 @@
-// A Session runs the view with no terminal.
-import ./samples { school }
-
-fn screen_after(keys: Str) -> tui.Frame {
-  var app = App.new(school()), session = ui.Session.new((60, 14))
-  session.send_keys(keys)
-  session.render((edit provider) => with ui.View = edit provider { show(edit app) })
-}
+import ./driver { Driver, down, left, right }
+import ./inventory { Inventory }
+import ./samples { put, school }
 
 test "the tree shows each thing under what it's in" {
-  text = screen_after("").text()
-  expect text.contains("│101 Science lab") and text.contains("│      A-1 ThinkPad")
+  var driver = Driver.new(school())
+  screen = driver.press("")
+  expect screen.contains("│▾ 101 Science lab") and screen.contains("│        A-1 ThinkPad")
 }
 
-test "Down moves the selection" {
-  expect ui.highlighted_text(screen_after("\x1b[B")).contains("CT-1 Laptop cart")
+test "the screen says where the selection is" {
+  var driver = Driver.new(school())
+  expect driver.press(down.repeat(3)).contains("A-1 is in 101 Science lab › CT-1 › CS-1")
+  expect ui.highlighted_text(driver.render()).contains("A-1 ThinkPad")
+}
+
+test "Left folds and then goes outward, and Right unfolds" {
+  var driver = Driver.new(school())
+  screen = driver.press(down + left)
+  expect screen.contains("▸ CT-1") and not screen.contains("ThinkPad")
+  expect driver.press(right).contains("ThinkPad")
+  _ = driver.press(left + left)
+  expect driver.selected_tag() == "101"
+}
+
+test "- leaves only the rooms, and + shows everything" {
+  var driver = Driver.new(school())
+  _ = driver.press(down.repeat(7) + "-")
+  expect driver.app.tree.rows.size == 2 and driver.selected_tag() == "102"
+  _ = driver.press("+")
+  expect driver.app.tree.rows.size == 8 and driver.selected_tag() == "102"
+}
+
+test "a deeply nested item still shows its tag and its room" {
+  var inventory = Inventory.new()
+  put(edit inventory, :room, "C0", "Store")
+  for depth in 1..=60 { put(edit inventory, :case, "C{depth}", "", "C{depth - 1}") }
+  var driver = Driver.new(inventory)
+  screen = driver.press("\x1b[F")
+  expect screen.contains("[60]   C60")
+    and screen.contains("C60 is in C0 Store › … › C57 › C58 › C59")
 }

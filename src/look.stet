@@ -1,0 +1,48 @@
+// How entries and their whereabouts are drawn, on every screen.
+import extra/term_ui as ui
+import extra/tui { Run, Style }
+import ./inventory { Entry, EntryId, Inventory, Kind }
+
+pub const muted = Style { dim: true }
+
+table tag_style(kind: Kind) -> Style {
+  :room          => Style { color: :cyan, bold: true }
+  :cart or :case => Style { color: :yellow }
+  :asset         => Style { color: :green }
+}
+
+// Draws an entry on one row, after `prefix`.
+pub fn entry_label(entry: Entry, prefix: Str = "") {
+  runs: List<Run> = [
+    Run { text: prefix },
+    Run { text: entry.tag, style: tag_style(entry.kind) },
+    Run { text: " {entry.name}" },
+  ]
+  ui.styled_text(runs, wraps: false, width: :fill)
+}
+
+// Says where an item is, as in "101 Science lab › CT-1 › CS-1". A long way in is shortened in the
+// middle. It's empty for a place.
+pub fn whereabouts(inventory: Inventory, id: EntryId) -> Text {
+  containers_shown = 3
+  outer = inventory.surroundings(id)
+  place = outer.first() else return ""
+  var text = inventory.at(place).label()
+  if outer.size - 1 > containers_shown { text.add(" › …") }
+  for container in outer[1..].last_items(containers_shown) {
+    text.add(" › {inventory.at(container).tag}")
+  }
+
+  text
+}
+
+// Lists keys and what they do. Unlike `ui.key_help`, this wraps on a narrow screen.
+pub fn help(keys: [(Str, Str)]) {
+  var runs = List<Run>()
+  for (key, action) in keys {
+    runs.push(Run { text: key, style: Style { bold: true } })
+    runs.push(Run { text: " {action}  ", style: muted })
+  }
+
+  ui.styled_text(runs)
+}

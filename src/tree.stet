@@ -1,0 +1,60 @@
+// Which rows of the tree are showing, and which of them is selected.
+import ./inventory { EntryId, Inventory }
+import ./outline { Row }
+
+// The interface's state is copied for each key, so whatever grows with the inventory is Frozen.
+pub type Tree {
+  pub readonly rows: Frozen<List<Row>>,
+  pub cursor: Size = 0,
+  folded: Frozen<Set<EntryId>>,
+}
+
+pub fn Tree.new(inventory: Inventory) -> Tree {
+  Tree { rows: Frozen.of(outline.all_rows(inventory)), folded: Frozen.of(Set<EntryId>()) }
+}
+
+// Returns none only if the inventory is empty.
+pub fn Tree.selected(self) -> EntryId? { @rows.get(@cursor)?.id }
+
+pub fn Tree.is_folded(self, id: EntryId) -> Bool { @folded.has(id) }
+
+// Selects `id`, and unfolds all that it's inside. Call this after each change to the inventory.
+pub fn Tree.select(edit self, inventory: Inventory, id: EntryId) {
+  @folded.edit_value(folded => {
+    for outer in inventory.surroundings(id) { _ = folded.swap_remove(outer) }
+  })
+
+  @rows = Frozen.of(outline.rows_from(inventory, inventory.places(), @folded.value))
+  @cursor = @rows.find_where(row => row.id == id) else panic("nothing hides the selection")
+}
+
+// Folds the selection. If it has nothing to fold, this goes out to what it's in.
+pub fn Tree.fold(edit self, inventory: Inventory) {
+  id = @selected() else return
+  if @is_folded(id) or inventory.contents_of(id).is_empty() {
+    return @select(inventory, inventory.location_of(id) else id)
+  }
+
+  @folded.edit_value(folded => { _ = folded.add(id) })
+  @select(inventory, id)
+}
+
+pub fn Tree.unfold(edit self, inventory: Inventory) {
+  id = @selected() else return
+  @folded.edit_value(folded => { _ = folded.swap_remove(id) })
+  @select(inventory, id)
+}
+
+// Leaves only the places showing.
+pub fn Tree.fold_all(edit self, inventory: Inventory) {
+  id = @selected() else return
+  holders = outline.all_rows(inventory).filter(row => not inventory.contents_of(row.id).is_empty())
+  @folded = Frozen.of(Set.of(holders.map(row => row.id)))
+  @select(inventory, inventory.place_of(id))
+}
+
+pub fn Tree.unfold_all(edit self, inventory: Inventory) {
+  id = @selected() else return
+  @folded = Frozen.of(Set<EntryId>())
+  @select(inventory, id)
+}
