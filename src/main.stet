@@ -9,7 +9,8 @@ import terminal
 import extra/term_ui as ui
 import ./app { App }
 import ./file_format
-import ./store
+import ./inventory { Inventory }
+import ./store { Store }
 import ./view
 
 // Tracks tagged assets in cases, carts and rooms, and keeps them in FILE.
@@ -35,7 +36,8 @@ fn run_on_screen(edit app: App) -> ui.Ending {
 
 fn main() -> u8 {
   options = cli.read<Options>("custody") catch e { return cli.report(e) }
-  inventory = store.load(options.file.path()) catch e {
+  var store = Store.new(options.file.path())
+  saved = store.load_if_changed() catch e {
     return match e {
       io.Error(problem) => io.report(1, "custody: can't read the inventory: {problem}")
       file_format.Invalid(problem) => io.report(
@@ -45,7 +47,7 @@ fn main() -> u8 {
     }
   }
 
-  var app = App.new(inventory)
+  var app = App.new(saved else Inventory.new())
   ending = run_on_screen(edit app) catch e {
     return io.report(1, "custody: can't use the terminal: {e}")
   }
