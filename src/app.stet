@@ -1,9 +1,86 @@
 // The state of the interface, and what the user can do to it.
-import ./inventory { Inventory }
+import io
+import ./file_format
+import ./form { Form }
+import ./inventory { EntryId, Inventory }
+import ./store { Outdated, Store }
 import ./tree { Tree }
 
-pub type App { pub readonly inventory: Frozen<Inventory>, pub tree: Tree }
+// What the keys are doing now.
+pub type Mode = browsing | filling_in(Form)
 
-pub fn App.new(take inventory: Inventory) -> App {
-  App { tree: Tree.new(inventory), inventory: Frozen.of(inventory) }
+// What came of the last key.
+pub type Notice = done(Text) | problem(Text)
+
+pub type App {
+  store: Store,
+  // This only changes once the change has been saved.
+  pub readonly inventory: Frozen<Inventory>,
+  pub tree: Tree,
+  pub mode: Mode = :browsing,
+  pub notice: Notice? = none,
+}
+
+// A file that doesn't exist yet is an empty inventory.
+pub fn App.open(path: Path) -> App {
+  var store = Store.new(path)
+  inventory = store.load_if_changed() else Inventory.new()
+  App { store, tree: Tree.new(inventory), inventory: Frozen.of(inventory) }
+}
+
+pub fn App.begin_new_room(edit self) { @mode = :filling_in(Form.for_new_room()) }
+
+// A new item goes in the selection. If that's an asset it goes beside it, so that a case can be
+// filled with one asset after another.
+pub fn App.begin_new_item(edit self) {
+  id = @tree.selected() else return @warn("Add a room first.")
+  location = if @inventory.at(id).kind is :asset { @inventory.location_of(id) else id } else { id }
+  @mode = :filling_in(Form.for_new_item(@inventory.value, location))
+}
+
+pub fn App.submit(edit self, form: Form) {
+  var draft = copy @inventory.value
+  id = draft.add(form.entry, form.location) catch refusal {
+    return @warn("Refused: {refusal.reason()}.")
+  }
+
+  @commit(draft, id, "Added {draft.at(id).label()}.")
+}
+
+fn App.warn(edit self, message: Str) { @notice = :problem(message) }
+
+// Every change goes through here. If it can't be saved it isn't made, and its dialog stays open.
+fn App.commit(edit self, take draft: Inventory, selection: EntryId, message: Str) {
+  @store.save(draft) catch e {
+    match e {
+      io.Error(problem) => @warn("Not saved: {problem}")
+      Outdated(_) => {
+        @warn("Not saved, as someone else had just changed the file. Try again.")
+        @catch_up()
+      }
+    }
+
+    return
+  }
+
+  @tree.select(draft, selection)
+  @inventory = Frozen.of(draft)
+  @mode = :browsing
+  @notice = :done(message)
+}
+
+// Loads what others have saved. Ids don't carry over, so that closes any dialog.
+pub fn App.catch_up(edit self) {
+  changed = @store.load_if_changed() catch e {
+    return @warn(match e {
+      io.Error(problem) => "Can't read the file: {problem}"
+      file_format.Invalid(problem) =>
+        "Nothing can be saved until the file is mended: {problem.reason}"
+    })
+  }
+
+  latest = changed else return
+  @tree = @tree.carried_over(@inventory.value, latest)
+  @inventory = Frozen.of(latest)
+  @mode = :browsing
 }

@@ -1,10 +1,14 @@
 // Runs the view with no terminal, for tests.
+import io
 import extra/term_ui as ui
 import extra/tui
 import ./app { App }
+import ./file_format
 import ./inventory { Inventory }
+import ./samples
 import ./view
 
+pub const escape = "\x1b"
 pub const up = "\x1b[A"
 pub const down = "\x1b[B"
 pub const right = "\x1b[C"
@@ -12,9 +16,20 @@ pub const left = "\x1b[D"
 
 pub data Driver { app: App, session: ui.Session }
 
-pub fn Driver.new(take inventory: Inventory) -> Driver {
-  Driver { app: App.new(inventory), session: ui.Session.new((80, 24)) }
+// Starts another copy of the program on the file.
+pub fn Driver.open() -> Driver {
+  Driver { app: App.open("assets.json"), session: ui.Session.new((80, 24)) }
 }
+
+// Starts the program on a file that holds this inventory.
+pub fn Driver.new(inventory: Inventory) -> Driver {
+  io.save("assets.json", file_format.encode(inventory))
+  Driver.open()
+}
+
+pub fn saved() -> Inventory { file_format.decode(io.read("assets.json")) }
+
+pub fn saved_shape() -> Text { samples.shape(saved()) }
 
 pub fn Driver.render(edit self) -> tui.Frame {
   @session.render((edit provider) => with ui.View = edit provider { view.show(edit @app) })

@@ -4,6 +4,8 @@ import extra/tui { Run, Style }
 import ./inventory { Entry, EntryId, Inventory, Kind }
 
 pub const muted = Style { dim: true }
+pub const good = Style { color: :green }
+pub const bad = Style { color: :red, bold: true }
 
 table tag_style(kind: Kind) -> Style {
   :room          => Style { color: :cyan, bold: true }

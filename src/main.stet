@@ -9,8 +9,6 @@ import terminal
 import extra/term_ui as ui
 import ./app { App }
 import ./file_format
-import ./inventory { Inventory }
-import ./store { Store }
 import ./view
 
 // Tracks tagged assets in cases, carts and rooms, and keeps them in FILE.
@@ -36,8 +34,7 @@ fn run_on_screen(edit app: App) -> ui.Ending {
 
 fn main() -> u8 {
   options = cli.read<Options>("custody") catch e { return cli.report(e) }
-  var store = Store.new(options.file.path())
-  saved = store.load_if_changed() catch e {
+  var app = App.open(options.file.path()) catch e {
     return match e {
       io.Error(problem) => io.report(1, "custody: can't read the inventory: {problem}")
       file_format.Invalid(problem) => io.report(
@@ -47,7 +44,6 @@ fn main() -> u8 {
     }
   }
 
-  var app = App.new(saved else Inventory.new())
   ending = run_on_screen(edit app) catch e {
     return io.report(1, "custody: can't use the terminal: {e}")
   }

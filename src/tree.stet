@@ -58,3 +58,17 @@ pub fn Tree.unfold_all(edit self, inventory: Inventory) {
   @folded = Frozen.of(Set<EntryId>())
   @select(inventory, id)
 }
+
+// Returns a tree for `latest`, a newly loaded inventory, with the same tags folded and selected.
+pub fn Tree.carried_over(self, earlier: Inventory, latest: Inventory) -> Tree {
+  var tree = Tree.new(latest)
+  tree.folded = Frozen.of(Set.of(@folded.filter_map(id => counterpart(earlier, latest, id))))
+  first = tree.selected() else return tree
+  selection = if @selected() is some(id) { counterpart(earlier, latest, id) } else { none }
+  tree.select(latest, selection else first)
+  tree
+}
+
+fn counterpart(earlier: Inventory, latest: Inventory, id: EntryId) -> EntryId? {
+  if earlier.has(id) { latest.find(earlier.at(id).tag) } else { none }
+}

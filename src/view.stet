@@ -1,24 +1,80 @@
 // The main screen, and what each key does there.
 import extra/term_ui as ui
 import ./app { App }
+import ./form { Form }
 import ./look
 import ./outline { Row }
 
 // Deeper rows show their depth as a number, so that their tags stay on the screen.
 const max_indent = 12
 
+// How often to look for changes that others have saved.
+const refresh_interval = 2s
+
+const dialog_width: ui.Length = :percent(90)
+
 // This runs again after every key or timer, so change the state only inside a handler.
 pub fn show(edit app: App) {
+  ui.intercept_keys(_ => {
+    app.notice = none
+    false
+  })
+
   ui.panel("Asset custody", height: :fill, () => {
-    if app.tree.selected() is none { return ui.text("There are no rooms yet.") }
+    if app.tree.selected() is none {
+      return ui.text("There are no rooms yet. Press r to add one.")
+    }
+
     tree_list(edit app)
     ui.separator()
     selection_line(app)
   })
 
-  fold_keys(edit app)
+  notice_line(app)
+  match app.mode {
+    :browsing => browsing_keys(edit app)
+    :filling_in(form) => form_dialog(edit app, form)
+  }
+}
+
+fn browsing_keys(edit app: App) {
+  look.help([
+    ("n", "new item"),
+    ("r", "new room"),
+    ("←→", "fold"),
+    ("-+", "fold all"),
+    ("q", "quit"),
+  ])
+  if ui.is_pressed(:char('n')) { app.begin_new_item() }
+  if ui.is_pressed(:char('r')) { app.begin_new_room() }
   if ui.is_pressed(:char('q')) { ui.quit() }
-  look.help([("←→", "fold"), ("-+", "fold all"), ("q", "quit")])
+  fold_keys(edit app)
+  if ui.every("refresh", refresh_interval) { app.catch_up() }
+}
+
+// Draws a dialog that Esc closes.
+fn dialog(edit app: App, name: Str, title: Str, children: fn(edit App)) {
+  ui.dialog(name, title, width: dialog_width, () => {
+    children(edit app)
+    if ui.is_pressed(:escape) { app.mode = :browsing }
+  })
+}
+
+fn form_dialog(edit app: App, take form: Form) {
+  look.help([("Enter", "next, then save"), ("Tab", "next"), ("←→", "kind"), ("Esc", "cancel")])
+  dialog(edit app, "form", copy form.title, (edit state) => {
+    is_submitted = form.show()
+    state.mode = :filling_in(form)
+    if is_submitted { state.submit(form) }
+  })
+}
+
+fn notice_line(app: App) {
+  match app.notice {
+    some(:done(message)) => ui.text(message, style: look.good)
+    some(:problem(message)) => ui.text(message, style: look.bad)
+    none => ui.label("")
+  }
 }
 
 fn fold_keys(edit app: App) {

@@ -1,6 +1,9 @@
+import system { FakeDisk }
 import ./driver { Driver, down, left, right }
 import ./inventory { Inventory }
 import ./samples { put, school }
+
+with Fs, Disk, FileInfo, FileControl = FakeDisk.new()
 
 test "the tree shows each thing under what it's in" {
   var driver = Driver.new(school())

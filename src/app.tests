@@ -1,0 +1,62 @@
+// What each key does to the inventory, typed into the real view and read back from the file.
+import system { FakeDisk }
+import ./driver { Driver, down, escape, left, right, saved, saved_shape }
+import ./samples { id_of, school, school_shape, shape }
+
+with Fs, Disk, FileInfo, FileControl = FakeDisk.new()
+
+test "an inventory is built up from nothing" {
+  var driver = Driver.open()
+  expect driver.press("n").contains("Add a room first.")
+  expect driver.press("r101\rLab\r").contains("Added 101 Lab.")
+  expect driver.press("n").contains("New item in 101 Lab")
+  _ = driver.press("CS-1\rBlue case\r{right}\r")
+
+  // The second asset goes beside the first.
+  _ = driver.press("nA-1\rLaptop\r\rnA-2\r\r\r")
+  expect saved_shape() == "101 .CS-1 ..A-1 ..A-2"
+  expect saved().at(id_of(saved(), "CS-1")).kind is :case
+}
+
+test "a form that's refused stays open, until Esc" {
+  var driver = Driver.new(school())
+  screen = driver.press("ra-1\rAnnex\r")
+  expect screen.contains("the tag a-1 is already in use") and screen.contains("Annex")
+  expect not driver.press(escape).contains("Annex") and saved_shape() == school_shape
+}
+
+test "a change that can't be saved isn't made, and can be tried again" {
+  var driver = Driver.new(school())
+  Fs.free_bytes = 0
+  expect driver.press("r103\r\r").contains("Not saved")
+  expect shape(driver.app.inventory.value) == school_shape and saved_shape() == school_shape
+
+  Fs.free_bytes = 1 << 20
+  expect driver.press("\r").contains("Added 103.") and saved_shape() == "{school_shape} 103"
+}
+
+test "a change that would overwrite a colleague's is refused, and theirs is shown" {
+  var ann = Driver.new(school()), bo = Driver.open()
+  _ = bo.press("r104\rGym")
+  _ = ann.press("r103\rOffice\r")
+  screen = bo.press("\r")
+  expect screen.contains("someone else had just changed") and screen.contains("103 Office")
+  _ = bo.press("r104\rGym\r")
+  expect saved_shape() == "{school_shape} 103 104"
+}
+
+test "a colleague's change appears by itself, and keeps the folds and the selection" {
+  var ann = Driver.new(school()), bo = Driver.open()
+  _ = bo.press(down + left + down)
+  _ = ann.press("r100\rOffice\r")
+  bo.session.advance(2s)
+  screen = bo.press("")
+  expect screen.contains("100 Office") and screen.contains("▸ CT-1") and bo.selected_tag() == "A-3"
+}
+
+test "a file that's damaged meanwhile is reported, and left alone" {
+  var driver = Driver.new(school())
+  Fs.files["assets.json"] = copy "oops".bytes
+  expect driver.press("r103\r\r").contains("until the file is mended")
+  expect Fs.files["assets.json"] == "oops"
+}

@@ -1,0 +1,47 @@
+// The dialog that asks for an entry's tag, name and kind.
+import extra/term_ui as ui
+import ./inventory { Entry, EntryId, Inventory, Kind }
+import ./look
+
+pub data Form { title: Text, entry: Entry, location: EntryId? }
+
+const item_kinds: List<Kind> = [:asset, :case, :cart]
+
+pub fn Form.for_new_room() -> Form {
+  Form { title: "New room", entry: Entry { kind: :room, tag: "" }, location: none }
+}
+
+pub fn Form.for_new_item(inventory: Inventory, location: EntryId) -> Form {
+  title = "New item in {inventory.at(location).label()}"
+  Form { title, entry: Entry { kind: :asset, tag: "" }, location }
+}
+
+// Returns true when the form is submitted. Enter goes on to the next field until the last, since a
+// scanner ends each tag with it.
+pub fn Form.show(edit self) -> Bool {
+  var is_submitted = false
+  field("Tag", () => if ui.text_input("tag", edit @entry.tag) { ui.focus("name") })
+  field("Name", () => if ui.text_input("name", edit @entry.name) {
+    if @entry.kind.is_place { is_submitted = true } else { ui.focus("kind") }
+  })
+
+  if not @entry.kind.is_place {
+    field("Kind", () => kind_tabs(edit @entry.kind))
+    if ui.is_pressed(:enter) { is_submitted = true }
+  }
+
+  is_submitted
+}
+
+fn field(title: Str, control: fn()) {
+  ui.row(() => {
+    ui.label(title, style: look.muted, width: :fixed(6))
+    control()
+  })
+}
+
+fn kind_tabs(edit kind: Kind) {
+  var tab: Size = item_kinds.find(kind) else panic("a place's kind can't be chosen")
+  ui.tabs("kind", item_kinds.map(each => each.name), edit tab)
+  kind = item_kinds[tab]
+}
