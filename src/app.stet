@@ -2,12 +2,12 @@
 import io
 import ./file_format
 import ./form { Form }
-import ./inventory { EntryId, Inventory }
+import ./inventory { EntryId, Inventory, Refusal }
 import ./store { Outdated, Store }
 import ./tree { Tree }
 
 // What the keys are doing now.
-pub type Mode = browsing | filling_in(Form)
+pub type Mode = browsing | filling_in(Form) | confirming_removal(EntryId)
 
 // What came of the last key.
 pub type Notice = done(Text) | problem(Text)
@@ -38,19 +38,48 @@ pub fn App.begin_new_item(edit self) {
   @mode = :filling_in(Form.for_new_item(@inventory.value, location))
 }
 
+pub fn App.begin_edit(edit self) {
+  id = @tree.selected() else return
+  @mode = :filling_in(Form.for_existing(@inventory.value, id))
+}
+
 pub fn App.submit(edit self, form: Form) {
   var draft = copy @inventory.value
-  id = draft.add(form.entry, form.location) catch refusal {
-    return @warn("Refused: {refusal.reason()}.")
+  match form.target {
+    :new(location) => {
+      id = draft.add(form.entry, location) catch refusal { return @refuse("add it", refusal) }
+      @commit(draft, id, "Added {draft.at(id).label()}.")
+    }
+    :existing(id) => {
+      draft.relabel(id, form.entry) catch refusal { return @refuse("change it", refusal) }
+      @commit(draft, id, "Changed {draft.at(id).label()}.")
+    }
+  }
+}
+
+pub fn App.begin_removal(edit self) {
+  id = @tree.selected() else return
+  if not @inventory.contents_of(id).is_empty() {
+    return @refuse("delete {@inventory.at(id).tag}", :not_empty)
   }
 
-  @commit(draft, id, "Added {draft.at(id).label()}.")
+  @mode = :confirming_removal(id)
+}
+
+pub fn App.remove(edit self, id: EntryId) {
+  var draft = copy @inventory.value
+  draft.remove(id) catch refusal { return @refuse("delete it", refusal) }
+  @commit(draft, none, "Deleted {@inventory.at(id).label()}.")
+}
+
+fn App.refuse(edit self, action: Str, refusal: Refusal) {
+  @warn("Can't {action}: {refusal.reason()}.")
 }
 
 fn App.warn(edit self, message: Str) { @notice = :problem(message) }
 
 // Every change goes through here. If it can't be saved it isn't made, and its dialog stays open.
-fn App.commit(edit self, take draft: Inventory, selection: EntryId, message: Str) {
+fn App.commit(edit self, take draft: Inventory, selection: EntryId?, message: Str) {
   @store.save(draft) catch e {
     match e {
       io.Error(problem) => @warn("Not saved: {problem}")
@@ -63,7 +92,7 @@ fn App.commit(edit self, take draft: Inventory, selection: EntryId, message: Str
     return
   }
 
-  @tree.select(draft, selection)
+  if selection is some(id) { @tree.select(draft, id) } else { @tree.refresh(draft) }
   @inventory = Frozen.of(draft)
   @mode = :browsing
   @notice = :done(message)

@@ -60,3 +60,36 @@ test "a file that's damaged meanwhile is reported, and left alone" {
   expect driver.press("r103\r\r").contains("until the file is mended")
   expect Fs.files["assets.json"] == "oops"
 }
+
+const clear_field = "\x15"
+
+test "a container that's given a new tag keeps its contents" {
+  var driver = Driver.new(school())
+  expect driver.press("{down}e{clear_field}a-4\r\r\r").contains("the tag a-4 is already in use")
+  _ = driver.press(escape)
+  expect driver.press("e{clear_field}CT-9\r B\r\r").contains("Changed CT-9 Laptop cart B.")
+  expect saved_shape() == school_shape.replace("CT-1", "CT-9")
+  expect driver.app.inventory.find("CT-1") is none
+}
+
+test "a name can be changed without changing the tag" {
+  var driver = Driver.new(school())
+  expect driver.press("e\r{clear_field}Physics\r").contains("Changed 101 Physics.")
+}
+
+test "only what's empty can be deleted, and only after y" {
+  var driver = Driver.new(school())
+  expect driver.press("dy").contains("Science lab") and saved_shape() == school_shape
+  expect driver.press("d").contains("Can't delete 101: it isn't empty.")
+  expect driver.press("{down.repeat(7)}d").contains("Delete A-4 Projector")
+  _ = driver.press(escape)
+  expect saved_shape() == school_shape
+  expect driver.press("dy").contains("Deleted A-4 Projector.") and driver.selected_tag() == "102"
+  _ = driver.press("dy")
+  expect saved_shape() == "101 .CT-1 ..CS-1 ...A-1 ...A-2 .A-3"
+}
+
+test "the last room can be deleted" {
+  var driver = Driver.open()
+  expect driver.press("r1\r\rdy").contains("no rooms yet") and saved_shape() == ""
+}

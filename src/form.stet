@@ -3,17 +3,24 @@ import extra/term_ui as ui
 import ./inventory { Entry, EntryId, Inventory, Kind }
 import ./look
 
-pub data Form { title: Text, entry: Entry, location: EntryId? }
+// A new room has no location.
+pub type Target = new(location: EntryId?) | existing(EntryId)
+
+pub data Form { title: Text, entry: Entry, target: Target }
 
 const item_kinds: List<Kind> = [:asset, :case, :cart]
 
 pub fn Form.for_new_room() -> Form {
-  Form { title: "New room", entry: Entry { kind: :room, tag: "" }, location: none }
+  Form { title: "New room", entry: Entry { kind: :room, tag: "" }, target: :new(none) }
 }
 
 pub fn Form.for_new_item(inventory: Inventory, location: EntryId) -> Form {
   title = "New item in {inventory.at(location).label()}"
-  Form { title, entry: Entry { kind: :asset, tag: "" }, location }
+  Form { title, entry: Entry { kind: :asset, tag: "" }, target: :new(location) }
+}
+
+pub fn Form.for_existing(inventory: Inventory, id: EntryId) -> Form {
+  Form { title: "Edit {inventory.at(id).label()}", entry: inventory.at(id), target: :existing(id) }
 }
 
 // Returns true when the form is submitted. Enter goes on to the next field until the last, since a

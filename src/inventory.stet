@@ -19,13 +19,14 @@ pub type EntryId = Id<Entry>
 
 type Links = Groups<Entry, Entry>
 
-pub type Refusal = blank_tag | tag_in_use(Text) | inside_itself
+pub type Refusal = blank_tag | tag_in_use(Text) | inside_itself | not_empty
 
 pub fn Refusal.reason(self) -> Text {
   match self {
     :blank_tag => "a tag can't be blank"
     :tag_in_use(tag) => "the tag {tag} is already in use"
     :inside_itself => "it would be inside itself"
+    :not_empty => "it isn't empty"
   }
 }
 
@@ -240,6 +241,42 @@ pub fn Inventory.move(edit self, item: EntryId, destination: EntryId) {
   }
 
   @depth_bound = proof_only(Steps { count: 2 * bound + 1 })
+}
+
+// Changes an entry's tag, name or kind. An item stays an item, and a place stays a place.
+pub fn Inventory.relabel(edit self, id: EntryId, entry: Entry) {
+  require @has(id) and entry.kind.is_place == @entries.at(id).kind.is_place
+
+  claim identical(@links, old @links)
+  claim every other: EntryId { @has(other) == (old self).has(other) }
+
+  key = tag_key(entry.tag)
+  if key.is_empty() { fail Refusal.blank_tag }
+  if not @entries.rename(id, key) { fail Refusal.tag_in_use(entry.tag) }
+  @entries.at(id) = entry.trimmed()
+}
+
+// Removes something that's empty, so that nothing is left without a location.
+pub fn Inventory.remove(edit self, id: EntryId) {
+  require @has(id)
+
+  claim fails == not (old self).contents_of(id).is_empty()
+  claim every other: EntryId {
+    @has(other) == ((old self).has(other) and (fails or other != id))
+  }
+
+  claim same_except(old @links, @links, id)
+
+  if not @links.members_of(id).is_empty() { fail Refusal.not_empty }
+
+  spec before = @links
+  _ = @links.remove_member(id)
+  _ = @entries.remove(id)
+  prove every other: EntryId { reaches_top(@links, other, @depth_bound.count) } by {
+    if other != id {
+      leaf_is_not_on_the_way(before, @links, id, other, @depth_bound.count)
+    }
+  }
 }
 
 fn Entry.trimmed(self) -> Entry {

@@ -18,13 +18,19 @@ pub fn Tree.selected(self) -> EntryId? { @rows.get(@cursor)?.id }
 
 pub fn Tree.is_folded(self, id: EntryId) -> Bool { @folded.has(id) }
 
-// Selects `id`, and unfolds all that it's inside. Call this after each change to the inventory.
+// Lists the rows again, and leaves the cursor where it is on the screen.
+pub fn Tree.refresh(edit self, inventory: Inventory) {
+  @rows = Frozen.of(outline.rows_from(inventory, inventory.places(), @folded.value))
+  @cursor = min(@cursor, max(@rows.size - 1, 0))
+}
+
+// Lists the rows again with `id` selected, and unfolds all that it's inside.
 pub fn Tree.select(edit self, inventory: Inventory, id: EntryId) {
   @folded.edit_value(folded => {
     for outer in inventory.surroundings(id) { _ = folded.swap_remove(outer) }
   })
 
-  @rows = Frozen.of(outline.rows_from(inventory, inventory.places(), @folded.value))
+  @refresh(inventory)
   @cursor = @rows.find_where(row => row.id == id) else panic("nothing hides the selection")
 }
 

@@ -2,6 +2,7 @@
 import extra/term_ui as ui
 import ./app { App }
 import ./form { Form }
+import ./inventory { EntryId }
 import ./look
 import ./outline { Row }
 
@@ -34,6 +35,7 @@ pub fn show(edit app: App) {
   match app.mode {
     :browsing => browsing_keys(edit app)
     :filling_in(form) => form_dialog(edit app, form)
+    :confirming_removal(id) => removal_dialog(edit app, id)
   }
 }
 
@@ -41,12 +43,16 @@ fn browsing_keys(edit app: App) {
   look.help([
     ("n", "new item"),
     ("r", "new room"),
+    ("e", "edit"),
+    ("d", "delete"),
     ("←→", "fold"),
     ("-+", "fold all"),
     ("q", "quit"),
   ])
   if ui.is_pressed(:char('n')) { app.begin_new_item() }
   if ui.is_pressed(:char('r')) { app.begin_new_room() }
+  if ui.is_pressed(:char('e')) { app.begin_edit() }
+  if ui.is_pressed(:char('d')) { app.begin_removal() }
   if ui.is_pressed(:char('q')) { ui.quit() }
   fold_keys(edit app)
   if ui.every("refresh", refresh_interval) { app.catch_up() }
@@ -66,6 +72,14 @@ fn form_dialog(edit app: App, take form: Form) {
     is_submitted = form.show()
     state.mode = :filling_in(form)
     if is_submitted { state.submit(form) }
+  })
+}
+
+fn removal_dialog(edit app: App, id: EntryId) {
+  look.help([("y", "delete"), ("Esc", "keep")])
+  dialog(edit app, "removal", "Delete", (edit state) => {
+    ui.text("Delete {state.inventory.at(id).label()} from the inventory for good?")
+    if ui.is_pressed(:char('y')) { state.remove(id) }
   })
 }
 
