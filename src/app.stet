@@ -3,11 +3,13 @@ import io
 import ./file_format
 import ./form { Form }
 import ./inventory { EntryId, Inventory, Refusal }
+import ./outline
+import ./picker { Picker }
 import ./store { Outdated, Store }
 import ./tree { Tree }
 
 // What the keys are doing now.
-pub type Mode = browsing | filling_in(Form) | confirming_removal(EntryId)
+pub type Mode = browsing | filling_in(Form) | confirming_removal(EntryId) | finding(Picker)
 
 // What came of the last key.
 pub type Notice = done(Text) | problem(Text)
@@ -26,6 +28,16 @@ pub fn App.open(path: Path) -> App {
   var store = Store.new(path)
   inventory = store.load_if_changed() else Inventory.new()
   App { store, tree: Tree.new(inventory), inventory: Frozen.of(inventory) }
+}
+
+pub fn App.begin_find(edit self) {
+  choices = outline.all_rows(@inventory.value).map(row => row.id)
+  @mode = :finding(Picker.new(@inventory.value, choices))
+}
+
+pub fn App.go_to(edit self, id: EntryId) {
+  @tree.select(@inventory.value, id)
+  @mode = :browsing
 }
 
 pub fn App.begin_new_room(edit self) { @mode = :filling_in(Form.for_new_room()) }

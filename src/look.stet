@@ -23,6 +23,14 @@ pub fn entry_label(entry: Entry, prefix: Str = "") {
   ui.styled_text(runs, wraps: false, width: :fill)
 }
 
+// Draws an entry and where it is, on one row.
+pub fn located_entry(inventory: Inventory, id: EntryId) {
+  ui.row(gap: 1, () => {
+    entry_label(inventory.at(id))
+    ui.label(whereabouts(inventory, id), style: muted, width: :fill)
+  })
+}
+
 // Says where an item is, as in "101 Science lab › CT-1 › CS-1". A long way in is shortened in the
 // middle. It's empty for a place.
 pub fn whereabouts(inventory: Inventory, id: EntryId) -> Text {

@@ -5,6 +5,7 @@ import ./form { Form }
 import ./inventory { EntryId }
 import ./look
 import ./outline { Row }
+import ./picker { Picker }
 
 // Deeper rows show their depth as a number, so that their tags stay on the screen.
 const max_indent = 12
@@ -13,6 +14,7 @@ const max_indent = 12
 const refresh_interval = 2s
 
 const dialog_width: ui.Length = :percent(90)
+const picker_height: ui.Length = :percent(60)
 
 // This runs again after every key or timer, so change the state only inside a handler.
 pub fn show(edit app: App) {
@@ -36,11 +38,13 @@ pub fn show(edit app: App) {
     :browsing => browsing_keys(edit app)
     :filling_in(form) => form_dialog(edit app, form)
     :confirming_removal(id) => removal_dialog(edit app, id)
+    :finding(picker) => find_dialog(edit app, picker)
   }
 }
 
 fn browsing_keys(edit app: App) {
   look.help([
+    ("/", "find"),
     ("n", "new item"),
     ("r", "new room"),
     ("e", "edit"),
@@ -49,6 +53,7 @@ fn browsing_keys(edit app: App) {
     ("-+", "fold all"),
     ("q", "quit"),
   ])
+  if ui.is_pressed(:char('/')) { app.begin_find() }
   if ui.is_pressed(:char('n')) { app.begin_new_item() }
   if ui.is_pressed(:char('r')) { app.begin_new_room() }
   if ui.is_pressed(:char('e')) { app.begin_edit() }
@@ -59,10 +64,19 @@ fn browsing_keys(edit app: App) {
 }
 
 // Draws a dialog that Esc closes.
-fn dialog(edit app: App, name: Str, title: Str, children: fn(edit App)) {
-  ui.dialog(name, title, width: dialog_width, () => {
+fn dialog(edit app: App, name: Str, title: Str, height: ui.Length = :fit, children: fn(edit App)) {
+  ui.dialog(name, title, width: dialog_width, height: height, () => {
     children(edit app)
     if ui.is_pressed(:escape) { app.mode = :browsing }
+  })
+}
+
+fn find_dialog(edit app: App, take picker: Picker) {
+  look.help([("↑↓", "choose"), ("Enter", "go to it"), ("Esc", "cancel")])
+  dialog(edit app, "find", "Find", height: picker_height, (edit state) => {
+    chosen = picker.show(state.inventory.value)
+    state.mode = :finding(picker)
+    if chosen is some(id) { state.go_to(id) }
   })
 }
 
