@@ -9,7 +9,12 @@ import ./store { Outdated, Store }
 import ./tree { Tree }
 
 // What the keys are doing now.
-pub type Mode = browsing | filling_in(Form) | confirming_removal(EntryId) | finding(Picker)
+pub type Mode =
+  | browsing
+  | filling_in(Form)
+  | confirming_removal(EntryId)
+  | finding(Picker)
+  | moving(item: EntryId, Picker)
 
 // What came of the last key.
 pub type Notice = done(Text) | problem(Text)
@@ -38,6 +43,57 @@ pub fn App.begin_find(edit self) {
 pub fn App.go_to(edit self, id: EntryId) {
   @tree.select(@inventory.value, id)
   @mode = :browsing
+}
+
+// Returns the selection if it's an item, and otherwise says why it can't be used.
+fn App.selected_item(edit self) -> EntryId? {
+  id = try @tree.selected()
+  entry = @inventory.at(id)
+  if not entry.kind.is_place { return id }
+  @warn("{entry.tag} is a {entry.kind.name}. Select an item.")
+  none
+}
+
+pub fn App.begin_move(edit self) {
+  item = @selected_item() else return
+  @mode = :moving(item, Picker.new(@inventory.value, @destinations()))
+}
+
+pub fn App.begin_container_move(edit self) {
+  item = @selected_item() else return
+  container = @inventory.location_of(item) else panic("every item has a location")
+  if @inventory.at(container).kind.is_place {
+    return @warn("{@inventory.at(item).tag} isn't in a container.")
+  }
+
+  @mode = :moving(container, Picker.new(@inventory.value, @destinations()))
+}
+
+// Lists the rooms, and then every item. That includes those that would be refused, so that a scan
+// of one gets the reason, and not some other match.
+fn App.destinations(self) -> List<EntryId> {
+  ids = outline.all_rows(@inventory.value).map(row => row.id)
+  ids.filter(id => @inventory.at(id).kind is :room)
+    + ids.filter(id => not @inventory.at(id).kind.is_place)
+}
+
+pub fn App.move(edit self, item: EntryId, destination: EntryId) {
+  tag = @inventory.at(item).tag
+  var draft = copy @inventory.value
+  draft.move(item, destination) catch refusal {
+    return @refuse("move {tag} into {@inventory.at(destination).tag}", refusal)
+  }
+
+  @commit(
+    draft,
+    item,
+    "Moved {tag}{with_contents(draft, item)} to {draft.at(destination).label()}.",
+  )
+}
+
+fn with_contents(inventory: Inventory, item: EntryId) -> Text {
+  count = outline.everything_in(inventory, item).size
+  if count == 0 { "" } else { " and the {count.with_noun("item", "items")} in it" }
 }
 
 pub fn App.begin_new_room(edit self) { @mode = :filling_in(Form.for_new_room()) }

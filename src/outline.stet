@@ -23,6 +23,11 @@ pub fn all_rows(inventory: Inventory) -> List<Row> {
   rows_from(inventory, inventory.places(), Set())
 }
 
+// Returns what's inside `id` at any depth, in the order of the tree.
+pub fn everything_in(inventory: Inventory, id: EntryId) -> List<EntryId> {
+  rows_from(inventory, inventory.contents_of(id), Set()).map(row => row.id)
+}
+
 // Sorts by kind, and then by tag.
 fn in_order(inventory: Inventory, ids: [EntryId]) -> List<EntryId> {
   var keyed = ids.map(id => {

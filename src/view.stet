@@ -39,12 +39,15 @@ pub fn show(edit app: App) {
     :filling_in(form) => form_dialog(edit app, form)
     :confirming_removal(id) => removal_dialog(edit app, id)
     :finding(picker) => find_dialog(edit app, picker)
+    :moving(item, picker) => move_dialog(edit app, item, picker)
   }
 }
 
 fn browsing_keys(edit app: App) {
   look.help([
     ("/", "find"),
+    ("m", "move"),
+    ("M", "move its container"),
     ("n", "new item"),
     ("r", "new room"),
     ("e", "edit"),
@@ -54,6 +57,8 @@ fn browsing_keys(edit app: App) {
     ("q", "quit"),
   ])
   if ui.is_pressed(:char('/')) { app.begin_find() }
+  if ui.is_pressed(:char('m')) { app.begin_move() }
+  if ui.is_pressed(:char('M')) { app.begin_container_move() }
   if ui.is_pressed(:char('n')) { app.begin_new_item() }
   if ui.is_pressed(:char('r')) { app.begin_new_room() }
   if ui.is_pressed(:char('e')) { app.begin_edit() }
@@ -77,6 +82,16 @@ fn find_dialog(edit app: App, take picker: Picker) {
     chosen = picker.show(state.inventory.value)
     state.mode = :finding(picker)
     if chosen is some(id) { state.go_to(id) }
+  })
+}
+
+fn move_dialog(edit app: App, item: EntryId, take picker: Picker) {
+  look.help([("↑↓", "choose"), ("Enter", "move it there"), ("Esc", "cancel")])
+  title = "Move {app.inventory.at(item).label()} to"
+  dialog(edit app, "move", title, height: picker_height, (edit state) => {
+    chosen = picker.show(state.inventory.value)
+    state.mode = :moving(item, picker)
+    if chosen is some(destination) { state.move(item, destination) }
   })
 }
 
