@@ -3,10 +3,24 @@ import json { Json }
 import ./inventory { Entry, EntryId, Inventory, Kind, tag_key }
 import ./outline
 
-data Line { kind: Kind, tag: Text, name: Text = "", location: Text? = none }
+// People have no lines. An item that's checked out has a borrower in place of a location.
+data Line {
+  kind: Kind,
+  tag: Text,
+  name: Text = "",
+  location: Text? = none,
+  borrower: Text? = none,
+  origin: Text? = none,
+}
+
 data Saved { entries: List<Line> }
 
-Line is Json { location as "in" }
+Line is Json {
+  location as "in"
+  borrower as "with"
+  origin as "from"
+}
+
 Saved is Json { is_saved = true }
 
 // Why a file isn't an inventory.
@@ -14,15 +28,26 @@ pub data Invalid { reason: Text }
 
 // Writes an entry on each line, in the order of the tree, so that the file is easy to compare.
 pub fn encode(inventory: Inventory) -> Text {
-  lines = outline.all_rows(inventory).map(row => json.encode(line_for(inventory, row.id)))
+  lines = outline.all_rows(inventory)
+    .filter(row => inventory.at(row.id).kind is not :person)
+    .map(row => json.encode(line_for(inventory, row.id)))
   "\{\"entries\":[\n{lines.join(",\n")}\n]}\n"
 }
 
 fn line_for(inventory: Inventory, id: EntryId) -> Line {
   entry = inventory.at(id)
-  location = inventory.location_of(id).map(outer => copy inventory.at(outer).tag)
-  Line { kind: entry.kind, tag: entry.tag, name: entry.name, location }
+  borrower = inventory.borrower_of(id)
+  Line {
+    kind: entry.kind,
+    tag: entry.tag,
+    name: entry.name,
+    location: if borrower is none { tag_of(inventory, inventory.location_of(id)) } else { none },
+    borrower: tag_of(inventory, borrower),
+    origin: tag_of(inventory, inventory.origin_of(id)),
+  }
 }
+
+fn tag_of(inventory: Inventory, id: EntryId?) -> Text? { inventory.at(try id).tag }
 
 // A file may have been written by hand, in any order. So its entries are added from the rooms
 // inward, by the same calls that the keys use, and one that's never reached is an error.
@@ -31,11 +56,11 @@ pub fn decode(contents: [u8]) -> Inventory {
 
   var inventory = Inventory.new(), unplaced = Map<Text, List<Line>>(), pending = List<EntryId>()
   for line in saved.entries {
-    match (line.kind.is_place, line.location) {
-      (true, none) => pending.push(add_line(edit inventory, line, none))
-      (false, some(outer)) => unplaced.get_or_insert(tag_key(outer), []).push(line)
-      (true, some(_)) => fail Invalid { reason: "{line.tag} is a room, so it can't be in anything" }
-      (false, none) => fail Invalid { reason: "{line.tag} has no location" }
+    if line.problem() is some(problem) { fail Invalid { reason: "{line.tag} {problem}" } }
+    if line.location is some(outer) {
+      unplaced.get_or_insert(tag_key(outer), []).push(line)
+    } else {
+      pending.push(add_line(edit inventory, line, none))
     }
   }
 
@@ -45,12 +70,37 @@ pub fn decode(contents: [u8]) -> Inventory {
   }
 
   if not unplaced.is_empty() { fail why_unplaced(saved.entries, unplaced) }
+  for line in saved.entries { restore_origin(edit inventory, line) }
   inventory
 }
 
-fn add_line(edit inventory: Inventory, line: Line, location: EntryId?) -> EntryId {
-  entry = Entry { kind: line.kind, tag: line.tag, name: line.name }
-  inventory.add(entry, location) catch refusal { fail Invalid { reason: refusal.reason() } }
+fn Line.problem(self) -> Str? {
+  locations = Int(@location is not none) + Int(@borrower is not none)
+  match @kind {
+    :person => "is a person, so they belong in the \"with\" of an item"
+    :room if locations > 0 => "is a room, so it can't be in anything"
+    :cart | :case | :asset if locations == 0 => "has no location"
+    _ if locations > 1 => "has two locations"
+    _ if @origin is not none and @borrower is none => "has a \"from\" but isn't checked out"
+    else => none
+  }
+}
+
+// `outer` is what the line's "in" names, if it has one.
+fn add_line(edit inventory: Inventory, line: Line, outer: EntryId?) -> EntryId {
+  {
+    location = if line.borrower is some(name) { some(inventory.person_named(name)) } else { outer }
+    inventory.add(Entry { kind: line.kind, tag: line.tag, name: line.name }, location)
+  } catch refusal {
+    fail Invalid { reason: refusal.reason() }
+  }
+}
+
+fn restore_origin(edit inventory: Inventory, line: Line) {
+  tag = line.origin else return
+  origin = inventory.find(tag)
+    else fail Invalid { reason: "{line.tag} is from something that isn't listed" }
+  inventory.set_origin(inventory.find(line.tag) else panic("every line has been added"), origin)
 }
 
 // `unplaced` has the lines that weren't reached, by the key of the tag that they're in.

@@ -49,3 +49,23 @@ test "an unknown field is refused, since the next save would drop it" {
   expect problem_with([`{"kind":"room","tag":"R","floor":2}`])
     .contains("isn't known to this version")
 }
+
+test "a checked-out item reads back with its borrower and its origin" {
+  var inventory = school()
+  _ = inventory.check_out(samples.id_of(inventory, "CS-1"), "101")
+  text = encode(inventory)
+  expect text.contains(`{"kind":"case","tag":"CS-1","name":"Blue case","with":"101","from":"CT-1"}`)
+  expect encode(decode(text)) == text and shape(decode(text)) == shape(inventory)
+}
+
+test "a loan that makes no sense is refused" {
+  expect problem_with([room, `{"kind":"case","tag":"A","in":"R","with":"Ann"}`])
+    == "A has two locations"
+  expect problem_with([`{"kind":"case","tag":"A","with":""}`]) == "a person's name can't be blank"
+  expect problem_with([`{"kind":"case","tag":"A","with":"Ann","from":"R"}`])
+    == "A is from something that isn't listed"
+  expect problem_with([room, `{"kind":"case","tag":"A","in":"R","from":"R"}`])
+    .contains("isn't checked out")
+  expect problem_with([`{"kind":"room","tag":"R","with":"Ann"}`]).contains("R is a room")
+  expect problem_with([`{"kind":"person","tag":"Ann"}`]).contains("Ann is a person")
+}

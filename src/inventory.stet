@@ -8,22 +8,28 @@ part proofs/nesting
 // place or in another item. Any item can hold others.
 pub table Kind | is_place: Bool {
   room         | true
+  person       | true
   cart         | false
   case         | false
   asset        | false
 }
 
+// A person has no tag, so theirs is their name.
 pub data Entry { kind: Kind, tag: Text, name: Text = "" }
 
 pub type EntryId = Id<Entry>
 
 type Links = Groups<Entry, Entry>
 
-pub type Refusal = blank_tag | tag_in_use(Text) | inside_itself | not_empty
+// People are kept apart from tags, so that someone's name can't clash with one.
+type Lookup = tag(Text) | person(Text)
+
+pub type Refusal = blank_tag | blank_person | tag_in_use(Text) | inside_itself | not_empty
 
 pub fn Refusal.reason(self) -> Text {
   match self {
     :blank_tag => "a tag can't be blank"
+    :blank_person => "a person's name can't be blank"
     :tag_in_use(tag) => "the tag {tag} is already in use"
     :inside_itself => "it would be inside itself"
     :not_empty => "it isn't empty"
@@ -34,8 +40,10 @@ pub fn Refusal.reason(self) -> Text {
 spec data Steps { count: Int }
 
 pub type Inventory {
-  entries: NamedIdMap<Text, Entry> = NamedIdMap.new(),
+  entries: NamedIdMap<Lookup, Entry> = NamedIdMap.new(),
   links: Links = Groups.new(),
+  // Where each item was before it was last checked out. That may have been deleted since.
+  origins: Map<EntryId, EntryId> = Map(),
   // Nothing is nested deeper than this.
   depth_bound: ProofOnly<Steps> = proof_only(Steps { count: 0 }),
 }
@@ -107,6 +115,15 @@ pub fn Inventory.new() -> Inventory { Inventory {} }
 // Two tags are the same if they differ only in case, or in spaces at their ends.
 pub fn tag_key(tag: Str) -> Text { unicode.name_key(tag) }
 
+fn Entry.lookup(self) -> Lookup {
+  key = tag_key(@tag)
+  if key.is_empty() {
+    fail if @kind is :person { Refusal.blank_person } else { Refusal.blank_tag }
+  }
+
+  if @kind is :person { :person(key) } else { :tag(key) }
+}
+
 pub fn Entry.label(self) -> Text {
   if @name.is_empty() { @tag } else { "{@tag} {@name}" }
 }
@@ -119,7 +136,9 @@ pub fn Inventory.at(self, id: EntryId) -> read Entry {
   @entries.at(id)
 }
 
-pub fn Inventory.find(self, tag: Str) -> EntryId? { @entries.find(tag_key(tag)) }
+pub fn Inventory.find(self, tag: Str) -> EntryId? { @entries.find(:tag(tag_key(tag))) }
+
+pub fn Inventory.find_person(self, name: Str) -> EntryId? { @entries.find(:person(tag_key(name))) }
 
 // Returns what an item is directly in, or none for a place.
 pub fn Inventory.location_of(self, id: EntryId) -> EntryId? { @links.owner_of(id) }
@@ -127,9 +146,29 @@ pub fn Inventory.location_of(self, id: EntryId) -> EntryId? { @links.owner_of(id
 // Returns what's directly in `id`, in no particular order.
 pub fn Inventory.contents_of(self, id: EntryId) -> [EntryId] { @links.members_of(id) }
 
+// Returns the rooms, and the people who have something.
 pub fn Inventory.places(self) -> List<EntryId> {
-  @entries.by_id.ids().filter(id => @at(id).kind.is_place)
+  @entries.by_id.ids().filter(id => match @at(id).kind {
+    :room => true
+    :person => not @contents_of(id).is_empty()
+    :cart | :case | :asset => false
+  })
 }
+
+// Returns the person that this item was itself checked out to.
+pub fn Inventory.borrower_of(self, item: EntryId) -> EntryId? {
+  location = try @location_of(item)
+  if @at(location).kind is :person { location } else { none }
+}
+
+// Returns where a checked-out item came from, if that's known and is still there.
+pub fn Inventory.origin_of(self, item: EntryId) -> EntryId? {
+  _ = try @borrower_of(item)
+  origin = try @origins.get(item)
+  if @has(origin) { origin } else { none }
+}
+
+pub fn Inventory.set_origin(edit self, item: EntryId, origin: EntryId) { @origins[item] = origin }
 
 // Returns all that `id` is inside, starting with its place.
 pub fn Inventory.surroundings(self, id: EntryId) -> List<EntryId> {
@@ -193,9 +232,7 @@ pub fn Inventory.add(edit self, entry: Entry, location: EntryId?) -> EntryId {
     if (old self).has(id) { @has(id) and @location_of(id) == (old self).location_of(id) }
   }
 
-  key = tag_key(entry.tag)
-  if key.is_empty() { fail Refusal.blank_tag }
-  id = @entries.add(key, entry.trimmed()) else fail Refusal.tag_in_use(entry.tag)
+  id = @entries.add(entry.lookup(), entry.trimmed()) else fail Refusal.tag_in_use(entry.tag)
   if location is some(outer) {
     spec before = @links
     @links.put(outer, id)
@@ -243,6 +280,26 @@ pub fn Inventory.move(edit self, item: EntryId, destination: EntryId) {
   @depth_bound = proof_only(Steps { count: 2 * bound + 1 })
 }
 
+// Returns the person who has this name, and adds them if they're new.
+pub fn Inventory.person_named(edit self, name: Str) -> EntryId {
+  entry = Entry { kind: :person, tag: name }
+  person = @find_person(name) else return @add(entry, none)
+
+  // Someone who has nothing isn't listed or saved, so their old spelling doesn't count.
+  if @contents_of(person).is_empty() { @relabel(person, entry) }
+  person
+}
+
+// Hands an item to a person, along with all that's in it. To check it in, move it.
+pub fn Inventory.check_out(edit self, item: EntryId, name: Str) -> EntryId {
+  require @has(item) and not @entries.at(item).kind.is_place
+
+  person = @person_named(name)
+  if @borrower_of(item) is none and @location_of(item) is some(origin) { @set_origin(item, origin) }
+  @move(item, person)
+  person
+}
+
 // Changes an entry's tag, name or kind. An item stays an item, and a place stays a place.
 pub fn Inventory.relabel(edit self, id: EntryId, entry: Entry) {
   require @has(id) and entry.kind.is_place == @entries.at(id).kind.is_place
@@ -250,9 +307,7 @@ pub fn Inventory.relabel(edit self, id: EntryId, entry: Entry) {
   claim identical(@links, old @links)
   claim every other: EntryId { @has(other) == (old self).has(other) }
 
-  key = tag_key(entry.tag)
-  if key.is_empty() { fail Refusal.blank_tag }
-  if not @entries.rename(id, key) { fail Refusal.tag_in_use(entry.tag) }
+  if not @entries.rename(id, entry.lookup()) { fail Refusal.tag_in_use(entry.tag) }
   @entries.at(id) = entry.trimmed()
 }
 

@@ -44,3 +44,38 @@ test "no other move is refused, whatever the kinds" {
   inventory.move_tag("CT-1", "A-1")
   expect shape(inventory) == "101 .CS-1 ..A-1 ...CT-1 ..A-2 .A-3 102 .A-4"
 }
+
+test "what's checked out is with the person, and so is all that's in it" {
+  var inventory = school()
+  ann = inventory.check_out(id_of(inventory, "CS-1"), "Ann")
+  expect shape(inventory) == "101 .CT-1 .A-3 102 .A-4 Ann .CS-1 ..A-1 ..A-2"
+  expect inventory.place_of(id_of(inventory, "A-1")) == ann
+  expect inventory.check_out(id_of(inventory, "A-4"), " ann ") == ann
+  expect inventory.at(ann).tag == "Ann"
+}
+
+test "an item remembers where it came from, even if it's passed on" {
+  var inventory = school()
+  item = id_of(inventory, "A-4")
+  _ = inventory.check_out(item, "Ann")
+  _ = inventory.check_out(item, "Bo")
+  expect inventory.origin_of(item) == id_of(inventory, "102")
+  inventory.remove(id_of(inventory, "102"))
+  expect inventory.origin_of(item) is none
+}
+
+test "a person is listed only while they have something" {
+  var inventory = school()
+  _ = inventory.check_out(id_of(inventory, "A-4"), "ANN")
+  inventory.move_tag("A-4", "102")
+  expect shape(inventory) == school_shape
+  _ = inventory.check_out(id_of(inventory, "A-4"), "Ann")
+  expect shape(inventory).ends_with("102 Ann .A-4")
+}
+
+test "a person's name can look like a tag, but can't be blank" {
+  var inventory = school()
+  expect inventory.check_out(id_of(inventory, "A-4"), " ") fails :blank_person
+  _ = inventory.check_out(id_of(inventory, "A-4"), "101")
+  expect shape(inventory).ends_with("102 101 .A-4")
+}

@@ -9,6 +9,7 @@ pub const bad = Style { color: :red, bold: true }
 
 table tag_style(kind: Kind) -> Style {
   :room          => Style { color: :cyan, bold: true }
+  :person        => Style { color: :magenta, bold: true }
   :cart or :case => Style { color: :yellow }
   :asset         => Style { color: :green }
 }

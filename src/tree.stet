@@ -76,5 +76,7 @@ pub fn Tree.carried_over(self, earlier: Inventory, latest: Inventory) -> Tree {
 }
 
 fn counterpart(earlier: Inventory, latest: Inventory, id: EntryId) -> EntryId? {
-  if earlier.has(id) { latest.find(earlier.at(id).tag) } else { none }
+  if not earlier.has(id) { return none }
+  entry = earlier.at(id)
+  if entry.kind is :person { latest.find_person(entry.tag) } else { latest.find(entry.tag) }
 }
