@@ -15,6 +15,7 @@ pub type Mode =
   | confirming_removal(EntryId)
   | finding(Picker)
   | moving(item: EntryId, Picker)
+  | checking_out(item: EntryId, name: Text)
 
 // What came of the last key.
 pub type Notice = done(Text) | problem(Text)
@@ -91,6 +92,35 @@ pub fn App.move(edit self, item: EntryId, destination: EntryId) {
   )
 }
 
+pub fn App.begin_check_out(edit self) {
+  item = @selected_item() else return
+  @mode = :checking_out(item, "")
+}
+
+pub fn App.check_out(edit self, item: EntryId, name: Str) {
+  tag = @inventory.at(item).tag
+  var draft = copy @inventory.value
+  person = draft.check_out(item, name) catch refusal { return @refuse("check out {tag}", refusal) }
+  @commit(draft, item, "Checked out {tag}{with_contents(draft, item)} to {draft.at(person).tag}.")
+}
+
+// Checking in is a move, which offers where the item came from first.
+pub fn App.begin_check_in(edit self) {
+  item = @selected_item() else return
+  tag = @inventory.at(item).tag
+  if @inventory.at(@inventory.place_of(item)).kind is :room {
+    return @warn("{tag} isn't checked out.")
+  }
+
+  if @inventory.borrower_of(item) is none {
+    return @warn("{tag} is out inside a container. Check that in, or press m to move {tag} alone.")
+  }
+
+  var choices = @destinations()
+  if @inventory.origin_of(item) is some(origin) { picker.put_first(edit choices, origin) }
+  @mode = :moving(item, Picker.new(@inventory.value, choices))
+}
+
 fn with_contents(inventory: Inventory, item: EntryId) -> Text {
   count = outline.everything_in(inventory, item).size
   if count == 0 { "" } else { " and the {count.with_noun("item", "items")} in it" }
@@ -108,6 +138,10 @@ pub fn App.begin_new_item(edit self) {
 
 pub fn App.begin_edit(edit self) {
   id = @tree.selected() else return
+  if @inventory.at(id).kind is :person {
+    return @warn("To correct a name, check the items out again under the right one.")
+  }
+
   @mode = :filling_in(Form.for_existing(@inventory.value, id))
 }
 

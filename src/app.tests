@@ -1,6 +1,6 @@
 // What each key does to the inventory, typed into the real view and read back from the file.
 import system { FakeDisk }
-import ./driver { Driver, down, escape, left, right, saved, saved_shape }
+import ./driver { Driver, down, escape, left, right, saved, saved_shape, up }
 import ./samples { id_of, school, school_shape, shape }
 
 with Fs, Disk, FileInfo, FileControl = FakeDisk.new()
@@ -146,4 +146,36 @@ test "a room doesn't move, and isn't a container" {
   var driver = Driver.new(school())
   expect driver.press(each("m", "M")).contains("101 is a room. Select an item.")
   expect driver.press("/a-3\rM").contains("A-3 isn't in a container.")
+}
+
+test "o checks an item out, and i puts it back where it came from" {
+  var driver = Driver.new(school())
+  screen = driver.press("/cs-1\roAnn Lee\r")
+  expect screen.contains("Checked out CS-1 and the 2 items in it to Ann Lee.")
+  expect screen.contains("CS-1 is with Ann Lee, from CT-1 Laptop cart")
+  expect saved_shape() == "101 .CT-1 .A-3 102 .A-4 Ann Lee .CS-1 ..A-1 ..A-2"
+
+  var next_day = Driver.open()
+  expect next_day.press("/cs-1\ri").contains("Check in CS-1 Blue case to")
+  expect not next_day.press("\r").contains("Ann") and saved_shape() == school_shape
+}
+
+test "an item can be checked in somewhere else" {
+  var driver = Driver.new(school())
+  _ = driver.press("/a-3\roAnn\rilibrary\r")
+  expect saved_shape() == "101 .CT-1 ..CS-1 ...A-1 ...A-2 102 .A-3 .A-4"
+}
+
+test "Up offers someone who already has something" {
+  var driver = Driver.new(school())
+  _ = driver.press("/a-3\roAnn\r/a-4\ro{up}\r")
+  expect saved_shape().ends_with("102 Ann .A-3 .A-4")
+}
+
+test "a check-out needs a name, and a check-in needs a check-out" {
+  var driver = Driver.new(school())
+  expect driver.press("/cs-1\ri").contains("CS-1 isn't checked out.")
+  expect driver.press("o\r").contains("name can't be blank") and saved_shape() == school_shape
+  expect driver.press("Ann\r{down}i").contains("A-1 is out inside a container.")
+  expect driver.press("/ann\re").contains("To correct a name")
 }

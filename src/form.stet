@@ -15,7 +15,7 @@ pub fn Form.for_new_room() -> Form {
 }
 
 pub fn Form.for_new_item(inventory: Inventory, location: EntryId) -> Form {
-  title = "New item in {inventory.at(location).label()}"
+  title = "New item {look.preposition(inventory.at(location))} {inventory.at(location).label()}"
   Form { title, entry: Entry { kind: :asset, tag: "" }, target: :new(location) }
 }
 

@@ -32,13 +32,18 @@ pub fn located_entry(inventory: Inventory, id: EntryId) {
   })
 }
 
-// Says where an item is, as in "101 Science lab › CT-1 › CS-1". A long way in is shortened in the
-// middle. It's empty for a place.
+// An item is "with" a person, and "in" anything else.
+pub fn preposition(location: Entry) -> Str {
+  if location.kind is :person { "with" } else { "in" }
+}
+
+// Says where an item is, as in "in 101 Science lab › CT-1 › CS-1". A long way in is shortened in
+// the middle. It's empty for a place.
 pub fn whereabouts(inventory: Inventory, id: EntryId) -> Text {
   containers_shown = 3
   outer = inventory.surroundings(id)
   place = outer.first() else return ""
-  var text = inventory.at(place).label()
+  var text = "{preposition(inventory.at(place))} {inventory.at(place).label()}"
   if outer.size - 1 > containers_shown { text.add(" › …") }
   for container in outer[1..].last_items(containers_shown) {
     text.add(" › {inventory.at(container).tag}")

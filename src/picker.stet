@@ -20,15 +20,17 @@ pub fn Picker.new(inventory: Inventory, take choices: List<EntryId>) -> Picker {
   Picker { choices: all, labels, matches: all }
 }
 
+pub fn put_first(edit ids: List<EntryId>, first: EntryId) {
+  ids.retain(id => id != first)
+  ids.insert(0, first)
+}
+
 // Lists the best matches first. A whole tag beats them all, so a scanner picks what it scanned.
 fn Picker.search(edit self, inventory: Inventory, query: Str) {
   // A capital letter would make the match depend on case, which tags don't.
   best = fuzzy.query(unicode.lower(query)).best_match_indexes(@labels.value, @labels.size)
   var matches = best.map(at => @choices[at])
-  if inventory.find(query) is some(exact) and @choices.has(exact) {
-    matches.retain(id => id != exact)
-    matches.insert(0, exact)
-  }
+  if inventory.find(query) is some(exact) and @choices.has(exact) { put_first(edit matches, exact) }
 
   @query = query
   @matches = Frozen.of(matches)

@@ -40,6 +40,7 @@ pub fn show(edit app: App) {
     :confirming_removal(id) => removal_dialog(edit app, id)
     :finding(picker) => find_dialog(edit app, picker)
     :moving(item, picker) => move_dialog(edit app, item, picker)
+    :checking_out(item, name) => check_out_dialog(edit app, item, name)
   }
 }
 
@@ -48,6 +49,8 @@ fn browsing_keys(edit app: App) {
     ("/", "find"),
     ("m", "move"),
     ("M", "move its container"),
+    ("o", "check out"),
+    ("i", "check in"),
     ("n", "new item"),
     ("r", "new room"),
     ("e", "edit"),
@@ -59,6 +62,8 @@ fn browsing_keys(edit app: App) {
   if ui.is_pressed(:char('/')) { app.begin_find() }
   if ui.is_pressed(:char('m')) { app.begin_move() }
   if ui.is_pressed(:char('M')) { app.begin_container_move() }
+  if ui.is_pressed(:char('o')) { app.begin_check_out() }
+  if ui.is_pressed(:char('i')) { app.begin_check_in() }
   if ui.is_pressed(:char('n')) { app.begin_new_item() }
   if ui.is_pressed(:char('r')) { app.begin_new_room() }
   if ui.is_pressed(:char('e')) { app.begin_edit() }
@@ -87,11 +92,25 @@ fn find_dialog(edit app: App, take picker: Picker) {
 
 fn move_dialog(edit app: App, item: EntryId, take picker: Picker) {
   look.help([("↑↓", "choose"), ("Enter", "move it there"), ("Esc", "cancel")])
-  title = "Move {app.inventory.at(item).label()} to"
+  verb = if app.inventory.borrower_of(item) is none { "Move" } else { "Check in" }
+  title = "{verb} {app.inventory.at(item).label()} to"
   dialog(edit app, "move", title, height: picker_height, (edit state) => {
     chosen = picker.show(state.inventory.value)
     state.mode = :moving(item, picker)
     if chosen is some(destination) { state.move(item, destination) }
+  })
+}
+
+fn check_out_dialog(edit app: App, item: EntryId, take name: Text) {
+  look.help([("↑↓", "people who have something"), ("Enter", "check out"), ("Esc", "cancel")])
+  inventory = app.inventory
+  people = app.tree.rows
+    .filter(row => row.depth == 0 and inventory.at(row.id).kind is :person)
+    .map(row => copy inventory.at(row.id).tag)
+  dialog(edit app, "check out", "Check out {inventory.at(item).label()} to", (edit state) => {
+    is_entered = ui.text_input("person", edit name, placeholder: "A person's name", history: people)
+    state.mode = :checking_out(item, name)
+    if is_entered { state.check_out(item, name) }
   })
 }
 
@@ -148,11 +167,7 @@ fn tree_row(app: App, row: Row) {
 fn selection_line(app: App) {
   id = app.tree.selected() else return
   entry = app.inventory.at(id)
-  ui.label(
-    if entry.kind.is_place {
-      entry.label()
-    } else {
-      "{entry.tag} is in {look.whereabouts(app.inventory.value, id)}"
-    }
-  )
+  if entry.kind.is_place { return ui.label(entry.label()) }
+  origin = app.inventory.origin_of(id).map(from => ", from {app.inventory.at(from).label()}")
+  ui.label("{entry.tag} is {look.whereabouts(app.inventory.value, id)}{origin else ""}")
 }
