@@ -1,0 +1,44 @@
+import ./samples { id_of, school }
+
+// Returns the missing tags and the unexpected ones.
+fn listed(inventory: Inventory, audit: Audit) -> (Text, Text) {
+  findings = audit.findings()
+  missing = findings.missing.map(id => copy inventory.at(id).tag)
+  (missing.join(" "), findings.unexpected.map(scan => copy scan.tag).join(" "))
+}
+
+fn audit_lab(inventory: Inventory, tags: [Str]) -> (Text, Text) {
+  var audit = Audit.new(inventory, id_of(inventory, "101"))
+  for tag in tags { _ = audit.scan(inventory, tag) }
+  listed(inventory, audit)
+}
+
+test "every tag in the room has to be scanned, however deep it is" {
+  expect audit_lab(school(), []) == ("CT-1 CS-1 A-1 A-2 A-3", "")
+  expect audit_lab(school(), ["CT-1", "CS-1"]) == ("A-1 A-2 A-3", "")
+  expect audit_lab(school(), ["a-3", " A-2 ", "A-1", "CS-1", "CT-1"]) == ("", "")
+}
+
+test "a tag from elsewhere, or one that's unknown, is unexpected once" {
+  expect audit_lab(school(), ["A-4", "Z-9", "z-9", "102", "a-4"]).1 == "A-4 Z-9 102"
+}
+
+test "a blank scan and the room's own tag don't count" {
+  expect audit_lab(school(), ["", " ", "101"]) == audit_lab(school(), [])
+}
+
+test "what's checked out isn't missing, and is unexpected if it turns up" {
+  var inventory = school()
+  _ = inventory.check_out(id_of(inventory, "CS-1"), "Ann")
+  expect audit_lab(inventory, ["CT-1", "A-3", "A-1"]) == ("", "A-1")
+}
+
+test "undo forgets the scans from the latest back" {
+  inventory = school()
+  var audit = Audit.new(inventory, id_of(inventory, "102"))
+  expect audit.scan(inventory, "A-4") is :found and audit.scan(inventory, "oops") is :unexpected
+  expect audit.scan(inventory, "a-4") is :repeated
+  expect audit.undo()?.tag == "oops" and listed(inventory, audit) == ("", "")
+  expect audit.undo()?.tag == "A-4" and listed(inventory, audit) == ("A-4", "")
+  expect audit.undo() is none
+}
