@@ -1,5 +1,6 @@
 // The state of the interface, and what the user can do to it.
 import io
+import ./audit_screen { AuditScreen }
 import ./file_format
 import ./form { Form }
 import ./inventory { EntryId, Inventory, Refusal }
@@ -16,6 +17,7 @@ pub type Mode =
   | finding(Picker)
   | moving(item: EntryId, Picker)
   | checking_out(item: EntryId, name: Text)
+  | auditing(AuditScreen)
 
 // What came of the last key.
 pub type Notice = done(Text) | problem(Text)
@@ -124,6 +126,15 @@ pub fn App.begin_check_in(edit self) {
 fn with_contents(inventory: Inventory, item: EntryId) -> Text {
   count = outline.everything_in(inventory, item).size
   if count == 0 { "" } else { " and the {count.with_noun("item", "items")} in it" }
+}
+
+// Audits the room that the selection is in.
+pub fn App.begin_audit(edit self) {
+  @catch_up()
+  if @notice is some(:problem(_)) { return }
+  place = @inventory.place_of(@tree.selected() else return)
+  if @inventory.at(place).kind is not :room { return @warn("Select a room, or something in one.") }
+  @mode = :auditing(AuditScreen.new(@inventory.value, place))
 }
 
 pub fn App.begin_new_room(edit self) { @mode = :filling_in(Form.for_new_room()) }

@@ -1,6 +1,7 @@
 // The main screen, and what each key does there.
 import extra/term_ui as ui
 import ./app { App }
+import ./audit_screen { AuditScreen }
 import ./form { Form }
 import ./inventory { EntryId }
 import ./look
@@ -23,6 +24,19 @@ pub fn show(edit app: App) {
     false
   })
 
+  if app.mode is not :auditing(_) { tree_panel(edit app) }
+  match app.mode {
+    :browsing => browsing_keys(edit app)
+    :filling_in(form) => form_dialog(edit app, form)
+    :confirming_removal(id) => removal_dialog(edit app, id)
+    :finding(picker) => find_dialog(edit app, picker)
+    :moving(item, picker) => move_dialog(edit app, item, picker)
+    :checking_out(item, name) => check_out_dialog(edit app, item, name)
+    :auditing(screen) => show_audit(edit app, screen)
+  }
+}
+
+fn tree_panel(edit app: App) {
   ui.panel("Asset custody", height: :fill, () => {
     if app.tree.selected() is none {
       return ui.text("There are no rooms yet. Press r to add one.")
@@ -34,14 +48,6 @@ pub fn show(edit app: App) {
   })
 
   notice_line(app)
-  match app.mode {
-    :browsing => browsing_keys(edit app)
-    :filling_in(form) => form_dialog(edit app, form)
-    :confirming_removal(id) => removal_dialog(edit app, id)
-    :finding(picker) => find_dialog(edit app, picker)
-    :moving(item, picker) => move_dialog(edit app, item, picker)
-    :checking_out(item, name) => check_out_dialog(edit app, item, name)
-  }
 }
 
 fn browsing_keys(edit app: App) {
@@ -51,6 +57,7 @@ fn browsing_keys(edit app: App) {
     ("M", "move its container"),
     ("o", "check out"),
     ("i", "check in"),
+    ("a", "audit"),
     ("n", "new item"),
     ("r", "new room"),
     ("e", "edit"),
@@ -64,6 +71,7 @@ fn browsing_keys(edit app: App) {
   if ui.is_pressed(:char('M')) { app.begin_container_move() }
   if ui.is_pressed(:char('o')) { app.begin_check_out() }
   if ui.is_pressed(:char('i')) { app.begin_check_in() }
+  if ui.is_pressed(:char('a')) { app.begin_audit() }
   if ui.is_pressed(:char('n')) { app.begin_new_item() }
   if ui.is_pressed(:char('r')) { app.begin_new_room() }
   if ui.is_pressed(:char('e')) { app.begin_edit() }
@@ -71,6 +79,11 @@ fn browsing_keys(edit app: App) {
   if ui.is_pressed(:char('q')) { ui.quit() }
   fold_keys(edit app)
   if ui.every("refresh", refresh_interval) { app.catch_up() }
+}
+
+fn show_audit(edit app: App, take screen: AuditScreen) {
+  is_ended = screen.show(app.inventory.value)
+  app.mode = if is_ended { :browsing } else { :auditing(screen) }
 }
 
 // Draws a dialog that Esc closes.

@@ -1,0 +1,136 @@
+// The screen on which a room's tags are scanned.
+import extra/term_ui as ui
+import extra/tui { Style }
+import ./audit { Audit, Findings, Scan }
+import ./inventory { EntryId, Inventory }
+import ./look
+
+pub type AuditScreen {
+  audit: Frozen<Audit>,
+  findings: Frozen<Findings>,
+  typed: Text = "",
+  // What came of the latest scan.
+  feedback: (Text, Style) = ("", Style {}),
+  is_confirming_end: Bool = false,
+}
+
+pub fn AuditScreen.new(inventory: Inventory, room: EntryId) -> AuditScreen {
+  audit = Audit.new(inventory, room)
+  AuditScreen { findings: Frozen.of(audit.findings()), audit: Frozen.of(audit) }
+}
+
+// Takes a tag from each line.
+fn AuditScreen.scan(edit self, inventory: Inventory, lines: Str) {
+  for tag in lines.replace("\r", "\n").lines() {
+    verdict = @audit.edit_value(audit => audit.scan(inventory, tag))
+    label = if inventory.find(tag) is some(id) { inventory.at(id).label() } else { copy tag }
+    @feedback = match verdict {
+      :found => ("Found {label}.", look.good)
+      :unexpected => ("{label} isn't expected here.", look.bad)
+      :repeated => ("{label} has already been scanned.", look.muted)
+      :the_room_itself => ("That's this room's own tag.", look.muted)
+      :blank => continue
+    }
+  }
+
+  @findings = Frozen.of(@audit.findings())
+}
+
+fn AuditScreen.undo(edit self) {
+  scan = @audit.edit_value(audit => audit.undo()) else return
+  @feedback = ("Forgot the scan of {scan.tag}.", look.muted)
+  @findings = Frozen.of(@audit.findings())
+}
+
+// Returns true when the user ends the audit.
+pub fn AuditScreen.show(edit self, inventory: Inventory) -> Bool {
+  title = "Audit of {inventory.at(@audit.room).label()}"
+  ui.panel(title, height: :fill, () => {
+    @scan_input(inventory)
+    ui.separator()
+    report(inventory, @findings.value)
+    if ui.is_pressed(:up) { ui.scroll_by("report", -1) }
+    if ui.is_pressed(:down) { ui.scroll_by("report", 1) }
+  })
+
+  ui.label(@feedback.0, style: @feedback.1)
+  if @is_confirming_end { return @end_dialog() }
+
+  look.help([
+    ("Enter", "scan"),
+    ("Ctrl-X", "undo a scan"),
+    ("↑↓", "scroll"),
+    ("Esc", "end the audit"),
+  ])
+  if ui.is_pressed(:char('x'), mods: :ctrl) { @undo() }
+  if ui.is_pressed(:escape) {
+    if not @audit.has_scans() { return true }
+    @is_confirming_end = true
+  }
+
+  false
+}
+
+// This is the screen's only control, so a scan can't go astray.
+fn AuditScreen.scan_input(edit self, inventory: Inventory) {
+  // The input would join a pasted list into one line.
+  ui.intercept_keys(event => {
+    :paste(text) = event else return false
+    if @is_confirming_end or not (text.contains("\n") or text.contains("\r")) { return false }
+    @scan(inventory, replace(edit @typed, "") + text)
+    true
+  })
+
+  // A scanner ends each tag with Enter or Tab.
+  is_entered =
+    ui.text_input("scan", edit @typed, placeholder: "Scan or type a tag, or paste a list")
+  if ui.is_pressed(:tab) or is_entered { @scan(inventory, replace(edit @typed, "")) }
+}
+
+fn AuditScreen.end_dialog(edit self) -> Bool {
+  var is_ended = false
+  look.help([("y", "end it"), ("Esc", "keep scanning")])
+  ui.dialog("end", "End the audit?", () => {
+    ui.text("Its scans and lists aren't kept.")
+    is_ended = ui.is_pressed(:char('y'))
+    if ui.is_pressed(:escape) { @is_confirming_end = false }
+  })
+
+  is_ended
+}
+
+// Lists the unexpected tags and then the missing ones, each under a heading.
+fn report(inventory: Inventory, findings: Findings) {
+  (unexpected, missing) = (findings.unexpected.size, findings.missing.size)
+  ui.label(
+    "Found {findings.found} of {findings.found + missing} · {missing} missing · {unexpected} unexpected"
+  )
+  ui.separator()
+  ui.scroll_list("report", unexpected + missing + 2, takes_focus: false, at => {
+    if at == 0 {
+      heading("Unexpected", unexpected)
+    } else if at <= unexpected {
+      unexpected_row(inventory, findings.unexpected[at - 1])
+    } else if at == unexpected + 1 {
+      heading("Missing", missing)
+    } else {
+      look.located_entry(inventory, findings.missing[at - unexpected - 2])
+    }
+  })
+}
+
+fn heading(title: Str, count: Size) {
+  if count == 0 {
+    ui.label("{title}: none", style: look.muted)
+  } else {
+    ui.label("{title}:", style: look.bad)
+  }
+}
+
+fn unexpected_row(inventory: Inventory, scan: Scan) {
+  if scan.id is some(id) { return look.located_entry(inventory, id) }
+  ui.row(gap: 1, () => {
+    ui.label(scan.tag, width: :fill)
+    ui.label("not in the inventory", style: look.muted, width: :fill)
+  })
+}

@@ -1,0 +1,76 @@
+import system { FakeDisk }
+import ./driver { Driver, down, escape, saved_shape }
+import ./samples { put, school, school_shape }
+
+with Fs, Disk, FileInfo, FileControl = FakeDisk.new()
+
+// Returns the rows of the report, with single spaces and no borders.
+fn report_rows(screen: Str) -> List<Text> {
+  rows = screen.lines().map(line => line.replace("│", " ").words().list().join(" "))
+  rows[5..rows.size - 3].filter(row => not row.is_empty())
+}
+
+test "an audit lists what's unexpected and what's missing, and changes nothing" {
+  var driver = Driver.new(school())
+  screen = driver.press("/a-1\raCT-1\rcs-1\tA-1\rA-4\rZ-9\r")
+  expect screen.contains("Audit of 101 Science lab") and screen.contains("Z-9 isn't expected here.")
+  expect screen.contains("Found 3 of 5 · 2 missing · 2 unexpected")
+  expect report_rows(screen) == [
+    "Unexpected:",
+    "A-4 Projector in 102 Library",
+    "Z-9 not in the inventory",
+    "Missing:",
+    "A-2 Charger in 101 Science lab › CT-1 › CS-1",
+    "A-3 Microscope in 101 Science lab",
+  ]
+  expect saved_shape() == school_shape
+}
+
+test "a pasted list is a scan for each line" {
+  var driver = Driver.new(school())
+  list = ["CT-1", "CS-1", "", "A-1", "A-2", "A-3"].join(each("\n", "\r", "\r\n"))
+  screen = driver.press("a\x1b[200~{list}\x1b[201~")
+  expect report_rows(screen) == ["Unexpected: none", "Missing: none"]
+}
+
+test "Ctrl-X undoes a scan" {
+  var driver = Driver.new(school())
+  expect driver.press("aA-3\rtypo\r\x18").contains("Found 1 of 5 · 4 missing · 0 unexpected")
+}
+
+test "Esc asks before it drops any scans" {
+  var driver = Driver.new(school())
+  expect not driver.press("a{escape}").contains("Audit of")
+  expect driver.press("aA-3\r{escape}").contains("End the audit?")
+  _ = driver.press(escape)
+  expect driver.press("A-1\r").contains("Found 2 of 5")
+  _ = driver.press(escape)
+  expect not driver.press("y").contains("Audit of")
+  expect driver.press("a").contains("Found 0 of 5")
+}
+
+test "a long report scrolls" {
+  var inventory = school()
+  for number in 1..=40 { put(edit inventory, :asset, "B-{number}", "", "101") }
+  var driver = Driver.new(inventory)
+  expect not driver.press("a").contains("B-40")
+  expect driver.press(down.repeat(40)).contains("B-40")
+}
+
+test "an audit starts from a colleague's latest change" {
+  var ann = Driver.new(school()), bo = Driver.open()
+  _ = ann.press("/ct-1\rm102\r")
+  expect bo.press("a").contains("Found 0 of 1")
+}
+
+test "an audit doesn't start if the file can't be read" {
+  var driver = Driver.new(school())
+  Fs.files["assets.json"] = copy "oops".bytes
+  screen = driver.press("a")
+  expect screen.contains("until the file is mended") and not screen.contains("Audit of")
+}
+
+test "what's checked out has no room to audit" {
+  var driver = Driver.new(school())
+  expect driver.press("/a-1\roAnn\ra").contains("Select a room")
+}
