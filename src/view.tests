@@ -1,5 +1,6 @@
 import system { FakeDisk }
-import ./driver { Driver, down, left, right }
+import ./driver { Driver, down, escape, left, right, saved }
+import ./file_format
 import ./inventory { Inventory }
 import ./samples { put, school }
 
@@ -42,4 +43,26 @@ test "a deeply nested item still shows its tag and its room" {
   screen = driver.press("\x1b[F")
   expect screen.contains("[60]   C60")
     and screen.contains("C60 is in C0 Store › … › C57 › C58 › C59")
+}
+
+test "after any keys and clicks, the file holds what the screen shows" (choices: List<u8>) {
+  set_time_limit(120s)
+  var driver = Driver.new(school())
+  _ = driver.press("/cs-1\roAnn\r")
+  for choice in choices {
+    events = driver.session.active_events()
+    driver.session.send_event(events[choice % events.size])
+    _ = driver.render()
+    expect file_format.encode(saved()) == file_format.encode(driver.app.inventory.value)
+  }
+}
+
+test "every screen can be drawn at any size" (columns: u8, rows: u8) {
+  set_time_limit(120s)
+  var driver = Driver.new(school())
+  driver.session.resize((Int(columns), Int(rows)))
+  for key in ["/", "m", "o", "e", "d", "aA-4\r"] {
+    _ = driver.press("/a-1\r{key}")
+    _ = driver.press(escape)
+  }
 }
