@@ -57,6 +57,10 @@ fn App.selected_item(edit self) -> EntryId? {
   none
 }
 
+fn App.location_of(self, item: EntryId) -> EntryId {
+  @inventory.location_of(item) else panic("every item has a location")
+}
+
 pub fn App.begin_move(edit self) {
   item = @selected_item() else return
   @mode = :moving(item, Picker.new(@inventory.value, @destinations()))
@@ -64,7 +68,7 @@ pub fn App.begin_move(edit self) {
 
 pub fn App.begin_container_move(edit self) {
   item = @selected_item() else return
-  container = @inventory.location_of(item) else panic("every item has a location")
+  container = @location_of(item)
   if @inventory.at(container).kind.is_place {
     return @warn("{@inventory.at(item).tag} isn't in a container.")
   }
@@ -143,7 +147,7 @@ pub fn App.begin_new_room(edit self) { @mode = :filling_in(Form.for_new_room()) 
 // filled with one asset after another.
 pub fn App.begin_new_item(edit self) {
   id = @tree.selected() else return @warn("Add a room first.")
-  location = if @inventory.at(id).kind is :asset { @inventory.location_of(id) else id } else { id }
+  location = if @inventory.at(id).kind is :asset { @location_of(id) } else { id }
   @mode = :filling_in(Form.for_new_item(@inventory.value, location))
 }
 

@@ -3,6 +3,8 @@ import extra/term_ui as ui
 import extra/tui { Run, Style }
 import ./inventory { Entry, EntryId, Inventory, Kind }
 
+const no_break_space = "\u{a0}"
+
 pub const muted = Style { dim: true }
 pub const good = Style { color: :green }
 pub const bad = Style { color: :red, bold: true }
@@ -57,7 +59,7 @@ pub fn help(keys: [(Str, Str)]) {
   var runs = List<Run>()
   for (key, action) in keys {
     runs.push(Run { text: key, style: Style { bold: true } })
-    runs.push(Run { text: " {action}  ", style: muted })
+    runs.push(Run { text: " {action}".replace(" ", no_break_space) + "  ", style: muted })
   }
 
   ui.styled_text(runs)

@@ -66,3 +66,8 @@ test "every screen can be drawn at any size" (columns: u8, rows: u8) {
     _ = driver.press(escape)
   }
 }
+
+test "the help wraps between keys" {
+  var driver = Driver.new(school())
+  expect driver.press("").lines()[23].starts_with("n")
+}
