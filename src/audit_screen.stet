@@ -1,7 +1,7 @@
 // The screen on which a room's tags are scanned.
 import extra/term_ui as ui
 import extra/tui { Style }
-import ./audit { Audit, Findings, Scan }
+import ./audit { Audit, Findings, Scan, Verdict }
 import ./inventory { EntryId, Inventory }
 import ./look
 
@@ -19,21 +19,28 @@ pub fn AuditScreen.new(inventory: Inventory, room: EntryId) -> AuditScreen {
   AuditScreen { findings: Frozen.of(audit.findings()), audit: Frozen.of(audit) }
 }
 
-// Takes a tag from each line.
+// Takes a tag from each line. Editing a Frozen may copy it, so all the lines share one edit.
 fn AuditScreen.scan(edit self, inventory: Inventory, lines: Str) {
-  for tag in lines.replace("\r", "\n").lines() {
-    verdict = @audit.edit_value(audit => audit.scan(inventory, tag))
-    label = if inventory.find(tag) is some(id) { inventory.at(id).label() } else { copy tag }
-    @feedback = match verdict {
-      :found => ("Found {label}.", look.good)
-      :unexpected => ("{label} isn't expected here.", look.bad)
-      :repeated => ("{label} has already been scanned.", look.muted)
-      :the_room_itself => ("That's this room's own tag.", look.muted)
-      :blank => continue
+  var feedback = copy @feedback
+  @audit.edit_value(audit => {
+    for tag in lines.replace("\r", "\n").lines() {
+      feedback = feedback_for(inventory, tag, audit.scan(inventory, tag)) else continue
     }
-  }
+  })
 
+  @feedback = feedback
   @findings = Frozen.of(@audit.findings())
+}
+
+fn feedback_for(inventory: Inventory, tag: Str, verdict: Verdict) -> (Text, Style)? {
+  label = if inventory.find(tag) is some(id) { inventory.at(id).label() } else { copy tag }
+  match verdict {
+    :found => ("Found {label}.", look.good)
+    :unexpected => ("{label} isn't expected here.", look.bad)
+    :repeated => ("{label} has already been scanned.", look.muted)
+    :the_room_itself => ("That's this room's own tag.", look.muted)
+    :blank => none
+  }
 }
 
 fn AuditScreen.undo(edit self) {
