@@ -179,3 +179,28 @@ test "a check-out needs a name, and a check-in needs a check-out" {
   expect driver.press("Ann\r{down}i").contains("A-1 is out inside a container.")
   expect driver.press("/ann\re").contains("To correct a name")
 }
+
+test "the screen carries on if a colleague deletes the selection" {
+  var ann = Driver.new(school()), bo = Driver.open()
+  _ = bo.press("/a-4\r")
+  _ = ann.press("/a-4\rdy")
+  bo.session.advance(2s)
+  expect not bo.press("").contains("Projector") and bo.selected_tag() == "101"
+}
+
+test "if the file disappears, the next change writes all of it again" {
+  var driver = Driver.new(school())
+  io.remove("assets.json")
+  _ = driver.press("")
+  driver.session.advance(2s)
+  expect driver.press("").contains("ThinkPad")
+  _ = driver.press("r103\r\r")
+  expect saved_shape() == "{school_shape} 103"
+}
+
+test "keys that need a selection do nothing in an empty inventory" {
+  var driver = Driver.open()
+  before = driver.press("")
+  expect driver.press("mMoiaed-+{left}{right}") == before
+  expect driver.press("/x\r").contains("Nothing matches.")
+}

@@ -79,3 +79,9 @@ test "a person's name can look like a tag, but can't be blank" {
   _ = inventory.check_out(id_of(inventory, "A-4"), "101")
   expect shape(inventory).ends_with("102 101 .A-4")
 }
+
+test "a container can't be removed from around its contents" {
+  var inventory = school()
+  expect inventory.remove(id_of(inventory, each("101", "CS-1"))) fails :not_empty
+  expect shape(inventory) == school_shape
+}

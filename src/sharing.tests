@@ -1,0 +1,36 @@
+// Runs two copies of the real program on one file, on a simulated machine.
+import extra/tui
+import server/scenarios { HostProcess, becomes_true, read_file, start_command, write_file }
+import ./file_format
+import ./main
+import ./samples { school, shape }
+
+fn shows(process: HostProcess, text: Str) -> Bool {
+  var pane = tui.Pane.new(80, 24, 0)
+  _ = pane.push(process.terminal_output().bytes)
+  pane.frame(0).text().contains(text)
+}
+
+test "two people can't put two containers inside each other at the same time" with scenarios {
+  scenarios.run(main.main, autostart: false, () => {
+    write_file("assets.json", file_format.encode(school()))
+    ann = start_command("assets.json", has_terminal: true)
+    bo = start_command("assets.json", has_terminal: true)
+    ann.type_text("/a-3\rma-4")
+    bo.type_text("/a-4\rma-3")
+    expect becomes_true(1s, () => shows(ann, "Move A-3") and shows(bo, "Move A-4"))
+
+    simulate(only: [], () => {
+      ann.type_text("\r")
+      bo.type_text("\r")
+      expect becomes_true(10s, () => shows(ann, "Not saved") or shows(bo, "Not saved"))
+    })
+
+    // What was shown as done has been saved, with no need to quit.
+    (winner, moved) = if shows(bo, "Not saved") { (ann, "A-4 ..A-3") } else { (bo, "A-3 ..A-4") }
+    expect becomes_true(1s, () => shows(winner, "Moved"))
+    ann.signal(:kill)
+    bo.signal(:kill)
+    expect shape(file_format.decode(read_file("assets.json") else "")).contains(moved)
+  })
+}
