@@ -13,3 +13,14 @@
 5. Moving a container never changes what is inside it.
 6. An audit lists as missing just the room's tags that weren't scanned, and as unexpected just the scanned tags that aren't the room's.
 7. A change that the screen shows as done is saved, and never overwrites someone else's.
+
+## Other rules
+- Rooms have tags too. No two tags are the same, ignoring case and spaces at the ends. People's names are compared in the same way, but apart from tags.
+- A person is listed only while they have something. Checking out an item that's already out passes it on.
+- Checking in is a move that offers where the item came from first. Moving a checked-out item checks it in, and moving something into a checked-out container hands it to that person.
+- A new item goes in the selection, or beside it if that's an asset.
+- Rooms are listed before people, and carts before cases before assets, each by tag, with A9 before A10.
+- In a search, a whole tag is the first match. Enter takes the selected match, even if it's only a partial one.
+- An audit doesn't expect what's checked out. It ignores repeats and the room's own tag, goes by the inventory as it was when it began, changes nothing and isn't saved.
+- A change that can't be saved isn't made. If someone else has just saved, theirs is loaded and yours has to be made again. Otherwise their changes appear within two seconds, while no dialog or audit is open.
+- A file that breaks a rule or has an unknown field is refused and left alone. If the file disappears while the program runs, the next change writes all of it again.
