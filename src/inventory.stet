@@ -193,6 +193,8 @@ pub fn Inventory.place_of(self, id: EntryId) -> EntryId {
   spec var steps = @depth_bound.count
   while @links.owner_of(current) is some(outer) {
     invariant @has(current) and steps >= 0 and reaches_top(@links, current, steps)
+
+    // Going outward from here ends in the same place.
     invariant top_of(@links, current, steps) == @top(id)
     decreases steps
 
@@ -212,6 +214,8 @@ pub fn Inventory.is_within(self, id: EntryId, container: EntryId) -> Bool {
   spec var steps = @depth_bound.count
   while current != container {
     invariant steps >= 0 and reaches_top(@links, current, steps)
+
+    // The container has not been passed on the way here.
     invariant meets(@links, current, container, steps) == @lies_in(id, container)
     decreases steps
 
