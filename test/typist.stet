@@ -4,7 +4,7 @@ import settings
 import tasks
 import extra/tui
 
-// The build that scripts get checks idmap's whole table at each addition, so it loads slowly.
+// A draft build checks idmap's whole table at each addition, so it loads a large file slowly.
 const patience = 120s
 
 // `screen` is a terminal emulator, on which the program's output is played.
