@@ -18,6 +18,7 @@
 - Rooms have tags too. No two tags are the same, ignoring case and spaces at the ends. People's names are compared in the same way, but apart from tags.
 - A person is listed only while they have something. Checking out an item that's already out passes it on.
 - Checking in is a move that offers where the item came from first. Moving a checked-out item checks it in, and moving something into a checked-out container hands it to that person.
+- An item's origin is the room or container itself, wherever that is now and whatever it's called. If it's now inside the item, it's still offered, and that move is refused. If it has been deleted, it's forgotten.
 - A new item goes in the selection, or beside it if that's an asset.
 - Rooms are listed before people, and carts before cases before assets, each by tag, with A9 before A10.
 - In a search, a whole tag is the first match. Enter takes the selected match, even if it's only a partial one.

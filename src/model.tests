@@ -1,131 +1,227 @@
-// Types generated steps into the real view, and compares the file and the audits with a plain model
-// that's written from the spec.
+// Types generated steps into the real view, and compares the screen and the file with the plain
+// model after each one.
+import io
 import system { FakeDisk }
 import ./driver { Driver, escape, saved }
 import ./inventory { Inventory }
+import ./plain { Model, Number }
 import ./samples { id_of, school }
+import ./file_format
 
 with Fs, Disk, FileInfo, FileControl = FakeDisk.new()
 
-// These are the tags in `school`.
-table Item   | tag: Str {
-  cart       | "CT-1"
-  case       | "CS-1"
-  laptop     | "A-1"
-  charger    | "A-2"
-  microscope | "A-3"
-  projector  | "A-4"
-}
+// Which thing a step is about. The last two make it likely that a loan is disturbed.
+type Pick = nth(u8) | latest_loan | its_origin
 
-table Room | tag: Str {
-  lab      | "101"
-  library  | "102"
+table Person | name: Str {
+  ann        | "Ann"
+  ann_again  | " ANN "
+  bo         | "Bo"
+  like_a_tag | "A-1"
+  nobody     | " "
 }
-
-type Person = ann | bo
-type Location = room(Room) | item(Item) | person(Person)
 
 type Step =
-  | move_into(Item, Item)
-  | move_to_room(Item, Room)
-  | move_container(Item, Room)
-  | check_out(Item, Person)
-  | audit(Room, scanned: List<Item>)
+  | move(Pick, to: Pick)
+  | move_container(Pick, to: Pick)
+  | check_out(Pick, Person)
+  | check_in(Pick, to: Pick?)  // With no destination, it takes the one that's offered first.
+  | audit(Pick, scanned: List<Pick>)
   | restart
 
-type Model { locations: Map<Item, Location> }
+// The program and the model, side by side.
+type Trial { driver: Driver, model: Model, latest_loan: Number = 0 }
 
-fn Model.new() -> Model {
-  var locations = Map<Item, Location>()
-  locations[:cart] = :room(:lab)
-  locations[:case] = :item(:cart)
-  locations[:laptop] = :item(:case)
-  locations[:charger] = :item(:case)
-  locations[:microscope] = :room(:lab)
-  locations[:projector] = :room(:library)
-  Model { locations }
+// The screen is large enough that nothing is cut short.
+const screen_size = (120, 40)
+
+fn Trial.new() -> Trial {
+  var driver = Driver.new(school())
+  driver.session.resize(screen_size)
+  Trial { driver, model: Model.school() }
 }
 
-fn Model.location(self, item: Item) -> Location { @locations.get(item) else panic("it's lost") }
-
-fn Model.is_inside(self, item: Item, container: Item) -> Bool {
-  @location(item) is :item(outer) and (outer == container or @is_inside(outer, container))
-}
-
-fn Model.outermost(self, item: Item) -> Location {
-  if @location(item) is :item(outer) { @outermost(outer) } else { @location(item) }
-}
-
-fn tag_of(location: Location) -> Str {
-  match location {
-    :room(room) => room.tag
-    :item(item) => item.tag
-    :person(person) => person.name
+fn Trial.pick(self, pick: Pick) -> Number {
+  numbers = @model.things.keys()
+  match pick {
+    :nth(at) => numbers[at % numbers.size]
+    :latest_loan => if numbers.has(@latest_loan) { @latest_loan } else { numbers[numbers.size - 1] }
+    :its_origin => @model.at(@pick(:latest_loan)).origin else numbers[0]
   }
 }
 
-fn expect_agreement(inventory: Inventory, model: Model) {
-  for item in Item.all {
-    id = id_of(inventory, item.tag)
-    location = inventory.location_of(id) else panic("{item.tag} has no location")
-    expect inventory.at(location).tag == tag_of(model.location(item))
-    expect inventory.at(inventory.place_of(id)).tag == tag_of(model.outermost(item))
+fn Trial.tag(self, number: Number) -> Text { @model.at(number).tag }
+
+// Returns the lines inside the screen's frame, by the separators between them. Only an indent
+// keeps its spaces.
+fn sections(screen: Str) -> List<List<Text>> {
+  var sections: List<List<Text>> = [[]]
+  for line in screen.lines() {
+    if line.starts_with("│─") or line.starts_with("├") {
+      sections.push([])
+    } else if line.strip_prefix("│")?.strip_suffix("│") is some(row) and not row.is_blank() {
+      indent = row[..row.size - row.trim_start().size]
+      sections[sections.size - 1].push(indent + row.words().list().join(" "))
+    }
   }
 
-  // The tree lists each item once.
-  tags = samples.shape(inventory).replace(".", "").words().map(word => copy word)
-  for item in Item.all { expect tags.count(tag => tag == item.tag) == 1 }
+  sections
 }
 
-fn expect_audit(edit driver: Driver, model: Model, room: Room, scanned: [Item]) {
-  screen = driver.press("/{room.tag}\ra" + scanned.map(item => "{item.tag}\r").join(""))
+// Selects a thing, and checks where the screen says it is.
+fn Trial.select(edit self, pick: Pick) -> Number {
+  number = @pick(pick)
+  expect sections(@driver.press("/{@tag(number)}\r"))[1] == [@model.description(number)]
+  number
+}
+
+fn Trial.expect_notice(edit self, keys: Str, notice: Str) {
+  screen = @driver.press(keys)
+  expect screen.contains(notice)
+}
+
+// A refusal in a dialog leaves it open.
+fn Trial.expect_refusal(edit self, keys: Str, reason: Str) {
+  @expect_notice(keys, reason)
+  _ = @driver.press(escape)
+}
+
+// Selects an item and presses a key. Returns none if it's a room, which the key has to refuse.
+fn Trial.press_on_item(edit self, pick: Pick, key: Str) -> (Number, Text)? {
+  item = @select(pick)
+  screen = @driver.press(key)
+  if @model.at(item).kind != "room" { return (item, screen) }
+  expect screen.contains("{@tag(item)} is a room.")
+  none
+}
+
+// Ends the dialog that asks where an item goes.
+fn Trial.finish_move(edit self, item: Number, to: Pick?) {
+  destination = if to is some(pick) { @pick(pick) } else { @model.first_offer(item) }
+  keys = if to is none { "\r" } else { "{@tag(destination)}\r" }
+  if @model.move(item, destination) {
+    @expect_notice(keys, "Moved {@tag(item)}{@carried(item)} to {@model.at(destination).label()}.")
+  } else {
+    @expect_refusal(keys, "Can't move {@tag(item)} into {@tag(destination)}")
+  }
+}
+
+fn Trial.carried(self, item: Number) -> Text {
+  match @model.all_at(:inside(item)).size {
+    0 => ""
+    1 => " and the 1 item in it"
+    count => " and the {count} items in it"
+  }
+}
+
+fn Trial.move(edit self, pick: Pick, to: Pick) {
+  (item, _) = @press_on_item(pick, "m") else return
+  @finish_move(item, to)
+}
+
+fn Trial.move_container(edit self, pick: Pick, to: Pick) {
+  (item, screen) = @press_on_item(pick, "M") else return
+  if @model.at(item).location is :inside(container) and @model.at(container).kind != "room" {
+    @finish_move(container, to)
+  } else {
+    expect screen.contains("isn't in a container")
+  }
+}
+
+fn Trial.check_out(edit self, pick: Pick, name: Str) {
+  (item, _) = @press_on_item(pick, "o") else return
+  if name.is_blank() { return @expect_refusal("{name}\r", "name can't be blank") }
+  @model.check_out(item, name)
+  @latest_loan = item
+  person = @model.holder(item) else panic("it's just been checked out")
+  @expect_notice("{name}\r", "Checked out {@tag(item)}{@carried(item)} to {person}.")
+}
+
+fn Trial.check_in(edit self, pick: Pick, to: Pick?) {
+  (item, screen) = @press_on_item(pick, "i") else return
+  if @model.holder(item) is none {
+    expect screen.contains("isn't checked out")
+  } else if @model.at(item).location is :inside(_) {
+    expect screen.contains("is out inside a container")
+  } else {
+    @finish_move(item, to)
+  }
+}
+
+fn Trial.audit(edit self, pick: Pick, picks: [Pick]) {
+  room = @model.outermost(@select(pick))
+  if @model.holder(room) is not none { return @expect_notice("a", "Select a room") }
+
+  scanned = picks.map(each => @pick(each)).filter(number => number != room)
+  screen = @driver.press("a" + scanned.map(number => "{@tag(number)}\r").join(""))
   (_, some(lists)) = screen.cut_text("│Unexpected:") else panic("there's no report")
   (unexpected, some(missing)) = lists.cut_text("│Missing:") else panic("there's no report")
-  for item in Item.all {
-    belongs = model.outermost(item) == :room(room)
-    expect missing.contains("│{item.tag} ") == (belongs and not scanned.has(item))
-    expect unexpected.contains("│{item.tag} ") == (scanned.has(item) and not belongs)
+  for number, thing in @model.things {
+    belongs = @model.around(number).has(room)
+    expect missing.contains("│{thing.tag} ") == (belongs and not scanned.has(number))
+    expect unexpected.contains("│{thing.tag} ") == (scanned.has(number) and not belongs)
   }
 
-  _ = driver.press(escape)
-  if not scanned.is_empty() { _ = driver.press("y") }
+  _ = @driver.press(escape)
+  if not scanned.is_empty() { _ = @driver.press("y") }
 }
 
-fn take_step(edit driver: Driver, edit model: Model, step: Step) {
-  match step {
-    :move_into(item, destination) => {
-      is_refused = destination == item or model.is_inside(destination, item)
-      expect driver.press("/{item.tag}\rm{destination.tag}\r").contains("Can't move") == is_refused
-      if is_refused { _ = driver.press(escape) } else { model.locations[item] = :item(destination) }
-    }
-    :move_to_room(item, room) => {
-      _ = driver.press("/{item.tag}\rm{room.tag}\r")
-      model.locations[item] = :room(room)
-    }
-    :move_container(item, room) => {
-      screen = driver.press("/{item.tag}\rM")
-      if model.location(item) is :item(container) {
-        _ = driver.press("{room.tag}\r")
-        model.locations[container] = :room(room)
-      } else {
-        expect screen.contains("isn't in a container")
-      }
-    }
-    :check_out(item, person) => {
-      _ = driver.press("/{item.tag}\ro{person.name}\r")
-      model.locations[item] = :person(person)
-    }
-    :audit(room, scanned) => expect_audit(edit driver, model, room, scanned)
-    :restart => driver = Driver.open()
+fn Trial.restart(edit self) {
+  @driver = Driver.open()
+  @driver.session.resize(screen_size)
+}
+
+fn expect_same_places(inventory: Inventory, model: Model) {
+  for number, thing in model.things {
+    place = model.holder(number) else model.at(model.outermost(number)).tag
+    expect inventory.at(inventory.place_of(id_of(inventory, thing.tag))).tag == place
   }
+}
+
+fn Trial.take_step(edit self, step: Step) {
+  match step {
+    :move(pick, to) => @move(pick, to)
+    :move_container(pick, to) => @move_container(pick, to)
+    :check_out(pick, person) => @check_out(pick, person.name)
+    :check_in(pick, to) => @check_in(pick, to)
+    :audit(pick, scanned) => @audit(pick, scanned)
+    :restart => @restart()
+  }
+
+  expect sections(@driver.press(""))[0] == @model.tree()
+  expect io.read_text("assets.json") == @model.file()
+  expect file_format.encode(saved()) == @model.file()
+  expect_same_places(@driver.app.inventory.value, @model)
+  expect_same_places(saved(), @model)
 }
 
 test "the program agrees with the model" (steps: List<Step>) {
   set_time_limit(120s)
-  var driver = Driver.new(school()), model = Model.new()
-  for step in steps {
-    take_step(edit driver, edit model, step)
-    expect_agreement(driver.app.inventory.value, model)
-    expect_agreement(saved(), model)
-  }
+  var trial = Trial.new()
+  for step in steps { trial.take_step(step) }
+}
+
+// These are positions in `Model.school`.
+const library: Pick = :nth(1)
+const case: Pick = :nth(3)
+const laptop: Pick = :nth(4)
+
+// The case comes from the cart.
+table Disturbance    | steps: List<Step> {
+  nothing            | []
+  passed_on          | [:check_out(case, :bo)]
+  origin_moved       | [:move(:its_origin, library)]
+  origin_inside_item | [:move(:its_origin, case)]
+  origin_deep_inside | [:move(:its_origin, laptop)]
+  origin_checked_out | [:check_out(:its_origin, :bo)]
+  in_and_out_again   | [:check_in(case, library), :check_out(case, :ann_again)]
+  contents_passed_on | [:check_out(laptop, :bo)]
+}
+
+test "a check-in agrees with the model, whatever happened while the item was out" {
+  var trial = Trial.new()
+  trial.take_step(:check_out(case, :ann))
+  for step in each(Disturbance.all).steps { trial.take_step(step) }
+  if each(false, true) { trial.take_step(:restart) }
+  trial.take_step(:check_in(case, none))
 }
