@@ -2,9 +2,9 @@
 // model after each one.
 import io
 import system { FakeDisk }
-import ./driver { Driver, escape, saved }
+import ./driver { Driver, down, escape, left, right, saved }
 import ./inventory { Inventory }
-import ./plain { Model, Number }
+import ./plain { Location, Model, Number }
 import ./samples { id_of, school }
 import ./file_format
 
@@ -21,11 +21,40 @@ table Person | name: Str {
   nobody     | " "
 }
 
+// Some of these are in use at the start, and there are few, so they're often freed and used again.
+table Tag   | text: Str {
+  new       | "N-1"
+  new_again | " n-1 "
+  tenth     | "A-10"
+  laptop    | "a-1"
+  cart      | "CT-1"
+  library   | "102"
+  a_name    | "Ann"
+  blank     | " "
+}
+
+table Name | text: Str {
+  unnamed  | ""
+  spare    | " Spare "
+  a_tag    | "A-2"
+}
+
+// These are in the order that the form lists them.
+type ItemKind = asset | case | cart
+
+// What's typed into a form. A room's has no kind.
+data Answers { tag: Tag, name: Name = :unnamed, kind: ItemKind = :asset }
+
 type Step =
   | move(Pick, to: Pick)
   | move_container(Pick, to: Pick)
   | check_out(Pick, Person)
   | check_in(Pick, to: Pick?)  // With no destination, it takes the one that's offered first.
+  | add_room(Answers)
+  | add_item(Pick, Answers)
+  | add_to_borrower(Pick, Answers)
+  | relabel(Pick, Answers)
+  | delete(Pick)
   | audit(Pick, scanned: List<Pick>)
   | restart
 
@@ -148,6 +177,62 @@ fn Trial.check_in(edit self, pick: Pick, to: Pick?) {
   }
 }
 
+// Returns the keys that replace what a form holds, and submit it. `shown` is the kind that it
+// starts with.
+fn Answers.keys(self, shown: Str) -> Text {
+  clear_field = "\x15"
+  text = "{clear_field}{@tag.text}\r{clear_field}{@name.text}\r"
+  from = ItemKind.from_name(shown) else return text
+  ahead = Int(@kind) - Int(from)
+  text + (if ahead < 0 { left.repeat(-ahead) } else { right.repeat(ahead) }) + "\r"
+}
+
+fn Trial.add(edit self, location: Location, answers: Answers) {
+  is_room = location is :nowhere
+  keys = if is_room { "r" + answers.keys("room") } else { "n" + answers.keys("asset") }
+  if @model.problem_with(answers.tag.text, none) is some(reason) {
+    return @expect_refusal(keys, reason)
+  }
+
+  kind = if is_room { "room" } else { answers.kind.name }
+  number = @model.add(kind, answers.tag.text, answers.name.text, location)
+  @expect_notice(keys, "Added {@model.at(number).label()}.")
+}
+
+fn Trial.add_item(edit self, pick: Pick, answers: Answers) {
+  number = @select(pick)
+  selected = @model.at(number)
+  @add(if selected.kind == "asset" { selected.location } else { :inside(number) }, answers)
+}
+
+// A person has no tag to find them by, so this goes down from the top of the tree.
+fn Trial.add_to_borrower(edit self, pick: Pick, answers: Answers) {
+  name = @model.holder(@pick(pick)) else return
+  row = @model.tree().find_where(text => text.starts_with("▾ {name} ") and text.ends_with("person"))
+  _ = @driver.press("\x1b[H" + down.repeat(row else panic("{name} isn't listed")))
+  @add(:with_person(name), answers)
+}
+
+fn Trial.relabel(edit self, pick: Pick, answers: Answers) {
+  number = @select(pick)
+  shown = @model.at(number).kind
+  keys = "e" + answers.keys(shown)
+  if @model.problem_with(answers.tag.text, number) is some(reason) {
+    return @expect_refusal(keys, reason)
+  }
+
+  kind = if shown == "room" { "room" } else { answers.kind.name }
+  @model.relabel(number, kind, answers.tag.text, answers.name.text)
+  @expect_notice(keys, "Changed {@model.at(number).label()}.")
+}
+
+fn Trial.delete(edit self, pick: Pick) {
+  number = @select(pick)
+  if not @model.all_at(:inside(number)).is_empty() { return @expect_notice("d", "it isn't empty") }
+  @expect_notice("dy", "Deleted {@model.at(number).label()}.")
+  @model.remove(number)
+}
+
 fn Trial.audit(edit self, pick: Pick, picks: [Pick]) {
   room = @model.outermost(@select(pick))
   if @model.holder(room) is not none { return @expect_notice("a", "Select a room") }
@@ -178,17 +263,26 @@ fn expect_same_places(inventory: Inventory, model: Model) {
   }
 }
 
+const no_rooms: Text = "There are no rooms yet. Press r to add one."
+
 fn Trial.take_step(edit self, step: Step) {
   match step {
+    :add_room(answers) => @add(:nowhere, answers)
+    :restart => @restart()
+    _ if @model.things.is_empty() => {}  // The other steps need something to pick.
     :move(pick, to) => @move(pick, to)
     :move_container(pick, to) => @move_container(pick, to)
     :check_out(pick, person) => @check_out(pick, person.name)
     :check_in(pick, to) => @check_in(pick, to)
+    :add_item(pick, answers) => @add_item(pick, answers)
+    :add_to_borrower(pick, answers) => @add_to_borrower(pick, answers)
+    :relabel(pick, answers) => @relabel(pick, answers)
+    :delete(pick) => @delete(pick)
     :audit(pick, scanned) => @audit(pick, scanned)
-    :restart => @restart()
   }
 
-  expect sections(@driver.press(""))[0] == @model.tree()
+  rows = if @model.things.is_empty() { [no_rooms] } else { @model.tree() }
+  expect sections(@driver.press(""))[0] == rows
   expect io.read_text("assets.json") == @model.file()
   expect file_format.encode(saved()) == @model.file()
   expect_same_places(@driver.app.inventory.value, @model)
@@ -202,26 +296,51 @@ test "the program agrees with the model" (steps: List<Step>) {
 }
 
 // These are positions in `Model.school`.
+const lab: Pick = :nth(0)
 const library: Pick = :nth(1)
 const case: Pick = :nth(3)
 const laptop: Pick = :nth(4)
 
+const add_another_cart: Step = :add_item(library, Answers { tag: :cart, kind: :cart })
+
 // The case comes from the cart.
-table Disturbance    | steps: List<Step> {
-  nothing            | []
-  passed_on          | [:check_out(case, :bo)]
-  origin_moved       | [:move(:its_origin, library)]
-  origin_inside_item | [:move(:its_origin, case)]
-  origin_deep_inside | [:move(:its_origin, laptop)]
-  origin_checked_out | [:check_out(:its_origin, :bo)]
-  in_and_out_again   | [:check_in(case, library), :check_out(case, :ann_again)]
-  contents_passed_on | [:check_out(laptop, :bo)]
+table Disturbance        | steps: List<Step> {
+  nothing                | []
+  passed_on              | [:check_out(case, :bo)]
+  origin_moved           | [:move(:its_origin, library)]
+  origin_inside_item     | [:move(:its_origin, case)]
+  origin_deep_inside     | [:move(:its_origin, laptop)]
+  origin_checked_out     | [:check_out(:its_origin, :bo)]
+  origin_renamed         | [:relabel(:its_origin, Answers { tag: :new })]
+  origin_deleted         | [:delete(:its_origin)]
+  renamed_and_tag_reused | [:relabel(:its_origin, Answers { tag: :new }), add_another_cart]
+  deleted_and_tag_reused | [:delete(:its_origin), add_another_cart]
+  item_renamed           | [:relabel(case, Answers { tag: :a_name, kind: :cart })]
+  in_and_out_again       | [:check_in(case, library), :check_out(case, :ann_again)]
+  contents_passed_on     | [:check_out(laptop, :bo)]
 }
 
 test "a check-in agrees with the model, whatever happened while the item was out" {
   var trial = Trial.new()
+  case_number = trial.pick(case)
   trial.take_step(:check_out(case, :ann))
   for step in each(Disturbance.all).steps { trial.take_step(step) }
   if each(false, true) { trial.take_step(:restart) }
-  trial.take_step(:check_in(case, none))
+  trial.latest_loan = case_number
+  trial.take_step(:check_in(:latest_loan, none))
+}
+
+test "an inventory that's emptied and filled again agrees with the model" {
+  var trial = Trial.new()
+  trial.take_step(:check_out(laptop, :ann))
+  for _ in 0..8 {
+    trial.take_step(:delete(:nth(u8(trial.model.things.size - 1))))
+  }
+
+  expect trial.model.things.is_empty()
+  trial.take_step(:add_room(Answers { tag: :laptop }))
+  trial.take_step(:add_item(lab, Answers { tag: :library }))
+  trial.take_step(:check_out(:nth(1), :ann_again))
+  trial.take_step(:add_to_borrower(:latest_loan, Answers { tag: :a_name }))
+  trial.take_step(:check_in(:nth(2), none))
 }

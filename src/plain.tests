@@ -81,6 +81,23 @@ pub fn Model.add(edit self, kind: Str, tag: Str, name: Str, location: Location) 
   @next_number - 1
 }
 
+// Says why a tag can't be given to this thing, or to a new one.
+pub fn Model.problem_with(self, tag: Str, number: Number?) -> Text? {
+  if tag.is_blank() { return "a tag can't be blank" }
+  if @find(tag) is some(owner) and owner != number { "is already in use" } else { none }
+}
+
+pub fn Model.relabel(edit self, number: Number, kind: Str, tag: Str, name: Str) {
+  @things[number] = Thing { ..@at(number), kind, tag: tag.trim(), name: name.trim() }
+}
+
+pub fn Model.remove(edit self, removed: Number) {
+  @things.retain((number, _) => number != removed)
+  for number in @things.keys() {
+    if @at(number).origin == removed { @things[number] = Thing { ..@at(number), origin: none } }
+  }
+}
+
 // Returns false if the move is refused.
 pub fn Model.move(edit self, item: Number, destination: Number) -> Bool {
   if destination == item or @around(destination).has(item) { return false }
