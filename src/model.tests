@@ -45,6 +45,21 @@ type ItemKind = asset | case | cart
 // What's typed into a form. A room's has no kind.
 data Answers { tag: Tag, name: Name = :unnamed, kind: ItemKind = :asset }
 
+type Spelling = exact | lower_case | padded
+
+// A `Tag` may be unknown or blank, or be a person's name.
+type Scan = known(Pick, Spelling) | this_room(Spelling) | other(Tag)
+
+type TagEnd = enter | tab
+
+table LineEnd | text: Str {
+  lf          | "\n"
+  cr          | "\r"
+  cr_lf       | "\r\n"
+}
+
+type AuditStep = scan(Scan, TagEnd) | paste(List<Scan>, LineEnd) | undo
+
 type Step =
   | move(Pick, to: Pick)
   | move_container(Pick, to: Pick)
@@ -55,7 +70,7 @@ type Step =
   | add_to_borrower(Pick, Answers)
   | relabel(Pick, Answers)
   | delete(Pick)
-  | audit(Pick, scanned: List<Pick>)
+  | audit(Pick, List<AuditStep>)
   | restart
 
 // The program and the model, side by side.
@@ -233,22 +248,63 @@ fn Trial.delete(edit self, pick: Pick) {
   @model.remove(number)
 }
 
-fn Trial.audit(edit self, pick: Pick, picks: [Pick]) {
+fn Trial.text_of(self, scan: Scan, room: Number) -> Text {
+  match scan {
+    :known(pick, spelling) => spelling.of(@tag(@pick(pick)))
+    :this_room(spelling) => spelling.of(@tag(room))
+    :other(tag) => tag.text
+  }
+}
+
+fn Spelling.of(self, tag: Str) -> Text {
+  match self {
+    :exact => tag
+    :lower_case => tag.lower_ascii()
+    :padded => "  {tag} "
+  }
+}
+
+// Returns the keys for a step of an audit, and updates the scans that count.
+fn Trial.audit_keys(self, room: Number, edit scans: List<Text>, step: AuditStep) -> Text {
+  match step {
+    :scan(scan, end) => {
+      tag = @text_of(scan, room)
+      scans = @model.with_scan(room, scans, tag)
+      if end is :enter { "{tag}\r" } else { "{tag}\t" }
+    }
+    :paste(pasted, line_end) => {
+      tags = pasted.map(scan => @text_of(scan, room))
+      for tag in tags { scans = @model.with_scan(room, scans, tag) }
+
+      // A single line is only typed, so it needs Enter.
+      "\x1b[200~{tags.join(line_end.text)}\x1b[201~{if tags.size == 1 { "\r" } else { "" }}"
+    }
+    :undo => {
+      _ = scans.pop()
+      "\x18"
+    }
+  }
+}
+
+fn Trial.expect_report(edit self, keys: Str, room: Number, scans: [Text]) {
+  screen = @driver.press(keys)
+  expect screen.contains("Audit of {@model.at(room).label()}")
+  expect sections(screen)[1] + sections(screen)[2] == @model.report(room, scans)
+}
+
+fn Trial.audit(edit self, pick: Pick, steps: [AuditStep]) {
   room = @model.outermost(@select(pick))
   if @model.holder(room) is not none { return @expect_notice("a", "Select a room") }
 
-  scanned = picks.map(each => @pick(each)).filter(number => number != room)
-  screen = @driver.press("a" + scanned.map(number => "{@tag(number)}\r").join(""))
-  (_, some(lists)) = screen.cut_text("│Unexpected:") else panic("there's no report")
-  (unexpected, some(missing)) = lists.cut_text("│Missing:") else panic("there's no report")
-  for number, thing in @model.things {
-    belongs = @model.around(number).has(room)
-    expect missing.contains("│{thing.tag} ") == (belongs and not scanned.has(number))
-    expect unexpected.contains("│{thing.tag} ") == (scanned.has(number) and not belongs)
+  var scans = List<Text>()
+  @expect_report("a", room, scans)
+  for step in steps {
+    keys = @audit_keys(room, edit scans, step)
+    @expect_report(keys, room, scans)
   }
 
-  _ = @driver.press(escape)
-  if not scanned.is_empty() { _ = @driver.press("y") }
+  expect @driver.press(escape).contains("End the audit?") == not scans.is_empty()
+  if not scans.is_empty() { _ = @driver.press("y") }
 }
 
 fn Trial.restart(edit self) {
@@ -278,7 +334,7 @@ fn Trial.take_step(edit self, step: Step) {
     :add_to_borrower(pick, answers) => @add_to_borrower(pick, answers)
     :relabel(pick, answers) => @relabel(pick, answers)
     :delete(pick) => @delete(pick)
-    :audit(pick, scanned) => @audit(pick, scanned)
+    :audit(pick, steps) => @audit(pick, steps)
   }
 
   rows = if @model.things.is_empty() { [no_rooms] } else { @model.tree() }
@@ -343,4 +399,11 @@ test "an inventory that's emptied and filled again agrees with the model" {
   trial.take_step(:check_out(:nth(1), :ann_again))
   trial.take_step(:add_to_borrower(:latest_loan, Answers { tag: :a_name }))
   trial.take_step(:check_in(:nth(2), none))
+}
+
+test "a long audit agrees with the model" (room: Pick, steps: List<AuditStep>) {
+  set_time_limit(120s)
+  var trial = Trial.new()
+  trial.take_step(:check_out(laptop, :ann))
+  trial.take_step(:audit(room, steps))
 }

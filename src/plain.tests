@@ -162,6 +162,35 @@ pub fn Model.description(self, number: Number) -> Text {
   "{thing.tag} is {@whereabouts(number)}{from}"
 }
 
+// Returns the scans that count, after one more in this room.
+pub fn Model.with_scan(self, room: Number, scans: [Text], tag: Str) -> List<Text> {
+  is_repeat = scans.any(earlier => is_same(earlier, tag))
+  if tag.is_blank() or is_repeat or is_same(tag, @at(room).tag) { scans } else { scans + [tag] }
+}
+
+// Returns the line that sums up an audit, and then the rows of its two lists.
+pub fn Model.report(self, room: Number, scans: [Text]) -> List<Text> {
+  expected = @all_at(:inside(room))
+  missing = expected
+    .filter(number => not scans.any(tag => is_same(tag, @at(number).tag)))
+    .map(number => @located(number))
+  unexpected = scans
+    .filter(tag => not expected.any(number => is_same(tag, @at(number).tag)))
+    .map(tag => @find(tag).map(number => @located(number)) else "{tag.trim()} not in the inventory")
+  found = "Found {expected.size - missing.size} of {expected.size}"
+  ["{found} · {missing.size} missing · {unexpected.size} unexpected"]
+    + headed("Unexpected", unexpected)
+    + headed("Missing", missing)
+}
+
+fn Model.located(self, number: Number) -> Text {
+  "{@at(number).label()} {@whereabouts(number)}".trim()
+}
+
+fn headed(title: Str, rows: [Text]) -> List<Text> {
+  if rows.is_empty() { ["{title}: none"] } else { ["{title}:"] + rows }
+}
+
 // Returns what the file should hold.
 pub fn Model.file(self) -> Text {
   lines = @in_tree_order().map(number => {
