@@ -53,9 +53,53 @@ pub type Inventory {
   claim every id: EntryId {
     if @entries.get(id) is some(entry) { (@links.owner_of(id) is none) == entry.kind.is_place }
   }
+  // **Tags.** An entry is filed under its own tag, and under no other.
+  claim every id: EntryId {
+    if @entries.get(id) is some(entry) { @entries.find(filed_under(entry)) == id }
+  }
+  claim every lookup: Lookup {
+    if @entries.find(lookup) is some(id) { filed_under(@entries.at(id)) == lookup }
+  }
   // **No loops.** Going outward from anything comes to an end.
   claim @depth_bound.count >= 0
   claim every id: EntryId { reaches_top(@links, id, @depth_bound.count) }
+
+spec fn filed_under(entry: Entry) -> Lookup {
+  if entry.kind is :person { :person(tag_key(entry.tag)) } else { :tag(tag_key(entry.tag)) }
+}
+
+// True if `id` is a room or an item, and this is its tag.
+pub spec fn Inventory.is_tagged(self, id: EntryId, tag: Str) -> Bool {
+  @entries.get(id) is some(entry)
+    and entry.kind is not :person
+    and tag_key(entry.tag) == tag_key(tag)
+}
+
+// True if `id` is a person, and this is their name.
+pub spec fn Inventory.is_named(self, id: EntryId, name: Str) -> Bool {
+  @entries.get(id) is some(entry) and entry.kind is :person and tag_key(entry.tag) == tag_key(name)
+}
+
+// Returns the entry that already has this one's tag, or this person's name.
+spec fn Inventory.namesake(self, entry: Entry) -> EntryId? {
+  if entry.kind is :person { @find_person(entry.tag) } else { @find(entry.tag) }
+}
+
+// True if `id` is this entry, without the spaces at the ends of its tag and name.
+spec fn Inventory.stores(self, id: EntryId, entry: Entry) -> Bool {
+  @entries.get(id) is some(stored)
+    and stored.kind == entry.kind
+    and stored.tag == unicode.trim(entry.tag)
+    and stored.name == unicode.trim(entry.name)
+}
+
+// True if every entry but `id` is still there, with the same kind, tag and name, and no other is
+// new.
+spec fn Inventory.keeps_others(self, before: Inventory, id: EntryId) -> Bool {
+  every other: EntryId {
+    other == id or identical(@entries.get(other), before.entries.get(other))
+  }
+}
 
 // True if going outward from `id` ends after at most this many links.
 spec fn reaches_top(links: Links, id: EntryId, steps: Int) -> Bool {
@@ -136,9 +180,18 @@ pub fn Inventory.at(self, id: EntryId) -> read Entry {
   @entries.at(id)
 }
 
-pub fn Inventory.find(self, tag: Str) -> EntryId? { @entries.find(:tag(tag_key(tag))) }
+pub fn Inventory.find(self, tag: Str) -> EntryId? {
+  // A tag finds the entry that has it, and nothing else. So no two entries have the same one.
+  claim every id: EntryId { (result == id) == @is_tagged(id, tag) }
 
-pub fn Inventory.find_person(self, name: Str) -> EntryId? { @entries.find(:person(tag_key(name))) }
+  @entries.find(:tag(tag_key(tag)))
+}
+
+pub fn Inventory.find_person(self, name: Str) -> EntryId? {
+  claim every id: EntryId { (result == id) == @is_named(id, name) }
+
+  @entries.find(:person(tag_key(name)))
+}
 
 // Returns what an item is directly in, or none for a place.
 pub fn Inventory.location_of(self, id: EntryId) -> EntryId? { @links.owner_of(id) }
@@ -231,7 +284,19 @@ pub fn Inventory.add(edit self, entry: Entry, location: EntryId?) -> EntryId {
   require entry.kind.is_place == (location is none)
   require if location is some(outer) { @has(outer) }
 
+  // It's refused exactly when the tag is blank or in use.
+  claim fails == (tag_key(entry.tag).is_empty() or (old self).namesake(entry) is not none)
+  claim if fails { identical(self, old self) }
+
   claim if succeeds { @has(result) and @location_of(result) == location }
+  claim if succeeds { not (old self).has(result) and @stores(result, entry) }
+  claim if succeeds { @namesake(entry) == result }
+
+  // Nothing else changes.
+  claim if succeeds {
+    @keeps_others(old self, result) and identical(@origins, old @origins)
+  }
+
   claim every id: EntryId {
     if (old self).has(id) { @has(id) and @location_of(id) == (old self).location_of(id) }
   }
@@ -308,6 +373,15 @@ pub fn Inventory.check_out(edit self, item: EntryId, name: Str) -> EntryId {
 pub fn Inventory.relabel(edit self, id: EntryId, entry: Entry) {
   require @has(id) and entry.kind.is_place == @entries.at(id).kind.is_place
 
+  // It's refused exactly when the tag is blank, or is another entry's.
+  claim fails
+    == (tag_key(entry.tag).is_empty()
+      or ((old self).namesake(entry) is some(owner) and owner != id))
+  claim if fails { identical(self, old self) }
+  claim if succeeds { @stores(id, entry) and @namesake(entry) == id }
+
+  // Nothing else changes.
+  claim @keeps_others(old self, id) and identical(@origins, old @origins)
   claim identical(@links, old @links)
   claim every other: EntryId { @has(other) == (old self).has(other) }
 
@@ -324,6 +398,8 @@ pub fn Inventory.remove(edit self, id: EntryId) {
     @has(other) == ((old self).has(other) and (fails or other != id))
   }
 
+  claim if fails { identical(self, old self) }
+  claim @keeps_others(old self, id) and identical(@origins, old @origins)
   claim same_except(old @links, @links, id)
 
   if not @links.members_of(id).is_empty() { fail Refusal.not_empty }

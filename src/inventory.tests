@@ -20,6 +20,20 @@ test "a tag can't be blank or used twice" {
   expect shape(inventory) == school_shape
 }
 
+// The claims about tags and names take `tag_key` at its word, so these two tests check it.
+test "a tag is blank only if it's all spaces" (tag: Text) {
+  expect tag_key(tag).is_empty() == tag.chars.all(char => char.is_space())
+}
+
+test "two tags are the same only if they differ in case or in spaces at the ends" {
+  tags = ["A-1", "A-01", "A-10", "A1", "A 1", "A  1", "A_1", "É-1", "E-1", "甲", "乙"]
+  for tag in tags {
+    for other in tags {
+      expect (tag_key(tag) == tag_key("\t{unicode.lower(other)}\u{a0}")) == (tag == other)
+    }
+  }
+}
+
 fn Inventory.move_tag(edit self, item: Str, destination: Str) {
   @move(id_of(self, item), id_of(self, destination))
 }
