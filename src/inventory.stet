@@ -53,9 +53,11 @@ pub type Inventory {
   claim every id: EntryId {
     if @entries.get(id) is some(entry) { (@links.owner_of(id) is none) == entry.kind.is_place }
   }
-  // **Tags.** An entry is filed under its own tag, and under no other.
+  // **Tags.** An entry is filed under its own tag, which isn't blank, and under no other.
   claim every id: EntryId {
-    if @entries.get(id) is some(entry) { @entries.find(filed_under(entry)) == id }
+    if @entries.get(id) is some(entry) {
+      @entries.find(filed_under(entry)) == id and not tag_key(entry.tag).is_empty()
+    }
   }
   claim every lookup: Lookup {
     if @entries.find(lookup) is some(id) { filed_under(@entries.at(id)) == lookup }
@@ -326,6 +328,7 @@ pub fn Inventory.move(edit self, item: EntryId, destination: EntryId) {
   // The item is now in the destination. Everything else is directly in what it was in before.
   claim if succeeds { @links.owner_of(item) == destination }
   claim same_except(old @links, @links, item) and identical(@entries, old @entries)
+  claim identical(@origins, old @origins)
 
   // **Contents.** The same things are inside the item.
   claim every id: EntryId { @lies_in(id, item) == (old self).lies_in(id, item) }
@@ -351,6 +354,19 @@ pub fn Inventory.move(edit self, item: EntryId, destination: EntryId) {
 
 // Returns the person who has this name, and adds them if they're new.
 pub fn Inventory.person_named(edit self, name: Str) -> EntryId {
+  claim fails == tag_key(name).is_empty()
+  claim if fails { identical(self, old self) }
+  claim if succeeds { @is_named(result, name) and @keeps_others(old self, result) }
+
+  // Nothing else is turned into this person, and someone who has something is left as they are.
+  claim if succeeds and (old self).has(result) { (old self).is_named(result, name) }
+  claim if (old self).find_person(name) is some(known)
+      and not (old self).contents_of(known).is_empty() {
+    identical(self, old self)
+  }
+
+  claim identical(self, Inventory { ..old self, entries: @entries })
+
   entry = Entry { kind: :person, tag: name }
   person = @find_person(name) else return @add(entry, none)
 
@@ -362,6 +378,36 @@ pub fn Inventory.person_named(edit self, name: Str) -> EntryId {
 // Hands an item to a person, along with all that's in it. To check it in, move it.
 pub fn Inventory.check_out(edit self, item: EntryId, name: Str) -> EntryId {
   require @has(item) and not @entries.at(item).kind.is_place
+
+  // It's accepted for any name that isn't blank.
+  claim fails == tag_key(name).is_empty()
+  claim if fails { identical(self, old self) }
+
+  // The item is now with the person of that name. Everything else is directly in what it was in.
+  claim if succeeds { @is_named(result, name) and @location_of(item) == result }
+  claim same_except(old @links, @links, item)
+
+  // No entry is lost or changed, except that the person may be new or respelled.
+  claim if succeeds { @keeps_others(old self, result) }
+  claim if succeeds and (old self).has(result) { (old self).is_named(result, name) }
+
+  // The same things are inside the item. They're now with the person, and the rest stay put.
+  claim every id: EntryId { @lies_in(id, item) == (old self).lies_in(id, item) }
+  claim if succeeds {
+    every id: EntryId {
+      @top(id) == if (old self).lies_in(id, item) { result } else { (old self).top(id) }
+    }
+  }
+
+  // It remembers where the item came from, unless it's only being passed on.
+  claim if succeeds and (old self).borrower_of(item) is none {
+    @origin_of(item) == (old self).location_of(item)
+  }
+
+  claim every id: EntryId {
+    (id == item and (old self).borrower_of(item) is none)
+      or @origins.get(id) == (old @origins).get(id)
+  }
 
   person = @person_named(name)
   if @borrower_of(item) is none and @location_of(item) is some(origin) { @set_origin(item, origin) }
