@@ -136,11 +136,12 @@ spec fn same_except(before: Links, after: Links, item: EntryId) -> Bool {
 }
 
 // True if `id` is `container` itself, or lies anywhere inside it.
-spec fn Inventory.lies_in(self, id: EntryId, container: EntryId) -> Bool {
+pub spec fn Inventory.lies_in(self, id: EntryId, container: EntryId) -> Bool {
   meets(@links, id, container, @depth_bound.count)
 }
 
-spec fn Inventory.top(self, id: EntryId) -> EntryId { top_of(@links, id, @depth_bound.count) }
+// The room or the person that `id` is in, at whatever depth.
+pub spec fn Inventory.top(self, id: EntryId) -> EntryId { top_of(@links, id, @depth_bound.count) }
 
 // No container is ever inside itself.
 pub proof fn nothing_is_inside_itself(inventory: Inventory, id: EntryId) {
@@ -154,6 +155,14 @@ pub proof fn shares_its_containers_room(inventory: Inventory, id: EntryId, conta
   claim if inventory.lies_in(id, container) { inventory.top(id) == inventory.top(container) }
 
   shares_top(inventory.links, id, container, inventory.depth_bound.count)
+}
+
+// To be in a room is to lie somewhere inside it.
+pub proof fn top_is_outermost(inventory: Inventory, id: EntryId, place: EntryId) {
+  claim (inventory.top(id) == place)
+    == (inventory.lies_in(id, place) and inventory.location_of(place) is none)
+
+  stops_at_the_top(inventory.links, id, place, inventory.depth_bound.count)
 }
 
 pub fn Inventory.new() -> Inventory { Inventory {} }
@@ -227,10 +236,25 @@ pub fn Inventory.set_origin(edit self, item: EntryId, origin: EntryId) { @origin
 
 // Returns all that `id` is inside, starting with its place.
 pub fn Inventory.surroundings(self, id: EntryId) -> List<EntryId> {
+  // It starts with the place that `place_of` gives, and goes inward one container at a time.
+  claim (result.first() else id) == @top(id)
+  claim every at in 1..result.size { @location_of(result[at]) == result[at - 1] }
+  claim result.last() == @location_of(id)
+  claim terminates
+
   var outward = List<EntryId>(), current = id
+  spec var steps = @depth_bound.count
   while @location_of(current) is some(outer) {
+    invariant steps >= 0 and reaches_top(@links, current, steps)
+    invariant top_of(@links, current, steps) == @top(id)
+    invariant current == (outward.last() else id)
+    invariant outward.is_empty() or @location_of(id) == outward[0]
+    invariant every at in 1..outward.size { @location_of(outward[at - 1]) == outward[at] }
+    decreases steps
+
     outward.push(outer)
     current = outer
+    spec steps -= 1
   }
 
   outward.reversed()

@@ -42,6 +42,13 @@ pub fn preposition(location: Entry) -> Str {
 // Says where an item is, as in "in 101 Science lab › CT-1 › CS-1". A long way in is shortened in
 // the middle. It's empty for a place.
 pub fn whereabouts(inventory: Inventory, id: EntryId) -> Text {
+  // It names the room that the item is in, or the person who has it.
+  claim if inventory.location_of(id) is not none {
+    place = inventory.at(inventory.top(id))
+    start = "{if place.kind is :person { "with" } else { "in" }} {place.label()}"
+    result == start or result.starts_with("{start} › ")
+  }
+
   containers_shown = 3
   outer = inventory.surroundings(id)
   place = outer.first() else return ""

@@ -60,6 +60,16 @@ proof fn shares_top(links: Links, id: EntryId, container: EntryId, steps: Int) {
   }
 }
 
+proof fn stops_at_the_top(links: Links, id: EntryId, place: EntryId, steps: Int) {
+  require reaches_top(links, id, steps)
+  decreases max(steps, 0)
+
+  claim (top_of(links, id, steps) == place)
+    == (meets(links, id, place, steps) and links.owner_of(place) is none)
+
+  if links.owner_of(id) is some(outer) { stops_at_the_top(links, outer, place, steps - 1) }
+}
+
 // Something that was inside itself would be nearer to the top than it is.
 proof fn has_no_loop(links: Links, id: EntryId, steps: Int, more: Int) {
   require reaches_top(links, id, steps) and steps <= more
