@@ -128,6 +128,16 @@ spec fn top_of(links: Links, id: EntryId, steps: Int) -> EntryId {
   if steps > 0 { top_of(links, outer, steps - 1) } else { id }
 }
 
+// How many links it takes to get from `id` to the top, if that's at most this many.
+spec fn depth_of(links: Links, id: EntryId, steps: Int) -> Int {
+  decreases max(steps, 0)
+
+  claim result >= 0
+
+  outer = links.owner_of(id) else return 0
+  if steps > 0 { 1 + depth_of(links, outer, steps - 1) } else { 0 }
+}
+
 // True if no link but the item's own differs.
 spec fn same_except(before: Links, after: Links, item: EntryId) -> Bool {
   every other: EntryId {
@@ -142,6 +152,9 @@ pub spec fn Inventory.lies_in(self, id: EntryId, container: EntryId) -> Bool {
 
 // The room or the person that `id` is in, at whatever depth.
 pub spec fn Inventory.top(self, id: EntryId) -> EntryId { top_of(@links, id, @depth_bound.count) }
+
+// How many things `id` is inside.
+pub spec fn Inventory.depth(self, id: EntryId) -> Int { depth_of(@links, id, @depth_bound.count) }
 
 // No container is ever inside itself.
 pub proof fn nothing_is_inside_itself(inventory: Inventory, id: EntryId) {
@@ -163,6 +176,30 @@ pub proof fn top_is_outermost(inventory: Inventory, id: EntryId, place: EntryId)
     == (inventory.lies_in(id, place) and inventory.location_of(place) is none)
 
   stops_at_the_top(inventory.links, id, place, inventory.depth_bound.count)
+}
+
+// Lets other modules prove things by going outward one link at a time.
+pub proof fn one_link_out(inventory: Inventory, id: EntryId, container: EntryId) {
+  claim if inventory.location_of(id) is some(outer) {
+    inventory.depth(id) == inventory.depth(outer) + 1
+      and inventory.top(id) == inventory.top(outer)
+      and inventory.lies_in(id, container)
+        == (id == container or inventory.lies_in(outer, container))
+  } else {
+    inventory.depth(id) == 0
+      and inventory.top(id) == id
+      and inventory.lies_in(id, container) == (id == container)
+  }
+
+  if inventory.links.owner_of(id) is some(outer) {
+    spare_steps(
+      inventory.links,
+      outer,
+      container,
+      inventory.depth_bound.count - 1,
+      inventory.depth_bound.count,
+    )
+  }
 }
 
 pub fn Inventory.new() -> Inventory { Inventory {} }
@@ -208,7 +245,11 @@ pub fn Inventory.find_person(self, name: Str) -> EntryId? {
 pub fn Inventory.location_of(self, id: EntryId) -> EntryId? { @links.owner_of(id) }
 
 // Returns what's directly in `id`, in no particular order.
-pub fn Inventory.contents_of(self, id: EntryId) -> [EntryId] { @links.members_of(id) }
+pub fn Inventory.contents_of(self, id: EntryId) -> [EntryId] {
+  claim every item: EntryId { result.count_of(item) == Int(@location_of(item) == id) }
+
+  @links.members_of(id)
+}
 
 // Returns the rooms, and the people who have something.
 pub fn Inventory.places(self) -> List<EntryId> {

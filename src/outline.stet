@@ -1,22 +1,55 @@
 // Flattens the tree into the rows that the screen lists.
-import ./inventory { EntryId, Inventory, tag_key }
+import ./inventory { EntryId, Inventory, nothing_is_inside_itself, one_link_out, tag_key }
+
+part proofs/listing
 
 pub data Row { id: EntryId, depth: Size }
+
+pub spec fn times_listed(rows: [Row], id: EntryId) -> Int { rows.count(row => row.id == id) }
+
+// How often `rows` list what `id` is directly in, unless that's folded.
+spec fn times_opened(inventory: Inventory, folded: Set<EntryId>, rows: [Row], id: EntryId) -> Int {
+  outer = inventory.location_of(id) else return 0
+  if folded.has(outer) { 0 } else { times_listed(rows, outer) }
+}
 
 // Returns each of `tops`, followed by everything that's in it, unless it's folded. This doesn't
 // recurse, since nothing limits how deeply items are nested.
 pub fn rows_from(inventory: Inventory, tops: [EntryId], folded: Set<EntryId>) -> List<Row> {
+  // Something is listed if it's one of `tops`, or is in something that's listed and isn't folded.
+  claim every id: EntryId {
+    times_listed(result, id) == tops.count_of(id) + times_opened(inventory, folded, result, id)
+  }
+
   var rows = List<Row>(), pending = List<Row>()
-  for _, id in reverse in_order(inventory, tops) { pending.push(Row { id, depth: 0 }) }
+  push_reversed(edit pending, in_order(inventory, tops), 0)
   while pending.pop() is some(row) {
+    invariant every id: EntryId {
+      times_listed(rows, id) + times_listed(pending, id)
+        == tops.count_of(id) + times_opened(inventory, folded, rows, id)
+    }
+
     rows.push(row)
     if folded.has(row.id) { continue }
-    for _, id in reverse in_order(inventory, inventory.contents_of(row.id)) {
-      pending.push(Row { id, depth: row.depth + 1 })
-    }
+    push_reversed(edit pending, in_order(inventory, inventory.contents_of(row.id)), row.depth + 1)
   }
 
   rows
+}
+
+// Pushes a row for each id, so that the first is popped first.
+fn push_reversed(edit pending: List<Row>, ids: [EntryId], depth: Size) {
+  claim every id: EntryId {
+    times_listed(pending, id) == times_listed(old pending, id) + ids.count_of(id)
+  }
+
+  for at, id in reverse ids {
+    invariant every other: EntryId {
+      times_listed(pending, other) == times_listed(old pending, other) + ids[at..].count_of(other)
+    }
+
+    pending.push(Row { id, depth })
+  }
 }
 
 pub fn all_rows(inventory: Inventory) -> List<Row> {
@@ -25,11 +58,24 @@ pub fn all_rows(inventory: Inventory) -> List<Row> {
 
 // Returns what's inside `id` at any depth, in the order of the tree.
 pub fn everything_in(inventory: Inventory, id: EntryId) -> List<EntryId> {
-  rows_from(inventory, inventory.contents_of(id), Set()).map(row => row.id)
+  claim every item: EntryId {
+    result.count_of(item) == Int(item != id and inventory.lies_in(item, id))
+  }
+
+  rows = rows_from(inventory, inventory.contents_of(id), Set())
+  prove every item: EntryId {
+    times_listed(rows, item) == Int(item != id and inventory.lies_in(item, id))
+  } by {
+    lists_the_contents(inventory, rows, id, item)
+  }
+
+  rows.map(row => row.id)
 }
 
 // Sorts by kind, and then by tag.
 fn in_order(inventory: Inventory, ids: [EntryId]) -> List<EntryId> {
+  claim every id: EntryId { result.count_of(id) == ids.count_of(id) }
+
   var keyed = ids.map(id => {
     entry = inventory.at(id)
     (Int(entry.kind), natural_key(entry.tag), id)

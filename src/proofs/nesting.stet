@@ -40,6 +40,7 @@ proof fn spare_steps(links: Links, id: EntryId, container: EntryId, steps: Int, 
   claim reaches_top(links, id, more)
   claim meets(links, id, container, more) == meets(links, id, container, steps)
   claim top_of(links, id, more) == top_of(links, id, steps)
+  claim depth_of(links, id, more) == depth_of(links, id, steps)
 
   if links.owner_of(id) is some(outer) { spare_steps(links, outer, container, steps - 1, more - 1) }
 }

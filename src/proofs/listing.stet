@@ -1,0 +1,24 @@
+// Lemmas about what the rows list. Each is an induction on how deep an entry is.
+part of outline
+
+proof fn lists_the_contents(inventory: Inventory, rows: [Row], container: EntryId, id: EntryId) {
+  require every item: EntryId {
+    times_listed(rows, item)
+      == if inventory.location_of(item) is some(outer) {
+        Int(outer == container) + times_listed(rows, outer)
+      } else {
+        0
+      }
+  }
+
+  decreases inventory.depth(id)
+
+  claim times_listed(rows, id) == Int(id != container and inventory.lies_in(id, container))
+
+  one_link_out(inventory, id, container)
+  if inventory.location_of(id) is some(outer) {
+    one_link_out(inventory, outer, container)
+    nothing_is_inside_itself(inventory, id)
+    lists_the_contents(inventory, rows, container, outer)
+  }
+}
