@@ -156,6 +156,11 @@ pub spec fn Inventory.top(self, id: EntryId) -> EntryId { top_of(@links, id, @de
 // How many things `id` is inside.
 pub spec fn Inventory.depth(self, id: EntryId) -> Int { depth_of(@links, id, @depth_bound.count) }
 
+// True of every room and item, and of a person who has something.
+pub spec fn Inventory.is_listed(self, id: EntryId) -> Bool {
+  @entries.get(id) is some(entry) and (entry.kind is not :person or not @contents_of(id).is_empty())
+}
+
 // No container is ever inside itself.
 pub proof fn nothing_is_inside_itself(inventory: Inventory, id: EntryId) {
   claim if inventory.links.owner_of(id) is some(outer) { not inventory.lies_in(outer, id) }
@@ -253,6 +258,10 @@ pub fn Inventory.contents_of(self, id: EntryId) -> [EntryId] {
 
 // Returns the rooms, and the people who have something.
 pub fn Inventory.places(self) -> List<EntryId> {
+  claim every id: EntryId {
+    result.count_of(id) == Int(@is_listed(id) and @location_of(id) is none)
+  }
+
   @entries.by_id.ids().filter(id => match @at(id).kind {
     :room => true
     :person => not @contents_of(id).is_empty()

@@ -13,6 +13,21 @@ spec fn times_opened(inventory: Inventory, folded: Set<EntryId>, rows: [Row], id
   if folded.has(outer) { 0 } else { times_listed(rows, outer) }
 }
 
+// What a row at this depth appears to be in, if it's drawn after `above`.
+spec fn drawn_under(above: [Row], depth: Int) -> EntryId? {
+  claim if depth <= 0 { result is none }
+
+  last = above.last() else return none
+  if last.depth < depth { last.id } else { drawn_under(above[..above.size - 1], depth) }
+}
+
+// True if the indents show each row inside what it's really in.
+pub spec fn shows_locations(inventory: Inventory, rows: [Row]) -> Bool {
+  every at, row in rows {
+    drawn_under(rows[..at], row.depth) == inventory.location_of(row.id)
+  }
+}
+
 // Returns each of `tops`, followed by everything that's in it, unless it's folded. This doesn't
 // recurse, since nothing limits how deeply items are nested.
 pub fn rows_from(inventory: Inventory, tops: [EntryId], folded: Set<EntryId>) -> List<Row> {
@@ -21,12 +36,27 @@ pub fn rows_from(inventory: Inventory, tops: [EntryId], folded: Set<EntryId>) ->
     times_listed(result, id) == tops.count_of(id) + times_opened(inventory, folded, result, id)
   }
 
+  spec are_places = every top in tops { inventory.location_of(top) is none }
+  claim if are_places { shows_locations(inventory, result) }
+
   var rows = List<Row>(), pending = List<Row>()
   push_reversed(edit pending, in_order(inventory, tops), 0)
   while pending.pop() is some(row) {
     invariant every id: EntryId {
       times_listed(rows, id) + times_listed(pending, id)
         == tops.count_of(id) + times_opened(inventory, folded, rows, id)
+    }
+
+    // The deepest rows are popped first, so none comes between a waiting row and its location.
+    invariant every later in 0..pending.size {
+      every at in 0..later { pending[at].depth <= pending[later].depth }
+    }
+
+    invariant if are_places { shows_locations(inventory, rows) }
+    invariant if are_places {
+      every waiting in pending {
+        drawn_under(rows, waiting.depth) == inventory.location_of(waiting.id)
+      }
     }
 
     rows.push(row)
@@ -43,6 +73,11 @@ fn push_reversed(edit pending: List<Row>, ids: [EntryId], depth: Size) {
     times_listed(pending, id) == times_listed(old pending, id) + ids.count_of(id)
   }
 
+  claim pending.size >= old pending.size and pending[..old pending.size] == old pending
+  claim every at in old pending.size..pending.size {
+    pending[at].depth == depth and ids.has(pending[at].id)
+  }
+
   for at, id in reverse ids {
     invariant every other: EntryId {
       times_listed(pending, other) == times_listed(old pending, other) + ids[at..].count_of(other)
@@ -53,7 +88,16 @@ fn push_reversed(edit pending: List<Row>, ids: [EntryId], depth: Size) {
 }
 
 pub fn all_rows(inventory: Inventory) -> List<Row> {
-  rows_from(inventory, inventory.places(), Set())
+  // The whole tree, which is also what's saved, has every room and item just once.
+  claim every id: EntryId { times_listed(result, id) == Int(inventory.is_listed(id)) }
+  claim shows_locations(inventory, result)
+
+  rows = rows_from(inventory, inventory.places(), Set())
+  prove every id: EntryId { times_listed(rows, id) == Int(inventory.is_listed(id)) } by {
+    lists_everything(inventory, rows, id)
+  }
+
+  rows
 }
 
 // Returns what's inside `id` at any depth, in the order of the tree.

@@ -20,6 +20,8 @@ pub fn Tree.is_folded(self, id: EntryId) -> Bool { @folded.has(id) }
 
 // Lists the rows again, and leaves the cursor where it is on the screen.
 pub fn Tree.refresh(edit self, inventory: Inventory) {
+  claim outline.shows_locations(inventory, @rows.value)
+
   @rows = Frozen.of(outline.rows_from(inventory, inventory.places(), @folded.value))
   @cursor = min(@cursor, max(@rows.size - 1, 0))
 }

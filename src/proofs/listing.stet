@@ -22,3 +22,21 @@ proof fn lists_the_contents(inventory: Inventory, rows: [Row], container: EntryI
     lists_the_contents(inventory, rows, container, outer)
   }
 }
+
+proof fn lists_everything(inventory: Inventory, rows: [Row], id: EntryId) {
+  require every item: EntryId {
+    times_listed(rows, item)
+      == if inventory.location_of(item) is some(outer) {
+        times_listed(rows, outer)
+      } else {
+        Int(inventory.is_listed(item))
+      }
+  }
+
+  decreases inventory.depth(id)
+
+  claim times_listed(rows, id) == Int(inventory.is_listed(id))
+
+  one_link_out(inventory, id, id)
+  if inventory.location_of(id) is some(outer) { lists_everything(inventory, rows, outer) }
+}
