@@ -138,7 +138,7 @@ pub fn App.begin_audit(edit self) {
   if @notice is some(:problem(_)) { return }
   place = @inventory.place_of(@tree.selected() else return)
   if @inventory.at(place).kind is not :room { return @warn("Select a room, or something in one.") }
-  @mode = :auditing(AuditScreen.new(@inventory.value, place))
+  @mode = :auditing(AuditScreen.new(@inventory, place))
 }
 
 pub fn App.begin_new_room(edit self) { @mode = :filling_in(Form.for_new_room()) }

@@ -9,6 +9,8 @@ pub data Scan { tag: Text, id: EntryId? }
 pub type Verdict = found | unexpected | repeated | the_room_itself | blank
 
 pub type Audit {
+  // As it was when the audit began.
+  pub readonly inventory: Frozen<Inventory>,
   pub readonly room: EntryId,
   // All that's in the room at any depth, in the order of the tree.
   expected: Set<EntryId>,
@@ -18,16 +20,16 @@ pub type Audit {
 
 pub data Findings { found: Size, missing: List<EntryId>, unexpected: List<Scan> }
 
-pub fn Audit.new(inventory: Inventory, room: EntryId) -> Audit {
-  Audit { room, expected: Set.of(outline.everything_in(inventory, room)) }
+pub fn Audit.new(inventory: Frozen<Inventory>, room: EntryId) -> Audit {
+  Audit { inventory, room, expected: Set.of(outline.everything_in(inventory.value, room)) }
 }
 
 pub fn Audit.has_scans(self) -> Bool { not @scans.is_empty() }
 
 // Records a scan, unless it says nothing new.
-pub fn Audit.scan(edit self, inventory: Inventory, tag: Str) -> Verdict {
+pub fn Audit.scan(edit self, tag: Str) -> Verdict {
   key = tag_key(tag)
-  scan = Scan { tag: unicode.trim(tag), id: inventory.find(tag) }
+  scan = Scan { tag: unicode.trim(tag), id: @inventory.find(tag) }
   if key.is_empty() { return :blank }
   if scan.id == @room { return :the_room_itself }
   if @scans.has(key) { return :repeated }

@@ -8,8 +8,8 @@ fn listed(inventory: Inventory, audit: Audit) -> (Text, Text) {
 }
 
 fn audit_lab(inventory: Inventory, tags: [Str]) -> (Text, Text) {
-  var audit = Audit.new(inventory, id_of(inventory, "101"))
-  for tag in tags { _ = audit.scan(inventory, tag) }
+  var audit = Audit.new(Frozen.of(inventory), id_of(inventory, "101"))
+  for tag in tags { _ = audit.scan(tag) }
   listed(inventory, audit)
 }
 
@@ -35,9 +35,9 @@ test "what's checked out isn't missing, and is unexpected if it turns up" {
 
 test "undo forgets the scans from the latest back" {
   inventory = school()
-  var audit = Audit.new(inventory, id_of(inventory, "102"))
-  expect audit.scan(inventory, "A-4") is :found and audit.scan(inventory, "oops") is :unexpected
-  expect audit.scan(inventory, "a-4") is :repeated
+  var audit = Audit.new(Frozen.of(inventory), id_of(inventory, "102"))
+  expect audit.scan("A-4") is :found and audit.scan("oops") is :unexpected
+  expect audit.scan("a-4") is :repeated
   expect audit.undo()?.tag == "oops" and listed(inventory, audit) == ("", "")
   expect audit.undo()?.tag == "A-4" and listed(inventory, audit) == ("A-4", "")
   expect audit.undo() is none

@@ -14,17 +14,18 @@ pub type AuditScreen {
   is_confirming_end: Bool = false,
 }
 
-pub fn AuditScreen.new(inventory: Inventory, room: EntryId) -> AuditScreen {
+pub fn AuditScreen.new(inventory: Frozen<Inventory>, room: EntryId) -> AuditScreen {
   audit = Audit.new(inventory, room)
   AuditScreen { findings: Frozen.of(audit.findings()), audit: Frozen.of(audit) }
 }
 
 // Takes a tag from each line. Editing a Frozen may copy it, so all the lines share one edit.
-fn AuditScreen.scan(edit self, inventory: Inventory, lines: Str) {
+fn AuditScreen.scan(edit self, lines: Str) {
   var feedback = copy @feedback
   @audit.edit_value(audit => {
     for tag in lines.replace("\r", "\n").lines() {
-      feedback = feedback_for(inventory, tag, audit.scan(inventory, tag)) else continue
+      verdict = audit.scan(tag)
+      feedback = feedback_for(audit.inventory.value, tag, verdict) else continue
     }
   })
 
@@ -50,12 +51,13 @@ fn AuditScreen.undo(edit self) {
 }
 
 // Returns true when the user ends the audit.
-pub fn AuditScreen.show(edit self, inventory: Inventory) -> Bool {
+pub fn AuditScreen.show(edit self) -> Bool {
+  inventory = @audit.inventory
   title = "Audit of {inventory.at(@audit.room).label()}"
   ui.panel(title, height: :fill, () => {
-    @scan_input(inventory)
+    @scan_input()
     ui.separator()
-    report(inventory, @findings.value)
+    report(inventory.value, @findings.value)
     if ui.is_pressed(:up) { ui.scroll_by("report", -1) }
     if ui.is_pressed(:down) { ui.scroll_by("report", 1) }
   })
@@ -79,19 +81,19 @@ pub fn AuditScreen.show(edit self, inventory: Inventory) -> Bool {
 }
 
 // This is the screen's only control, so a scan can't go astray.
-fn AuditScreen.scan_input(edit self, inventory: Inventory) {
+fn AuditScreen.scan_input(edit self) {
   // The input would join a pasted list into one line.
   ui.intercept_keys(event => {
     :paste(text) = event else return false
     if @is_confirming_end or not (text.contains("\n") or text.contains("\r")) { return false }
-    @scan(inventory, replace(edit @typed, "") + text)
+    @scan(replace(edit @typed, "") + text)
     true
   })
 
   // A scanner ends each tag with Enter or Tab.
   is_entered =
     ui.text_input("scan", edit @typed, placeholder: "Scan or type a tag, or paste a list")
-  if ui.is_pressed(:tab) or is_entered { @scan(inventory, replace(edit @typed, "")) }
+  if ui.is_pressed(:tab) or is_entered { @scan(replace(edit @typed, "")) }
 }
 
 fn AuditScreen.end_dialog(edit self) -> Bool {

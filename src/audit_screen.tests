@@ -63,6 +63,14 @@ test "an audit starts from a colleague's latest change" {
   expect bo.press("a").contains("Found 0 of 1")
 }
 
+test "an audit goes by the inventory as it was when it began" {
+  var ann = Driver.new(school()), bo = Driver.open()
+  _ = bo.press("aA-3\r")
+  _ = ann.press("/ct-1\rm102\r")
+  bo.session.advance(5s)
+  expect bo.press("CT-1\r").contains("Found 2 of 5 · 3 missing · 0 unexpected")
+}
+
 test "an audit doesn't start if the file can't be read" {
   var driver = Driver.new(school())
   Fs.files["assets.json"] = copy "oops".bytes

@@ -82,7 +82,7 @@ fn browsing_keys(edit app: App) {
 }
 
 fn show_audit(edit app: App, take screen: AuditScreen) {
-  is_ended = screen.show(app.inventory.value)
+  is_ended = screen.show()
   app.mode = if is_ended { :browsing } else { :auditing(screen) }
 }
 
