@@ -1,6 +1,6 @@
 // Compares the tags that were scanned in a room with what the inventory has there.
 import unicode
-import ./inventory { EntryId, Inventory, tag_key }
+import ./inventory { EntryId, Inventory, tag_key, top_is_outermost }
 import ./outline
 
 // `id` is none if nothing has this tag.
@@ -17,10 +17,34 @@ pub type Audit {
   // By each tag's key, in the order they were scanned.
   scans: Map<Text, Scan> = Map(),
 }
+  claim every id: EntryId { @expected.has(id) == is_in(@inventory.value, id, @room) }
+  claim every key, scan in @scans {
+    key == tag_key(scan.tag) and scan.id == @inventory.find(scan.tag)
+  }
+
+// True of an item whose room this is, as `place_of` and the screen give it.
+spec fn is_in(inventory: Inventory, id: EntryId, room: EntryId) -> Bool {
+  id != room and inventory.top(id) == room
+}
+
+spec fn Audit.was_scanned(self, tag: Str) -> Bool { @scans.has(tag_key(tag)) }
+
+// True if an item in the room has this tag.
+spec fn Audit.belongs(self, tag: Str) -> Bool {
+  @inventory.find(tag) is some(id) and is_in(@inventory.value, id, @room)
+}
 
 pub data Findings { found: Size, missing: List<EntryId>, unexpected: List<Scan> }
 
 pub fn Audit.new(inventory: Frozen<Inventory>, room: EntryId) -> Audit {
+  require inventory.location_of(room) is none
+
+  claim identical(result.inventory, inventory) and result.room == room and not result.has_scans()
+
+  prove every id: EntryId { inventory.lies_in(id, room) == (inventory.top(id) == room) } by {
+    top_is_outermost(inventory.value, id, room)
+  }
+
   Audit { inventory, room, expected: Set.of(outline.everything_in(inventory.value, room)) }
 }
 
@@ -28,6 +52,22 @@ pub fn Audit.has_scans(self) -> Bool { not @scans.is_empty() }
 
 // Records a scan, unless it says nothing new.
 pub fn Audit.scan(edit self, tag: Str) -> Verdict {
+  // Only a blank, a repeat and the room's own tag are ignored.
+  spec is_ignored = tag_key(tag).is_empty()
+    or (old self).was_scanned(tag)
+    or (old self).inventory.is_tagged(old @room, tag)
+  claim if is_ignored {
+    identical(self, old self)
+  } else {
+    @scans.values()
+      == (old @scans).values() + [Scan { tag: unicode.trim(tag), id: @inventory.find(tag) }]
+  }
+
+  claim identical(self, Audit { ..old self, scans: @scans })
+
+  claim (result is :found) == (not is_ignored and @belongs(tag))
+  claim (result is :unexpected) == (not is_ignored and not @belongs(tag))
+
   key = tag_key(tag)
   scan = Scan { tag: unicode.trim(tag), id: @inventory.find(tag) }
   if key.is_empty() { return :blank }
@@ -39,6 +79,10 @@ pub fn Audit.scan(edit self, tag: Str) -> Verdict {
 
 // Forgets the latest scan, and returns it.
 pub fn Audit.undo(edit self) -> Scan? {
+  claim result == (old @scans).values().last()
+  claim @scans.values() == (old @scans).values()[..max(old @scans.size - 1, 0)]
+  claim identical(self, Audit { ..old self, scans: @scans })
+
   keys = @scans.keys()
   @scans.swap_remove(try keys.last())
 }
@@ -46,11 +90,42 @@ pub fn Audit.undo(edit self) -> Scan? {
 fn Audit.expects(self, scan: Scan) -> Bool { scan.id is some(id) and @expected.has(id) }
 
 pub fn Audit.findings(self) -> Findings {
+  // **Missing** are just the room's items whose tags weren't scanned, each once.
+  claim every id: EntryId {
+    result.missing.count_of(id)
+      == Int(is_in(@inventory.value, id, @room) and not @was_scanned(@inventory.at(id).tag))
+  }
+
+  // **Unexpected** are just the scanned tags that no item in the room has. The others are found.
+  claim result.unexpected == @scans.values().filter(scan => not @belongs(scan.tag))
+  claim result.found + result.unexpected.size == @scans.size
+
   scans = @scans.values()
   seen = Set.of(scans.filter_map(scan => scan.id))
+  prove every scan in scans { @expects(scan) == @belongs(scan.tag) }
+  prove every id in @expected { @inventory.has(id) }
+  prove every id in @expected {
+    if seen.has(id) { @was_scanned(@inventory.at(id).tag) }
+  }
+
+  prove every id in @expected {
+    if @scans.get(tag_key(@inventory.at(id).tag)) is some(scan) {
+      scan.id == id and scans.has(scan) and seen.has(id)
+    }
+  }
+
+  prove every id in @expected { seen.has(id) == @was_scanned(@inventory.at(id).tag) }
+  prove every id: EntryId { @expected.keys().count_of(id) == Int(@expected.has(id)) } by {
+    has_no_repeats(@expected, id)
+  }
+
   Findings {
     found: scans.count(scan => @expects(scan)),
-    missing: @expected.filter_map(id => if seen.has(id) { none } else { id }),
+    missing: @expected.keys().filter(id => not seen.has(id)),
     unexpected: scans.filter(scan => not @expects(scan)),
   }
+}
+
+proof fn has_no_repeats(ids: Set<EntryId>, id: EntryId) {
+  claim ids.keys().count_of(id) == Int(ids.has(id))
 }

@@ -13,6 +13,8 @@ pub type AuditScreen {
   feedback: (Text, Style) = ("", Style {}),
   is_confirming_end: Bool = false,
 }
+  // The lists on the screen are never out of date.
+  claim @findings.value == @audit.findings()
 
 pub fn AuditScreen.new(inventory: Frozen<Inventory>, room: EntryId) -> AuditScreen {
   audit = Audit.new(inventory, room)
