@@ -197,6 +197,11 @@ fn App.warn(edit self, message: Str) { @notice = :problem(message) }
 
 // Every change goes through here. If it can't be saved it isn't made, and its dialog stays open.
 fn App.commit(edit self, take draft: Inventory, selection: EntryId?, message: Str) {
+  // It's shown as done exactly when it has been saved, and what's then shown is what was saved.
+  claim (@notice is some(:done(_))) == Store.save returned _
+  claim before Store.save(_, saved) { identical(saved, draft) }
+  claim if Store.save returned _ { identical(@inventory.value, draft) }
+
   @store.save(draft) catch e {
     match e {
       io.Error(problem) => @warn("Not saved: {problem}")

@@ -54,6 +54,21 @@ test "a colleague's change appears by itself, and keeps the folds and the select
   expect screen.contains("100 Office") and screen.contains("▸ CT-1") and bo.selected_tag() == "A-3"
 }
 
+test "every command that's overtaken by a colleague's change is refused" {
+  var ann = Driver.new(school()), bo = Driver.open()
+  (begin, finish) =
+    each(("m101", "\r"), ("oBo", "\r"), ("nX\r\r", "\r"), ("e9\r\r", "\r"), ("d", "y"))
+  before = bo.press("/a-4\r{begin}")
+  _ = ann.press("/a-3\rma-4\r")
+  theirs = io.read("assets.json")
+
+  // Nothing is loaded under an open dialog.
+  bo.session.advance(5s)
+  expect bo.press("") == before
+  expect bo.press(finish).contains("someone else had just changed")
+  expect io.read("assets.json") == theirs and shape(bo.app.inventory.value) == saved_shape()
+}
+
 test "a file that's damaged meanwhile is reported, and left alone" {
   var driver = Driver.new(school())
   Fs.files["assets.json"] = copy "oops".bytes

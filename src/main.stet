@@ -9,7 +9,12 @@ import terminal
 import extra/term_ui as ui
 import ./app { App }
 import ./file_format
+import ./store { Store }
 import ./view
+
+// There's one way to change the file, whatever commands are added.
+claim never uses files except [files.read, Store.save]
+claim never uses Store.save except [App.commit]
 
 // Tracks tagged assets in cases, carts and rooms, and keeps them in FILE.
 data Options { file: cli.File }

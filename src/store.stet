@@ -25,8 +25,20 @@ pub fn Store.load_if_changed(edit self) -> Inventory? {
 
 // Replaces the file, unless that would lose someone else's change.
 pub fn Store.save(edit self, inventory: Inventory) {
+  claim succeeds == io.update returned _
+  claim if succeeds {
+    @known is some(known) and known.value == file_format.encode(inventory).bytes
+  }
+
+  claim if fails { identical(self, old self) }
+  claim never uses files except [io.update]
+
   contents = file_format.encode(inventory).into_bytes()
   io.update(@path, wait: patience, current => {
+    // It only replaces what this copy last read or wrote.
+    claim succeeds == (current is none or (@known is some(known) and current == known.value))
+    claim if succeeds { result == contents }
+
     if current is some(theirs) and not @knows(theirs) { fail Outdated {} }
     copy contents
   })
