@@ -69,3 +69,79 @@ test "a loan that makes no sense is refused" {
   expect problem_with([`{"kind":"room","tag":"R","with":"Ann"}`]).contains("R is a room")
   expect problem_with([`{"kind":"person","tag":"Ann"}`]).contains("Ann is a person")
 }
+
+// The first three are the tags of the lines, in order, and nothing has the last.
+type Tag = a | b | c | d
+
+type Where = nowhere | inside(Tag) | on_loan(from: Tag?) | both(Tag)
+
+data Written { is_room: Bool, at: Where }
+
+fn Written.json(self, tag: Tag) -> Text {
+  rest = match @at {
+    :nowhere => ""
+    :inside(outer) => ",\"in\":\"{outer.name}\""
+    :on_loan(none) => ",\"with\":\"Ann\""
+    :on_loan(some(origin)) => ",\"with\":\"Ann\",\"from\":\"{origin.name}\""
+    :both(outer) => ",\"in\":\"{outer.name}\",\"with\":\"Ann\""
+  }
+
+  "\{\"kind\":\"{if @is_room { "room" } else { "case" }}\",\"tag\":\"{tag.name.upper_ascii()}\"{rest}}"
+}
+
+// Going outward has to reach a room or a loan, without meeting any line twice.
+fn is_sound(lines: [Written], line: Written, steps_left: Int) -> Bool {
+  if line.is_room { return line.at is :nowhere }
+  match line.at {
+    :nowhere | :both(_) => false
+    :on_loan(from) => from is not some(origin) or Int(origin) < lines.size
+    :inside(outer) => steps_left > 0
+      and lines.get(Int(outer)) is some(next)
+      and is_sound(lines, next, steps_left - 1)
+  }
+}
+
+fn every_line() -> List<Written> {
+  var lines: List<Written> = [
+    Written { is_room: true, at: :nowhere },
+    Written { is_room: true, at: :inside(:a) },
+  ]
+  places: List<Where> = [:nowhere, :both(:a), :on_loan(none), :on_loan(:b), :on_loan(:d)]
+  for at in places + Tag.all.map(tag => Where.inside(tag)) {
+    lines.push(Written { is_room: false, at })
+  }
+
+  lines
+}
+
+fn expect_read_as_written(lines: [Written]) {
+  is_valid = lines.all(line => is_sound(lines, line, lines.size))
+  inventory = decode(
+    file_of(List.filled_by(lines.size, at => lines[at].json(Tag.all[at])))
+  ) catch _ {
+    expect not is_valid
+    return
+  }
+
+  expect is_valid
+  for at, line in lines {
+    id = samples.id_of(inventory, Tag.all[at].name)
+    expect (inventory.at(id).kind is :room) == line.is_room
+    match line.at {
+      :inside(outer) => expect inventory.location_of(id) == samples.id_of(inventory, outer.name)
+      :on_loan(from) => {
+        expect inventory.borrower_of(id) is some(person) and inventory.at(person).tag == "Ann"
+        expect inventory.origin_of(id) == from.map(tag => samples.id_of(inventory, tag.name))
+      }
+      else => expect inventory.location_of(id) is none
+    }
+  }
+}
+
+test "any three lines are read as written, or refused if they break a rule" {
+  for first in every_line() {
+    for second in every_line() {
+      for third in every_line() { expect_read_as_written([first, second, third]) }
+    }
+  }
+}
