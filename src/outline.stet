@@ -78,13 +78,7 @@ fn push_reversed(edit pending: List<Row>, ids: [EntryId], depth: Size) {
     pending[at].depth == depth and ids.has(pending[at].id)
   }
 
-  for at, id in reverse ids {
-    invariant every other: EntryId {
-      times_listed(pending, other) == times_listed(old pending, other) + ids[at..].count_of(other)
-    }
-
-    pending.push(Row { id, depth })
-  }
+  for id in reverse ids { pending.push(Row { id, depth }) }
 }
 
 pub fn all_rows(inventory: Inventory) -> List<Row> {

@@ -17,7 +17,6 @@ proof fn lists_the_contents(inventory: Inventory, rows: [Row], container: EntryI
 
   one_link_out(inventory, id, container)
   if inventory.location_of(id) is some(outer) {
-    one_link_out(inventory, outer, container)
     nothing_is_inside_itself(inventory, id)
     lists_the_contents(inventory, rows, container, outer)
   }
