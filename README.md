@@ -23,12 +23,41 @@ Type `/think` and Enter to find the ThinkPad. Then type `M`, `library` and Enter
 The file is JSON, as in [examples/school.json](examples/school.json), so an existing list can be converted to it. Entries can be in any order. An item is `in` a tag or `with` a person, and `from` is where a checked-out item came from.
 
 ## What's proved
-These hold for every inventory, including one that's read from a file (src/inventory.stet):
+These hold for every inventory, including one that's read from a file.
+
+**Nesting** (src/inventory.stet)
 - No container is ever inside itself.
 - A move of an item is refused exactly when the destination is the item itself or lies anywhere inside it, and a refused move changes nothing.
 - Every item is directly in exactly one room or other item, or with one person, and that location exists.
 - An item is in the same room, or with the same person, as every container around it.
 - A move puts the item in its destination, and leaves the same things inside it. They all end up in the destination's room, and nothing else changes location or room.
 
+**Tags and loans** (src/inventory.stet)
+- A tag finds the entry that has it, and nothing else. No tag is blank, and no two are the same.
+- Adding or editing is refused exactly when the tag is blank or is another entry's, and deleting exactly when something is inside. A refusal changes nothing, and every other entry always keeps its kind, tag, name and location.
+- A check-out is accepted for any name that isn't blank. The item and all that's in it are then with the person of that name, and nothing else moves. It remembers where the item came from, and passing it on doesn't change that.
+
+**The tree** (src/outline.stet, src/look.stet)
+- With nothing folded, the tree's rows have every room and item exactly once. Folded or not, each row's depth puts it under what it's really in.
+- The text that says where an item is begins with its outermost container's room, or with the person who has that.
+
+**Audits** (src/audit.stet)
+- The missing list has just the room's items, at any depth, whose tags weren't scanned, each once. The unexpected list has just the scanned tags that no item in the room has.
+- Every scan counts, except a blank, a repeat and the room's own tag. Undo forgets just the latest one that counted, and the lists are up to date after either.
+
+**Saving** (src/app.stet, src/store.stet, src/main.stet)
+- Every change to the file goes through one function. It reports a change as done exactly when the save succeeded, and the program then holds the inventory that it saved.
+- A save is refused if it finds anything in the file but what this copy last read or wrote.
+
+## Where the proofs stop
+- They take "the same tag" and "blank" from Unicode's name key. That it ignores just case and spaces at the ends is only tested.
+- They end at rows, lists and text. Sorting and drawing those, and redrawing the tree after a change, are only tested.
+- They start from an entry that has been chosen, and from one scanned tag. That the keys act on the item you chose, and how typing or a paste is split into tags, are only tested.
+- They don't say what's in the file's text, or that it reads back the same. That's only tested. So are taking turns with other copies and surviving a power cut, which rest on the standard library's `io.update`.
+
+It's checked at run time that a chosen entry exists, and that only items are moved or checked out.
+
 ## What's only tested
-That the keys act on the item you chose, and all that the screen shows. So are finding, checking out and in, audits, and reading, saving and sharing the file. Generated runs of moves, check-outs and audits are typed into the screen and compared with a plain model. Saving is tried with power cuts and with several copies at once, and every command is run on 100,000 items.
+Besides those: searching, folding, which container `M` moves, what a check-in offers, the reason that's given for a refusal, and loading a colleague's changes.
+
+Generated runs of moves, check-outs, check-ins, additions, edits, deletions, audits and restarts are typed into the screen. After each step, the tree and the file are compared with a plain model (src/plain.tests). Its audits have unknown tags, rooms' tags, other spellings, pasted lists and undo. Its loans have origins that are renamed, deleted or put inside the item while it's out. Small hand-written files are compared with a plain check of the rules. Saving is tried with power cuts and with several copies at once, and every command is run on 100,000 items.
