@@ -5,7 +5,12 @@ part proofs/listing
 
 pub data Row { id: EntryId, depth: Size }
 
-pub spec fn times_listed(rows: [Row], id: EntryId) -> Int { rows.count(row => row.id == id) }
+spec fn times_listed(rows: [Row], id: EntryId) -> Int { rows.count(row => row.id == id) }
+
+// True if there's just one row for each room and item, and for each person who has something.
+pub spec fn is_complete(inventory: Inventory, rows: [Row]) -> Bool {
+  every id: EntryId { times_listed(rows, id) == Int(inventory.is_listed(id)) }
+}
 
 // How often `rows` list what `id` is directly in, unless that's folded.
 spec fn times_opened(inventory: Inventory, folded: Set<EntryId>, rows: [Row], id: EntryId) -> Int {
@@ -30,7 +35,7 @@ pub spec fn shows_locations(inventory: Inventory, rows: [Row]) -> Bool {
 
 // Returns each of `tops`, followed by everything that's in it, unless it's folded. This doesn't
 // recurse, since nothing limits how deeply items are nested.
-pub fn rows_from(inventory: Inventory, tops: [EntryId], folded: Set<EntryId>) -> List<Row> {
+fn rows_from(inventory: Inventory, tops: [EntryId], folded: Set<EntryId>) -> List<Row> {
   // Something is listed if it's one of `tops`, or is in something that's listed and isn't folded.
   claim every id: EntryId {
     times_listed(result, id) == tops.count_of(id) + times_opened(inventory, folded, result, id)
@@ -81,17 +86,25 @@ fn push_reversed(edit pending: List<Row>, ids: [EntryId], depth: Size) {
   for id in reverse ids { pending.push(Row { id, depth }) }
 }
 
-pub fn all_rows(inventory: Inventory) -> List<Row> {
-  // The whole tree, which is also what's saved, has every room and item just once.
-  claim every id: EntryId { times_listed(result, id) == Int(inventory.is_listed(id)) }
+// Returns the whole tree, apart from what's inside the entries that are folded.
+pub fn visible_rows(inventory: Inventory, folded: Set<EntryId>) -> List<Row> {
   claim shows_locations(inventory, result)
+  claim if folded.is_empty() { is_complete(inventory, result) }
 
-  rows = rows_from(inventory, inventory.places(), Set())
-  prove every id: EntryId { times_listed(rows, id) == Int(inventory.is_listed(id)) } by {
+  rows = rows_from(inventory, inventory.places(), folded)
+  prove every id: EntryId {
+    if folded.is_empty() { times_listed(rows, id) == Int(inventory.is_listed(id)) }
+  } by {
     lists_everything(inventory, rows, id)
   }
 
   rows
+}
+
+pub fn all_rows(inventory: Inventory) -> List<Row> {
+  claim is_complete(inventory, result) and shows_locations(inventory, result)
+
+  visible_rows(inventory, Set())
 }
 
 // Returns what's inside `id` at any depth, in the order of the tree.

@@ -10,6 +10,9 @@ pub type Tree {
 }
 
 pub fn Tree.new(inventory: Inventory) -> Tree {
+  claim outline.shows_locations(inventory, result.rows.value)
+  claim outline.is_complete(inventory, result.rows.value)
+
   Tree { rows: Frozen.of(outline.all_rows(inventory)), folded: Frozen.of(Set<EntryId>()) }
 }
 
@@ -21,8 +24,9 @@ pub fn Tree.is_folded(self, id: EntryId) -> Bool { @folded.has(id) }
 // Lists the rows again, and leaves the cursor where it is on the screen.
 pub fn Tree.refresh(edit self, inventory: Inventory) {
   claim outline.shows_locations(inventory, @rows.value)
+  claim if @folded.is_empty() { outline.is_complete(inventory, @rows.value) }
 
-  @rows = Frozen.of(outline.rows_from(inventory, inventory.places(), @folded.value))
+  @rows = Frozen.of(outline.visible_rows(inventory, @folded.value))
   @cursor = min(@cursor, max(@rows.size - 1, 0))
 }
 
