@@ -219,3 +219,10 @@ test "keys that need a selection do nothing in an empty inventory" {
   expect driver.press("mMoiaed-+{left}{right}") == before
   expect driver.press("/x\r").contains("Nothing matches.")
 }
+
+test "a move that wasn't saved says so, when the scanner ends its tag with CR LF" {
+  var ann = Driver.new(school()), bo = Driver.open()
+  _ = bo.press("/a-3\rm")
+  _ = ann.press("/a-4\rm101\r")
+  expect bo.press("102\r\n").contains("Not saved")
+}
