@@ -226,3 +226,37 @@ test "a move that wasn't saved says so, when the scanner ends its tag with CR LF
   _ = ann.press("/a-4\rm101\r")
   expect bo.press("102\r\n").contains("Not saved")
 }
+
+// What may follow an Enter before anyone has looked at the screen: the rest of a scanner's suffix,
+// or a key that only looks around.
+table Trailing | keys: Str {
+  line_feed    | "\n"
+  tab          | "\t"
+  up           | "\x1b[A"
+  down         | "\x1b[B"
+  left         | "\x1b[D"
+  right        | "\x1b[C"
+  page_down    | "\x1b[6~"
+  function_key | "\x1bOP"
+  control_key  | "\x04"
+}
+
+table Failure   | keys: Str    | notice: Str {
+  overtaken     | "m102\r"     | "someone else had just changed"
+  inside_itself | "ma-3\r"     | "it would be inside itself"
+  blank_name    | "o\r"        | "name can't be blank"
+  tag_in_use    | "n101\r\r\r" | "already in use"
+  not_on_loan   | "i"          | "isn't checked out"
+}
+
+test "why a change wasn't made stays on the screen until the user types again" (
+  failure: Failure,
+  trailing: List<Trailing>,
+) {
+  var ann = Driver.new(school()), bo = Driver.open()
+  _ = bo.press("/a-3\r")
+  _ = ann.press("/a-4\rm101\r")
+  expect bo.press(failure.keys).contains(failure.notice)
+  for key in trailing { expect bo.press(key.keys).contains(failure.notice) }
+  expect not bo.press(each("/", escape)).contains(failure.notice)
+}
