@@ -19,7 +19,7 @@ pub type Mode =
   | checking_out(item: EntryId, name: Text)
   | auditing(AuditScreen)
 
-// What came of the last key.
+// What came of the last command.
 pub type Notice = done(Text) | problem(Text)
 
 pub type App {

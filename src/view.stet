@@ -19,8 +19,10 @@ const picker_height: ui.Length = :percent(60)
 
 // This runs again after every key or timer, so change the state only inside a handler.
 pub fn show(edit app: App) {
-  ui.intercept_keys(_ => {
-    app.notice = none
+  // Only typing or Esc dismisses a notice. Any other key may be the end of a scanner's suffix,
+  // which arrives before anyone could read it.
+  ui.intercept_keys(event => {
+    if event is :key(:char(_) | :escape, :plain) | :paste(_) { app.notice = none }
     false
   })
 
