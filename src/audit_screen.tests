@@ -82,3 +82,11 @@ test "what's checked out has no room to audit" {
   var driver = Driver.new(school())
   expect driver.press("/a-1\roAnn\ra").contains("Select a room")
 }
+
+test "a tag that's scanned after a stray Esc doesn't end the audit" {
+  var driver = Driver.new(school())
+  _ = driver.press("/a-3\raA-1\r{escape}")
+  screen = driver.press("yoga-1\r")
+  expect saved_shape() == school_shape
+    and screen.contains("Found 1 of 5 · 4 missing · 1 unexpected")
+}
