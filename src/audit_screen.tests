@@ -90,3 +90,16 @@ test "a tag that's scanned after a stray Esc doesn't end the audit" {
   expect saved_shape() == school_shape
     and screen.contains("Found 1 of 5 · 4 missing · 1 unexpected")
 }
+
+type Printable = u8 where 0x20 <= it <= 0x7e
+
+test "whatever is scanned or pasted after a stray Esc counts as it would have" (
+  tag: List<Printable>,
+) {
+  text = tag.map(byte => "{Char(byte)}").join("")
+  keys = each("{text}\r", "{text}\t", "\x1b[200~{text}\x1b[201~\r", "\x1b[200~{text}\nA-2\x1b[201~")
+  var asked = Driver.new(school()), undisturbed = Driver.open()
+  expect asked.press("/a-3\raA-1\r{escape}").contains("End the audit?")
+  _ = undisturbed.press("/a-3\raA-1\r")
+  expect asked.press(keys) == undisturbed.press(keys) and saved_shape() == school_shape
+}
