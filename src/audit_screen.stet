@@ -54,6 +54,8 @@ fn AuditScreen.undo(edit self) {
 
 // Returns true when the user ends the audit.
 pub fn AuditScreen.show(edit self) -> Bool {
+  if @answer_to_end() { return true }
+
   inventory = @audit.inventory
   title = "Audit of {inventory.at(@audit.room).label()}"
   ui.panel(title, height: :fill, () => {
@@ -64,9 +66,13 @@ pub fn AuditScreen.show(edit self) -> Bool {
     if ui.is_pressed(:down) { ui.scroll_by("report", 1) }
   })
 
-  ui.label(@feedback.0, style: @feedback.1)
-  if @is_confirming_end { return @end_dialog() }
+  if @is_confirming_end {
+    ui.label("End the audit? Its scans and lists aren't kept.", style: look.bad)
+    look.help([("Ctrl-D", "end it"), ("Esc", "keep scanning")])
+    return false
+  }
 
+  ui.label(@feedback.0, style: @feedback.1)
   look.help([
     ("Enter", "scan"),
     ("Ctrl-X", "undo a scan"),
@@ -87,7 +93,7 @@ fn AuditScreen.scan_input(edit self) {
   // The input would join a pasted list into one line.
   ui.intercept_keys(event => {
     :paste(text) = event else return false
-    if @is_confirming_end or not (text.contains("\n") or text.contains("\r")) { return false }
+    if not (text.contains("\n") or text.contains("\r")) { return false }
     @scan(replace(edit @typed, "") + text)
     true
   })
@@ -98,13 +104,16 @@ fn AuditScreen.scan_input(edit self) {
   if ui.is_pressed(:tab) or is_entered { @scan(replace(edit @typed, "")) }
 }
 
-fn AuditScreen.end_dialog(edit self) -> Bool {
+// Returns true if "End the audit?" is answered with Ctrl-D, which no scan begins with. Anything
+// else withdraws the question, and all but Esc then has its usual effect, since the user may be
+// scanning and not looking.
+fn AuditScreen.answer_to_end(edit self) -> Bool {
   var is_ended = false
-  look.help([("y", "end it"), ("Esc", "keep scanning")])
-  ui.dialog("end", "End the audit?", () => {
-    ui.text("Its scans and lists aren't kept.")
-    is_ended = ui.is_pressed(:char('y'))
-    if ui.is_pressed(:escape) { @is_confirming_end = false }
+  ui.intercept_keys(event => {
+    if not @is_confirming_end { return false }
+    @is_confirming_end = false
+    is_ended = event is :key(:char('d'), :ctrl)
+    is_ended or event is :key(:escape, _)
   })
 
   is_ended

@@ -1,5 +1,5 @@
 import system { FakeDisk }
-import ./driver { Driver, down, escape, saved_shape }
+import ./driver { Driver, ctrl_d, down, escape, saved_shape }
 import ./samples { put, school, school_shape }
 
 with Fs, Disk, FileInfo, FileControl = FakeDisk.new()
@@ -41,11 +41,12 @@ test "Ctrl-X undoes a scan" {
 test "Esc asks before it drops any scans" {
   var driver = Driver.new(school())
   expect not driver.press("a{escape}").contains("Audit of")
-  expect driver.press("aA-3\r{escape}").contains("End the audit?")
+  expect driver.press("aA-3\r{ctrl_d}").contains("Found 1 of 5")
+  expect driver.press(escape).contains("End the audit?")
   _ = driver.press(escape)
   expect driver.press("A-1\r").contains("Found 2 of 5")
   _ = driver.press(escape)
-  expect not driver.press("y").contains("Audit of")
+  expect not driver.press(ctrl_d).contains("Audit of")
   expect driver.press("a").contains("Found 0 of 5")
 }
 

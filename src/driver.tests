@@ -9,6 +9,7 @@ import ./samples
 import ./view
 
 pub const escape = "\x1b"
+pub const ctrl_d = "\x04"
 pub const up = "\x1b[A"
 pub const down = "\x1b[B"
 pub const right = "\x1b[C"

@@ -2,7 +2,7 @@
 // model after each one.
 import io
 import system { FakeDisk }
-import ./driver { Driver, down, escape, left, right, saved }
+import ./driver { Driver, ctrl_d, down, escape, left, right, saved }
 import ./inventory { Inventory }
 import ./plain { Location, Model, Number }
 import ./samples { id_of, school }
@@ -304,7 +304,7 @@ fn Trial.audit(edit self, pick: Pick, steps: [AuditStep]) {
   }
 
   expect @driver.press(escape).contains("End the audit?") == not scans.is_empty()
-  if not scans.is_empty() { _ = @driver.press("y") }
+  if not scans.is_empty() { _ = @driver.press(ctrl_d) }
 }
 
 fn Trial.restart(edit self) {

@@ -34,7 +34,7 @@ fn try_each_command() {
   typist.press("/ward\ra\x1b[200~{scans}\x1b[201~", "1 missing")
   typist.press("stray\r", "1 missing · 1 unexpected")
   typist.press("\x1b", "End the audit?")
-  typist.press("y", "Asset custody")
+  typist.press("\x04", "Asset custody")
   typist.quit()
 }
 
