@@ -260,3 +260,13 @@ test "why a change wasn't made stays on the screen until the user types again" (
   for key in trailing { expect bo.press(key.keys).contains(failure.notice) }
   expect not bo.press(each("/", escape)).contains(failure.notice)
 }
+
+test "the warning about a damaged file goes once it's mended" {
+  var driver = Driver.new(school())
+  sound = io.read("assets.json")
+  _ = driver.press("")
+  Fs.files["assets.json"] = copy "oops".bytes
+  expect driver.wait(2s).contains("until the file is mended")
+  Fs.files["assets.json"] = sound
+  expect not driver.wait(2s).contains("until the file is mended")
+}

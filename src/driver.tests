@@ -42,6 +42,12 @@ pub fn Driver.press(edit self, keys: Str) -> Text {
   @render().text()
 }
 
+// Lets time pass, and returns what's then on the screen.
+pub fn Driver.wait(edit self, time: Duration) -> Text {
+  @session.advance(time)
+  @render().text()
+}
+
 pub fn Driver.selected_tag(self) -> Text {
   @app.inventory.at(@app.tree.selected() else panic("nothing is selected")).tag
 }
