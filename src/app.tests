@@ -270,3 +270,26 @@ test "the warning about a damaged file goes once it's mended" {
   Fs.files["assets.json"] = sound
   expect not driver.wait(2s).contains("until the file is mended")
 }
+
+type FileState = sound | changed | damaged | unreadable
+
+test "the tree warns about the file just while something is wrong with it" (
+  states: List<FileState>,
+) {
+  var driver = Driver.new(school())
+  sound = io.read_text("assets.json")
+  _ = driver.press("")
+  for state in states {
+    Fs.denied = if state is :unreadable { ["assets.json"] } else { [] }
+    Fs.files["assets.json"] = match state {
+      :sound | :unreadable => copy sound.bytes
+      :changed => sound.replace("Library", "Gym").into_bytes()
+      :damaged => copy "oops".bytes
+    }
+
+    for screen in [driver.wait(2s), driver.press("+")] {
+      expect screen.contains("until the file is mended") == (state is :damaged)
+      expect screen.contains("Can't read the file") == (state is :unreadable)
+    }
+  }
+}
