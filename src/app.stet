@@ -29,6 +29,8 @@ pub type App {
   pub tree: Tree,
   pub mode: Mode = :browsing,
   pub notice: Notice? = none,
+  // What was wrong with the file when it was last looked at.
+  pub readonly file_problem: Text? = none,
 }
 
 // A file that doesn't exist yet is an empty inventory.
@@ -135,7 +137,7 @@ fn with_contents(inventory: Inventory, item: EntryId) -> Text {
 // Audits the room that the selection is in.
 pub fn App.begin_audit(edit self) {
   @catch_up()
-  if @notice is some(:problem(_)) { return }
+  if @file_problem is not none { return }
   place = @inventory.place_of(@tree.selected() else return)
   if @inventory.at(place).kind is not :room { return @warn("Select a room, or something in one.") }
   @mode = :auditing(AuditScreen.new(@inventory, place))
@@ -218,18 +220,22 @@ fn App.commit(edit self, take draft: Inventory, selection: EntryId?, message: St
   @inventory = Frozen.of(draft)
   @mode = :browsing
   @notice = :done(message)
+  @file_problem = none
 }
 
 // Loads what others have saved. Ids don't carry over, so that closes any dialog.
 pub fn App.catch_up(edit self) {
   changed = @store.load_if_changed() catch e {
-    return @warn(match e {
+    @file_problem = match e {
       io.Error(problem) => "Can't read the file: {problem}"
       file_format.Invalid(problem) =>
         "Nothing can be saved until the file is mended: {problem.reason}"
-    })
+    }
+
+    return
   }
 
+  @file_problem = none
   latest = changed else return
   @tree = @tree.carried_over(@inventory.value, latest)
   @inventory = Frozen.of(latest)

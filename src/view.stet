@@ -49,6 +49,7 @@ fn tree_panel(edit app: App) {
     selection_line(app)
   })
 
+  if app.file_problem is some(problem) { ui.text(problem, style: look.bad) }
   notice_line(app)
 }
 
