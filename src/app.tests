@@ -293,3 +293,10 @@ test "the tree warns about the file just while something is wrong with it" (
     }
   }
 }
+
+test "the wrong room isn't audited when a colleague has just deleted the selection" {
+  var ann = Driver.new(school()), bo = Driver.open()
+  expect bo.press("/a-4\r").contains("A-4 is in 102")
+  _ = ann.press("/a-4\rdy")
+  expect not bo.press("a").contains("Audit of 101")
+}
