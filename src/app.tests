@@ -300,3 +300,24 @@ test "the wrong room isn't audited when a colleague has just deleted the selecti
   _ = ann.press("/a-4\rdy")
   expect not bo.press("a").contains("Audit of 101")
 }
+
+test "a colleague's change never takes the selection away without a word" {
+  var ann = Driver.new(school())
+  _ = ann.press("/a-3\roCy\r")
+  var bo = Driver.open()
+  _ = bo.press(each("/a-3\r", "/a-4\r", "/102\r", "/cy\r"))
+  selected = bo.selected_tag()
+  _ = ann.press(
+    each("/a-4\rdy", "/a-4\rdydy", "/a-4\re9\r\r\r", "/102\re9\r\r", "/a-3\ri\r", "/a-3\rdy")
+  )
+
+  // These are the ways in which it can be loaded.
+  screen = match each("a", "r103\r\r", "") {
+    "" => bo.wait(2s)
+    keys => bo.press(keys)
+  }
+
+  is_lost = not saved_shape().replace(".", "").words().has(selected)
+  expect screen.contains("{selected} is no longer listed") == is_lost
+  expect if is_lost { not screen.contains("Audit of") } else { bo.selected_tag() == selected }
+}
