@@ -134,10 +134,10 @@ fn with_contents(inventory: Inventory, item: EntryId) -> Text {
   if count == 0 { "" } else { " and the {count.with_noun("item", "items")} in it" }
 }
 
-// Audits the room that the selection is in.
+// Audits the room that the selection is in, unless catching up gives a warning.
 pub fn App.begin_audit(edit self) {
   @catch_up()
-  if @file_problem is not none { return }
+  if @file_problem is not none or @notice is some(:problem(_)) { return }
   place = @inventory.place_of(@tree.selected() else return)
   if @inventory.at(place).kind is not :room { return @warn("Select a room, or something in one.") }
   @mode = :auditing(AuditScreen.new(@inventory, place))
@@ -237,6 +237,12 @@ pub fn App.catch_up(edit self) {
 
   @file_problem = none
   latest = changed else return
+  if @tree.selected() is some(id) and tree.counterpart(@inventory.value, latest, id) is none {
+    // This mustn't hide why a change wasn't made.
+    earlier = if @notice is some(:problem(message)) { "{message}\n" } else { "" }
+    @warn("{earlier}{@inventory.at(id).tag} is no longer listed, so the selection has moved.")
+  }
+
   @tree = @tree.carried_over(@inventory.value, latest)
   @inventory = Frozen.of(latest)
   @mode = :browsing

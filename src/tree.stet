@@ -81,7 +81,8 @@ pub fn Tree.carried_over(self, earlier: Inventory, latest: Inventory) -> Tree {
   tree
 }
 
-fn counterpart(earlier: Inventory, latest: Inventory, id: EntryId) -> EntryId? {
+// Returns what has the same tag in `latest`, or the same name if `id` is a person.
+pub fn counterpart(earlier: Inventory, latest: Inventory, id: EntryId) -> EntryId? {
   if not earlier.has(id) { return none }
   entry = earlier.at(id)
   if entry.kind is :person { latest.find_person(entry.tag) } else { latest.find(entry.tag) }
