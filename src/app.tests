@@ -321,3 +321,14 @@ test "a colleague's change never takes the selection away without a word" {
   expect screen.contains("{selected} is no longer listed") == is_lost
   expect if is_lost { not screen.contains("Audit of") } else { bo.selected_tag() == selected }
 }
+
+test "someone who looks up one tag after another sees a colleague's move" {
+  var ann = Driver.new(school()), bo = Driver.open()
+  _ = ann.press("/a-3\rm102\r")
+  for _ in 0..10 {
+    _ = bo.press("/a-3\r")
+    _ = bo.wait(1500ms)
+  }
+
+  expect bo.press("").contains("A-3 is in 102")
+}
