@@ -332,3 +332,32 @@ test "someone who looks up one tag after another sees a colleague's move" {
 
   expect bo.press("").contains("A-3 is in 102")
 }
+
+// Each way to leave the tree and come back without saving.
+table Visit | open: Str | close: Str {
+  found     | "/a-3"    | "\r"
+  find      | "/"       | "\x1b"
+  move      | "m"       | "\x1b"
+  check_out | "o"       | "\x1b"
+  form      | "e"       | "\x1b"
+  removal   | "d"       | "\x1b"
+  audit     | "a"       | "\x1b"
+}
+
+type Tenths = Int where 0 <= it <= 30
+
+test "the tree is never more than two seconds behind the file" (
+  visits: List<(Visit, Tenths, Tenths)>,
+) {
+  var ann = Driver.new(school()), bo = Driver.open()
+  _ = bo.press("/a-3\r")
+  _ = ann.press("/a-4\r")
+  for number, (visit, away, back) in visits {
+    _ = bo.press(visit.open)
+    expect ann.press("e\r{clear_field}Mark {number}\r\r").contains("Changed")
+    _ = bo.wait(100ms * away)
+    _ = bo.press(visit.close)
+    screen = bo.wait(100ms * back)
+    if 100ms * (away + back) >= 2s { expect screen.contains("Mark {number} ") }
+  }
+}
