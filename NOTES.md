@@ -25,6 +25,6 @@
 - An audit doesn't expect what's checked out. It ignores repeats and the room's own tag, goes by the inventory as it was when it began, changes nothing and isn't saved.
 - Esc asks before it ends an audit that has scans, and only Ctrl-D confirms. A scan withdraws the question, and counts.
 - A message about a command stays until the user types, pastes or presses Esc, so a scanner's suffix can't wipe it.
-- A change that can't be saved isn't made. If someone else has just saved, theirs is loaded and yours has to be made again. Otherwise their changes appear within two seconds, while no dialog or audit is open.
+- A change that can't be saved isn't made. If someone else has just saved, theirs is loaded and yours has to be made again. Otherwise their changes appear within two seconds, or as soon as an open dialog or audit closes.
 - If a colleague deletes the selection or changes its tag, the first row is selected, and the screen says so.
 - A file that breaks a rule or has an unknown field is refused and left alone. If the file disappears while the program runs, the next change writes all of it again.

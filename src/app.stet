@@ -47,7 +47,13 @@ pub fn App.begin_find(edit self) {
 
 pub fn App.go_to(edit self, id: EntryId) {
   @tree.select(@inventory.value, id)
+  @return_to_tree()
+}
+
+// Nothing is loaded under a dialog or an audit, so the tree catches up as soon as that closes.
+pub fn App.return_to_tree(edit self) {
   @mode = :browsing
+  @catch_up()
 }
 
 // Returns the selection if it's an item, and otherwise says why it can't be used.

@@ -86,14 +86,14 @@ fn browsing_keys(edit app: App) {
 
 fn show_audit(edit app: App, take screen: AuditScreen) {
   is_ended = screen.show()
-  app.mode = if is_ended { :browsing } else { :auditing(screen) }
+  if is_ended { app.return_to_tree() } else { app.mode = :auditing(screen) }
 }
 
 // Draws a dialog that Esc closes.
 fn dialog(edit app: App, name: Str, title: Str, height: ui.Length = :fit, children: fn(edit App)) {
   ui.dialog(name, title, width: dialog_width, height: height, () => {
     children(edit app)
-    if ui.is_pressed(:escape) { app.mode = :browsing }
+    if ui.is_pressed(:escape) { app.return_to_tree() }
   })
 }
 
