@@ -104,3 +104,14 @@ test "whatever is scanned or pasted after a stray Esc counts as it would have" (
   _ = undisturbed.press("/a-3\raA-1\r")
   expect asked.press(keys) == undisturbed.press(keys) and saved_shape() == school_shape
 }
+
+test "a pasted list may have tabs between its tags, as a scanner's does" {
+  var driver = Driver.new(school())
+  screen = driver.press("a\x1b[200~CT-1\tCS-1\tA-1\tA-2\tA-3\t\x1b[201~\r")
+  expect report_rows(screen) == ["Unexpected: none", "Missing: none"]
+}
+
+test "a scanner may end each tag with a line feed" {
+  var driver = Driver.new(school())
+  expect driver.press("aA-1\nA-2\n").contains("Found 2 of 5")
+}
