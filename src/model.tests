@@ -50,15 +50,15 @@ type Spelling = exact | lower_case | padded
 // A `Tag` may be unknown or blank, or be a person's name.
 type Scan = known(Pick, Spelling) | this_room(Spelling) | other(Tag)
 
-type TagEnd = enter | tab
-
-table LineEnd | text: Str {
-  lf          | "\n"
-  cr          | "\r"
-  cr_lf       | "\r\n"
+// Each of these ends a tag, whether it's typed or pasted.
+table TagEnd | text: Str {
+  tab        | "\t"
+  lf         | "\n"
+  cr         | "\r"
+  cr_lf      | "\r\n"
 }
 
-type AuditStep = scan(Scan, TagEnd) | paste(List<Scan>, LineEnd) | undo
+type AuditStep = scan(Scan, TagEnd) | paste(List<Scan>, TagEnd) | undo
 
 type Step =
   | move(Pick, to: Pick)
@@ -270,14 +270,14 @@ fn Trial.audit_keys(self, room: Number, edit scans: List<Text>, step: AuditStep)
     :scan(scan, end) => {
       tag = @text_of(scan, room)
       scans = @model.with_scan(room, scans, tag)
-      if end is :enter { "{tag}\r" } else { "{tag}\t" }
+      "{tag}{end.text}"
     }
-    :paste(pasted, line_end) => {
+    :paste(pasted, end) => {
       tags = pasted.map(scan => @text_of(scan, room))
       for tag in tags { scans = @model.with_scan(room, scans, tag) }
 
-      // A single line is only typed, so it needs Enter.
-      "\x1b[200~{tags.join(line_end.text)}\x1b[201~{if tags.size == 1 { "\r" } else { "" }}"
+      // A single tag is only typed, so it needs Enter.
+      "\x1b[200~{tags.join(end.text)}\x1b[201~{if tags.size == 1 { "\r" } else { "" }}"
     }
     :undo => {
       _ = scans.pop()
