@@ -23,6 +23,7 @@
 - Rooms are listed before people, and carts before cases before assets, each by tag, with A9 before A10.
 - In a search, a whole tag is the first match. Enter takes the selected match, even if it's only a partial one.
 - An audit doesn't expect what's checked out. It ignores repeats and the room's own tag, goes by the inventory as it was when it began, changes nothing and isn't saved.
+- In an audit, a tab or a line break ends a tag, whether it's typed or pasted. So every cell that's pasted from a spreadsheet counts as a scan.
 - Esc asks before it ends an audit that has scans, and only Ctrl-D confirms. A scan withdraws the question, and counts.
 - A message about a command stays until the user types, pastes or presses Esc, so a scanner's suffix can't wipe it.
 - A change that can't be saved isn't made. If someone else has just saved, theirs is loaded and yours has to be made again. Otherwise their changes appear within two seconds, or as soon as an open dialog or audit closes.

@@ -5,6 +5,9 @@ import ./audit { Audit, Findings, Scan, Verdict }
 import ./inventory { EntryId, Inventory }
 import ./look
 
+// A scanner ends each tag with one of these, or with CR LF.
+const tag_ends = ascii_set("\r\n\t")
+
 pub type AuditScreen {
   audit: Frozen<Audit>,
   findings: Frozen<Findings>,
@@ -21,11 +24,11 @@ pub fn AuditScreen.new(inventory: Frozen<Inventory>, room: EntryId) -> AuditScre
   AuditScreen { findings: Frozen.of(audit.findings()), audit: Frozen.of(audit) }
 }
 
-// Takes a tag from each line. Editing a Frozen may copy it, so all the lines share one edit.
-fn AuditScreen.scan(edit self, lines: Str) {
+// Records each tag in a list. Editing a Frozen may copy it, so all the tags share one edit.
+fn AuditScreen.scan(edit self, tags: Str) {
   var feedback = copy @feedback
   @audit.edit_value(audit => {
-    for tag in lines.replace("\r", "\n").lines() {
+    for tag in tags.split_in(tag_ends) {
       verdict = audit.scan(tag)
       feedback = feedback_for(audit.inventory.value, tag, verdict) else continue
     }
@@ -90,18 +93,20 @@ pub fn AuditScreen.show(edit self) -> Bool {
 
 // This is the screen's only control, so a scan can't go astray.
 fn AuditScreen.scan_input(edit self) {
-  // The input would join a pasted list into one line.
+  // The input would join a pasted list into one tag.
   ui.intercept_keys(event => {
     :paste(text) = event else return false
-    if not (text.contains("\n") or text.contains("\r")) { return false }
+    if text.find_in(tag_ends) is none { return false }
     @scan(replace(edit @typed, "") + text)
     true
   })
 
-  // A scanner ends each tag with Enter or Tab.
+  // These are `tag_ends` as keys. A line feed arrives as Ctrl-J.
   is_entered =
     ui.text_input("scan", edit @typed, placeholder: "Scan or type a tag, or paste a list")
-  if ui.is_pressed(:tab) or is_entered { @scan(replace(edit @typed, "")) }
+  if ui.is_pressed(:tab) or ui.is_pressed(:char('j'), mods: :ctrl) or is_entered {
+    @scan(replace(edit @typed, ""))
+  }
 }
 
 // Returns true if "End the audit?" is answered with Ctrl-D, which no scan begins with. Anything
