@@ -17,3 +17,15 @@ fn order_of(tags: [Text]) -> Text {
 }
 
 expect order_of(["R10", "R007"]) == "R007 R10"
+
+type Zeros = Int where 0 <= it <= 3
+
+test "numbers are in order of value, however they're padded and whichever was added first" (
+  a: (u8, Zeros),
+  b: (u8, Zeros),
+) {
+  if a == b { return }
+  (first, second) = ("R{"0".repeat(a.1)}{a.0}", "R{"0".repeat(b.1)}{b.0}")
+  expect order_of([first, second]) == order_of([second, first])
+  expect if a.0 < b.0 { order_of([first, second]) == "{first} {second}" }
+}
