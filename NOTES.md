@@ -20,7 +20,7 @@
 - Checking in is a move that offers where the item came from first. Moving a checked-out item checks it in, and moving something into a checked-out container hands it to that person.
 - An item's origin is the room or container itself, wherever that is now and whatever it's called. If it's now inside the item, it's still offered, and that move is refused. If it has been deleted, it's forgotten.
 - A new item goes in the selection, or beside it if that's an asset.
-- Rooms are listed before people, and carts before cases before assets, each by tag, with A9 before A10.
+- Rooms are listed before people, and carts before cases before assets, each by tag, with A9 and A009 before A10.
 - In a search, a whole tag is the first match. Enter takes the selected match, even if it's only a partial one.
 - An audit doesn't expect what's checked out. It ignores repeats and the room's own tag, goes by the inventory as it was when it began, changes nothing and isn't saved.
 - In an audit, a tab or a line break ends a tag, whether it's typed or pasted. So every cell that's pasted from a spreadsheet counts as a scan.

@@ -136,17 +136,23 @@ fn in_order(inventory: Inventory, ids: [EntryId]) -> List<EntryId> {
   keyed.map(each => each.2)
 }
 
-// Returns a key by which A9 sorts before A10. Each run of digits is preceded by its length.
+// Returns a key by which A009 sorts before A10. Each number is preceded by its length, and has no
+// leading zeros. The whole tag comes last, to decide between A9 and A009.
 fn natural_key(tag: Str) -> List<u8> {
+  plain = tag_key(tag)
   var key = List<u8>()
-  for run in tag_key(tag).bytes.chunks_by(byte => byte.is_digit()) {
+  for run in plain.bytes.chunks_by(byte => byte.is_digit()) {
     if run[0].is_digit() {
+      digits = run[run.skip(0, "0")..]
       key.push('0')
-      key.put_be64(u64(run.size))
+      key.put_be64(u64(digits.size))
+      key.extend(digits)
+    } else {
+      key.extend(run)
     }
-
-    key.extend(run)
   }
 
+  key.push(0)
+  key.extend(plain)
   key
 }
