@@ -361,3 +361,19 @@ test "the tree is never more than two seconds behind the file" (
     if 100ms * (away + back) >= 2s { expect screen.contains("Mark {number} ") }
   }
 }
+
+test "doing what the hint says corrects a borrower's name, whatever was wrong with it" {
+  var driver = Driver.new(school())
+  wrong = each("Anne Lee", "Ann  Lee", "ann lee", "ANN LEE")
+  tags: List<Text> = ["a-3", "a-4"]
+  for tag in tags { _ = driver.press("/{tag}\ro{wrong}\r") }
+
+  hint = driver.press("/lee\re")
+  expect hint.contains("To correct a name")
+  if hint.contains("check all their items in") {
+    for tag in tags { _ = driver.press("/{tag}\ri\r") }
+  }
+
+  for tag in tags { _ = driver.press("/{tag}\roAnn Lee\r") }
+  expect saved_shape().ends_with("102 Ann Lee .A-3 .A-4")
+}
