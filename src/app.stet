@@ -162,7 +162,7 @@ pub fn App.begin_new_item(edit self) {
 pub fn App.begin_edit(edit self) {
   id = @tree.selected() else return
   if @inventory.at(id).kind is :person {
-    return @warn("To correct a name, check the items out again under the right one.")
+    return @warn("To correct a name, check all their items in, and then out under the right one.")
   }
 
   @mode = :filling_in(Form.for_existing(@inventory.value, id))

@@ -368,12 +368,8 @@ test "doing what the hint says corrects a borrower's name, whatever was wrong wi
   tags: List<Text> = ["a-3", "a-4"]
   for tag in tags { _ = driver.press("/{tag}\ro{wrong}\r") }
 
-  hint = driver.press("/lee\re")
-  expect hint.contains("To correct a name")
-  if hint.contains("check all their items in") {
-    for tag in tags { _ = driver.press("/{tag}\ri\r") }
-  }
-
+  expect driver.press("/lee\re").contains("check all their items in, and then out")
+  for tag in tags { _ = driver.press("/{tag}\ri\r") }
   for tag in tags { _ = driver.press("/{tag}\roAnn Lee\r") }
   expect saved_shape().ends_with("102 Ann Lee .A-3 .A-4")
 }
