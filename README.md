@@ -6,7 +6,9 @@ Tracks tagged assets inside cases, inside carts, inside rooms, on a full-screen 
     cp examples/school.json /tmp/school.json
     out/custody /tmp/school.json
 
-Type `/think` and Enter to find the ThinkPad. Then type `M`, `library` and Enter, and its case goes to the library, charger and all. To start from nothing, name a file that doesn't exist yet. Each change is saved as it's made, and several people can have the file open.
+Type `/think` and Enter to find the ThinkPad. Then type `M`, `library` and Enter, and its case goes to the library, charger and all. To start from nothing, name a file that doesn't exist yet. Each change is saved as it's made, and several people on one machine can have the file open.
+
+Press `/` or `a` before you scan a tag. On the tree itself, a scanner's letters run as commands, and can move things.
 
 | Key | What it does |
 |-|-|
@@ -50,14 +52,15 @@ These hold for every inventory, including one that's read from a file.
 - A save is refused if it finds anything in the file but what this copy last read or wrote.
 
 ## Where the proofs stop
-- They take "the same tag" and "blank" from Unicode's name key. That it ignores just case and spaces at the ends is only tested.
+- They take "the same tag" and "blank" from Unicode's name key. That it ignores case and spaces at the ends is only tested. It also ignores how an accented letter was typed.
 - They end at rows, lists and text. Sorting and drawing those, and redrawing the tree after a change, are only tested.
 - They start from an entry that has been chosen, and from one scanned tag. That the keys act on the item you chose, and how typing or a paste is split into tags, are only tested.
-- They don't say what's in the file's text, or that it reads back the same. That's only tested. So are taking turns with other copies and surviving a power cut, which rest on the standard library's `io.update`.
+- They don't say what's in the file's text, or that it reads back the same. That's only tested. So are taking turns with other copies and surviving a power cut, which rest on the standard library's `io.update`. Only copies on the same machine take turns.
+- That a copy shows what it last read from the file, and drops a change that it couldn't save, is only tested.
 
 It's checked at run time that a chosen entry exists, and that only items are moved or checked out.
 
 ## What's only tested
-Besides those: searching, folding, which container `M` moves, what a check-in offers, the reason that's given for a refusal, and loading a colleague's changes.
+Besides those: searching, folding, which container `M` moves, what a check-in offers, which warnings are shown and for how long, and how soon a colleague's changes are loaded.
 
-Generated runs of moves, check-outs, check-ins, additions, edits, deletions, audits and restarts are typed into the screen. After each step, the tree and the file are compared with a plain model (src/plain.tests). Its audits have unknown tags, rooms' tags, other spellings, pasted lists and undo. Its loans have origins that are renamed, deleted or put inside the item while it's out. Small hand-written files are compared with a plain check of the rules. Saving is tried with power cuts and with several copies at once, and every command is run on 100,000 items.
+Generated runs of moves, check-outs, check-ins, additions, edits, deletions, audits and restarts are typed into the screen. After each step, the tree and the file are compared with a plain model (src/plain.tests). Its audits have unknown tags, rooms' tags, other spellings, pasted lists, each way to end a tag, and undo. Its loans have origins that are renamed, deleted or put inside the item while it's out. Small hand-written files are compared with a plain check of the rules. Saving is tried with power cuts and with several copies at once, and every command is run on 100,000 items.
