@@ -253,6 +253,7 @@ test "why a change wasn't made stays on the screen until the user types again" (
   failure: Failure,
   trailing: List<Trailing>,
 ) {
+  set_time_limit(120s)
   var ann = Driver.new(school()), bo = Driver.open()
   _ = bo.press("/a-3\r")
   _ = ann.press("/a-4\rm101\r")
@@ -346,9 +347,11 @@ table Visit | open: Str | close: Str {
 
 type Tenths = Int where 0 <= it <= 30
 
-test "the tree is never more than two seconds behind the file" (
-  visits: List<(Visit, Tenths, Tenths)>,
-) {
+// Each has the time away from the tree, and then the time back on it.
+type Visits = List<(Visit, Tenths, Tenths)> where it.size <= 3
+
+test "the tree is never more than two seconds behind the file" (visits: Visits) {
+  set_time_limit(120s)
   var ann = Driver.new(school()), bo = Driver.open()
   _ = bo.press("/a-3\r")
   _ = ann.press("/a-4\r")

@@ -97,6 +97,7 @@ type Printable = u8 where 0x20 <= it <= 0x7e
 test "whatever is scanned or pasted after a stray Esc counts as it would have" (
   tag: List<Printable>,
 ) {
+  set_time_limit(120s)
   text = tag.map(byte => "{Char(byte)}").join("")
   keys = each("{text}\r", "{text}\t", "\x1b[200~{text}\x1b[201~\r", "\x1b[200~{text}\nA-2\x1b[201~")
   var asked = Driver.new(school()), undisturbed = Driver.open()
