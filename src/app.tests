@@ -1,26 +1,27 @@
 // What each key does to the inventory, typed into the real view and read back from the file.
 import system { FakeDisk }
 import ./driver { Driver, down, escape, left, right, saved, saved_shape, up }
+import ./key
 import ./samples { id_of, school, school_shape, shape }
 
 with Fs, Disk, FileInfo, FileControl = FakeDisk.new()
 
 test "an inventory is built up from nothing" {
   var driver = Driver.open()
-  expect driver.press("n").contains("Add a room first.")
-  expect driver.press("r101\rLab\r").contains("Added 101 Lab.")
-  expect driver.press("n").contains("New item in 101 Lab")
+  expect driver.press(key.new_item).contains("Add a room first.")
+  expect driver.press("{key.new_room}101\rLab\r").contains("Added 101 Lab.")
+  expect driver.press(key.new_item).contains("New item in 101 Lab")
   _ = driver.press("CS-1\rBlue case\r{right}\r")
 
   // The second asset goes beside the first.
-  _ = driver.press("nA-1\rLaptop\r\rnA-2\r\r\r")
+  _ = driver.press("{key.new_item}A-1\rLaptop\r\r{key.new_item}A-2\r\r\r")
   expect saved_shape() == "101 .CS-1 ..A-1 ..A-2"
   expect saved().at(id_of(saved(), "CS-1")).kind is :case
 }
 
 test "a form that's refused stays open, until Esc" {
   var driver = Driver.new(school())
-  screen = driver.press("ra-1\rAnnex\r")
+  screen = driver.press("{key.new_room}a-1\rAnnex\r")
   expect screen.contains("the tag a-1 is already in use") and screen.contains("Annex")
   expect not driver.press(escape).contains("Annex") and saved_shape() == school_shape
 }
@@ -28,7 +29,7 @@ test "a form that's refused stays open, until Esc" {
 test "a change that can't be saved isn't made, and can be tried again" {
   var driver = Driver.new(school())
   Fs.free_bytes = 0
-  expect driver.press("r103\r\r").contains("Not saved")
+  expect driver.press("{key.new_room}103\r\r").contains("Not saved")
   expect shape(driver.app.inventory.value) == school_shape and saved_shape() == school_shape
 
   Fs.free_bytes = 1 << 20
@@ -37,18 +38,18 @@ test "a change that can't be saved isn't made, and can be tried again" {
 
 test "a change that would overwrite a colleague's is refused, and theirs is shown" {
   var ann = Driver.new(school()), bo = Driver.open()
-  _ = bo.press("r104\rGym")
-  _ = ann.press("r103\rOffice\r")
+  _ = bo.press("{key.new_room}104\rGym")
+  _ = ann.press("{key.new_room}103\rOffice\r")
   screen = bo.press("\r")
   expect screen.contains("someone else had just changed") and screen.contains("103 Office")
-  _ = bo.press("r104\rGym\r")
+  _ = bo.press("{key.new_room}104\rGym\r")
   expect saved_shape() == "{school_shape} 103 104"
 }
 
 test "a colleague's change appears by itself, and keeps the folds and the selection" {
   var ann = Driver.new(school()), bo = Driver.open()
   _ = bo.press(down + left + down)
-  _ = ann.press("r100\rOffice\r")
+  _ = ann.press("{key.new_room}100\rOffice\r")
   bo.session.advance(2s)
   screen = bo.press("")
   expect screen.contains("100 Office") and screen.contains("▸ CT-1") and bo.selected_tag() == "A-3"
@@ -56,10 +57,15 @@ test "a colleague's change appears by itself, and keeps the folds and the select
 
 test "every command that's overtaken by a colleague's change is refused" {
   var ann = Driver.new(school()), bo = Driver.open()
-  (begin, finish) =
-    each(("m101", "\r"), ("oBo", "\r"), ("nX\r\r", "\r"), ("e9\r\r", "\r"), ("d", "y"))
+  (begin, finish) = each(
+    ("{key.move}101", "\r"),
+    ("{key.check_out}Bo", "\r"),
+    ("{key.new_item}X\r\r", "\r"),
+    ("{key.edit_entry}9\r\r", "\r"),
+    (key.delete, key.confirm),
+  )
   before = bo.press("/a-4\r{begin}")
-  _ = ann.press("/a-3\rma-4\r")
+  _ = ann.press("/a-3\r{key.move}a-4\r")
   theirs = io.read("assets.json")
 
   // Nothing is loaded under an open dialog.
@@ -72,7 +78,7 @@ test "every command that's overtaken by a colleague's change is refused" {
 test "a file that's damaged meanwhile is reported, and left alone" {
   var driver = Driver.new(school())
   Fs.files["assets.json"] = copy "oops".bytes
-  expect driver.press("r103\r\r").contains("until the file is mended")
+  expect driver.press("{key.new_room}103\r\r").contains("until the file is mended")
   expect Fs.files["assets.json"] == "oops"
 }
 
@@ -80,38 +86,43 @@ const clear_field = "\x15"
 
 test "a container that's given a new tag keeps its contents" {
   var driver = Driver.new(school())
-  expect driver.press("{down}e{clear_field}a-4\r\r\r").contains("the tag a-4 is already in use")
+  expect driver.press("{down}{key.edit_entry}{clear_field}a-4\r\r\r")
+    .contains("the tag a-4 is already in use")
   _ = driver.press(escape)
-  expect driver.press("e{clear_field}CT-9\r B\r\r").contains("Changed CT-9 Laptop cart B.")
+  expect driver.press("{key.edit_entry}{clear_field}CT-9\r B\r\r")
+    .contains("Changed CT-9 Laptop cart B.")
   expect saved_shape() == school_shape.replace("CT-1", "CT-9")
   expect driver.app.inventory.find("CT-1") is none
 }
 
 test "a name can be changed without changing the tag" {
   var driver = Driver.new(school())
-  expect driver.press("e\r{clear_field}Physics\r").contains("Changed 101 Physics.")
+  expect driver.press("{key.edit_entry}\r{clear_field}Physics\r").contains("Changed 101 Physics.")
 }
 
 test "only what's empty can be deleted, and only after y" {
   var driver = Driver.new(school())
-  expect driver.press("dy").contains("Science lab") and saved_shape() == school_shape
-  expect driver.press("d").contains("Can't delete 101: it isn't empty.")
-  expect driver.press("{down.repeat(7)}d").contains("Delete A-4 Projector")
+  expect driver.press("{key.delete}{key.confirm}").contains("Science lab")
+    and saved_shape() == school_shape
+  expect driver.press(key.delete).contains("Can't delete 101: it isn't empty.")
+  expect driver.press("{down.repeat(7)}{key.delete}").contains("Delete A-4 Projector")
   _ = driver.press(escape)
   expect saved_shape() == school_shape
-  expect driver.press("dy").contains("Deleted A-4 Projector.") and driver.selected_tag() == "102"
-  _ = driver.press("dy")
+  expect driver.press("{key.delete}{key.confirm}").contains("Deleted A-4 Projector.")
+    and driver.selected_tag() == "102"
+  _ = driver.press("{key.delete}{key.confirm}")
   expect saved_shape() == "101 .CT-1 ..CS-1 ...A-1 ...A-2 .A-3"
 }
 
 test "the last room can be deleted" {
   var driver = Driver.open()
-  expect driver.press("r1\r\rdy").contains("no rooms yet") and saved_shape() == ""
+  expect driver.press("{key.new_room}1\r\r{key.delete}{key.confirm}").contains("no rooms yet")
+    and saved_shape() == ""
 }
 
 test "part of a tag or a name finds an item, even in a folded room" {
   var driver = Driver.new(school())
-  screen = driver.press("-/{each("thnk", "THINK", "a1 pad")}")
+  screen = driver.press("{key.fold_all}/{each("thnk", "THINK", "a1 pad")}")
   expect screen.contains("101 Science lab › CT-1 › CS-1") and not screen.contains("Projector")
   expect driver.press("\r").contains("A-1 is in 101") and driver.selected_tag() == "A-1"
 }
@@ -136,7 +147,7 @@ test "Down chooses among the matches, and Enter does nothing without one" {
 
 test "m moves the selection, with everything in it" {
   var driver = Driver.new(school())
-  screen = driver.press("/ct-1\rmlibr\r")
+  screen = driver.press("/ct-1\r{key.move}libr\r")
   expect screen.contains("Moved CT-1 and the 3 items in it to 102 Library.")
   expect saved_shape() == "101 .A-3 102 .CT-1 ..CS-1 ...A-1 ...A-2 .A-4"
   expect driver.selected_tag() == "CT-1"
@@ -144,7 +155,7 @@ test "m moves the selection, with everything in it" {
 
 test "M moves the container that the selection is in" {
   var driver = Driver.new(school())
-  expect driver.press("/a-1\rM").contains("Move CS-1 Blue case to")
+  expect driver.press("/a-1\r{key.move_container}").contains("Move CS-1 Blue case to")
   _ = driver.press("102\r")
   expect saved_shape() == "101 .CT-1 .A-3 102 .CS-1 ..A-1 ..A-2 .A-4"
 }
@@ -152,53 +163,54 @@ test "M moves the container that the selection is in" {
 test "a move into the item itself is refused, with the reason" {
   var driver = Driver.new(school())
   destination = each("CT-1", "CS-1", "A-2")
-  screen = driver.press("/ct-1\rm{destination}\r")
+  screen = driver.press("/ct-1\r{key.move}{destination}\r")
   expect screen.contains("Can't move CT-1 into {destination}: it would be inside itself.")
   expect saved_shape() == school_shape
 }
 
 test "a room doesn't move, and isn't a container" {
   var driver = Driver.new(school())
-  expect driver.press(each("m", "M")).contains("101 is a room. Select an item.")
-  expect driver.press("/a-3\rM").contains("A-3 isn't in a container.")
+  expect driver.press(each(key.move, key.move_container)).contains("101 is a room. Select an item.")
+  expect driver.press("/a-3\r{key.move_container}").contains("A-3 isn't in a container.")
 }
 
 test "o checks an item out, and i puts it back where it came from" {
   var driver = Driver.new(school())
-  screen = driver.press("/cs-1\roAnn Lee\r")
+  screen = driver.press("/cs-1\r{key.check_out}Ann Lee\r")
   expect screen.contains("Checked out CS-1 and the 2 items in it to Ann Lee.")
   expect screen.contains("CS-1 is with Ann Lee, from CT-1 Laptop cart")
   expect saved_shape() == "101 .CT-1 .A-3 102 .A-4 Ann Lee .CS-1 ..A-1 ..A-2"
 
   var next_day = Driver.open()
-  expect next_day.press("/cs-1\ri").contains("Check in CS-1 Blue case to")
+  expect next_day.press("/cs-1\r{key.check_in}").contains("Check in CS-1 Blue case to")
   expect not next_day.press("\r").contains("Ann") and saved_shape() == school_shape
 }
 
 test "an item can be checked in somewhere else" {
   var driver = Driver.new(school())
-  _ = driver.press("/a-3\roAnn\rilibrary\r")
+  _ = driver.press("/a-3\r{key.check_out}Ann\r{key.check_in}library\r")
   expect saved_shape() == "101 .CT-1 ..CS-1 ...A-1 ...A-2 102 .A-3 .A-4"
 }
 
 test "Up offers someone who already has something" {
   var driver = Driver.new(school())
-  _ = driver.press("/a-3\roAnn\r/a-4\ro{up}\r")
+  _ = driver.press("/a-3\r{key.check_out}Ann\r/a-4\r{key.check_out}{up}\r")
   expect saved_shape().ends_with("102 Ann .A-3 .A-4")
 }
 
 test "a check-out needs a name, and a check-in needs a check-out" {
   var driver = Driver.new(school())
-  expect driver.press("/cs-1\ri").contains("CS-1 isn't checked out.")
-  expect driver.press("o\r").contains("name can't be blank") and saved_shape() == school_shape
-  expect driver.press("Ann\r{down}i").contains("A-1 is out inside a container.")
-  expect driver.press("/ann\re").contains("To correct a name")
+  expect driver.press("/cs-1\r{key.check_in}").contains("CS-1 isn't checked out.")
+  expect driver.press("{key.check_out}\r").contains("name can't be blank")
+    and saved_shape() == school_shape
+  expect driver.press("Ann\r{down}{key.check_in}").contains("A-1 is out inside a container.")
+  expect driver.press("/ann\r{key.edit_entry}").contains("To correct a name")
 }
 
 test "the screen carries on if a colleague deletes the selection" {
   var ann = Driver.new(school()), bo = Driver.open()
   _ = bo.press("/a-4\r")
-  _ = ann.press("/a-4\rdy")
+  _ = ann.press("/a-4\r{key.delete}{key.confirm}")
   bo.session.advance(2s)
   expect not bo.press("").contains("Projector") and bo.selected_tag() == "101"
 }
@@ -209,21 +221,23 @@ test "if the file disappears, the next change writes all of it again" {
   _ = driver.press("")
   driver.session.advance(2s)
   expect driver.press("").contains("ThinkPad")
-  _ = driver.press("r103\r\r")
+  _ = driver.press("{key.new_room}103\r\r")
   expect saved_shape() == "{school_shape} 103"
 }
 
 test "keys that need a selection do nothing in an empty inventory" {
   var driver = Driver.open()
   before = driver.press("")
-  expect driver.press("mMoiaed-+{left}{right}") == before
+  expect driver.press(
+    "{key.move}{key.move_container}{key.check_out}{key.check_in}{key.audit}{key.edit_entry}{key.delete}{key.fold_all}{key.unfold_all}{left}{right}"
+  ) == before
   expect driver.press("/x\r").contains("Nothing matches.")
 }
 
 test "a move that wasn't saved says so, when the scanner ends its tag with CR LF" {
   var ann = Driver.new(school()), bo = Driver.open()
-  _ = bo.press("/a-3\rm")
-  _ = ann.press("/a-4\rm101\r")
+  _ = bo.press("/a-3\r{key.move}")
+  _ = ann.press("/a-4\r{key.move}101\r")
   expect bo.press("102\r\n").contains("Not saved")
 }
 
@@ -241,12 +255,12 @@ table Trailing | keys: Str {
   control_key  | "\x04"
 }
 
-table Failure   | keys: Str    | notice: Str {
-  overtaken     | "m102\r"     | "someone else had just changed"
-  inside_itself | "ma-3\r"     | "it would be inside itself"
-  blank_name    | "o\r"        | "name can't be blank"
-  tag_in_use    | "n101\r\r\r" | "already in use"
-  not_on_loan   | "i"          | "isn't checked out"
+table Failure   | keys: Str                 | notice: Str {
+  overtaken     | "{key.move}102\r"         | "someone else had just changed"
+  inside_itself | "{key.move}a-3\r"         | "it would be inside itself"
+  blank_name    | "{key.check_out}\r"       | "name can't be blank"
+  tag_in_use    | "{key.new_item}101\r\r\r" | "already in use"
+  not_on_loan   | key.check_in              | "isn't checked out"
 }
 
 test "why a change wasn't made stays on the screen until the user types again" (
@@ -256,9 +270,9 @@ test "why a change wasn't made stays on the screen until the user types again" (
   set_time_limit(120s)
   var ann = Driver.new(school()), bo = Driver.open()
   _ = bo.press("/a-3\r")
-  _ = ann.press("/a-4\rm101\r")
+  _ = ann.press("/a-4\r{key.move}101\r")
   expect bo.press(failure.keys).contains(failure.notice)
-  for key in trailing { expect bo.press(key.keys).contains(failure.notice) }
+  for next in trailing { expect bo.press(next.keys).contains(failure.notice) }
   expect not bo.press(each("/", escape)).contains(failure.notice)
 }
 
@@ -288,7 +302,7 @@ test "the tree warns about the file just while something is wrong with it" (
       :damaged => copy "oops".bytes
     }
 
-    for screen in [driver.wait(2s), driver.press("+")] {
+    for screen in [driver.wait(2s), driver.press(key.unfold_all)] {
       expect screen.contains("until the file is mended") == (state is :damaged)
       expect screen.contains("Can't read the file") == (state is :unreadable)
     }
@@ -298,22 +312,29 @@ test "the tree warns about the file just while something is wrong with it" (
 test "the wrong room isn't audited when a colleague has just deleted the selection" {
   var ann = Driver.new(school()), bo = Driver.open()
   expect bo.press("/a-4\r").contains("A-4 is in 102")
-  _ = ann.press("/a-4\rdy")
-  expect not bo.press("a").contains("Audit of 101")
+  _ = ann.press("/a-4\r{key.delete}{key.confirm}")
+  expect not bo.press(key.audit).contains("Audit of 101")
 }
 
 test "a colleague's change never takes the selection away without a word" {
   var ann = Driver.new(school())
-  _ = ann.press("/a-3\roCy\r")
+  _ = ann.press("/a-3\r{key.check_out}Cy\r")
   var bo = Driver.open()
   _ = bo.press(each("/a-3\r", "/a-4\r", "/102\r", "/cy\r"))
   selected = bo.selected_tag()
   _ = ann.press(
-    each("/a-4\rdy", "/a-4\rdydy", "/a-4\re9\r\r\r", "/102\re9\r\r", "/a-3\ri\r", "/a-3\rdy")
+    each(
+      "/a-4\r{key.delete}{key.confirm}",
+      "/a-4\r{key.delete}{key.confirm}{key.delete}{key.confirm}",
+      "/a-4\r{key.edit_entry}9\r\r\r",
+      "/102\r{key.edit_entry}9\r\r",
+      "/a-3\r{key.check_in}\r",
+      "/a-3\r{key.delete}{key.confirm}",
+    )
   )
 
   // These are the ways in which it can be loaded.
-  screen = match each("a", "r103\r\r", "") {
+  screen = match each(key.audit, "{key.new_room}103\r\r", "") {
     "" => bo.wait(2s)
     keys => bo.press(keys)
   }
@@ -325,7 +346,7 @@ test "a colleague's change never takes the selection away without a word" {
 
 test "someone who looks up one tag after another sees a colleague's move" {
   var ann = Driver.new(school()), bo = Driver.open()
-  _ = ann.press("/a-3\rm102\r")
+  _ = ann.press("/a-3\r{key.move}102\r")
   for _ in 0..10 {
     _ = bo.press("/a-3\r")
     _ = bo.wait(1500ms)
@@ -335,14 +356,14 @@ test "someone who looks up one tag after another sees a colleague's move" {
 }
 
 // Each way to leave the tree and come back without saving.
-table Visit | open: Str | close: Str {
-  found     | "/a-3"    | "\r"
-  find      | "/"       | "\x1b"
-  move      | "m"       | "\x1b"
-  check_out | "o"       | "\x1b"
-  form      | "e"       | "\x1b"
-  removal   | "d"       | "\x1b"
-  audit     | "a"       | "\x1b"
+table Visit | open: Str      | close: Str {
+  found     | "/a-3"         | "\r"
+  find      | "/"            | "\x1b"
+  move      | key.move       | "\x1b"
+  check_out | key.check_out  | "\x1b"
+  form      | key.edit_entry | "\x1b"
+  removal   | key.delete     | "\x1b"
+  audit     | key.audit      | "\x1b"
 }
 
 type Tenths = Int where 0 <= it <= 30
@@ -357,7 +378,7 @@ test "the tree is never more than two seconds behind the file" (visits: Visits) 
   _ = ann.press("/a-4\r")
   for number, (visit, away, back) in visits {
     _ = bo.press(visit.open)
-    expect ann.press("e\r{clear_field}Mark {number}\r\r").contains("Changed")
+    expect ann.press("{key.edit_entry}\r{clear_field}Mark {number}\r\r").contains("Changed")
     _ = bo.wait(100ms * away)
     _ = bo.press(visit.close)
     screen = bo.wait(100ms * back)
@@ -369,10 +390,10 @@ test "doing what the hint says corrects a borrower's name, whatever was wrong wi
   var driver = Driver.new(school())
   wrong = each("Anne Lee", "Ann  Lee", "ann lee", "ANN LEE")
   tags: List<Text> = ["a-3", "a-4"]
-  for tag in tags { _ = driver.press("/{tag}\ro{wrong}\r") }
+  for tag in tags { _ = driver.press("/{tag}\r{key.check_out}{wrong}\r") }
 
-  expect driver.press("/lee\re").contains("check all their items in, and then out")
-  for tag in tags { _ = driver.press("/{tag}\ri\r") }
-  for tag in tags { _ = driver.press("/{tag}\roAnn Lee\r") }
+  expect driver.press("/lee\r{key.edit_entry}").contains("check all their items in, and then out")
+  for tag in tags { _ = driver.press("/{tag}\r{key.check_in}\r") }
+  for tag in tags { _ = driver.press("/{tag}\r{key.check_out}Ann Lee\r") }
   expect saved_shape().ends_with("102 Ann Lee .A-3 .A-4")
 }

@@ -1,5 +1,6 @@
 import system { FakeDisk }
 import ./driver { Driver, ctrl_d, down, escape, saved_shape }
+import ./key
 import ./samples { put, school, school_shape }
 
 with Fs, Disk, FileInfo, FileControl = FakeDisk.new()
@@ -12,7 +13,7 @@ fn report_rows(screen: Str) -> List<Text> {
 
 test "an audit lists what's unexpected and what's missing, and changes nothing" {
   var driver = Driver.new(school())
-  screen = driver.press("/a-1\raCT-1\rcs-1\tA-1\rA-4\rZ-9\r")
+  screen = driver.press("/a-1\r{key.audit}CT-1\rcs-1\tA-1\rA-4\rZ-9\r")
   expect screen.contains("Audit of 101 Science lab") and screen.contains("Z-9 isn't expected here.")
   expect screen.contains("Found 3 of 5 · 2 missing · 2 unexpected")
   expect report_rows(screen) == [
@@ -29,45 +30,46 @@ test "an audit lists what's unexpected and what's missing, and changes nothing" 
 test "a pasted list is a scan for each line" {
   var driver = Driver.new(school())
   list = ["CT-1", "CS-1", "", "A-1", "A-2", "A-3"].join(each("\n", "\r", "\r\n"))
-  screen = driver.press("a\x1b[200~{list}\x1b[201~")
+  screen = driver.press("{key.audit}\x1b[200~{list}\x1b[201~")
   expect report_rows(screen) == ["Unexpected: none", "Missing: none"]
 }
 
 test "Ctrl-X undoes a scan" {
   var driver = Driver.new(school())
-  expect driver.press("aA-3\rtypo\r\x18").contains("Found 1 of 5 · 4 missing · 0 unexpected")
+  expect driver.press("{key.audit}A-3\rtypo\r\x18")
+    .contains("Found 1 of 5 · 4 missing · 0 unexpected")
 }
 
 test "Esc asks before it drops any scans" {
   var driver = Driver.new(school())
-  expect not driver.press("a{escape}").contains("Audit of")
-  expect driver.press("aA-3\r{ctrl_d}").contains("Found 1 of 5")
+  expect not driver.press("{key.audit}{escape}").contains("Audit of")
+  expect driver.press("{key.audit}A-3\r{ctrl_d}").contains("Found 1 of 5")
   expect driver.press(escape).contains("End the audit?")
   _ = driver.press(escape)
   expect driver.press("A-1\r").contains("Found 2 of 5")
   _ = driver.press(escape)
   expect not driver.press(ctrl_d).contains("Audit of")
-  expect driver.press("a").contains("Found 0 of 5")
+  expect driver.press(key.audit).contains("Found 0 of 5")
 }
 
 test "a long report scrolls" {
   var inventory = school()
   for number in 1..=40 { put(edit inventory, :asset, "B-{number}", "", "101") }
   var driver = Driver.new(inventory)
-  expect not driver.press("a").contains("B-40")
+  expect not driver.press(key.audit).contains("B-40")
   expect driver.press(down.repeat(40)).contains("B-40")
 }
 
 test "an audit starts from a colleague's latest change" {
   var ann = Driver.new(school()), bo = Driver.open()
-  _ = ann.press("/ct-1\rm102\r")
-  expect bo.press("a").contains("Found 0 of 1")
+  _ = ann.press("/ct-1\r{key.move}102\r")
+  expect bo.press(key.audit).contains("Found 0 of 1")
 }
 
 test "an audit goes by the inventory as it was when it began" {
   var ann = Driver.new(school()), bo = Driver.open()
-  _ = bo.press("aA-3\r")
-  _ = ann.press("/ct-1\rm102\r")
+  _ = bo.press("{key.audit}A-3\r")
+  _ = ann.press("/ct-1\r{key.move}102\r")
   bo.session.advance(5s)
   expect bo.press("CT-1\r").contains("Found 2 of 5 · 3 missing · 0 unexpected")
 }
@@ -75,18 +77,18 @@ test "an audit goes by the inventory as it was when it began" {
 test "an audit doesn't start if the file can't be read" {
   var driver = Driver.new(school())
   Fs.files["assets.json"] = copy "oops".bytes
-  screen = driver.press("a")
+  screen = driver.press(key.audit)
   expect screen.contains("until the file is mended") and not screen.contains("Audit of")
 }
 
 test "what's checked out has no room to audit" {
   var driver = Driver.new(school())
-  expect driver.press("/a-1\roAnn\ra").contains("Select a room")
+  expect driver.press("/a-1\r{key.check_out}Ann\r{key.audit}").contains("Select a room")
 }
 
 test "a tag that's scanned after a stray Esc doesn't end the audit" {
   var driver = Driver.new(school())
-  _ = driver.press("/a-3\raA-1\r{escape}")
+  _ = driver.press("/a-3\r{key.audit}A-1\r{escape}")
   screen = driver.press("yoga-1\r")
   expect saved_shape() == school_shape
     and screen.contains("Found 1 of 5 · 4 missing · 1 unexpected")
@@ -101,18 +103,18 @@ test "whatever is scanned or pasted after a stray Esc counts as it would have" (
   text = tag.map(byte => "{Char(byte)}").join("")
   keys = each("{text}\r", "{text}\t", "\x1b[200~{text}\x1b[201~\r", "\x1b[200~{text}\nA-2\x1b[201~")
   var asked = Driver.new(school()), undisturbed = Driver.open()
-  expect asked.press("/a-3\raA-1\r{escape}").contains("End the audit?")
-  _ = undisturbed.press("/a-3\raA-1\r")
+  expect asked.press("/a-3\r{key.audit}A-1\r{escape}").contains("End the audit?")
+  _ = undisturbed.press("/a-3\r{key.audit}A-1\r")
   expect asked.press(keys) == undisturbed.press(keys) and saved_shape() == school_shape
 }
 
 test "a pasted list may have tabs between its tags, as a scanner's does" {
   var driver = Driver.new(school())
-  screen = driver.press("a\x1b[200~CT-1\tCS-1\tA-1\tA-2\tA-3\t\x1b[201~\r")
+  screen = driver.press("{key.audit}\x1b[200~CT-1\tCS-1\tA-1\tA-2\tA-3\t\x1b[201~\r")
   expect report_rows(screen) == ["Unexpected: none", "Missing: none"]
 }
 
 test "a scanner may end each tag with a line feed" {
   var driver = Driver.new(school())
-  expect driver.press("aA-1\nA-2\n").contains("Found 2 of 5")
+  expect driver.press("{key.audit}A-1\nA-2\n").contains("Found 2 of 5")
 }

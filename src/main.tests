@@ -2,6 +2,7 @@
 import sockets { FakeSignals }
 import system { FakeDisk, FakeEnv, FakeLog, FakeStdin, FakeStdout }
 import unix { FakeTerminal }
+import ./key
 import ./samples { school }
 
 with Env = FakeEnv { vars: Map(), arguments: ["assets.json"] },
@@ -15,7 +16,7 @@ with Env = FakeEnv { vars: Map(), arguments: ["assets.json"] },
 test "q quits, and the terminal is put back" {
   // If the q were lost, the program would rightly keep running.
   run_as_written()
-  Stdin.after(2s, "q")
+  Stdin.after(2s, key.quit)
   expect main() == 0 and Terminal.mode is :normal
   expect Stdout.out.contains("no rooms yet")
 }
@@ -41,7 +42,7 @@ test "it says so if there's no terminal" {
 test "it shows what the file holds" {
   run_as_written()
   Fs.files["assets.json"] = file_format.encode(school()).into_bytes()
-  Stdin.after(1s, "q")
+  Stdin.after(1s, key.quit)
   expect main() == 0 and Stdout.out.contains("ThinkPad")
 }
 

@@ -4,6 +4,7 @@ import io
 import system { FakeDisk }
 import ./driver { Driver, ctrl_d, down, escape, left, right, saved }
 import ./inventory { Inventory }
+import ./key
 import ./plain { Location, Model, Number }
 import ./samples { id_of, school }
 import ./file_format
@@ -131,9 +132,9 @@ fn Trial.expect_refusal(edit self, keys: Str, reason: Str) {
 }
 
 // Selects an item and presses a key. Returns none if it's a room, which the key has to refuse.
-fn Trial.press_on_item(edit self, pick: Pick, key: Str) -> (Number, Text)? {
+fn Trial.press_on_item(edit self, pick: Pick, command: Str) -> (Number, Text)? {
   item = @select(pick)
-  screen = @driver.press(key)
+  screen = @driver.press(command)
   if @model.at(item).kind != "room" { return (item, screen) }
   expect screen.contains("{@tag(item)} is a room.")
   none
@@ -159,12 +160,12 @@ fn Trial.carried(self, item: Number) -> Text {
 }
 
 fn Trial.move(edit self, pick: Pick, to: Pick) {
-  (item, _) = @press_on_item(pick, "m") else return
+  (item, _) = @press_on_item(pick, key.move) else return
   @finish_move(item, to)
 }
 
 fn Trial.move_container(edit self, pick: Pick, to: Pick) {
-  (item, screen) = @press_on_item(pick, "M") else return
+  (item, screen) = @press_on_item(pick, key.move_container) else return
   if @model.at(item).location is :inside(container) and @model.at(container).kind != "room" {
     @finish_move(container, to)
   } else {
@@ -173,7 +174,7 @@ fn Trial.move_container(edit self, pick: Pick, to: Pick) {
 }
 
 fn Trial.check_out(edit self, pick: Pick, name: Str) {
-  (item, _) = @press_on_item(pick, "o") else return
+  (item, _) = @press_on_item(pick, key.check_out) else return
   if name.is_blank() { return @expect_refusal("{name}\r", "name can't be blank") }
   @model.check_out(item, name)
   @latest_loan = item
@@ -182,7 +183,7 @@ fn Trial.check_out(edit self, pick: Pick, name: Str) {
 }
 
 fn Trial.check_in(edit self, pick: Pick, to: Pick?) {
-  (item, screen) = @press_on_item(pick, "i") else return
+  (item, screen) = @press_on_item(pick, key.check_in) else return
   if @model.holder(item) is none {
     expect screen.contains("isn't checked out")
   } else if @model.at(item).location is :inside(_) {
@@ -204,7 +205,12 @@ fn Answers.keys(self, shown: Str) -> Text {
 
 fn Trial.add(edit self, location: Location, answers: Answers) {
   is_room = location is :nowhere
-  keys = if is_room { "r" + answers.keys("room") } else { "n" + answers.keys("asset") }
+  keys = if is_room {
+    key.new_room + answers.keys("room")
+  } else {
+    key.new_item + answers.keys("asset")
+  }
+
   if @model.problem_with(answers.tag.text, none) is some(reason) {
     return @expect_refusal(keys, reason)
   }
@@ -231,7 +237,7 @@ fn Trial.add_to_borrower(edit self, pick: Pick, answers: Answers) {
 fn Trial.relabel(edit self, pick: Pick, answers: Answers) {
   number = @select(pick)
   shown = @model.at(number).kind
-  keys = "e" + answers.keys(shown)
+  keys = key.edit_entry + answers.keys(shown)
   if @model.problem_with(answers.tag.text, number) is some(reason) {
     return @expect_refusal(keys, reason)
   }
@@ -243,8 +249,11 @@ fn Trial.relabel(edit self, pick: Pick, answers: Answers) {
 
 fn Trial.delete(edit self, pick: Pick) {
   number = @select(pick)
-  if not @model.all_at(:inside(number)).is_empty() { return @expect_notice("d", "it isn't empty") }
-  @expect_notice("dy", "Deleted {@model.at(number).label()}.")
+  if not @model.all_at(:inside(number)).is_empty() {
+    return @expect_notice(key.delete, "it isn't empty")
+  }
+
+  @expect_notice("{key.delete}{key.confirm}", "Deleted {@model.at(number).label()}.")
   @model.remove(number)
 }
 
@@ -294,10 +303,10 @@ fn Trial.expect_report(edit self, keys: Str, room: Number, scans: [Text]) {
 
 fn Trial.audit(edit self, pick: Pick, steps: [AuditStep]) {
   room = @model.outermost(@select(pick))
-  if @model.holder(room) is not none { return @expect_notice("a", "Select a room") }
+  if @model.holder(room) is not none { return @expect_notice(key.audit, "Select a room") }
 
   var scans = List<Text>()
-  @expect_report("a", room, scans)
+  @expect_report(key.audit, room, scans)
   for step in steps {
     keys = @audit_keys(room, edit scans, step)
     @expect_report(keys, room, scans)

@@ -2,6 +2,7 @@
 import extra/tui
 import server/scenarios { HostProcess, becomes_true, read_file, start_command, write_file }
 import ./file_format
+import ./key
 import ./main
 import ./samples { school, shape }
 
@@ -16,8 +17,8 @@ test "two people can't put two containers inside each other at the same time" wi
     write_file("assets.json", file_format.encode(school()))
     ann = start_command("assets.json", has_terminal: true)
     bo = start_command("assets.json", has_terminal: true)
-    ann.type_text("/a-3\rma-4")
-    bo.type_text("/a-4\rma-3")
+    ann.type_text("/a-3\r{key.move}a-4")
+    bo.type_text("/a-4\r{key.move}a-3")
     expect becomes_true(1s, () => shows(ann, "Move A-3") and shows(bo, "Move A-4"))
 
     simulate(only: [], () => {

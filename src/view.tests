@@ -2,6 +2,7 @@ import system { FakeDisk }
 import ./driver { Driver, down, escape, left, right, saved }
 import ./file_format
 import ./inventory { Inventory }
+import ./key
 import ./samples { put, school }
 
 with Fs, Disk, FileInfo, FileControl = FakeDisk.new()
@@ -29,9 +30,9 @@ test "Left folds and then goes outward, and Right unfolds" {
 
 test "- leaves only the rooms, and + shows everything" {
   var driver = Driver.new(school())
-  _ = driver.press(down.repeat(7) + "-")
+  _ = driver.press(down.repeat(7) + key.fold_all)
   expect driver.app.tree.rows.size == 2 and driver.selected_tag() == "102"
-  _ = driver.press("+")
+  _ = driver.press(key.unfold_all)
   expect driver.app.tree.rows.size == 8 and driver.selected_tag() == "102"
 }
 
@@ -48,7 +49,7 @@ test "a deeply nested item still shows its tag and its room" {
 test "after any keys and clicks, the file holds what the screen shows" (choices: List<u8>) {
   set_time_limit(120s)
   var driver = Driver.new(school())
-  _ = driver.press("/cs-1\roAnn\r")
+  _ = driver.press("/cs-1\r{key.check_out}Ann\r")
   for choice in choices {
     events = driver.session.active_events()
     driver.session.send_event(events[choice % events.size])
@@ -61,8 +62,8 @@ test "every screen can be drawn at any size" (columns: u8, rows: u8) {
   set_time_limit(120s)
   var driver = Driver.new(school())
   driver.session.resize((Int(columns), Int(rows)))
-  for key in ["/", "m", "o", "e", "d", "aA-4\r"] {
-    _ = driver.press("/a-1\r{key}")
+  for opening in ["/", key.move, key.check_out, key.edit_entry, key.delete, "{key.audit}A-4\r"] {
+    _ = driver.press("/a-1\r{opening}")
     _ = driver.press(escape)
   }
 }
