@@ -28,6 +28,17 @@ pub fn Driver.new(inventory: Inventory) -> Driver {
   Driver.open()
 }
 
+// Starts the program on `samples.stocked_file`, and selects the entry that has this tag.
+pub fn Driver.at(tag: Str) -> Driver {
+  io.save("assets.json", samples.stocked_file)
+  var driver = Driver.open()
+  _ = driver.press("/{tag}\r")
+  driver
+}
+
+// True if the file is byte for byte as `Driver.at` wrote it.
+pub fn is_file_untouched() -> Bool { io.read_text("assets.json") == samples.stocked_file }
+
 pub fn saved() -> Inventory { file_format.decode(io.read("assets.json")) }
 
 pub fn saved_shape() -> Text { samples.shape(saved()) }
