@@ -15,6 +15,16 @@ pub const down = "\x1b[B"
 pub const right = "\x1b[C"
 pub const left = "\x1b[D"
 
+// Each of these ends a tag, whether it's typed or pasted.
+pub table TagEnd | text: Str {
+  tab        | "\t"
+  lf         | "\n"
+  cr         | "\r"
+  cr_lf      | "\r\n"
+}
+
+pub fn pasted(text: Str) -> Text { "\x1b[200~{text}\x1b[201~" }
+
 pub data Driver { app: App, session: ui.Session }
 
 // Starts another copy of the program on the file.

@@ -2,7 +2,7 @@
 // model after each one.
 import io
 import system { FakeDisk }
-import ./driver { Driver, ctrl_d, down, escape, left, right, saved }
+import ./driver { Driver, TagEnd, ctrl_d, down, escape, left, right, saved }
 import ./inventory { Inventory }
 import ./key
 import ./plain { Location, Model, Number }
@@ -50,14 +50,6 @@ type Spelling = exact | lower_case | padded
 
 // A `Tag` may be unknown or blank, or be a person's name.
 type Scan = known(Pick, Spelling) | this_room(Spelling) | other(Tag)
-
-// Each of these ends a tag, whether it's typed or pasted.
-table TagEnd | text: Str {
-  tab        | "\t"
-  lf         | "\n"
-  cr         | "\r"
-  cr_lf      | "\r\n"
-}
 
 type AuditStep = scan(Scan, TagEnd) | paste(List<Scan>, TagEnd) | undo
 

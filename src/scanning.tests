@@ -1,6 +1,6 @@
 // What a scan does on the tree, where the user may not be looking.
 import system { FakeDisk }
-import ./driver { Driver, ctrl_d, is_file_untouched, saved }
+import ./driver { Driver, TagEnd, ctrl_d, is_file_untouched, pasted, saved }
 import ./key
 
 with Fs, Disk, FileInfo, FileControl = FakeDisk.new()
@@ -19,4 +19,58 @@ test "a scan doesn't confirm a deletion" {
   expect driver.press("{key.delete}yoga-1\r").contains("Delete A-2 Charger") and is_file_untouched()
   _ = driver.press(ctrl_d)
   expect saved().find("A-2") is none
+}
+
+type Printable = u8 where 0x20 <= it <= 0x7e
+
+type Tag = listed(u8) | ascii(List<Printable>) | any_script(Text)
+
+const listed_tags: List<Text> = ["101", "102", "CT-1", "cs-1", "A-1", "a-5", "MON-7", "CS-20"]
+
+fn Tag.text(self) -> Text {
+  match self {
+    :listed(at) => listed_tags[at % listed_tags.size]
+    :ascii(bytes) => bytes.map(byte => "{Char(byte)}").join("")
+    :any_script(text) => text.char_list().filter(c => c >= ' ').map(c => "{c}").join("")
+  }
+}
+
+data Scan { tag: Tag, end: TagEnd?, is_pasted: Bool }
+
+fn Scan.keys(self) -> Text {
+  keys = @tag.text() + (@end?.text else "")
+  if @is_pasted { pasted(keys) } else { keys }
+}
+
+type Scans = List<Scan> where it.size <= 8
+
+test "no run of scans on the tree, or at its question, changes anything or quits" (scans: Scans) {
+  set_time_limit(120s)
+  var driver = Driver.at("A-2")
+  _ = driver.press(each("", key.delete))
+  for scan in scans {
+    _ = driver.press(scan.keys())
+    expect is_file_untouched() and not driver.session.has_quit()
+  }
+}
+
+fn expect_same_as_in_find(keys: Str) {
+  var on_tree = Driver.at("A-2"), in_find = Driver.at("A-2")
+  expect on_tree.press(keys) == in_find.press("/{keys}")
+  expect on_tree.press("1\r") == in_find.press("1\r")
+}
+
+test "every printable key on the tree but / begins the text of Find" {
+  for byte in u8(0x20)..=0x7e {
+    if byte != '/' { expect_same_as_in_find("{Char(byte)}") }
+  }
+
+  expect_same_as_in_find("é")
+  expect_same_as_in_find("器")
+}
+
+test "a paste on the tree is a paste into Find" (lines: List<(Tag, TagEnd)>, last: Tag) {
+  set_time_limit(120s)
+  text = lines.first_items(2).map(((tag, end)) => tag.text() + end.text).join("")
+  expect_same_as_in_find(pasted(text + last.text()))
 }
