@@ -1,13 +1,9 @@
 # Notes
 
 ## Open questions
-- **What should a scan do on the tree?** A scanner is a keyboard, so outside Find, a dialog or an audit, a tag's letters run as commands. Scanning MON-7 there is `M`, "ON-7" and Enter, which moves the selection's container into that monitor. The move is announced, but there's no undo. Setting the scanners to send `/` first would make such a scan a search, but would spoil audits. The alternatives are to tell scans from typing by their speed, or to confirm every change.
+- **Does any scanner end its tags with Ctrl-C or Ctrl-D?** A scan is taken to end with Enter, a line feed, a tab, CR LF or nothing. Some scanners can be set to send ETX or EOT, which a terminal can't tell from those two keys. Ctrl-C still interrupts the program, and Ctrl-D answers "Delete?" and "End the audit?", so don't use those settings.
 - **Should Enter take a partial match?** It does, so that "libr" is enough for the library. But scanning a destination that isn't in the inventory, such as CS-2, then moves the item into CS-20. The alternative is a second Enter for anything but a whole tag.
 - **What if the file disappears while the program runs?** Nothing is said, and the next change writes all of it again, from that copy. A colleague's change which that copy hadn't loaded is then lost, and quitting first leaves no file at all. The alternative is to warn, and to ask before writing it again.
-- **Will the file be shared between machines?** Saves only take turns on one machine. Over a network drive, or with a text editor, one of two saves at the same instant could be lost. Ruling that out would need a server.
-- **Where is an item that's checked out?** The spec gives every asset one location, so here that's the person. The item leaves its container, takes its contents along, and is in no room until it's checked in.
-- **May a cart go in a case, or anything in an asset?** Yes. The spec says that a move is refused *exactly* when it would put an item inside itself, so cart, case and asset are only labels. Rooms and people aren't items, and don't move.
-- **Does scanning a case vouch for what's in it?** No. An audit wants every tag in the room, at any depth.
 
 ## Rules that must always hold
 1. No container ever ends up inside itself.
@@ -17,8 +13,11 @@
 5. Moving a container never changes what is inside it.
 6. An audit lists as missing just the room's tags that weren't scanned, and as unexpected just the scanned tags that aren't the room's.
 7. A change that the screen shows as done is saved, and never overwrites someone else's.
+8. No run of scans that begins on the tree changes the inventory or quits the program, whatever the tags and however they end.
 
 ## Other rules
+- A checked-out item leaves its container, takes its contents along, and is in no room until it's checked in.
+- Any item may hold any other, so cart, case and asset are only labels. Rooms and people aren't items, and don't move.
 - Rooms have tags too. No two tags are the same, ignoring case and spaces at the ends. People's names are compared in the same way, but apart from tags.
 - A person is listed only while they have something. Checking out an item that's already out passes it on.
 - Checking in is a move that offers where the item came from first. Moving a checked-out item checks it in, and moving something into a checked-out container hands it to that person.
@@ -26,10 +25,12 @@
 - A new item goes in the selection, or beside it if that's an asset.
 - Rooms are listed before people, and carts before cases before assets, each by tag, with A9 and A009 before A10.
 - In a search, a whole tag is the first match.
+- Scanning a case doesn't vouch for its contents. An audit wants every tag in the room, at any depth.
 - An audit doesn't expect what's checked out. It ignores repeats and the room's own tag, goes by the inventory as it was when it began, changes nothing and isn't saved.
 - In an audit, a tab or a line break ends a tag, whether it's typed or pasted. So every cell that's pasted from a spreadsheet counts as a scan.
+- A scan at "Delete?" is ignored, and the question stays.
 - Esc asks before it ends an audit that has scans, and only Ctrl-D confirms. A scan withdraws the question, and counts.
-- A message about a command stays until the user types, pastes or presses Esc, so a scanner's suffix can't wipe it.
+- A message about a command stays until the user types, pastes, gives another command or presses Esc, so a scanner's suffix can't wipe it.
 - A change that can't be saved isn't made. If someone else has just saved, theirs is loaded and yours has to be made again. Otherwise their changes appear within two seconds, or as soon as an open dialog or audit closes.
 - If the disk fails at the very end of a save, a change that's reported as not saved may be in the file after all. It then appears as a colleague's would.
 - If a colleague deletes the selection or changes its tag, the first row is selected, and the screen says so.

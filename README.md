@@ -6,21 +6,23 @@ Tracks tagged assets inside cases, inside carts, inside rooms, on a full-screen 
     cp examples/school.json /tmp/school.json
     out/custody /tmp/school.json
 
-Type `/think` and Enter to find the ThinkPad. Then type `M`, `library` and Enter, and its case goes to the library, charger and all. To start from nothing, name a file that doesn't exist yet. Each change is saved as it's made, and several people on one machine can have the file open.
+Type `think` and Enter to find the ThinkPad. Then press Ctrl-P, type `library` and press Enter, and its case goes to the library, charger and all. To start from nothing, name a file that doesn't exist yet. Each change is saved as it's made, and several people on one machine can have the file open.
 
-Press `/` or `a` before you scan a tag. On the tree itself, a scanner's letters run as commands, and can move things.
+A scan on the tree only looks its tag up. Every command is a control key, so a tag's letters can't run one.
 
 | Key | What it does |
 |-|-|
 | ↑ ↓ | Select a row |
-| ← →, `-` `+` | Fold or unfold the selection, or everything |
-| `/` | Find something by part of its tag or name |
-| `m`, `M` | Move the selection, or the container that it's in |
-| `o`, `i` | Check the selection out to a person, or back in |
-| `a` | Audit the selection's room. Scan, type or paste tags, and the missing and unexpected ones are listed |
-| `r`, `n` | Add a room, or an item |
-| `e`, `d` | Edit the selection, or delete it if it's empty |
-| Esc, `q` | Cancel, or quit |
+| ← → | Fold or unfold the selection |
+| Ctrl-F, Ctrl-U | **F**old or **u**nfold everything |
+| Type, scan or paste | Find something by part of its tag or name. `/` opens Find with no text |
+| Ctrl-T, Ctrl-P | Move (**t**ransfer) the selection, or its **p**arent: the container that it's in |
+| Ctrl-O, Ctrl-G | Check the selection **o**ut to a person, or check it in (**g**ive it back) |
+| Ctrl-A | **A**udit the selection's room. Scan, type or paste tags, and the missing and unexpected ones are listed |
+| Ctrl-R, Ctrl-N | Add a **r**oom, or a **n**ew item |
+| Ctrl-E | **E**dit the selection |
+| Ctrl-X, then Ctrl-D | **D**elete the selection, if it's empty |
+| Esc, Ctrl-Q | Cancel, or **q**uit |
 
 The file is JSON, as in [examples/school.json](examples/school.json), so an existing list can be converted to it. Entries can be in any order. An item is `in` a tag or `with` a person, and `from` is where a checked-out item came from.
 
@@ -61,6 +63,6 @@ These hold for every inventory, including one that's read from a file.
 It's checked at run time that a chosen entry exists, and that only items are moved or checked out.
 
 ## What's only tested
-Besides those: searching, folding, which container `M` moves, what a check-in offers, which warnings are shown and for how long, and how soon a colleague's changes are loaded.
+Besides those: searching, folding, which container Ctrl-P moves, what a check-in offers, which warnings are shown and for how long, and how soon a colleague's changes are loaded.
 
 Generated runs of moves, check-outs, check-ins, additions, edits, deletions, audits and restarts are typed into the screen. After each step, the tree and the file are compared with a plain model (src/plain.tests). Its audits have unknown tags, rooms' tags, other spellings, pasted lists, each way to end a tag, and undo. Its loans have origins that are renamed, deleted or put inside the item while it's out. Small hand-written files are compared with a plain check of the rules. Saving is tried with power cuts and with several copies at once, and every command is run on 100,000 items.

@@ -1,6 +1,7 @@
 // The state of the interface, and what the user can do to it.
 import io
 import ./audit_screen { AuditScreen }
+import ./command { Command }
 import ./file_format
 import ./form { Form }
 import ./inventory { EntryId, Inventory, Refusal }
@@ -40,9 +41,11 @@ pub fn App.open(path: Path) -> App {
   App { store, tree: Tree.new(inventory), inventory: Frozen.of(inventory) }
 }
 
-pub fn App.begin_find(edit self) {
+pub fn App.begin_find(edit self, text: Str) {
   choices = outline.all_rows(@inventory.value).map(row => row.id)
-  @mode = :finding(Picker.new(@inventory.value, choices))
+  var picker = Picker.new(@inventory.value, choices)
+  if not text.is_empty() { picker.search(@inventory.value, text) }
+  @mode = :finding(picker)
 }
 
 pub fn App.go_to(edit self, id: EntryId) {
@@ -127,7 +130,10 @@ pub fn App.begin_check_in(edit self) {
   }
 
   if @inventory.borrower_of(item) is none {
-    return @warn("{tag} is out inside a container. Check that in, or press m to move {tag} alone.")
+    key = Command.move.key_name()
+    return @warn(
+      "{tag} is out inside a container. Check that in, or press {key} to move {tag} alone."
+    )
   }
 
   var choices = @destinations()

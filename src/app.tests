@@ -100,7 +100,7 @@ test "a name can be changed without changing the tag" {
   expect driver.press("{key.edit_entry}\r{clear_field}Physics\r").contains("Changed 101 Physics.")
 }
 
-test "only what's empty can be deleted, and only after y" {
+test "only what's empty can be deleted, and only after Ctrl-D" {
   var driver = Driver.new(school())
   expect driver.press("{key.delete}{key.confirm}").contains("Science lab")
     and saved_shape() == school_shape
@@ -145,7 +145,7 @@ test "Down chooses among the matches, and Enter does nothing without one" {
   expect driver.selected_tag() == "CS-1"
 }
 
-test "m moves the selection, with everything in it" {
+test "Ctrl-T moves the selection, with everything in it" {
   var driver = Driver.new(school())
   screen = driver.press("/ct-1\r{key.move}libr\r")
   expect screen.contains("Moved CT-1 and the 3 items in it to 102 Library.")
@@ -153,7 +153,7 @@ test "m moves the selection, with everything in it" {
   expect driver.selected_tag() == "CT-1"
 }
 
-test "M moves the container that the selection is in" {
+test "Ctrl-P moves the container that the selection is in" {
   var driver = Driver.new(school())
   expect driver.press("/a-1\r{key.move_container}").contains("Move CS-1 Blue case to")
   _ = driver.press("102\r")
@@ -174,7 +174,7 @@ test "a room doesn't move, and isn't a container" {
   expect driver.press("/a-3\r{key.move_container}").contains("A-3 isn't in a container.")
 }
 
-test "o checks an item out, and i puts it back where it came from" {
+test "Ctrl-O checks an item out, and Ctrl-G puts it back where it came from" {
   var driver = Driver.new(school())
   screen = driver.press("/cs-1\r{key.check_out}Ann Lee\r")
   expect screen.contains("Checked out CS-1 and the 2 items in it to Ann Lee.")
@@ -203,7 +203,8 @@ test "a check-out needs a name, and a check-in needs a check-out" {
   expect driver.press("/cs-1\r{key.check_in}").contains("CS-1 isn't checked out.")
   expect driver.press("{key.check_out}\r").contains("name can't be blank")
     and saved_shape() == school_shape
-  expect driver.press("Ann\r{down}{key.check_in}").contains("A-1 is out inside a container.")
+  expect driver.press("Ann\r{down}{key.check_in}")
+    .contains("A-1 is out inside a container. Check that in, or press Ctrl-T")
   expect driver.press("/ann\r{key.edit_entry}").contains("To correct a name")
 }
 

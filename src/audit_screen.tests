@@ -118,3 +118,9 @@ test "a scanner may end each tag with a line feed" {
   var driver = Driver.new(school())
   expect driver.press("{key.audit}A-1\nA-2\n").contains("Found 2 of 5")
 }
+
+test "an earlier refusal doesn't stop an audit from starting" {
+  var driver = Driver.new(school())
+  expect driver.press(key.move).contains("101 is a room.")
+  expect driver.press(key.audit).contains("Audit of 101")
+}

@@ -17,10 +17,10 @@ pub const left = "\x1b[D"
 
 // Each of these ends a tag, whether it's typed or pasted.
 pub table TagEnd | text: Str {
-  tab        | "\t"
-  lf         | "\n"
-  cr         | "\r"
-  cr_lf      | "\r\n"
+  tab            | "\t"
+  lf             | "\n"
+  cr             | "\r"
+  cr_lf          | "\r\n"
 }
 
 pub fn pasted(text: Str) -> Text { "\x1b[200~{text}\x1b[201~" }

@@ -1,14 +1,14 @@
 // What a terminal sends for each command's key.
-pub const move = "m"
-pub const move_container = "M"
-pub const check_out = "o"
-pub const check_in = "i"
-pub const audit = "a"
-pub const new_item = "n"
-pub const new_room = "r"
-pub const edit_entry = "e"
-pub const delete = "d"
-pub const confirm = "y"
-pub const fold_all = "-"
-pub const unfold_all = "+"
-pub const quit = "q"
+pub const move = "\x14"
+pub const move_container = "\x10"
+pub const check_out = "\x0f"
+pub const check_in = "\x07"
+pub const audit = "\x01"
+pub const new_item = "\x0e"
+pub const new_room = "\x12"
+pub const edit_entry = "\x05"
+pub const delete = "\x18"
+pub const confirm = "\x04"
+pub const fold_all = "\x06"
+pub const unfold_all = "\x15"
+pub const quit = "\x11"

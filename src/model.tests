@@ -320,7 +320,7 @@ fn expect_same_places(inventory: Inventory, model: Model) {
   }
 }
 
-const no_rooms: Text = "There are no rooms yet. Press r to add one."
+const no_rooms: Text = "There are no rooms yet. Press Ctrl-R to add one."
 
 fn Trial.take_step(edit self, step: Step) {
   match step {

@@ -26,7 +26,7 @@ pub fn put_first(edit ids: List<EntryId>, first: EntryId) {
 }
 
 // Lists the best matches first. A whole tag beats them all, so a scanner picks what it scanned.
-fn Picker.search(edit self, inventory: Inventory, query: Str) {
+pub fn Picker.search(edit self, inventory: Inventory, query: Str) {
   // A capital letter would make the match depend on case, which tags don't.
   best = fuzzy.query(unicode.lower(query)).best_match_indexes(@labels.value, @labels.size)
   var matches = best.map(at => @choices[at])

@@ -1,7 +1,9 @@
 // The main screen, and what each key does there.
 import extra/term_ui as ui
+import extra/tui
 import ./app { App }
 import ./audit_screen { AuditScreen }
+import ./command { Command }
 import ./form { Form }
 import ./inventory { EntryId }
 import ./look
@@ -14,13 +16,15 @@ const max_indent = 12
 // How often to look for changes that others have saved.
 const refresh_interval = 2s
 
+const line_breaks = ascii_set("\r\n")
+
 const dialog_width: ui.Length = :percent(90)
 const picker_height: ui.Length = :percent(60)
 
 // This runs again after every key or timer, so change the state only inside a handler.
 pub fn show(edit app: App) {
-  // Only typing or Esc dismisses a notice. Any other key may be the end of a scanner's suffix,
-  // which arrives before anyone could read it.
+  // Only typing, Esc or a command dismisses a notice. Any other key may be the end of a scanner's
+  // suffix, which arrives before anyone could read it.
   ui.intercept_keys(event => {
     if event is :key(:char(_) | :escape, :plain) | :paste(_) { app.notice = none }
     false
@@ -41,7 +45,7 @@ pub fn show(edit app: App) {
 fn tree_panel(edit app: App) {
   ui.panel("Asset custody", height: :fill, () => {
     if app.tree.selected() is none {
-      return ui.text("There are no rooms yet. Press r to add one.")
+      return ui.text("There are no rooms yet. Press {Command.new_room.key_name()} to add one.")
     }
 
     tree_list(edit app)
@@ -54,34 +58,53 @@ fn tree_panel(edit app: App) {
 }
 
 fn browsing_keys(edit app: App) {
-  look.help([
-    ("/", "find"),
-    ("m", "move"),
-    ("M", "move its container"),
-    ("o", "check out"),
-    ("i", "check in"),
-    ("a", "audit"),
-    ("n", "new item"),
-    ("r", "new room"),
-    ("e", "edit"),
-    ("d", "delete"),
-    ("←→", "fold"),
-    ("-+", "fold all"),
-    ("q", "quit"),
-  ])
-  if ui.is_pressed(:char('/')) { app.begin_find() }
-  if ui.is_pressed(:char('m')) { app.begin_move() }
-  if ui.is_pressed(:char('M')) { app.begin_container_move() }
-  if ui.is_pressed(:char('o')) { app.begin_check_out() }
-  if ui.is_pressed(:char('i')) { app.begin_check_in() }
-  if ui.is_pressed(:char('a')) { app.begin_audit() }
-  if ui.is_pressed(:char('n')) { app.begin_new_item() }
-  if ui.is_pressed(:char('r')) { app.begin_new_room() }
-  if ui.is_pressed(:char('e')) { app.begin_edit() }
-  if ui.is_pressed(:char('d')) { app.begin_removal() }
-  if ui.is_pressed(:char('q')) { ui.quit() }
-  fold_keys(edit app)
+  var keys: List<(Text, Str)> = [("Type or /", "find")]
+  for command in Command.all { keys.push((command.key_name(), command.help)) }
+  keys.push(("←→", "fold"))
+  look.help(keys.map(((key, action)) => (key[..], action)))
+
+  for command in Command.all {
+    if ui.is_pressed(:char(command.letter), mods: :ctrl) { run(edit app, command) }
+  }
+
+  if ui.is_pressed(:left) { app.tree.fold(app.inventory.value) }
+  if ui.is_pressed(:right) { app.tree.unfold(app.inventory.value) }
+  if ui.is_pressed(:char('/')) { app.begin_find("") }
+  ui.on_event(event => {
+    app.begin_find(text_of(event) else return false)
+    true
+  })
+
   if ui.every("refresh", refresh_interval) { app.catch_up() }
+}
+
+// Returns the text that an event types or pastes.
+fn text_of(event: tui.Event) -> Text? {
+  match event {
+    :key(:char(typed), :plain) => "{typed}"
+    // This puts it on one line, as Find's own input would.
+    :paste(text) =>
+      text.replace("\r\n", "\n").trim_end_chars(line_breaks).split_in(line_breaks).list().join(" ")
+    else => none
+  }
+}
+
+fn run(edit app: App, command: Command) {
+  app.notice = none
+  match command {
+    :move => app.begin_move()
+    :move_container => app.begin_container_move()
+    :check_out => app.begin_check_out()
+    :check_in => app.begin_check_in()
+    :audit => app.begin_audit()
+    :new_item => app.begin_new_item()
+    :new_room => app.begin_new_room()
+    :edit_entry => app.begin_edit()
+    :delete => app.begin_removal()
+    :fold_all => app.tree.fold_all(app.inventory.value)
+    :unfold_all => app.tree.unfold_all(app.inventory.value)
+    :quit => ui.quit()
+  }
 }
 
 fn show_audit(edit app: App, take screen: AuditScreen) {
@@ -140,10 +163,10 @@ fn form_dialog(edit app: App, take form: Form) {
 }
 
 fn removal_dialog(edit app: App, id: EntryId) {
-  look.help([("y", "delete"), ("Esc", "keep")])
+  look.help([("Ctrl-D", "delete"), ("Esc", "keep")])
   dialog(edit app, "removal", "Delete", (edit state) => {
     ui.text("Delete {state.inventory.at(id).label()} from the inventory for good?")
-    if ui.is_pressed(:char('y')) { state.remove(id) }
+    if ui.is_pressed(:char('d'), mods: :ctrl) { state.remove(id) }
   })
 }
 
@@ -153,13 +176,6 @@ fn notice_line(app: App) {
     some(:problem(message)) => ui.text(message, style: look.bad)
     none => ui.label("")
   }
-}
-
-fn fold_keys(edit app: App) {
-  if ui.is_pressed(:left) { app.tree.fold(app.inventory.value) }
-  if ui.is_pressed(:right) { app.tree.unfold(app.inventory.value) }
-  if ui.is_pressed(:char('-')) { app.tree.fold_all(app.inventory.value) }
-  if ui.is_pressed(:char('+')) { app.tree.unfold_all(app.inventory.value) }
 }
 
 fn tree_list(edit app: App) {

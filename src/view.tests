@@ -28,7 +28,7 @@ test "Left folds and then goes outward, and Right unfolds" {
   expect driver.selected_tag() == "101"
 }
 
-test "- leaves only the rooms, and + shows everything" {
+test "Ctrl-F leaves only the rooms, and Ctrl-U shows everything" {
   var driver = Driver.new(school())
   _ = driver.press(down.repeat(7) + key.fold_all)
   expect driver.app.tree.rows.size == 2 and driver.selected_tag() == "102"
@@ -68,7 +68,12 @@ test "every screen can be drawn at any size" (columns: u8, rows: u8) {
   }
 }
 
-test "the help wraps between keys" {
+test "the help gives every key, and wraps between them" {
   var driver = Driver.new(school())
-  expect driver.press("").lines()[23].starts_with("n")
+  help = driver.press("").replace("\u{a0}", " ")
+  expect help.lines().last_items(3).map(line => line.trim_end()) == [
+    "Type or / find  Ctrl-T move  Ctrl-P move its container  Ctrl-O check out",
+    "Ctrl-G check in  Ctrl-A audit  Ctrl-N new item  Ctrl-R new room  Ctrl-E edit",
+    "Ctrl-X delete  Ctrl-F fold all  Ctrl-U unfold all  Ctrl-Q quit  ←→ fold",
+  ]
 }

@@ -1,6 +1,6 @@
 // Tries each command on 100,000 items: first in carts and cases, and then each inside the last.
 import io
-import ./typist { Typist }
+import ./typist { Typist, ctrl }
 
 const item_count = 100_000
 
@@ -20,21 +20,21 @@ fn try_each_command() {
   last = "T{item_count - 1}"
   var typist = Typist.start()
   typist.press("", "T0")
-  typist.press("-", "▸ store")
-  typist.press("/{last}\r", "{last} is in store")
-  typist.press("/T0\rm{last}\r", "it would be inside itself")
+  typist.press(ctrl('F'), "▸ store")
+  typist.press("{last}\r", "{last} is in store")
+  typist.press("/T0\r{ctrl('T')}{last}\r", "it would be inside itself")
   typist.press("\x15ward\r", "Moved T0 and the 99,999 items in it to ward.")
-  typist.press("oAnn\r", "T0 is with Ann, from ward")
-  typist.press("i\r", "T0 is in ward")
-  typist.press("nX\r\r\r", "Added X.")
-  typist.press("e\rExtra\r\r", "Changed X Extra.")
-  typist.press("dy", "Deleted X Extra.")
+  typist.press("{ctrl('O')}Ann\r", "T0 is with Ann, from ward")
+  typist.press("{ctrl('G')}\r", "T0 is in ward")
+  typist.press("{ctrl('N')}X\r\r\r", "Added X.")
+  typist.press("{ctrl('E')}\rExtra\r\r", "Changed X Extra.")
+  typist.press(ctrl('X') + ctrl('D'), "Deleted X Extra.")
 
   scans = List.filled_by(item_count - 1, number => "T{number}\n").join("")
-  typist.press("/ward\ra\x1b[200~{scans}\x1b[201~", "1 missing")
+  typist.press("/ward\r{ctrl('A')}\x1b[200~{scans}\x1b[201~", "1 missing")
   typist.press("stray\r", "1 missing · 1 unexpected")
   typist.press("\x1b", "End the audit?")
-  typist.press("\x04", "Asset custody")
+  typist.press(ctrl('D'), "Asset custody")
   typist.quit()
 }
 

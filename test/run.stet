@@ -1,16 +1,16 @@
 // Enters a small inventory into the built program, and checks that the next run has it.
-import ./typist { Typist }
+import ./typist { Typist, ctrl }
 
 fn main() {
   var first = Typist.start()
   first.press("", "no rooms yet")
-  first.press("r101\rLab\rr102\rLibrary\r", "Added 102 Library.")
-  first.press("nA-1\rProjector\r\r", "Added A-1 Projector.")
-  first.press("mlab\r", "Moved A-1 to 101 Lab.")
+  first.press("{ctrl('R')}101\rLab\r{ctrl('R')}102\rLibrary\r", "Added 102 Library.")
+  first.press("{ctrl('N')}A-1\rProjector\r\r", "Added A-1 Projector.")
+  first.press("{ctrl('T')}lab\r", "Moved A-1 to 101 Lab.")
   first.quit()
 
   var second = Typist.start()
   second.press("", "Projector")
-  second.press("/proj\r", "A-1 is in 101 Lab")
+  second.press("proj\r", "A-1 is in 101 Lab")
   second.quit()
 }

@@ -7,6 +7,9 @@ import extra/tui
 // A draft build checks idmap's whole table at each addition, so it loads a large file slowly.
 const patience = 120s
 
+// Returns what a terminal sends for Ctrl and this capital letter.
+pub fn ctrl(letter: u8) -> Text { "{Char(letter & 0x1f)}" }
+
 // `screen` is a terminal emulator, on which the program's output is played.
 pub type Typist { child: exec.Child, screen: tui.Pane }
 
@@ -40,7 +43,7 @@ pub fn Typist.press(edit self, keys: Str, expected: Str) {
 
 pub fn Typist.quit(take self) {
   terminal = Exec.stream(@child, :input) else panic("it has no terminal")
-  terminal.add("q".bytes)
+  terminal.add(ctrl('Q').bytes)
 
   // Read to the end, since it can't end while the terminal's buffer is full.
   while tasks.limit_waits(patience, () => terminal.next()) is not none {}
