@@ -57,7 +57,7 @@ type Step =
   | move(Pick, to: Pick)
   | move_container(Pick, to: Pick)
   | check_out(Pick, Person)
-  | check_in(Pick, to: Pick?)  // With no destination, it takes the one that's offered first.
+  | check_in(Pick, to: Pick?)  // With no destination, it only presses Enter.
   | add_room(Answers)
   | add_item(Pick, Answers)
   | add_to_borrower(Pick, Answers)
@@ -134,7 +134,9 @@ fn Trial.press_on_item(edit self, pick: Pick, command: Str) -> (Number, Text)? {
 
 // Ends the dialog that asks where an item goes.
 fn Trial.finish_move(edit self, item: Number, to: Pick?) {
-  destination = if to is some(pick) { @pick(pick) } else { @model.first_offer(item) }
+  destination = to.map(pick => @pick(pick))
+    else @model.at(item).origin
+    else return @expect_refusal("\r", "Scan or type a destination")
   keys = if to is none { "\r" } else { "{@tag(destination)}\r" }
   if @model.move(item, destination) {
     @expect_notice(keys, "Moved {@tag(item)}{@carried(item)} to {@model.at(destination).label()}.")

@@ -1,7 +1,8 @@
 // How a destination, or something to find, is chosen.
 import system { FakeDisk }
-import ./driver { Driver, down, escape, is_file_untouched, saved }
+import ./driver { Driver, down, escape, is_file_untouched, pasted, saved }
 import ./key
+import ./plain
 import ./samples
 
 with Fs, Disk, FileInfo, FileControl = FakeDisk.new()
@@ -37,4 +38,98 @@ test "Find says so when it takes a partial match" {
   expect driver.press("CS-2\r").contains("CS-2 isn't a tag. Selected CS-20 Red case.")
   expect driver.selected_tag() == "CS-20"
   expect not driver.press(each("CS-20\r", " cs-20 \r", "/\r")).contains("isn't a tag")
+}
+
+// These make up whole tags, parts of tags and names, and text that matches nothing.
+table Piece    | text: Str {
+  room         | "101"
+  case         | "cs-1"
+  part_of_case | "CS-2"
+  zero         | "0"
+  one          | "1"
+  part_of_name | "libr"
+  person       | "Ann Lee"
+  unknown      | "zz"
+  space        | " "
+}
+
+type Press = typed(Piece) | paste(Piece) | backspace | arrow_down
+
+// Each starts in `samples.stocked_file`. `origin` is where Enter alone may put the item.
+table Errand  | item: Str | command: Str | origin: Str? {
+  move        | "A-3"     | key.move     | none
+  move_a_loan | "A-5"     | key.move     | none
+  check_in    | "A-5"     | key.check_in | "102"
+}
+
+const tags: List<Text> = [
+  "101", "102", "CT-1", "CS-1", "CS-20", "A-1", "A-2", "A-3", "A-4", "A-5", "MON-7",
+]
+
+// What the user has asked for so far, by the rules in NOTES.md.
+type Asked { text: Text = "", downs: Size = 0 }
+
+// Returns the keys to send.
+fn Asked.press(edit self, press: Press) -> Text {
+  match press {
+    :typed(piece) | :paste(piece) => {
+      @text += piece.text
+      @downs = 0
+      if press is :paste(_) { pasted(piece.text) } else { piece.text }
+    }
+    :backspace => {
+      if @text.pop() is not none { @downs = 0 }
+      "\x7f"
+    }
+    :arrow_down => {
+      @downs += 1
+      down
+    }
+  }
+}
+
+// Returns where Enter may put the item. `listed` has the tags that the dialog shows.
+fn Asked.destination(self, errand: Errand, listed: [Text]) -> Text? {
+  given = if @text.is_empty() {
+    errand.origin
+  } else {
+    tags.first_where(tag => plain.is_same(tag, @text))?.trim()
+  }
+
+  if @downs == 0 { return try given }
+  listed.first_items(@downs + Int(given is not none)).last()
+}
+
+// Returns the lines inside the dialog: its text, a separator and then its rows.
+fn dialog_lines(screen: Str) -> List<Text> {
+  screen.lines()
+    .filter(line => line.count("│") == 4)
+    .filter_map(line => line.split_text("│").get(2)?.trim())
+    .map(line => copy line)
+}
+
+fn listed_tags(screen: Str) -> List<Text> {
+  dialog_lines(screen)[2..].filter_map(line => tags.first_where(tag => line.starts_with("{tag} ")))
+}
+
+type Presses = List<Press> where it.size <= 5
+
+test "an item only goes where the user has said" (presses: Presses) {
+  set_time_limit(120s)
+  errand = each(Errand.all)
+  var driver = Driver.at(errand.item), asked = Asked {}
+  driver.session.resize((120, 40))
+  var screen = driver.press(errand.command)
+  for press in presses { screen = driver.press(asked.press(press)) }
+
+  destination = asked.destination(errand, listed_tags(screen))
+  screen = driver.press("\r")
+  if destination is some(tag) and tag != errand.item {
+    expect screen.contains("Moved {errand.item}") and saved_location(errand.item) == tag
+  } else {
+    expect is_file_untouched()
+    expect screen.contains(
+      if destination is none { "Scan or type a destination" } else { "inside itself" }
+    )
+  }
 }

@@ -111,9 +111,6 @@ pub fn Model.check_out(edit self, item: Number, name: Str) {
   @things[item] = Thing { ..@at(item), location: :with_person(person), origin }
 }
 
-// Returns where Enter checks an item in: where it came from, or else the first destination.
-pub fn Model.first_offer(self, item: Number) -> Number { @at(item).origin else @in_tree_order()[0] }
-
 // Returns the rows of the tree, with nothing folded.
 pub fn Model.tree(self) -> List<Text> {
   var rows = @rows_at(:nowhere, "")
