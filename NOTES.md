@@ -2,7 +2,6 @@
 
 ## Open questions
 - **Does any scanner end its tags with Ctrl-C or Ctrl-D?** A scan is taken to end with Enter, a line feed, a tab, CR LF or nothing. Some scanners can be set to send ETX or EOT, which a terminal can't tell from those two keys. Ctrl-C still interrupts the program, and Ctrl-D answers "Delete?" and "End the audit?", so don't use those settings.
-- **Should Enter take a partial match?** It does, so that "libr" is enough for the library. But scanning a destination that isn't in the inventory, such as CS-2, then moves the item into CS-20. The alternative is a second Enter for anything but a whole tag.
 - **What if the file disappears while the program runs?** Nothing is said, and the next change writes all of it again, from that copy. A colleague's change which that copy hadn't loaded is then lost, and quitting first leaves no file at all. The alternative is to warn, and to ask before writing it again.
 
 ## Rules that must always hold
@@ -14,17 +13,19 @@
 6. An audit lists as missing just the room's tags that weren't scanned, and as unexpected just the scanned tags that aren't the room's.
 7. A change that the screen shows as done is saved, and never overwrites someone else's.
 8. No run of scans that begins on the tree changes the inventory or quits the program, whatever the tags and however they end.
+9. An item moves only to a destination whose whole tag the user gave, that they chose from the list, or that it's returning to.
 
 ## Other rules
 - A checked-out item leaves its container, takes its contents along, and is in no room until it's checked in.
 - Any item may hold any other, so cart, case and asset are only labels. Rooms and people aren't items, and don't move.
 - Rooms have tags too. No two tags are the same, ignoring case and spaces at the ends. People's names are compared in the same way, but apart from tags.
 - A person is listed only while they have something. Checking out an item that's already out passes it on.
-- Checking in is a move that offers where the item came from first. Moving a checked-out item checks it in, and moving something into a checked-out container hands it to that person.
-- An item's origin is the room or container itself, wherever that is now and whatever it's called. If it's now inside the item, it's still offered, and that move is refused. If it has been deleted, it's forgotten.
+- In a move or a check-in, Enter takes only the chosen row, and with none it says why and what to do. A row is chosen for the user only if the text is its whole tag, or if there's no text and it's the origin in a check-in. ↓ chooses the first row, and a click any row. Changing the text drops the choice.
+- Checking in is a move that lists the origin first. Moving a checked-out item checks it in too, but doesn't choose its origin, and moving something into a checked-out container hands it to that person.
+- An item's origin is the room or container itself, wherever that is now and whatever it's called. If it's now inside the item, it's still chosen, and that move is refused. If it has been deleted, it's forgotten.
 - A new item goes in the selection, or beside it if that's an asset.
 - Rooms are listed before people, and carts before cases before assets, each by tag, with A9 and A009 before A10.
-- In a search, a whole tag is the first match.
+- In a search, a whole tag is the first match. Find takes the best partial match too, but then says that the text isn't a tag, and names what it selected.
 - Scanning a case doesn't vouch for its contents. An audit wants every tag in the room, at any depth.
 - An audit doesn't expect what's checked out. It ignores repeats and the room's own tag, goes by the inventory as it was when it began, changes nothing and isn't saved.
 - In an audit, a tab or a line break ends a tag, whether it's typed or pasted. So every cell that's pasted from a spreadsheet counts as a scan.

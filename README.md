@@ -6,9 +6,9 @@ Tracks tagged assets inside cases, inside carts, inside rooms, on a full-screen 
     cp examples/school.json /tmp/school.json
     out/custody /tmp/school.json
 
-Type `think` and Enter to find the ThinkPad. Then press Ctrl-P, type `library` and press Enter, and its case goes to the library, charger and all. To start from nothing, name a file that doesn't exist yet. Each change is saved as it's made, and several people on one machine can have the file open.
+Type `think` and Enter to find the ThinkPad. Then press Ctrl-P, type `libr` and press ↓ and Enter, and its case goes to the library, charger and all. To start from nothing, name a file that doesn't exist yet. Each change is saved as it's made, and several people on one machine can have the file open.
 
-A scan on the tree only looks its tag up. Every command is a control key, so a tag's letters can't run one.
+A scan on the tree only looks its tag up. Every command is a control key, so a tag's letters can't run one. To give a destination, scan or type its whole tag, or type part of it and choose a match with ↓.
 
 | Key | What it does |
 |-|-|

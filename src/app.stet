@@ -43,12 +43,15 @@ pub fn App.open(path: Path) -> App {
 
 pub fn App.begin_find(edit self, text: Str) {
   choices = outline.all_rows(@inventory.value).map(row => row.id)
-  var picker = Picker.new(@inventory.value, choices)
-  if not text.is_empty() { picker.search(@inventory.value, text) }
-  @mode = :finding(picker)
+  @mode = :finding(Picker.new(@inventory.value, :look_up, choices, text))
 }
 
-pub fn App.go_to(edit self, id: EntryId) {
+pub fn App.finish_find(edit self, picker: Picker) {
+  id = picker.chosen() else return
+  if not picker.query.is_blank() and @inventory.find(picker.query) is none {
+    @warn("{picker.query.trim()} isn't a tag. Selected {@inventory.at(id).label()}.")
+  }
+
   @tree.select(@inventory.value, id)
   @return_to_tree()
 }
@@ -74,7 +77,7 @@ fn App.location_of(self, item: EntryId) -> EntryId {
 
 pub fn App.begin_move(edit self) {
   item = @selected_item() else return
-  @mode = :moving(item, Picker.new(@inventory.value, @destinations()))
+  @mode = :moving(item, @destination_picker())
 }
 
 pub fn App.begin_container_move(edit self) {
@@ -84,18 +87,31 @@ pub fn App.begin_container_move(edit self) {
     return @warn("{@inventory.at(item).tag} isn't in a container.")
   }
 
-  @mode = :moving(container, Picker.new(@inventory.value, @destinations()))
+  @mode = :moving(container, @destination_picker())
 }
 
 // Lists the rooms, and then every item. That includes those that would be refused, so that a scan
 // of one gets the reason, and not some other match.
-fn App.destinations(self) -> List<EntryId> {
+fn App.destination_picker(self, origin: EntryId? = none) -> Picker {
   ids = outline.all_rows(@inventory.value).map(row => row.id)
-  ids.filter(id => @inventory.at(id).kind is :room)
-    + ids.filter(id => not @inventory.at(id).kind.is_place)
+  rooms = ids.filter(id => @inventory.at(id).kind is :room)
+  items = ids.filter(id => not @inventory.at(id).kind.is_place)
+  Picker.new(@inventory.value, :destination(origin), rooms + items)
 }
 
-pub fn App.move(edit self, item: EntryId, destination: EntryId) {
+fn why_none_is_chosen(picker: Picker) -> Text {
+  why = if picker.query.is_blank() {
+    "Nothing was chosen"
+  } else {
+    "{picker.query.trim()} isn't a tag"
+  }
+
+  or_choose = if picker.matches.is_empty() { "" } else { ", or press ↓ to choose one" }
+  "{why}. Scan or type a destination{or_choose}."
+}
+
+pub fn App.move(edit self, item: EntryId, picker: Picker) {
+  destination = picker.chosen() else return @warn(why_none_is_chosen(picker))
   tag = @inventory.at(item).tag
   var draft = copy @inventory.value
   draft.move(item, destination) catch refusal {
@@ -121,7 +137,7 @@ pub fn App.check_out(edit self, item: EntryId, name: Str) {
   @commit(draft, item, "Checked out {tag}{with_contents(draft, item)} to {draft.at(person).tag}.")
 }
 
-// Checking in is a move, which offers where the item came from first.
+// Checking in is a move, for which where the item came from is already chosen.
 pub fn App.begin_check_in(edit self) {
   item = @selected_item() else return
   tag = @inventory.at(item).tag
@@ -136,9 +152,7 @@ pub fn App.begin_check_in(edit self) {
     )
   }
 
-  var choices = @destinations()
-  if @inventory.origin_of(item) is some(origin) { picker.put_first(edit choices, origin) }
-  @mode = :moving(item, Picker.new(@inventory.value, choices))
+  @mode = :moving(item, @destination_picker(@inventory.origin_of(item)))
 }
 
 fn with_contents(inventory: Inventory, item: EntryId) -> Text {

@@ -147,7 +147,7 @@ test "Down chooses among the matches, and Enter does nothing without one" {
 
 test "Ctrl-T moves the selection, with everything in it" {
   var driver = Driver.new(school())
-  screen = driver.press("/ct-1\r{key.move}libr\r")
+  screen = driver.press("/ct-1\r{key.move}libr{down}\r")
   expect screen.contains("Moved CT-1 and the 3 items in it to 102 Library.")
   expect saved_shape() == "101 .A-3 102 .CT-1 ..CS-1 ...A-1 ...A-2 .A-4"
   expect driver.selected_tag() == "CT-1"
@@ -188,7 +188,7 @@ test "Ctrl-O checks an item out, and Ctrl-G puts it back where it came from" {
 
 test "an item can be checked in somewhere else" {
   var driver = Driver.new(school())
-  _ = driver.press("/a-3\r{key.check_out}Ann\r{key.check_in}library\r")
+  _ = driver.press("/a-3\r{key.check_out}Ann\r{key.check_in}library{down}\r")
   expect saved_shape() == "101 .CT-1 ..CS-1 ...A-1 ...A-2 102 .A-3 .A-4"
 }
 

@@ -5,50 +5,97 @@ import extra/term_ui as ui
 import ./inventory { EntryId, Inventory }
 import ./look
 
+// Looking something up does no harm, so only that may guess. A check-in may have an origin.
+pub type Purpose = look_up | destination(origin: EntryId?)
+
 pub type Picker {
+  purpose: Purpose,
   choices: Frozen<List<EntryId>>,
   labels: Frozen<List<Text>>,  // One for each choice.
-  query: Text = "",
-  matches: Frozen<List<EntryId>>,
-  cursor: Size = 0,
+  pub readonly query: Text = "",
+  pub readonly matches: Frozen<List<EntryId>>,
+  cursor: Size? = none,
 }
 
-// Until something is typed, the choices are listed in this order.
-pub fn Picker.new(inventory: Inventory, take choices: List<EntryId>) -> Picker {
+// Until something is typed, the choices are listed in this order, after any origin.
+pub fn Picker.new(
+  inventory: Inventory,
+  purpose: Purpose,
+  take choices: List<EntryId>,
+  query: Str = "",
+) -> Picker {
   labels = Frozen.of(choices.map(id => inventory.at(id).label()))
   all = Frozen.of(choices)
-  Picker { choices: all, labels, matches: all }
+  var picker = Picker { purpose, choices: all, labels, matches: all }
+  picker.search(inventory, query)
+  picker
 }
 
-pub fn put_first(edit ids: List<EntryId>, first: EntryId) {
-  ids.retain(id => id != first)
-  ids.insert(0, first)
-}
+pub fn Picker.chosen(self) -> EntryId? { @matches.get(try @cursor) }
 
-// Lists the best matches first. A whole tag beats them all, so a scanner picks what it scanned.
-pub fn Picker.search(edit self, inventory: Inventory, query: Str) {
-  // A capital letter would make the match depend on case, which tags don't.
-  best = fuzzy.query(unicode.lower(query)).best_match_indexes(@labels.value, @labels.size)
-  var matches = best.map(at => @choices[at])
-  if inventory.find(query) is some(exact) and @choices.has(exact) { put_first(edit matches, exact) }
+// Lists the best matches first, and drops any earlier choice.
+fn Picker.search(edit self, inventory: Inventory, query: Str) {
+  // A destination is chosen for the user just when the text is its whole tag, or when there's no
+  // text and it's the origin.
+  claim if @purpose is :destination(origin) {
+    every id: EntryId {
+      (@chosen() == id)
+        == (@choices.has(id)
+          and if query.is_empty() { origin == id } else { inventory.is_tagged(id, query) })
+    }
+  }
+
+  var matches = if query.is_empty() { copy @choices.value } else { @partial_matches(query) }
+  named = if query.is_empty() and @purpose is :destination(origin) {
+    origin
+  } else {
+    inventory.find(query)
+  }
+
+  @cursor = if @purpose is :look_up { 0 } else { none }
+  if named is some(first) and @choices.has(first) {
+    matches.retain(id => id != first)
+    matches.insert(0, first)
+    @cursor = 0
+  }
 
   @query = query
   @matches = Frozen.of(matches)
-  @cursor = 0
 }
 
-// Returns the selected match when Enter is pressed.
-pub fn Picker.show(edit self, inventory: Inventory) -> EntryId? {
+fn Picker.partial_matches(self, query: Str) -> List<EntryId> {
+  // A capital letter would make the match depend on case, which tags don't.
+  best = fuzzy.query(unicode.lower(query)).best_match_indexes(@labels.value, @labels.size)
+  best.map(at => @choices[at])
+}
+
+// Returns true when Enter is pressed.
+pub fn Picker.show(edit self, inventory: Inventory) -> Bool {
   var typed = copy @query
   is_entered = ui.text_input("query", edit typed, placeholder: "Type part of a tag or name")
-  if typed != @query { @search(inventory, typed) }
+  if typed != @query {
+    @search(inventory, typed)
+    ui.scroll_to("unchosen", 0)
+  }
 
   ui.separator()
-  matches = @matches
-  if matches.is_empty() { ui.label("Nothing matches.", style: look.muted) }
-  @cursor = ui.list("matches", matches.size, @cursor, takes_focus: false, at => {
-    look.located_entry(inventory, matches[at])
-  })
+  if @matches.is_empty() { ui.label("Nothing matches.", style: look.muted) }
+  @match_list(inventory)
+  is_entered
+}
 
-  if is_entered { matches.get(@cursor) } else { none }
+// A `ui.list` always has a selection, so until there is one this draws a list that only scrolls.
+fn Picker.match_list(edit self, inventory: Inventory) {
+  matches = @matches
+  if @cursor is some(cursor) {
+    @cursor = ui.list("matches", matches.size, cursor, takes_focus: false, at => {
+      look.located_entry(inventory, matches[at])
+    })
+  } else {
+    if ui.is_pressed(:down) { @cursor = 0 }
+    ui.scroll_list("unchosen", matches.size, takes_focus: false, at => {
+      look.located_entry(inventory, matches[at])
+      if ui.is_clicked() { @cursor = at }
+    })
+  }
 }

@@ -1,5 +1,6 @@
 // How a destination, or something to find, is chosen.
 import system { FakeDisk }
+import extra/term_ui as ui
 import ./driver { Driver, down, escape, is_file_untouched, pasted, saved }
 import ./key
 import ./plain
@@ -132,4 +133,14 @@ test "an item only goes where the user has said" (presses: Presses) {
       if destination is none { "Scan or type a destination" } else { "inside itself" }
     )
   }
+}
+
+test "a row is highlighted just when it's chosen, and a click chooses one" {
+  var driver = Driver.at("A-3")
+  _ = driver.press("{key.move}libr")
+  expect not ui.highlighted_text(driver.render()).contains("Library")
+  _ = driver.press(each(down, "\x1b[<0;10;9M\x1b[<0;10;9m"))
+  expect ui.highlighted_text(driver.render()).contains("102 Library")
+  _ = driver.press("\r")
+  expect saved_location("A-3") == "102"
 }

@@ -123,9 +123,9 @@ fn dialog(edit app: App, name: Str, title: Str, height: ui.Length = :fit, childr
 fn find_dialog(edit app: App, take picker: Picker) {
   look.help([("↑↓", "choose"), ("Enter", "go to it"), ("Esc", "cancel")])
   dialog(edit app, "find", "Find", height: picker_height, (edit state) => {
-    chosen = picker.show(state.inventory.value)
+    is_entered = picker.show(state.inventory.value)
     state.mode = :finding(picker)
-    if chosen is some(id) { state.go_to(id) }
+    if is_entered { state.finish_find(picker) }
   })
 }
 
@@ -134,9 +134,9 @@ fn move_dialog(edit app: App, item: EntryId, take picker: Picker) {
   verb = if app.inventory.borrower_of(item) is none { "Move" } else { "Check in" }
   title = "{verb} {app.inventory.at(item).label()} to"
   dialog(edit app, "move", title, height: picker_height, (edit state) => {
-    chosen = picker.show(state.inventory.value)
+    is_entered = picker.show(state.inventory.value)
     state.mode = :moving(item, picker)
-    if chosen is some(destination) { state.move(item, destination) }
+    if is_entered { state.move(item, picker) }
   })
 }
 

@@ -6,7 +6,7 @@ fn main() {
   first.press("", "no rooms yet")
   first.press("{ctrl('R')}101\rLab\r{ctrl('R')}102\rLibrary\r", "Added 102 Library.")
   first.press("{ctrl('N')}A-1\rProjector\r\r", "Added A-1 Projector.")
-  first.press("{ctrl('T')}lab\r", "Moved A-1 to 101 Lab.")
+  first.press("{ctrl('T')}lab\x1b[B\r", "Moved A-1 to 101 Lab.")
   first.quit()
 
   var second = Typist.start()
