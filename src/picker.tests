@@ -1,7 +1,7 @@
 // How a destination, or something to find, is chosen.
 import system { FakeDisk }
 import extra/term_ui as ui
-import ./driver { Driver, down, escape, is_file_untouched, pasted, saved }
+import ./driver { Driver, down, escape, is_file_untouched, pasted, saved, saved_shape }
 import ./key
 import ./plain
 import ./samples
@@ -19,7 +19,8 @@ test "a destination that isn't listed moves nothing, and Down chooses a match" {
   screen = driver.press("{key.move}CS-2\r\n")
   expect is_file_untouched()
   expect screen.contains("│ CS-20 Red case") and screen.contains("CS-2 isn't a tag")
-  _ = driver.press(escape)
+  _ = driver.press("cs-1\r")
+  expect saved_location("A-3") == "CS-1"
   _ = driver.press("{key.move}libr{down}\r")
   expect saved_location("A-3") == "102"
 }
@@ -39,6 +40,13 @@ test "Find says so when it takes a partial match" {
   expect driver.press("CS-2\r").contains("CS-2 isn't a tag. Selected CS-20 Red case.")
   expect driver.selected_tag() == "CS-20"
   expect not driver.press(each("CS-20\r", " cs-20 \r", "/\r")).contains("isn't a tag")
+}
+
+test "a scan after a refusal isn't joined to the one before" {
+  var driver = Driver.at("CT-1")
+  expect driver.press("{key.move}CS-1\r").contains("it would be inside itself")
+  _ = driver.press("102\r")
+  expect saved_shape().starts_with("101 .A-3 102 .CT-1 ..CS-1 ...A-1 ...A-2 .CS-20")
 }
 
 // These make up whole tags, parts of tags and names, and text that matches nothing.

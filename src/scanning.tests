@@ -10,7 +10,8 @@ test "a scan on the tree only looks its tag up" {
   _ = driver.press("MON-7\r\n")
   expect is_file_untouched() and driver.selected_tag() == "MON-7"
 
-  for tag in ["dymo-3", "qr-5", "+H123"] { _ = driver.press("{tag}\r") }
+  for tag in ["dymo-3", "qr-5", "+H123", "a-3"] { _ = driver.press("{tag}\r") }
+  expect driver.selected_tag() == "A-3" and driver.app.mode is :browsing
   expect is_file_untouched() and not driver.session.has_quit()
 }
 
