@@ -1,7 +1,7 @@
 // How a destination, or something to find, is chosen.
 import system { FakeDisk }
 import extra/term_ui as ui
-import ./driver { Driver, down, escape, is_file_untouched, pasted, saved, saved_shape }
+import ./driver { Driver, TagEnd, down, escape, is_file_untouched, pasted, saved, saved_shape }
 import ./key
 import ./plain
 import ./samples
@@ -62,7 +62,7 @@ table Piece    | text: Str {
   space        | " "
 }
 
-type Press = typed(Piece) | paste(Piece) | backspace | arrow_down
+type Press = typed(Piece) | paste(Piece) | backspace | arrow_down | end(TagEnd)
 
 // Each starts in `samples.stocked_file`. `origin` is where Enter alone may put the item.
 table Errand  | item: Str | command: Str | origin: Str? {
@@ -76,23 +76,26 @@ const tags: List<Text> = [
 ]
 
 // What the user has asked for so far, by the rules in NOTES.md.
-type Asked { text: Text = "", downs: Size = 0 }
+type Asked { text: Text = "", downs: Size = 0, is_ended: Bool = false }
 
 // Returns the keys to send.
 fn Asked.press(edit self, press: Press) -> Text {
   match press {
     :typed(piece) | :paste(piece) => {
-      @text += piece.text
-      @downs = 0
+      self = Asked { text: if @is_ended { piece.text } else { @text + piece.text } }
       if press is :paste(_) { pasted(piece.text) } else { piece.text }
     }
     :backspace => {
-      if @text.pop() is not none { @downs = 0 }
+      if @text.pop() is not none { self = Asked { text: @text } }
       "\x7f"
     }
     :arrow_down => {
       @downs += 1
       down
+    }
+    :end(end) => {
+      @is_ended = true
+      end.text
     }
   }
 }
@@ -121,7 +124,7 @@ fn listed_tags(screen: Str) -> List<Text> {
   dialog_lines(screen)[2..].filter_map(line => tags.first_where(tag => line.starts_with("{tag} ")))
 }
 
-type Presses = List<Press> where it.size <= 5
+type Presses = List<Press> where it.size <= 8
 
 test "an item only goes where the user has said" (presses: Presses) {
   set_time_limit(120s)
@@ -129,18 +132,37 @@ test "an item only goes where the user has said" (presses: Presses) {
   var driver = Driver.at(errand.item), asked = Asked {}
   driver.session.resize((120, 40))
   var screen = driver.press(errand.command)
-  for press in presses { screen = driver.press(asked.press(press)) }
+  for press in presses + [:end(:cr)] {
+    destination = asked.destination(errand, listed_tags(screen))
+    screen = driver.press(asked.press(press))
+    if press is :end(:cr | :cr_lf) {
+      if destination is some(tag) and tag != errand.item {
+        expect screen.contains("Moved {errand.item}") and saved_location(errand.item) == tag
+        return
+      }
 
-  destination = asked.destination(errand, listed_tags(screen))
-  screen = driver.press("\r")
-  if destination is some(tag) and tag != errand.item {
-    expect screen.contains("Moved {errand.item}") and saved_location(errand.item) == tag
-  } else {
+      expect screen.contains(
+        if destination is none { "Scan or type a destination" } else { "inside itself" }
+      )
+    }
+
     expect is_file_untouched()
-    expect screen.contains(
-      if destination is none { "Scan or type a destination" } else { "inside itself" }
-    )
+    expect asked.text.is_empty() or dialog_lines(screen)[0] == asked.text.trim()
   }
+}
+
+test "however a scan ends, the next one replaces it, and Backspace edits it" {
+  var driver = Driver.at("A-5")
+  opening = each("/", key.move, key.check_in)
+  expect dialog_lines(driver.press("{opening}zz-1{each(TagEnd.all).text}"))[0] == "zz-1"
+  (keys, text) = each(("102", "102"), (pasted("102"), "102"), ("\x7f23", "zz-23"))
+  expect dialog_lines(driver.press(keys))[0] == text
+}
+
+test "typing the same text again drops the choice" {
+  var driver = Driver.at("A-3")
+  expect driver.press("{key.move}l\r{down}{each("l", pasted("l"))}\r").contains("l isn't a tag")
+  expect is_file_untouched()
 }
 
 test "a row is highlighted just when it's chosen, and a click chooses one" {
