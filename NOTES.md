@@ -26,6 +26,7 @@
 - A new item goes in the selection, or beside it if that's an asset.
 - Rooms are listed before people, and carts before cases before assets, each by tag, with A9 and A009 before A10.
 - In a search, a whole tag is the first match. Find takes the best partial match too, but then says that the text isn't a tag, and names what it selected.
+- In Find, a move and a check-in, when Enter leaves the dialog open, the text stays on show and the next thing typed or pasted replaces it. Backspace still edits it. A tab or a line feed ends the text in the same way, but only Enter acts on it.
 - Scanning a case doesn't vouch for its contents. An audit wants every tag in the room, at any depth.
 - An audit doesn't expect what's checked out. It ignores repeats and the room's own tag, goes by the inventory as it was when it began, changes nothing and isn't saved.
 - In an audit, a tab or a line break ends a tag, whether it's typed or pasted. So every cell that's pasted from a spreadsheet counts as a scan.

@@ -15,6 +15,8 @@ pub type Picker {
   pub readonly query: Text = "",
   pub readonly matches: Frozen<List<EntryId>>,
   cursor: Size? = none,
+  // The text has been ended and not edited since, so the next scan replaces it.
+  is_ended: Bool = false,
 }
 
 // Until something is typed, the choices are listed in this order, after any origin.
@@ -60,6 +62,7 @@ fn Picker.search(edit self, inventory: Inventory, query: Str) {
   }
 
   @query = query
+  @is_ended = false
   @matches = Frozen.of(matches)
 }
 
@@ -71,6 +74,17 @@ fn Picker.partial_matches(self, query: Str) -> List<EntryId> {
 
 // Returns true when Enter is pressed.
 pub fn Picker.show(edit self, inventory: Inventory) -> Bool {
+  ui.intercept_keys(event => {
+    match event {
+      :key(:char(_), :plain) | :paste(_) => if @is_ended { @search(inventory, "") }
+      // A scanner ends each tag with one of these. A line feed arrives as Ctrl-J.
+      :key(:enter | :tab, :plain) | :key(:char('j'), :ctrl) => @is_ended = true
+      else => {}
+    }
+
+    false
+  })
+
   var typed = copy @query
   is_entered = ui.text_input("query", edit typed, placeholder: "Type part of a tag or name")
   if typed != @query {

@@ -1,6 +1,5 @@
 // How a destination, or something to find, is chosen.
 import system { FakeDisk }
-import extra/term_ui as ui
 import ./driver { Driver, TagEnd, down, escape, is_file_untouched, pasted, saved, saved_shape }
 import ./key
 import ./plain

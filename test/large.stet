@@ -23,7 +23,7 @@ fn try_each_command() {
   typist.press(ctrl('F'), "▸ store")
   typist.press("{last}\r", "{last} is in store")
   typist.press("/T0\r{ctrl('T')}{last}\r", "it would be inside itself")
-  typist.press("\x15ward\r", "Moved T0 and the 99,999 items in it to ward.")
+  typist.press("ward\r", "Moved T0 and the 99,999 items in it to ward.")
   typist.press("{ctrl('O')}Ann\r", "T0 is with Ann, from ward")
   typist.press("{ctrl('G')}\r", "T0 is in ward")
   typist.press("{ctrl('N')}X\r\r\r", "Added X.")
