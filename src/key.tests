@@ -12,3 +12,4 @@ pub const confirm = "\x04"
 pub const fold_all = "\x06"
 pub const unfold_all = "\x15"
 pub const quit = "\x11"
+pub const write_again = "\x13"
