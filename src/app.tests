@@ -216,16 +216,6 @@ test "the screen carries on if a colleague deletes the selection" {
   expect not bo.press("").contains("Projector") and bo.selected_tag() == "101"
 }
 
-test "if the file disappears, the next change writes all of it again" {
-  var driver = Driver.new(school())
-  io.remove("assets.json")
-  _ = driver.press("")
-  driver.session.advance(2s)
-  expect driver.press("").contains("ThinkPad")
-  _ = driver.press("{key.new_room}103\r\r")
-  expect saved_shape() == "{school_shape} 103"
-}
-
 test "keys that need a selection do nothing in an empty inventory" {
   var driver = Driver.open()
   before = driver.press("")
@@ -287,7 +277,7 @@ test "the warning about a damaged file goes once it's mended" {
   expect not driver.wait(2s).contains("until the file is mended")
 }
 
-type FileState = sound | changed | damaged | unreadable
+type FileState = sound | changed | damaged | unreadable | missing
 
 test "the tree warns about the file just while something is wrong with it" (
   states: List<FileState>,
@@ -298,14 +288,16 @@ test "the tree warns about the file just while something is wrong with it" (
   for state in states {
     Fs.denied = if state is :unreadable { ["assets.json"] } else { [] }
     Fs.files["assets.json"] = match state {
-      :sound | :unreadable => copy sound.bytes
+      :sound | :unreadable | :missing => copy sound.bytes
       :changed => sound.replace("Library", "Gym").into_bytes()
       :damaged => copy "oops".bytes
     }
 
+    if state is :missing { io.remove("assets.json") }
     for screen in [driver.wait(2s), driver.press(key.unfold_all)] {
       expect screen.contains("until the file is mended") == (state is :damaged)
       expect screen.contains("Can't read the file") == (state is :unreadable)
+      expect screen.contains("The file is gone") == (state is :missing)
     }
   }
 }

@@ -1,7 +1,8 @@
 // What happens when the file goes away while the program has it open.
 import io
 import system { FakeDisk }
-import ./driver { Driver, escape, saved_shape }
+import ./driver { Driver, escape, is_file_untouched, saved_shape }
+import ./file_format
 import ./key
 import ./samples { shape }
 
@@ -24,4 +25,88 @@ test "a change in a stale copy doesn't write a vanished file again" {
   expect not first.press(escape).contains(warning) and not second.press("").contains(warning)
   expect shape(first.app.inventory.value) == saved_shape()
   expect shape(second.app.inventory.value) == saved_shape()
+}
+
+// Each of these could be saved, in `samples.stocked_file`.
+table Change     | keys: Text {
+  move           | "A-3\r{key.move}102\r"
+  move_container | "A-1\r{key.move_container}102\r"
+  check_out      | "A-4\r{key.check_out}Bo\r"
+  check_in       | "A-5\r{key.check_in}\r"
+  new_item       | "102\r{key.new_item}X\r\r\r"
+  new_room       | "{key.new_room}103\r\r"
+  edit_entry     | "A-2\r{key.edit_entry}\rs\r\r"
+  delete         | "MON-7\r{key.delete}{key.confirm}"
+}
+
+test "every change is refused until the file is back" {
+  var driver = Driver.at("101")
+  io.rename("assets.json", "renamed.json")
+  change = each(Change.all)
+  screen = driver.press(change.keys)
+  expect screen.contains("Not saved") and screen.contains(warning) and not io.exists("assets.json")
+  expect shape(driver.app.inventory.value) == shape(file_format.decode(samples.stocked_file))
+
+  io.rename("renamed.json", "assets.json")
+  _ = driver.press(escape)
+  expect not driver.press(change.keys).contains(warning) and not is_file_untouched()
+}
+
+test "a copy that began with no file misses it once it has read or written one" {
+  var driver = Driver.open()
+  expect not driver.press(key.write_again).contains(warning)
+    and not driver.wait(2s).contains(warning)
+  expect not io.exists("assets.json")
+  match each(none, some(samples.stocked_file), some("oops")) {
+    some(theirs) => io.save("assets.json", theirs)
+    none => expect driver.press(Change.new_room.keys).contains("Added")
+  }
+
+  _ = driver.wait(2s)
+  io.remove("assets.json")
+  expect driver.wait(2s).contains(warning)
+  expect driver.press("{key.new_room}104\r\r").contains("Not saved")
+    and not io.exists("assets.json")
+}
+
+type Step = change(Change) | escape | wait | write_again | vanish | come_back(is_damaged: Bool)
+
+// Each says whether it's the second copy that acts.
+type Steps = List<(Bool, Step)> where it.size <= 10
+
+fn file_text() -> Text? {
+  if io.exists("assets.json") { io.read_text("assets.json") } else { none }
+}
+
+test "a vanished file is only written when that's asked for, and never over another" (
+  steps: Steps,
+) {
+  set_time_limit(120s)
+  var copies: List<Driver> = [Driver.at("101"), Driver.at("101")]
+  io.remove("assets.json")
+  for (is_second, step) in steps {
+    edit driver = copies[Int(is_second)]
+    before = file_text()
+    is_warned = driver.press("").contains(warning)
+    match step {
+      :change(change) => {
+        _ = driver.press(escape)
+        _ = driver.press(change.keys)
+        if before is none { expect file_text() is none }
+      }
+      :escape | :wait => {
+        _ = if step is :wait { driver.wait(2s) } else { driver.press(escape) }
+        expect file_text() == before
+      }
+      :write_again => {
+        shown = file_format.encode(driver.app.inventory.value)
+        screen = driver.press(key.write_again)
+        expect file_text() == if before is none and is_warned { some(shown) } else { before }
+        expect not screen.contains(warning)
+      }
+      :vanish => io.remove("assets.json")
+      :come_back(is_damaged) =>
+        io.save("assets.json", if is_damaged { "oops" } else { samples.stocked_file })
+    }
+  }
 }
