@@ -2,7 +2,6 @@
 
 ## Open questions
 - **Does any scanner end its tags with Ctrl-C or Ctrl-D?** A scan is taken to end with Enter, a line feed, a tab, CR LF or nothing. Some scanners can be set to send ETX or EOT, which a terminal can't tell from those two keys. Ctrl-C still interrupts the program, and Ctrl-D answers "Delete?" and "End the audit?", so don't use those settings.
-- **What if the file disappears while the program runs?** Nothing is said, and the next change writes all of it again, from that copy. A colleague's change which that copy hadn't loaded is then lost, and quitting first leaves no file at all. The alternative is to warn, and to ask before writing it again.
 
 ## Rules that must always hold
 1. No container ever ends up inside itself.
@@ -14,6 +13,7 @@
 7. A change that the screen shows as done is saved, and never overwrites someone else's.
 8. No run of scans that begins on the tree changes the inventory or quits the program, whatever the tags and however they end.
 9. An item moves only to a destination whose whole tag the user gave, that they chose from the list, or that it's returning to.
+10. A file that has vanished is written again only when someone asks for that.
 
 ## Other rules
 - A checked-out item leaves its container, takes its contents along, and is in no room until it's checked in.
@@ -37,3 +37,4 @@
 - If the disk fails at the very end of a save, a change that's reported as not saved may be in the file after all. It then appears as a colleague's would.
 - If a colleague deletes the selection or changes its tag, the first row is selected, and the screen says so.
 - A file that breaks a rule or has an unknown field is refused and left alone. If it goes wrong while the program runs, the tree says so until it's mended.
+- Once a copy has read or written the file, even a damaged one, its absence is treated as damage: the tree says so within two seconds, or as soon as a dialog closes, and every change is refused until it's back. While that warning shows, even behind a dialog, Ctrl-S writes the file again from the screen, unless anything has its name by then.

@@ -22,6 +22,7 @@ A scan on the tree only looks its tag up. Every command is a control key, so a t
 | Ctrl-R, Ctrl-N | Add a **r**oom, or a **n**ew item |
 | Ctrl-E | **E**dit the selection |
 | Ctrl-X, then Ctrl-D | **D**elete the selection, if it's empty |
+| Ctrl-S | If the tree says that the file is gone, **s**ave it again from the screen. That may lack colleagues' latest changes |
 | Esc, Ctrl-Q | Cancel, or **q**uit |
 
 The file is JSON, as in [examples/school.json](examples/school.json), so an existing list can be converted to it. Entries can be in any order. An item is `in` a tag or `with` a person, and `from` is where a checked-out item came from.

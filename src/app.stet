@@ -23,6 +23,8 @@ pub type Mode =
 // What came of the last command.
 pub type Notice = done(Text) | problem(Text)
 
+pub type FileProblem = gone | unreadable(Text) | damaged(Text)
+
 pub type App {
   store: Store,
   // This only changes once the change has been saved.
@@ -31,7 +33,7 @@ pub type App {
   pub mode: Mode = :browsing,
   pub notice: Notice? = none,
   // What was wrong with the file when it was last looked at.
-  pub readonly file_problem: Text? = none,
+  pub readonly file_problem: FileProblem? = none,
 }
 
 // A file that doesn't exist yet is an empty inventory.
@@ -232,7 +234,10 @@ fn App.commit(edit self, take draft: Inventory, selection: EntryId?, message: St
 
   @store.save(draft) catch e {
     match e {
-      io.Error(problem) => @warn("Not saved: {problem}")
+      io.Error(problem) => {
+        @warn("Not saved: {problem}")
+        if problem.reason is :missing { @catch_up() }
+      }
       Outdated(_) => {
         @warn("Not saved, as someone else had just changed the file. Try again.")
         @catch_up()
@@ -249,13 +254,31 @@ fn App.commit(edit self, take draft: Inventory, selection: EntryId?, message: St
   @file_problem = none
 }
 
+// Writes a file that has vanished from what's on the screen, unless it has come back.
+pub fn App.write_again(edit self) {
+  claim before Store.write_again(_, written) { identical(written, old @inventory.value) }
+
+  @store.write_again(@inventory.value) catch e {
+    @warn(
+      if e.reason is :exists {
+        "Not written, as something has the file's name again."
+      } else {
+        "Not written: {e}"
+      }
+    )
+    return @catch_up()
+  }
+
+  @notice = :done("Wrote the file again.")
+  @file_problem = none
+}
+
 // Loads what others have saved. Ids don't carry over, so that closes any dialog.
 pub fn App.catch_up(edit self) {
   changed = @store.load_if_changed() catch e {
     @file_problem = match e {
-      io.Error(problem) => "Can't read the file: {problem}"
-      file_format.Invalid(problem) =>
-        "Nothing can be saved until the file is mended: {problem.reason}"
+      io.Error(problem) => if problem.reason is :missing { :gone } else { :unreadable("{problem}") }
+      file_format.Invalid(problem) => :damaged(problem.reason)
     }
 
     return

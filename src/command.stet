@@ -1,7 +1,7 @@
 // The commands on the tree. Each is a letter with Ctrl, since a scanner can type any plain one.
 
 // A scan may begin or end with Ctrl and B, C, D, I, J or M, so none of those will do. H is
-// Backspace, and the event loop has L and Z.
+// Backspace, the event loop has L and Z, and S writes a vanished file again.
 pub table Command | letter: Char | help: Str {
   move            | 't'          | "move"
   move_container  | 'p'          | "move its container"

@@ -12,9 +12,10 @@ import ./file_format
 import ./store { Store }
 import ./view
 
-// There's one way to change the file, whatever commands are added.
-claim never uses files except [files.read, Store.save]
+// There's one way to change the file, and one to write it again, whatever commands are added.
+claim never uses files except [files.read, Store.save, Store.write_again]
 claim never uses Store.save except [App.commit]
+claim never uses Store.write_again except [App.write_again]
 
 // Tracks tagged assets in cases, carts and rooms, and keeps them in FILE.
 data Options { file: cli.File }

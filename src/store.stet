@@ -6,17 +6,30 @@ import ./inventory { Inventory }
 // How long a save waits for another copy's save to finish.
 const patience = 5s
 
-// `known` is what the file held when this copy last read or wrote it.
-pub type Store { path: Path, known: Frozen<List<u8>>? = none }
+pub type Store {
+  path: Path,
+  // What the file held when this copy last loaded or wrote it.
+  known: Frozen<List<u8>>? = none,
+  // This copy has read or written the file, even if it was damaged, so it shouldn't be missing.
+  has_met_file: Bool = false,
+}
+  claim @known is none or @has_met_file
 
 // Someone else has changed the file since this copy read it.
 pub data Outdated {}
 
 pub fn Store.new(path: Path) -> Store { Store { path } }
 
-// Returns the file's inventory, or none if the file is missing or has nothing new.
+// Returns the file's inventory, or none if the file has nothing new or hasn't been made yet.
 pub fn Store.load_if_changed(edit self) -> Inventory? {
-  contents = io.read(@path) catch io.Error { reason: :missing, .. } { return none }
+  claim if old @has_met_file or io.read returned _ { @has_met_file }
+
+  contents = io.read(@path) catch e {
+    if e.reason is :missing and not @has_met_file { return none }
+    fail e
+  }
+
+  @has_met_file = true
   if @knows(contents) { return none }
   inventory = file_format.decode(contents)
   @known = Frozen.of(contents)
@@ -35,14 +48,34 @@ pub fn Store.save(edit self, inventory: Inventory) {
 
   contents = file_format.encode(inventory).into_bytes()
   io.update(@path, wait: patience, current => {
-    // It only replaces what this copy last read or wrote.
-    claim succeeds == (current is none or (@known is some(known) and current == known.value))
+    // It only replaces what this copy last read or wrote, and never a file that has vanished.
+    claim succeeds
+      == if current is none {
+        not @has_met_file
+      } else {
+        @known is some(known) and current == known.value
+      }
+
     claim if succeeds { result == contents }
 
+    if current is none and @has_met_file { fail io.error(@path, :missing) }
     if current is some(theirs) and not @knows(theirs) { fail Outdated {} }
     copy contents
   })
 
+  @has_met_file = true
+  @known = Frozen.of(contents)
+}
+
+// Writes a file that has vanished. It fails with `exists` if one has that name by now.
+pub fn Store.write_again(edit self, inventory: Inventory) {
+  claim succeeds == io.save_new returned _
+  claim before io.save_new(_, written, _) { written == file_format.encode(inventory).bytes }
+  claim never uses files except [io.save_new]
+
+  contents = file_format.encode(inventory).into_bytes()
+  io.save_new(@path, contents, wait: patience)
+  @has_met_file = true
   @known = Frozen.of(contents)
 }
 

@@ -65,3 +65,19 @@ test "a power cut leaves the old inventory or the new one" {
   Disk.restart(each(0..10))
   expect saved_shape() == "{school_shape} X" or (not is_saved and saved_shape() == school_shape)
 }
+
+test "of several copies that write a vanished file again at the same time, just one succeeds" {
+  var first = Store.new("assets.json")
+  first.save(school())
+  io.remove("assets.json")
+  tags: List<Text> = ["X", "Y", "Z"]
+  simulate(only: [], () => {
+    outcomes = tasks.map(tags, tag => {
+      var store = copy first
+      store.write_again(school_with(tag)) catch io.Error { reason: :exists, .. } { return "" }
+      copy tag
+    })
+
+    expect saved_shape() == "{school_shape} {outcomes.join("")}"
+  })
+}

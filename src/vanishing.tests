@@ -110,3 +110,26 @@ test "a vanished file is only written when that's asked for, and never over anot
     }
   }
 }
+
+test "the key leaves a file that has come back, and shows what it holds" {
+  var driver = Driver.at("A-3")
+  io.remove("assets.json")
+  expect driver.wait(2s).contains("may lack colleagues' latest changes")
+  theirs = samples.stocked_file.replace("Library", "Gym")
+  io.save("assets.json", theirs)
+  screen = driver.press(key.write_again)
+  expect file_text() == theirs and screen.contains("Not written") and screen.contains("102 Gym")
+}
+
+test "the warning stays if the file can't be written, and the key works from a dialog" {
+  var driver = Driver.at("A-3")
+  io.remove("assets.json")
+  expect driver.press("{key.move}102\r").contains("Press Ctrl-S")
+  Fs.free_bytes = 0
+  screen = driver.press(key.write_again)
+  expect screen.contains("Not written") and screen.contains(warning) and file_text() is none
+
+  Fs.free_bytes = 1 << 20
+  expect driver.press(key.write_again).contains("Wrote the file again.")
+  expect driver.press("\r").contains("Moved A-3 to 102")
+}

@@ -1,7 +1,7 @@
 // The main screen, and what each key does there.
 import extra/term_ui as ui
 import extra/tui
-import ./app { App }
+import ./app { App, FileProblem }
 import ./audit_screen { AuditScreen }
 import ./command { Command }
 import ./form { Form }
@@ -53,8 +53,23 @@ fn tree_panel(edit app: App) {
     selection_line(app)
   })
 
-  if app.file_problem is some(problem) { ui.text(problem, style: look.bad) }
+  if app.file_problem is some(problem) { ui.text(warning(problem), style: look.bad) }
   notice_line(app)
+
+  // The warning shows behind a dialog too, so its key has to work there.
+  ui.intercept_keys(event => {
+    is_asked = app.file_problem is some(:gone) and event is :key(:char('s'), :ctrl)
+    if is_asked { app.write_again() }
+    is_asked
+  })
+}
+
+fn warning(problem: FileProblem) -> Text {
+  match problem {
+    :gone => "The file is gone, so nothing can be saved. Press Ctrl-S to write it again from this screen, which may lack colleagues' latest changes."
+    :unreadable(reason) => "Can't read the file: {reason}"
+    :damaged(reason) => "Nothing can be saved until the file is mended: {reason}"
+  }
 }
 
 fn browsing_keys(edit app: App) {

@@ -29,6 +29,9 @@ fn try_each_command() {
   typist.press("{ctrl('N')}X\r\r\r", "Added X.")
   typist.press("{ctrl('E')}\rExtra\r\r", "Changed X Extra.")
   typist.press(ctrl('X') + ctrl('D'), "Deleted X Extra.")
+  io.remove("assets.json")
+  typist.press("", "The file is gone")
+  typist.press(ctrl('S'), "Wrote the file again.")
 
   scans = List.filled_by(item_count - 1, number => "T{number}\n").join("")
   typist.press("/ward\r{ctrl('A')}\x1b[200~{scans}\x1b[201~", "1 missing")

@@ -1,4 +1,6 @@
-// Enters a small inventory into the built program, and checks that the next run has it.
+// Enters a small inventory into the built program, and checks that the next run has it and can
+// write it again.
+import io
 import ./typist { Typist, ctrl }
 
 fn main() {
@@ -12,5 +14,9 @@ fn main() {
   var second = Typist.start()
   second.press("", "Projector")
   second.press("proj\r", "A-1 is in 101 Lab")
+  io.rename("assets.json", "renamed.json")
+  second.press("", "The file is gone")
+  second.press(ctrl('S'), "Wrote the file again.")
   second.quit()
+  if io.read("assets.json") != io.read("renamed.json") { panic("it wrote something else") }
 }
