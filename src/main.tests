@@ -3,7 +3,7 @@ import sockets { FakeSignals }
 import system { FakeDisk, FakeEnv, FakeLog, FakeStdin, FakeStdout }
 import unix { FakeTerminal }
 import ./key
-import ./samples { school }
+import ./samples { school, stocked_file }
 
 with Env = FakeEnv { vars: Map(), arguments: ["assets.json"] },
   Fs, Disk, FileInfo, FileControl = FakeDisk.new(),
@@ -51,4 +51,12 @@ test "a file that isn't an inventory is left alone" {
   Fs.files["assets.json"] = copy "shopping list".bytes
   expect main() == 1 and Fs.files["assets.json"] == "shopping list"
   expect Log.lines.any(line => line.contains("isn't a valid inventory"))
+}
+
+test "a blank tag is refused with its entry's number" {
+  run_as_written()
+  damaged = stocked_file.replace("MON-7", " ")
+  Fs.files["assets.json"] = copy damaged.bytes
+  expect main() == 1 and Fs.files["assets.json"] == damaged
+  expect Log.lines.any(line => line.contains("entry 10: a tag can't be blank"))
 }
