@@ -39,7 +39,7 @@ test "a file that breaks a rule is refused, with the tag at fault" {
     == "A is in a container that's inside itself"
   expect problem_with([item("A", "B"), item("B", "Z")]) == "B is in something that isn't listed"
   expect problem_with([room, item("A", "R"), item("a", "R")]) == "the tag a is already in use"
-  expect problem_with([room, item(" ", "R")]) == "a tag can't be blank"
+  expect problem_with([room, item(" ", "R")]) == "entry 2: a tag can't be blank"
   expect problem_with([`{"kind":"asset","tag":"A"}`]) == "A has no location"
   expect problem_with([room, `{"kind":"room","tag":"S","in":"R"}`])
     == "S is a room, so it can't be in anything"
@@ -61,13 +61,34 @@ test "a checked-out item reads back with its borrower and its origin" {
 test "a loan that makes no sense is refused" {
   expect problem_with([room, `{"kind":"case","tag":"A","in":"R","with":"Ann"}`])
     == "A has two locations"
-  expect problem_with([`{"kind":"case","tag":"A","with":""}`]) == "a person's name can't be blank"
+  expect problem_with([`{"kind":"case","tag":"A","with":""}`])
+    == "entry 1: a person's name can't be blank"
   expect problem_with([`{"kind":"case","tag":"A","with":"Ann","from":"R"}`])
     == "A is from something that isn't listed"
   expect problem_with([room, `{"kind":"case","tag":"A","in":"R","from":"R"}`])
     .contains("isn't checked out")
   expect problem_with([`{"kind":"room","tag":"R","with":"Ann"}`]).contains("R is a room")
   expect problem_with([`{"kind":"person","tag":"Ann"}`]).contains("Ann is a person")
+}
+
+test "a blank is reported by its entry's number, whatever else is wrong with the entry" {
+  blank = each("", " ", "\\t", "\u{a0}")
+  tag = "\"tag\":\"{blank}\""
+  (fields, what) = each(
+    ("\"kind\":\"room\",{tag}", "a tag"),
+    ("\"kind\":\"case\",{tag},\"in\":\"A\"", "a tag"),
+    ("\"kind\":\"case\",{tag},\"in\":\"unlisted\"", "a tag"),
+    ("\"kind\":\"case\",{tag},\"with\":\"Ann\"", "a tag"),
+    ("\"kind\":\"case\",{tag}", "a tag"),
+    ("\"kind\":\"person\",{tag}", "a tag"),
+    ("\"kind\":\"case\",\"tag\":\"C\",\"with\":\"{blank}\"", "a person's name"),
+  )
+
+  // These aren't in the order that they're added in.
+  var lines: List<Text> = [item("B", "A"), room, item("A", "R")]
+  at = each(0..=3)
+  lines.insert(at, "\{{fields}}")
+  expect problem_with(lines) == "entry {at + 1}: {what} can't be blank"
 }
 
 // The first three are the tags of the lines, in order, and nothing has the last.
