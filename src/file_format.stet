@@ -1,6 +1,6 @@
 // The inventory as JSON: a flat list of entries, each of which names what it's in.
 import json { Json }
-import ./inventory { Entry, EntryId, Inventory, Kind, tag_key }
+import ./inventory { Entry, EntryId, Inventory, Kind, Refusal, tag_key }
 import ./outline
 
 // People have no lines. An item that's checked out has a borrower in place of a location.
@@ -55,7 +55,11 @@ pub fn decode(contents: [u8]) -> Inventory {
   saved = json.decode_saved<Saved>(contents) catch e { fail Invalid { reason: "{e}" } }
 
   var inventory = Inventory.new(), unplaced = Map<Text, List<Line>>(), pending = List<EntryId>()
-  for line in saved.entries {
+  for at, line in saved.entries {
+    if line.blank() is some(refusal) {
+      fail Invalid { reason: "entry {at + 1}: {refusal.reason()}" }
+    }
+
     if line.problem() is some(problem) { fail Invalid { reason: "{line.tag} {problem}" } }
     if line.location is some(outer) {
       unplaced.get_or_insert(tag_key(outer), []).push(line)
@@ -72,6 +76,11 @@ pub fn decode(contents: [u8]) -> Inventory {
   if not unplaced.is_empty() { fail why_unplaced(saved.entries, unplaced) }
   for line in saved.entries { restore_origin(edit inventory, line) }
   inventory
+}
+
+fn Line.blank(self) -> Refusal? {
+  if tag_key(@tag).is_empty() { return :blank_tag }
+  if @borrower is some(name) and tag_key(name).is_empty() { :blank_person } else { none }
 }
 
 fn Line.problem(self) -> Str? {
