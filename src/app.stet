@@ -261,7 +261,7 @@ pub fn App.write_again(edit self) {
   @store.write_again(@inventory.value) catch e {
     @warn(
       if e.reason is :exists {
-        "Not written, as something has the file's name again."
+        "Not written, as the file has come back."
       } else {
         "Not written: {e}"
       }

@@ -1,4 +1,5 @@
 // The file that holds the inventory. Several copies of the program may have it open.
+import file_details
 import io
 import ./file_format
 import ./inventory { Inventory }
@@ -71,10 +72,12 @@ pub fn Store.save(edit self, inventory: Inventory) {
 pub fn Store.write_again(edit self, inventory: Inventory) {
   claim succeeds == io.save_new returned _
   claim before io.save_new(_, written, _) { written == file_format.encode(inventory).bytes }
-  claim never uses files except [io.save_new]
+  claim never uses files except [file_details.resolve_link, io.save_new]
 
   contents = file_format.encode(inventory).into_bytes()
-  io.save_new(@path, contents, wait: patience)
+
+  // A link to the file still has its name, so this writes where that leads, as a save does.
+  io.save_new(file_details.resolve_link(@path), contents, wait: patience)
   @has_met_file = true
   @known = Frozen.of(contents)
 }

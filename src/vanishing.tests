@@ -1,4 +1,5 @@
 // What happens when the file goes away while the program has it open.
+import file_details
 import io
 import system { FakeDisk }
 import ./driver { Driver, escape, is_file_untouched, saved_shape }
@@ -132,4 +133,13 @@ test "the warning stays if the file can't be written, and the key works from a d
   Fs.free_bytes = 1 << 20
   expect driver.press(key.write_again).contains("Wrote the file again.")
   expect driver.press("\r").contains("Moved A-3 to 102")
+}
+
+test "a file that was opened through a link is written again where the link leads" {
+  file_details.make_symlink("shared.json", "assets.json")
+  var driver = Driver.at("A-3")
+  io.remove("shared.json")
+  expect driver.wait(2s).contains(warning)
+  expect driver.press(key.write_again).contains("Wrote the file again.")
+  expect io.read_text("shared.json") == file_format.encode(driver.app.inventory.value)
 }
