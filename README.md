@@ -50,20 +50,24 @@ These hold for every inventory, including one that's read from a file.
 - The missing list has just the room's items, at any depth, whose tags weren't scanned, each once. The unexpected list has just the scanned tags that no item in the room has.
 - Every scan counts, except a blank, a repeat and the room's own tag. Undo forgets just the latest one that counted, and the lists are up to date after either.
 
+**Choosing a destination** (src/picker.stet)
+- Whenever the text changes, a row is chosen for you exactly when the text is its whole tag, or there's no text and it's the origin that the dialog was opened with.
+
 **Saving** (src/app.stet, src/store.stet, src/main.stet)
-- Every change to the file goes through one function. It reports a change as done exactly when the save succeeded, and the program then holds the inventory that it saved.
-- A save is refused if it finds anything in the file but what this copy last read or wrote.
+- Every change to the inventory is saved by one function. It reports a change as done exactly when the save succeeded, and the program then holds the inventory that it saved.
+- A save is refused if it finds anything in the file but what this copy last read or wrote, or if it finds no file once this copy has read or written one.
+- The only other thing that writes the file is the function behind Ctrl-S. It writes just the inventory that the program holds, by a call that refuses a name that's taken.
 
 ## Where the proofs stop
 - They take "the same tag" and "blank" from Unicode's name key. That it ignores case and spaces at the ends is only tested. It also ignores how an accented letter was typed.
 - They end at rows, lists and text. Sorting and drawing those, and redrawing the tree after a change, are only tested.
-- They start from an entry that has been chosen, and from one scanned tag. That the keys act on the item you chose, and how typing or a paste is split into tags, are only tested.
-- They don't say what's in the file's text, or that it reads back the same. That's only tested. So are taking turns with other copies and surviving a power cut, which rest on the standard library's `io.update`. Only copies on the same machine take turns.
+- They start from an entry that has been chosen, and from one scanned tag. That no scan on the tree runs a command, that the keys act on the item you chose, that Enter takes the chosen destination, that only Ctrl-S writes a vanished file, and how typing or a paste is split into tags, are only tested.
+- They don't say what's in the file's text, or that it reads back the same. That's only tested. So are taking turns with other copies and surviving a power cut, which rest on the standard library's `io.update` and `io.save_new`. Only copies on the same machine take turns.
 - That a copy shows what it last read from the file, and drops a change that it couldn't save, is only tested.
 
 It's checked at run time that a chosen entry exists, and that only items are moved or checked out.
 
 ## What's only tested
-Besides those: searching, folding, which container Ctrl-P moves, what a check-in offers, which warnings are shown and for how long, and how soon a colleague's changes are loaded.
+Besides those: searching, folding, which container Ctrl-P moves, which origin a check-in is opened with, when a scan replaces the text before it, which warnings are shown and for how long, and how soon a colleague's changes are loaded.
 
-Generated runs of moves, check-outs, check-ins, additions, edits, deletions, audits and restarts are typed into the screen. After each step, the tree and the file are compared with a plain model (src/plain.tests). Its audits have unknown tags, rooms' tags, other spellings, pasted lists, each way to end a tag, and undo. Its loans have origins that are renamed, deleted or put inside the item while it's out. Small hand-written files are compared with a plain check of the rules. Saving is tried with power cuts and with several copies at once, and every command is run on 100,000 items.
+Generated runs of moves, check-outs, check-ins, additions, edits, deletions, audits and restarts are typed into the screen. After each step, the tree and the file are compared with a plain model (src/plain.tests). Its audits have unknown tags, rooms' tags, other spellings, pasted lists, each way to end a tag, and undo. Its loans have origins that are renamed, deleted or put inside the item while it's out. Generated runs of scans are sent to the tree and to a move, and two copies are run on a file that comes and goes. Small hand-written files are compared with a plain check of the rules. Saving is tried with power cuts and with several copies at once, and every command is run on 100,000 items.
