@@ -24,7 +24,11 @@ test "a scan doesn't confirm a deletion" {
 
 type Printable = u8 where 0x20 <= it <= 0x7e
 
-type Tag = listed(u8) | ascii(List<Printable>) | any_script(Text)
+// Each key draws the screen again, so long tags only make the tests slow.
+type ShortAscii = List<Printable> where it.size <= 10
+type ShortText = Text where it.size <= 16
+
+type Tag = listed(u8) | ascii(ShortAscii) | any_script(ShortText)
 
 const listed_tags: List<Text> = ["101", "102", "CT-1", "cs-1", "A-1", "a-5", "MON-7", "CS-20"]
 
