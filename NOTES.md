@@ -36,5 +36,5 @@
 - A change that can't be saved isn't made. If someone else has just saved, theirs is loaded and yours has to be made again. Otherwise their changes appear within two seconds, or as soon as an open dialog or audit closes.
 - If the disk fails at the very end of a save, a change that's reported as not saved may be in the file after all. It then appears as a colleague's would.
 - If a colleague deletes the selection or changes its tag, the first row is selected, and the screen says so.
-- A file that breaks a rule or has an unknown field is refused and left alone. A blank tag or borrower is reported by its entry's number in the file, counting from 1. If it goes wrong while the program runs, the tree says so until it's mended.
+- A file that breaks a rule or has an unknown field is refused and left alone. If it goes wrong while the program runs, the tree says so until it's mended. A blank tag or borrower is reported by its entry's number in the file, counting from 1.
 - Once a copy has read or written the file, even a damaged one, its absence is treated as damage: the tree says so within two seconds, or as soon as a dialog closes, and every change is refused until it's back. While that warning shows, even behind a dialog, Ctrl-S writes the file again from the screen, unless it has come back.

@@ -51,7 +51,7 @@ These hold for every inventory, including one that's read from a file.
 - Every scan counts, except a blank, a repeat and the room's own tag. Undo forgets just the latest one that counted, and the lists are up to date after either.
 
 **Choosing a destination** (src/picker.stet)
-- Whenever the text changes, a row is chosen for you exactly when the text is its whole tag, or there's no text and it's the origin that the dialog was opened with.
+- A search for a destination chooses a listed row for you exactly when the text is its whole tag, or there's no text and it's the origin that the dialog was opened with. That each edit of the text starts a search is only tested.
 
 **Saving** (src/app.stet, src/store.stet, src/main.stet)
 - Every change to the inventory is saved by one function. It reports a change as done exactly when the save succeeded, and the program then holds the inventory that it saved.

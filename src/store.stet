@@ -71,6 +71,7 @@ pub fn Store.save(edit self, inventory: Inventory) {
 // Writes a file that has vanished. It fails with `exists` if one has that name by now.
 pub fn Store.write_again(edit self, inventory: Inventory) {
   claim succeeds == io.save_new returned _
+  claim if old @has_met_file or succeeds { @has_met_file }
   claim before io.save_new(_, written, _) { written == file_format.encode(inventory).bytes }
   claim never uses files except [file_details.resolve_link, io.save_new]
 

@@ -66,7 +66,8 @@ fn tree_panel(edit app: App) {
 
 fn warning(problem: FileProblem) -> Text {
   match problem {
-    :gone => "The file is gone, so nothing can be saved. Press Ctrl-S to write it again from this screen, which may lack colleagues' latest changes."
+    :gone => "The file is gone, so nothing can be saved. Press Ctrl-S to write it again "
+      + "from this screen, which may lack colleagues' latest changes."
     :unreadable(reason) => "Can't read the file: {reason}"
     :damaged(reason) => "Nothing can be saved until the file is mended: {reason}"
   }
