@@ -1,7 +1,7 @@
 # Notes
 
 ## Open questions
-- **Does any scanner end its tags with Ctrl-C or Ctrl-D?** A scan is taken to end with Enter, a line feed, a tab, CR LF or nothing. Some scanners can be set to send ETX or EOT, which a terminal can't tell from those two keys. Ctrl-C still interrupts the program, and Ctrl-D answers "Delete?" and "End the audit?", so don't use those settings.
+None.
 
 ## Rules that must always hold
 1. No container ever ends up inside itself.
@@ -14,6 +14,9 @@
 8. No run of scans that begins on the tree changes the inventory or quits the program, whatever the tags and however they end.
 9. An item moves only to a destination whose whole tag the user gave, that they chose from the list, or that it's returning to.
 10. A file that has vanished is written again only when someone asks for that.
+11. An item's history shows every change of its place made in the program, alone or inside a container, and no move that left it behind. Barring hand edits, each starts where the one before ended, and the last ends where it is now.
+12. A change and its record are saved together or not at all, and the program never alters or drops a record.
+13. Nothing that's scanned in a history changes the inventory, and looking never writes the file.
 
 ## Other rules
 - A checked-out item leaves its container, takes its contents along, and is in no room until it's checked in.
@@ -38,3 +41,13 @@
 - If a colleague deletes the selection or changes its tag, the first row is selected, and the screen says so.
 - A file that breaks a rule or has an unknown field is refused and left alone. If it goes wrong while the program runs, the tree says so until it's mended. A blank tag or borrower is reported by its entry's number in the file, counting from 1.
 - Once a copy has read or written the file, even a damaged one, its absence is treated as damage: the tree says so within two seconds, or as soon as a dialog closes, and every change is refused until it's back. While that warning shows, even behind a dialog, Ctrl-S writes the file again from the screen, unless it has come back.
+- Every addition, move, check-out, passing on, check-in, edit and deletion is recorded, with its time and login name. A change that's refused, cancelled, not saved or leaves everything as it was records nothing. The login name is USER, or else LOGNAME, or else "unknown".
+- A history's lines are newest first, in the order saved, whatever the clock said. They keep tags and names as they were at the time, and give whole places, however deep. If the local time zone can't be read, times are in UTC and say so.
+- An item's history has its own changes, and each change of place of a container that it was then inside, at any depth. A room's or a person's has its own changes and whatever entered or left, with a count of what went along, but no move within it.
+- A line says "checked out" for an item that's handed straight to a person, or "passed on" if someone else had it. It says "checked in" for a checked-out item that goes back to a room. Any other change of place is "moved", even into or out of a borrowed container.
+- A history follows its entry through a change of tag, and a new entry that reuses a tag starts its own. A borrower is known by name alone.
+- Enter in a history looks for the entry that has the text as its tag, then the one that had it last, and then a borrower. If there's none, it says so and shows no lines. The next scan replaces the text, as in Find.
+- Colleagues' records are loaded when a history opens and at each Enter in it. With nothing to select, a history still opens, to look up what was deleted.
+- After a hand edit the entries are the truth, and old lines stay as they were. Where an item's place doesn't follow from its previous line, its history says that a change wasn't recorded. An entry that's changed by hand from a room to an item, or back, counts as new.
+- A record that's malformed, or doesn't follow from those before it, is damage like any other. Ctrl-S writes the records that this copy has, along with its entries.
+- With 100,000 items and 50,000 records, every command answers within a second.

@@ -8,7 +8,7 @@ Tracks tagged assets inside cases, inside carts, inside rooms, on a full-screen 
 
 Type `think` and Enter to find the ThinkPad. Then press Ctrl-P, type `libr` and press ↓ and Enter, and its case goes to the library, charger and all. To start from nothing, name a file that doesn't exist yet. Each change is saved as it's made, and several people on one machine can have the file open.
 
-A scan on the tree only looks its tag up. Every command is a control key, so a tag's letters can't run one. To give a destination, scan or type its whole tag, or type part of it and choose a match with ↓.
+A scan on the tree only looks its tag up. Every command is a control key, so a tag's letters can't run one. To give a destination, scan or type its whole tag, or type part of it and choose a match with ↓. Scanners that end tags with Ctrl-C or Ctrl-D (ETX or EOT) aren't supported.
 
 | Key | What it does |
 |-|-|
