@@ -2,11 +2,13 @@
 import io
 import ./audit_screen { AuditScreen }
 import ./command { Command }
-import ./file_format
+import ./file_format { Contents }
 import ./form { Form }
+import ./history { History }
 import ./inventory { EntryId, Inventory, Refusal }
 import ./outline
 import ./picker { Picker }
+import ./record { Made }
 import ./store { Outdated, Store }
 import ./tree { Tree }
 
@@ -27,8 +29,11 @@ pub type FileProblem = gone | unreadable(Text) | damaged(Text)
 
 pub type App {
   store: Store,
-  // This only changes once the change has been saved.
+  // Who the changes are recorded as made by.
+  login: Text,
+  // These only change once the change has been saved.
   pub readonly inventory: Frozen<Inventory>,
+  pub readonly history: Frozen<History>,
   pub tree: Tree,
   pub mode: Mode = :browsing,
   pub notice: Notice? = none,
@@ -37,10 +42,18 @@ pub type App {
 }
 
 // A file that doesn't exist yet is an empty inventory.
-pub fn App.open(path: Path) -> App {
+pub fn App.open(path: Path, login: Str) -> App {
   var store = Store.new(path)
-  inventory = store.load_if_changed() else Inventory.new()
-  App { store, tree: Tree.new(inventory), inventory: Frozen.of(inventory) }
+  contents = store.load_if_changed()
+    else Contents { inventory: Inventory.new(), history: History.new() }
+  Contents { inventory, history } = take contents
+  App {
+    store,
+    login,
+    tree: Tree.new(inventory),
+    inventory: Frozen.of(inventory),
+    history: Frozen.of(history),
+  }
 }
 
 pub fn App.begin_find(edit self, text: Str) {
@@ -216,7 +229,7 @@ pub fn App.begin_removal(edit self) {
 pub fn App.remove(edit self, id: EntryId) {
   var draft = copy @inventory.value
   draft.remove(id) catch refusal { return @refuse("delete it", refusal) }
-  @commit(draft, none, "Deleted {@inventory.at(id).label()}.")
+  @commit(draft, id, "Deleted {@inventory.at(id).label()}.")
 }
 
 fn App.refuse(edit self, action: Str, refusal: Refusal) {
@@ -226,13 +239,19 @@ fn App.refuse(edit self, action: Str, refusal: Refusal) {
 fn App.warn(edit self, message: Str) { @notice = :problem(message) }
 
 // Every change goes through here. If it can't be saved it isn't made, and its dialog stays open.
-fn App.commit(edit self, take draft: Inventory, selection: EntryId?, message: Str) {
+// `changed` is the entry that was added, moved, edited or deleted.
+fn App.commit(edit self, take draft: Inventory, changed: EntryId, message: Str) {
   // It's shown as done exactly when it has been saved, and what's then shown is what was saved.
   claim (@notice is some(:done(_))) == Store.save returned _
-  claim before Store.save(_, saved) { identical(saved, draft) }
+  claim before Store.save(_, saved, _) { identical(saved, draft) }
   claim if Store.save returned _ { identical(@inventory.value, draft) }
 
-  @store.save(draft) catch e {
+  var history = copy @history.value
+  if record.change_to(changed, @inventory.value, draft) is some(change) {
+    history.add(Made { at: Clock.now(), by: @login, change })
+  }
+
+  @store.save(draft, history.records) catch e {
     match e {
       io.Error(problem) => {
         @warn("Not saved: {problem}")
@@ -247,8 +266,9 @@ fn App.commit(edit self, take draft: Inventory, selection: EntryId?, message: St
     return
   }
 
-  if selection is some(id) { @tree.select(draft, id) } else { @tree.refresh(draft) }
+  if draft.has(changed) { @tree.select(draft, changed) } else { @tree.refresh(draft) }
   @inventory = Frozen.of(draft)
+  @history = Frozen.of(history)
   @mode = :browsing
   @notice = :done(message)
   @file_problem = none
@@ -256,9 +276,9 @@ fn App.commit(edit self, take draft: Inventory, selection: EntryId?, message: St
 
 // Writes a file that has vanished from what's on the screen, unless it has come back.
 pub fn App.write_again(edit self) {
-  claim before Store.write_again(_, written) { identical(written, old @inventory.value) }
+  claim before Store.write_again(_, written, _) { identical(written, old @inventory.value) }
 
-  @store.write_again(@inventory.value) catch e {
+  @store.write_again(@inventory.value, @history.records) catch e {
     @warn(
       if e.reason is :exists {
         "Not written, as the file has come back."
@@ -285,7 +305,7 @@ pub fn App.catch_up(edit self) {
   }
 
   @file_problem = none
-  latest = changed else return
+  Contents { inventory: latest, history } = changed else return
   if @tree.selected() is some(id) and tree.counterpart(@inventory.value, latest, id) is none {
     // This mustn't hide why a change wasn't made.
     earlier = if @notice is some(:problem(message)) { "{message}\n" } else { "" }
@@ -294,5 +314,6 @@ pub fn App.catch_up(edit self) {
 
   @tree = @tree.carried_over(@inventory.value, latest)
   @inventory = Frozen.of(latest)
+  @history = Frozen.of(history)
   @mode = :browsing
 }

@@ -5,6 +5,7 @@ import extra/tui
 import ./app { App }
 import ./file_format
 import ./inventory { Inventory }
+import ./record { Record }
 import ./samples
 import ./view
 
@@ -28,13 +29,13 @@ pub fn pasted(text: Str) -> Text { "\x1b[200~{text}\x1b[201~" }
 pub data Driver { app: App, session: ui.Session }
 
 // Starts another copy of the program on the file.
-pub fn Driver.open() -> Driver {
-  Driver { app: App.open("assets.json"), session: ui.Session.new((80, 24)) }
+pub fn Driver.open(login: Str = "sam") -> Driver {
+  Driver { app: App.open("assets.json", login), session: ui.Session.new((80, 24)) }
 }
 
 // Starts the program on a file that holds this inventory.
 pub fn Driver.new(inventory: Inventory) -> Driver {
-  io.save("assets.json", file_format.encode(inventory))
+  io.save("assets.json", file_format.encode(inventory, []))
   Driver.open()
 }
 
@@ -49,9 +50,18 @@ pub fn Driver.at(tag: Str) -> Driver {
 // True if the file is byte for byte as `Driver.at` wrote it.
 pub fn is_file_untouched() -> Bool { io.read_text("assets.json") == samples.stocked_file }
 
-pub fn saved() -> Inventory { file_format.decode(io.read("assets.json")) }
+pub fn saved() -> Inventory { file_format.decode(io.read("assets.json")).inventory }
+
+pub fn saved_records() -> List<Record> {
+  file_format.decode(io.read("assets.json")).history.records
+}
 
 pub fn saved_shape() -> Text { samples.shape(saved()) }
+
+// Returns the file that this copy would write.
+pub fn Driver.held(self) -> Text {
+  file_format.encode(@app.inventory.value, @app.history.records)
+}
 
 pub fn Driver.render(edit self) -> tui.Frame {
   @session.render((edit provider) => with ui.View = edit provider { view.show(edit @app) })

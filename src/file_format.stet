@@ -1,7 +1,10 @@
-// The inventory as JSON: a flat list of entries, each of which names what it's in.
+// The inventory as JSON: a flat list of entries, each of which names what it's in, and then the
+// records of its history.
 import json { Json }
+import ./history { History }
 import ./inventory { Entry, EntryId, Inventory, Kind, Refusal, tag_key }
 import ./outline
+import ./record { Record }
 
 // People have no lines. An item that's checked out has a borrower in place of a location.
 data Line {
@@ -13,7 +16,7 @@ data Line {
   origin: Text? = none,
 }
 
-data Saved { entries: List<Line> }
+data Saved { entries: List<Line>, history: List<Record> = [] }
 
 Line is Json {
   location as "in"
@@ -23,15 +26,22 @@ Line is Json {
 
 Saved is Json { is_saved = true }
 
+pub data Contents { inventory: Inventory, history: History }
+
 // Why a file isn't an inventory.
 pub data Invalid { reason: Text }
 
 // Writes an entry on each line, in the order of the tree, so that the file is easy to compare.
-pub fn encode(inventory: Inventory) -> Text {
+pub fn encode(inventory: Inventory, records: [Record]) -> Text {
   lines = outline.all_rows(inventory)
     .filter(row => inventory.at(row.id).kind is not :person)
     .map(row => json.encode(line_for(inventory, row.id)))
-  "\{\"entries\":[\n{lines.join(",\n")}\n]}\n"
+  var text = "\{\"entries\":[\n{lines.join(",\n")}\n]"
+  if not records.is_empty() {
+    text.add(",\"history\":[\n{records.map(each => json.encode(each)).join(",\n")}\n]")
+  }
+
+  text + "}\n"
 }
 
 fn line_for(inventory: Inventory, id: EntryId) -> Line {
@@ -49,13 +59,17 @@ fn line_for(inventory: Inventory, id: EntryId) -> Line {
 
 fn tag_of(inventory: Inventory, id: EntryId?) -> Text? { inventory.at(try id).tag }
 
+pub fn decode(contents: [u8]) -> Contents {
+  saved = json.decode_saved<Saved>(contents) catch e { fail Invalid { reason: "{e}" } }
+  inventory = inventory_of(saved.entries)
+  Contents { inventory, history: History.new(saved.history) }
+}
+
 // A file may have been written by hand, in any order. So its entries are added from the rooms
 // inward, by the same calls that the keys use, and one that's never reached is an error.
-pub fn decode(contents: [u8]) -> Inventory {
-  saved = json.decode_saved<Saved>(contents) catch e { fail Invalid { reason: "{e}" } }
-
+fn inventory_of(entries: [Line]) -> Inventory {
   var inventory = Inventory.new(), unplaced = Map<Text, List<Line>>(), pending = List<EntryId>()
-  for at, line in saved.entries {
+  for at, line in entries {
     if line.blank() is some(refusal) {
       fail Invalid { reason: "entry {at + 1}: {refusal.reason()}" }
     }
@@ -73,8 +87,8 @@ pub fn decode(contents: [u8]) -> Inventory {
     for line in lines { pending.push(add_line(edit inventory, line, outer)) }
   }
 
-  if not unplaced.is_empty() { fail why_unplaced(saved.entries, unplaced) }
-  for line in saved.entries { restore_origin(edit inventory, line) }
+  if not unplaced.is_empty() { fail why_unplaced(entries, unplaced) }
+  for line in entries { restore_origin(edit inventory, line) }
   inventory
 }
 

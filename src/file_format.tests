@@ -14,23 +14,24 @@ fn problem_with(lines: [Text]) -> Text {
 }
 
 test "an inventory reads back as it was written" {
-  text = encode(school())
+  text = encode(school(), [])
   expect text.lines()[2] == `{"kind":"cart","tag":"CT-1","name":"Laptop cart","in":"101"},`
-  expect shape(decode(text)) == school_shape and encode(decode(text)) == text
-  expect shape(decode(encode(Inventory.new()))) == ""
+  expect shape(decode(text).inventory) == school_shape
+    and encode(decode(text).inventory, []) == text
+  expect shape(decode(encode(Inventory.new(), [])).inventory) == ""
 }
 
 test "any tag and name read back" (tag: Text, name: Text) {
   var inventory = Inventory.new()
   id = inventory.add(Entry { kind: :room, tag, name }, none) catch _ { return }
   _ = inventory.add(Entry { kind: :asset, tag: "{tag}+" }, id)
-  read_back = decode(encode(inventory))
+  read_back = decode(encode(inventory, [])).inventory
   expect read_back.at(samples.id_of(read_back, tag)) == inventory.at(id)
   expect shape(read_back) == shape(inventory)
 }
 
 test "entries can be in any order" {
-  expect shape(decode(file_of([item("B", "a"), item("A", "R"), room]))) == "R .A ..B"
+  expect shape(decode(file_of([item("B", "a"), item("A", "R"), room])).inventory) == "R .A ..B"
 }
 
 test "a file that breaks a rule is refused, with the tag at fault" {
@@ -53,9 +54,10 @@ test "an unknown field is refused, since the next save would drop it" {
 test "a checked-out item reads back with its borrower and its origin" {
   var inventory = school()
   _ = inventory.check_out(samples.id_of(inventory, "CS-1"), "101")
-  text = encode(inventory)
+  text = encode(inventory, [])
   expect text.contains(`{"kind":"case","tag":"CS-1","name":"Blue case","with":"101","from":"CT-1"}`)
-  expect encode(decode(text)) == text and shape(decode(text)) == shape(inventory)
+  expect encode(decode(text).inventory, []) == text
+    and shape(decode(text).inventory) == shape(inventory)
 }
 
 test "a loan that makes no sense is refused" {
@@ -137,7 +139,7 @@ fn every_line() -> List<Written> {
 
 fn expect_read_as_written(lines: [Written]) {
   is_valid = lines.all(line => is_sound(lines, line, lines.size))
-  inventory = decode(
+  contents = decode(
     file_of(List.filled_by(lines.size, at => lines[at].json(Tag.all[at])))
   ) catch _ {
     expect not is_valid
@@ -145,6 +147,7 @@ fn expect_read_as_written(lines: [Written]) {
   }
 
   expect is_valid
+  inventory = contents.inventory
   for at, line in lines {
     id = samples.id_of(inventory, Tag.all[at].name)
     expect (inventory.at(id).kind is :room) == line.is_room

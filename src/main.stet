@@ -38,9 +38,17 @@ fn run_on_screen(edit app: App) -> ui.Ending {
   ending
 }
 
+fn login_name() -> Text {
+  for setting in [Env.get("USER"), Env.get("LOGNAME")] {
+    if setting is some(name) and not name.is_blank() { return "{name}" }
+  }
+
+  "unknown"
+}
+
 fn main() -> u8 {
   options = cli.read<Options>("custody") catch e { return cli.report(e) }
-  var app = App.open(options.file.path()) catch e {
+  var app = App.open(options.file.path(), login_name()) catch e {
     return match e {
       io.Error(problem) => io.report(1, "custody: can't read the inventory: {problem}")
       file_format.Invalid(problem) => io.report(

@@ -41,7 +41,7 @@ test "it says so if there's no terminal" {
 
 test "it shows what the file holds" {
   run_as_written()
-  Fs.files["assets.json"] = file_format.encode(school()).into_bytes()
+  Fs.files["assets.json"] = file_format.encode(school(), []).into_bytes()
   Stdin.after(1s, key.quit)
   expect main() == 0 and Stdout.out.contains("ThinkPad")
 }
@@ -59,4 +59,19 @@ test "a blank tag is refused with its entry's number" {
   Fs.files["assets.json"] = copy damaged.bytes
   expect main() == 1 and Fs.files["assets.json"] == damaged
   expect Log.lines.any(line => line.contains("entry 10: a tag can't be blank"))
+}
+
+test "a change is recorded under the login name, or as unknown" {
+  run_as_written()
+  (user, logname, expected) = each(
+    (some("ann"), some("bo"), "ann"),
+    (some(""), some("bo"), "bo"),
+    (none, some("bo"), "bo"),
+    (none, none, "unknown"),
+  )
+
+  if user is some(name) { Env.vars["USER"] = name }
+  if logname is some(name) { Env.vars["LOGNAME"] = name }
+  Stdin.after(1s, "{key.new_room}101\r\r{key.quit}")
+  expect main() == 0 and Fs.files["assets.json"].contains("\"by\":\"{expected}\"")
 }

@@ -322,6 +322,11 @@ fn expect_same_places(inventory: Inventory, model: Model) {
   }
 }
 
+fn without_history(file: Str) -> Text {
+  (entries, records) = file.cut_text(`,"history":[`)
+  if records is none { file } else { entries + "}\n" }
+}
+
 const no_rooms: Text = "There are no rooms yet. Press Ctrl-R to add one."
 
 fn Trial.take_step(edit self, step: Step) {
@@ -342,8 +347,8 @@ fn Trial.take_step(edit self, step: Step) {
 
   rows = if @model.things.is_empty() { [no_rooms] } else { @model.tree() }
   expect sections(@driver.press(""))[0] == rows
-  expect io.read_text("assets.json") == @model.file()
-  expect file_format.encode(saved()) == @model.file()
+  expect without_history(io.read_text("assets.json")) == @model.file()
+  expect file_format.encode(saved(), []) == @model.file()
   expect_same_places(@driver.app.inventory.value, @model)
   expect_same_places(saved(), @model)
 }

@@ -14,7 +14,7 @@ fn shows(process: HostProcess, text: Str) -> Bool {
 
 test "two people can't put two containers inside each other at the same time" with scenarios {
   scenarios.run(main.main, autostart: false, () => {
-    write_file("assets.json", file_format.encode(school()))
+    write_file("assets.json", file_format.encode(school(), []))
     ann = start_command("assets.json", has_terminal: true)
     bo = start_command("assets.json", has_terminal: true)
     ann.type_text("/a-3\r{key.move}a-4")
@@ -32,6 +32,6 @@ test "two people can't put two containers inside each other at the same time" wi
     expect becomes_true(1s, () => shows(winner, "Moved"))
     ann.signal(:kill)
     bo.signal(:kill)
-    expect shape(file_format.decode(read_file("assets.json") else "")).contains(moved)
+    expect shape(file_format.decode(read_file("assets.json") else "").inventory).contains(moved)
   })
 }

@@ -1,8 +1,10 @@
-// The file that holds the inventory. Several copies of the program may have it open.
+// The file that holds the inventory and its history. Several copies of the program may have it
+// open.
 import file_details
 import io
-import ./file_format
+import ./file_format { Contents }
 import ./inventory { Inventory }
+import ./record { Record }
 
 // How long a save waits for another copy's save to finish.
 const patience = 5s
@@ -21,8 +23,8 @@ pub data Outdated {}
 
 pub fn Store.new(path: Path) -> Store { Store { path } }
 
-// Returns the file's inventory, or none if the file has nothing new or hasn't been made yet.
-pub fn Store.load_if_changed(edit self) -> Inventory? {
+// Returns what the file holds, or none if it has nothing new or hasn't been made yet.
+pub fn Store.load_if_changed(edit self) -> Contents? {
   claim if old @has_met_file or io.read returned _ { @has_met_file }
 
   contents = io.read(@path) catch e {
@@ -32,22 +34,22 @@ pub fn Store.load_if_changed(edit self) -> Inventory? {
 
   @has_met_file = true
   if @knows(contents) { return none }
-  inventory = file_format.decode(contents)
+  decoded = file_format.decode(contents)
   @known = Frozen.of(contents)
-  inventory
+  decoded
 }
 
 // Replaces the file, unless that would lose someone else's change.
-pub fn Store.save(edit self, inventory: Inventory) {
+pub fn Store.save(edit self, inventory: Inventory, records: [Record]) {
   claim succeeds == io.update returned _
   claim if succeeds {
-    @known is some(known) and known.value == file_format.encode(inventory).bytes
+    @known is some(known) and known.value == file_format.encode(inventory, records).bytes
   }
 
   claim if fails { identical(self, old self) }
   claim never uses files except [io.update]
 
-  contents = file_format.encode(inventory).into_bytes()
+  contents = file_format.encode(inventory, records).into_bytes()
   io.update(@path, wait: patience, current => {
     // It only replaces what this copy last read or wrote, and never a file that has vanished.
     claim succeeds
@@ -69,13 +71,16 @@ pub fn Store.save(edit self, inventory: Inventory) {
 }
 
 // Writes a file that has vanished. It fails with `exists` if one has that name by now.
-pub fn Store.write_again(edit self, inventory: Inventory) {
+pub fn Store.write_again(edit self, inventory: Inventory, records: [Record]) {
   claim succeeds == io.save_new returned _
   claim if old @has_met_file or succeeds { @has_met_file }
-  claim before io.save_new(_, written, _) { written == file_format.encode(inventory).bytes }
+  claim before io.save_new(_, written, _) {
+    written == file_format.encode(inventory, records).bytes
+  }
+
   claim never uses files except [file_details.resolve_link, io.save_new]
 
-  contents = file_format.encode(inventory).into_bytes()
+  contents = file_format.encode(inventory, records).into_bytes()
 
   // A link to the file still has its name, so this writes where that leads, as a save does.
   io.save_new(file_details.resolve_link(@path), contents, wait: patience)

@@ -4,7 +4,7 @@ import ./samples { put, school, school_shape, shape }
 
 with Fs, Disk, FileInfo, FileControl = FakeDisk.new()
 
-fn saved_shape() -> Text { shape(file_format.decode(io.read("assets.json"))) }
+fn saved_shape() -> Text { shape(file_format.decode(io.read("assets.json")).inventory) }
 
 fn school_with(tag: Str) -> Inventory {
   var inventory = school()
@@ -15,40 +15,40 @@ fn school_with(tag: Str) -> Inventory {
 test "what one copy saves, another loads once" {
   var ours = Store.new("assets.json"), theirs = Store.new("assets.json")
   expect ours.load_if_changed() is none
-  theirs.save(school())
+  theirs.save(school(), [])
   expect theirs.load_if_changed() is none
-  expect ours.load_if_changed() is some(inventory) and shape(inventory) == school_shape
+  expect ours.load_if_changed() is some(loaded) and shape(loaded.inventory) == school_shape
   expect ours.load_if_changed() is none
 }
 
 test "a save never replaces what this copy hasn't read" {
   var ours = Store.new("assets.json"), theirs = Store.new("assets.json")
-  theirs.save(school())
-  expect ours.save(school_with("X")) fails Outdated {}
+  theirs.save(school(), [])
+  expect ours.save(school_with("X"), []) fails Outdated {}
   expect saved_shape() == school_shape
 
   _ = ours.load_if_changed()
-  ours.save(school_with("X"))
-  expect theirs.save(school_with("Y")) fails Outdated {}
+  ours.save(school_with("X"), [])
+  expect theirs.save(school_with("Y"), []) fails Outdated {}
   expect saved_shape() == "{school_shape} X"
 }
 
 test "a file that has been damaged isn't replaced either" {
   var store = Store.new("assets.json")
-  store.save(school())
+  store.save(school(), [])
   Fs.files["assets.json"] = copy "half an edit".bytes
   expect store.load_if_changed() fails file_format.Invalid { .. }
-  expect store.save(school()) fails Outdated {}
+  expect store.save(school(), []) fails Outdated {}
 }
 
 test "of several copies that save at the same time, just one succeeds" {
   var first = Store.new("assets.json")
-  first.save(school())
+  first.save(school(), [])
   tags: List<Text> = ["X", "Y", "Z"]
   simulate(only: [], () => {
     outcomes = tasks.map(tags, tag => {
       var store = copy first
-      store.save(school_with(tag)) catch Outdated(_) { return "" }
+      store.save(school_with(tag), []) catch Outdated(_) { return "" }
       copy tag
     })
 
@@ -58,23 +58,23 @@ test "of several copies that save at the same time, just one succeeds" {
 
 test "a power cut leaves the old inventory or the new one" {
   var store = Store.new("assets.json")
-  store.save(school())
+  store.save(school(), [])
   Disk.power_loss_after = each(0..12)
   var is_saved = true
-  store.save(school_with("X")) catch _ { is_saved = false }
+  store.save(school_with("X"), []) catch _ { is_saved = false }
   Disk.restart(each(0..10))
   expect saved_shape() == "{school_shape} X" or (not is_saved and saved_shape() == school_shape)
 }
 
 test "of several copies that write a vanished file again at the same time, just one succeeds" {
   var first = Store.new("assets.json")
-  first.save(school())
+  first.save(school(), [])
   io.remove("assets.json")
   tags: List<Text> = ["X", "Y", "Z"]
   simulate(only: [], () => {
     outcomes = tasks.map(tags, tag => {
       var store = copy first
-      store.write_again(school_with(tag)) catch io.Error { reason: :exists, .. } { return "" }
+      store.write_again(school_with(tag), []) catch io.Error { reason: :exists, .. } { return "" }
       copy tag
     })
 

@@ -46,7 +46,8 @@ test "every change is refused until the file is back" {
   change = each(Change.all)
   screen = driver.press(change.keys)
   expect screen.contains("Not saved") and screen.contains(warning) and not io.exists("assets.json")
-  expect shape(driver.app.inventory.value) == shape(file_format.decode(samples.stocked_file))
+  expect shape(driver.app.inventory.value)
+    == shape(file_format.decode(samples.stocked_file).inventory)
 
   io.rename("renamed.json", "assets.json")
   _ = driver.press(escape)
@@ -100,7 +101,7 @@ test "a vanished file is only written when that's asked for, and never over anot
         expect file_text() == before
       }
       :write_again => {
-        shown = file_format.encode(driver.app.inventory.value)
+        shown = driver.held()
         screen = driver.press(key.write_again)
         expect file_text() == if before is none and is_warned { some(shown) } else { before }
         expect not screen.contains(warning)
@@ -141,5 +142,5 @@ test "a file that was opened through a link is written again where the link lead
   io.remove("shared.json")
   expect driver.wait(2s).contains(warning)
   expect driver.press(key.write_again).contains("Wrote the file again.")
-  expect io.read_text("shared.json") == file_format.encode(driver.app.inventory.value)
+  expect io.read_text("shared.json") == driver.held()
 }

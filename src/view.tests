@@ -1,5 +1,5 @@
 import system { FakeDisk }
-import ./driver { Driver, down, escape, left, right, saved }
+import ./driver { Driver, down, escape, left, right, saved, saved_records }
 import ./file_format
 import ./inventory { Inventory }
 import ./key
@@ -54,7 +54,7 @@ test "after any keys and clicks, the file holds what the screen shows" (choices:
     events = driver.session.active_events()
     driver.session.send_event(events[choice % events.size])
     _ = driver.render()
-    expect file_format.encode(saved()) == file_format.encode(driver.app.inventory.value)
+    expect file_format.encode(saved(), saved_records()) == driver.held()
   }
 }
 

@@ -1,0 +1,45 @@
+// What the file keeps about a change. A record names entries by the tags that they had at the time.
+import json { Json }
+import ./inventory { Entry, EntryId, Inventory }
+
+// What an item is directly in.
+pub type Location = inside(tag: Text) | borrower(name: Text)
+
+// A room has no location.
+pub data Listing { entry: Entry, location: Location? }
+pub data Move { item: Text, from: Location, to: Location }
+pub data Edit { from: Entry, to: Entry }
+
+pub type Change = added(Listing) | moved(Move) | edited(Edit) | deleted(Listing)
+
+// A change that was made in the program. `by` is a login name.
+pub data Made { at: Moment, by: Text, change: Change }
+
+pub type Record = made(Made)
+
+pub Record is Json
+
+pub fn location_named(entry: Entry) -> Location {
+  if entry.kind is :person { :borrower(entry.tag) } else { :inside(entry.tag) }
+}
+
+pub fn listing_of(inventory: Inventory, id: EntryId) -> Listing {
+  location = inventory.location_of(id).map(outer => location_named(inventory.at(outer)))
+  Listing { entry: inventory.at(id), location }
+}
+
+// Returns what a command did to `id`, or none if it left that as it was.
+pub fn change_to(id: EntryId, before: Inventory, after: Inventory) -> Change? {
+  if not before.has(id) { return :added(listing_of(after, id)) }
+  if not after.has(id) { return :deleted(listing_of(before, id)) }
+  if before.location_of(id) is some(from) and after.location_of(id) is some(to) and from != to {
+    return :moved(Move {
+      item: before.at(id).tag,
+      from: location_named(before.at(from)),
+      to: location_named(after.at(to)),
+    })
+  }
+
+  if before.at(id) == after.at(id) { return none }
+  :edited(Edit { from: before.at(id), to: after.at(id) })
+}

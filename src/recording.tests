@@ -1,0 +1,77 @@
+// What's written to the file's history, and when.
+import clock { FakeClock }
+import io
+import system { FakeDisk }
+import ./driver { Driver, escape, is_file_untouched, saved_records }
+import ./key
+
+with Clock = FakeClock { frozen: true }, Fs, Disk, FileInfo, FileControl = FakeDisk.new()
+
+fn changes_made() -> Size { saved_records().count(each => each is :made(_)) }
+
+// Each of these changes `samples.stocked_file`.
+table Command    | keys: Text                         | json: Str {
+  move           | "A-3\r{key.move}102\r"             | `"moved":{"item":"A-3","from":{"inside":"101"},"to":{"inside":"102"}}`
+  move_container | "A-1\r{key.move_container}102\r"   | `"moved":{"item":"CS-1","from":{"inside":"CT-1"},"to":{"inside":"102"}}`
+  check_out      | "A-4\r{key.check_out}Bo\r"         | `"moved":{"item":"A-4","from":{"inside":"102"},"to":{"borrower":"Bo"}}`
+  pass_on        | "A-5\r{key.check_out}Bo\r"         | `"moved":{"item":"A-5","from":{"borrower":"Ann Lee"},"to":{"borrower":"Bo"}}`
+  check_in       | "A-5\r{key.check_in}\r"            | `"moved":{"item":"A-5","from":{"borrower":"Ann Lee"},"to":{"inside":"102"}}`
+  new_item       | "102\r{key.new_item}X\r\r\r"       | `"added":{"entry":{"kind":"asset","tag":"X","name":""},"location":{"inside":"102"}}`
+  new_room       | "{key.new_room}103\rGym\r"         | `"added":{"entry":{"kind":"room","tag":"103","name":"Gym"}}`
+  edit_entry     | "102\r{key.edit_entry}b\r\r"       | `"edited":{"from":{"kind":"room","tag":"102","name":"Library"},"to":{"kind":"room","tag":"102b","name":"Library"}}`
+  delete         | "MON-7\r{key.delete}{key.confirm}" | `"deleted":{"entry":{"kind":"asset","tag":"MON-7","name":"Monitor"},"location":{"inside":"102"}}`
+}
+
+test "each change is saved with one record, which has its time and login name" {
+  var driver = Driver.at("101")
+  command = each(Command.all)
+  _ = driver.press(command.keys)
+  expect changes_made() == 1
+  expect io.read_text("assets.json").lines().last_items(2) == [
+    `{"made":{"at":"2027-03-01T09:00:00.000Z","by":"sam","change":{` + command.json + "}}}",
+    "]}",
+  ]
+}
+
+test "a change that isn't saved records nothing, then or later" {
+  var driver = Driver.at("101")
+  Fs.free_bytes = 0
+  expect driver.press(each(Command.all).keys).contains("Not saved") and is_file_untouched()
+  Fs.free_bytes = 1 << 20
+  _ = driver.press(escape)
+  _ = driver.press("{key.new_room}104\r\r")
+  expect changes_made() == 1
+}
+
+test "nor does one that's refused or cancelled, or leaves everything as it was, nor an audit" {
+  var driver = Driver.at("101")
+  _ = driver.press(
+    each(
+      "CT-1\r{key.move}CS-1\r",
+      "A-3\r{key.move}102",
+      "A-3\r{key.delete}",
+      "A-3\r{key.move}101\r",
+      "A-5\r{key.check_out}ann lee\r",
+      "A-4\r{key.edit_entry} \r\r\r",
+      "102\r{key.audit}A-4\r",
+    )
+  )
+  _ = driver.press(escape)
+  expect not io.read_text("assets.json").contains("history")
+}
+
+test "a colleague's records are kept, and so are all of them when the file is written again" {
+  var sam = Driver.at("101"), kit = Driver.open("kit")
+  _ = sam.press(Command.move.keys)
+  earlier = saved_records()
+  _ = kit.wait(2s)
+  _ = kit.press(Command.check_out.keys)
+  expect saved_records()[..earlier.size] == earlier
+  expect saved_records()[earlier.size..] is [:made(made)] and made.by == "kit"
+
+  _ = sam.wait(2s)
+  io.rename("assets.json", "renamed.json")
+  _ = sam.wait(2s)
+  _ = sam.press(key.write_again)
+  expect io.read("assets.json") == io.read("renamed.json")
+}
