@@ -62,7 +62,11 @@ fn tag_of(inventory: Inventory, id: EntryId?) -> Text? { inventory.at(try id).ta
 pub fn decode(contents: [u8]) -> Contents {
   saved = json.decode_saved<Saved>(contents) catch e { fail Invalid { reason: "{e}" } }
   inventory = inventory_of(saved.entries)
-  Contents { inventory, history: History.new(saved.history) }
+  history = History.load(saved.history, inventory) catch e {
+    fail Invalid { reason: "record {e.record} of the history doesn't follow from those before it" }
+  }
+
+  Contents { inventory, history }
 }
 
 // A file may have been written by hand, in any order. So its entries are added from the rooms

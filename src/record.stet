@@ -15,9 +15,18 @@ pub type Change = added(Listing) | moved(Move) | edited(Edit) | deleted(Listing)
 // A change that was made in the program. `by` is a login name.
 pub data Made { at: Moment, by: Text, change: Change }
 
-pub type Record = made(Made)
+// What's *found* is in the entries, and in no earlier record. It was there before the history
+// began, or was done by hand.
+pub type Record = made(Made) | found(Change)
 
 pub Record is Json
+
+pub fn Record.change(self) -> read Change {
+  match self {
+    :made(made) => made.change
+    :found(change) => change
+  }
+}
 
 pub fn location_named(entry: Entry) -> Location {
   if entry.kind is :person { :borrower(entry.tag) } else { :inside(entry.tag) }

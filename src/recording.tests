@@ -3,6 +3,7 @@ import clock { FakeClock }
 import io
 import system { FakeDisk }
 import ./driver { Driver, escape, is_file_untouched, saved_records }
+import ./file_format
 import ./key
 
 with Clock = FakeClock { frozen: true }, Fs, Disk, FileInfo, FileControl = FakeDisk.new()
@@ -74,4 +75,61 @@ test "a colleague's records are kept, and so are all of them when the file is wr
   _ = sam.wait(2s)
   _ = sam.press(key.write_again)
   expect io.read("assets.json") == io.read("renamed.json")
+}
+
+fn edit_by_hand(old_text: Str, new_text: Str) {
+  text = io.read_text("assets.json")
+  expect text.contains(old_text)
+  io.save("assets.json", text.replace(old_text, new_text))
+}
+
+test "the first change also notes every entry, and a later one just what was done by hand" {
+  var driver = Driver.at("101")
+  _ = driver.press(Command.move.keys)
+  expect saved_records().size == 12 and changes_made() == 1
+
+  edit_by_hand(`"Charger","in":"CS-1"`, `"Charger","in":"102"`)
+  _ = driver.wait(2s)
+  expect saved_records().size == 12
+  _ = driver.press(Command.new_room.keys)
+  expect saved_records()[12..] is [:found(:moved(move)), :made(_)] and move.item == "A-2"
+  _ = driver.press(Command.check_out.keys)
+  expect saved_records().size == 15
+}
+
+test "a damaged record is damage like any other" {
+  var driver = Driver.at("101")
+  for command in Command.all.filter(each => each is not :check_in) {
+    _ = driver.press(command.keys)
+  }
+
+  (sound, damaged, reason) = each(
+    (`"at":"2027-03-01T`, `"at":"2027-13-01T`, "history[11]"),
+    (`"by":"sam",`, "", "history[11]"),
+    (`"by":"sam",`, `"by":"sam","why":"",`, "history[11]"),
+    (`{"moved":`, `{"lost":`, "history[11]"),
+    (`"item":"A-3"`, `"item":"A-9"`, "record 12 of"),
+    (`"item":"A-3"`, `"item":"101"`, "record 12 of"),
+    (`"A-3","from":{"inside":"101"}`, `"A-3","from":{"inside":"CT-1"}`, "record 12 of"),
+    (`"101"},"to":{"inside":"102"}`, `"101"},"to":{"inside":"109"}`, "record 12 of"),
+    (`"CT-1"},"to":{"inside":"102"}`, `"CT-1"},"to":{"inside":"CS-1"}`, "record 13 of"),
+    (`"CT-1"},"to":{"inside":"102"}`, `"CT-1"},"to":{"inside":"A-1"}`, "record 13 of"),
+    (`{"borrower":"Bo"}`, `{"borrower":" "}`, "record 14 of"),
+    (`"tag":"X","name":""}`, `"tag":"a-1","name":""}`, "record 16 of"),
+    (`"tag":"X","name":""}`, `"tag":" ","name":""}`, "record 16 of"),
+    (`"name":""},"location":{"inside":"102"}`, `"name":""}`, "record 16 of"),
+    (`"entry":{"kind":"room","tag":"103"`, `"entry":{"kind":"person","tag":"103"`, "record 17 of"),
+    (`"from":{"kind":"room"`, `"from":{"kind":"case"`, "record 18 of"),
+    (`"to":{"kind":"room"`, `"to":{"kind":"case"`, "record 18 of"),
+    (`"to":{"kind":"room","tag":"102b"`, `"to":{"kind":"room","tag":"101"`, "record 18 of"),
+    (`"location":{"inside":"102b"}`, `"location":{"inside":"101"}`, "record 19 of"),
+  )
+
+  edit_by_hand(sound, damaged)
+  left_alone = io.read("assets.json")
+  screen = driver.wait(2s)
+  expect screen.contains("until the file is mended") and screen.contains(reason)
+  expect driver.press("{key.new_room}104\r\r").contains("Not saved")
+  expect io.read("assets.json") == left_alone
+  expect Driver.open() fails file_format.Invalid { .. }
 }
