@@ -1,10 +1,12 @@
 // The state of the interface, and what the user can do to it.
 import io
+import zone { Zone }
 import ./audit_screen { AuditScreen }
 import ./command { Command }
 import ./file_format { Contents }
 import ./form { Form }
 import ./history { History }
+import ./history_screen { HistoryScreen }
 import ./inventory { EntryId, Inventory, Refusal }
 import ./outline
 import ./picker { Picker }
@@ -21,6 +23,7 @@ pub type Mode =
   | moving(item: EntryId, Picker)
   | checking_out(item: EntryId, name: Text)
   | auditing(AuditScreen)
+  | reading_history(HistoryScreen)
 
 // What came of the last command.
 pub type Notice = done(Text) | problem(Text)
@@ -31,6 +34,8 @@ pub type App {
   store: Store,
   // Who the changes are recorded as made by.
   login: Text,
+  // The local time zone, if it's known.
+  pub readonly zone: Frozen<Zone?>,
   // These only change once the change has been saved.
   pub readonly inventory: Frozen<Inventory>,
   pub readonly history: Frozen<History>,
@@ -42,7 +47,7 @@ pub type App {
 }
 
 // A file that doesn't exist yet is an empty inventory.
-pub fn App.open(path: Path, login: Str) -> App {
+pub fn App.open(path: Path, login: Str, take local: Zone?) -> App {
   var store = Store.new(path)
   contents = store.load_if_changed()
     else Contents { inventory: Inventory.new(), history: History.new() }
@@ -50,6 +55,7 @@ pub fn App.open(path: Path, login: Str) -> App {
   App {
     store,
     login,
+    zone: Frozen.of(local),
     tree: Tree.new(inventory),
     inventory: Frozen.of(inventory),
     history: Frozen.of(history),
@@ -182,6 +188,14 @@ pub fn App.begin_audit(edit self) {
   place = @inventory.place_of(@tree.selected() else return)
   if @inventory.at(place).kind is not :room { return @warn("Select a room, or something in one.") }
   @mode = :auditing(AuditScreen.new(@inventory, place))
+}
+
+// Opens the selection's history, unless catching up has moved the selection.
+pub fn App.begin_history(edit self) {
+  @catch_up()
+  if @notice is some(:problem(_)) { return }
+  subject = @tree.selected().map(id => @history.timeline.number_of(@inventory.at(id)))
+  @mode = :reading_history(HistoryScreen.new(@history, subject))
 }
 
 pub fn App.begin_new_room(edit self) { @mode = :filling_in(Form.for_new_room()) }

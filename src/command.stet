@@ -8,6 +8,7 @@ pub table Command | letter: Char | help: Str {
   check_out       | 'o'          | "check out"
   check_in        | 'g'          | "check in"
   audit           | 'a'          | "audit"
+  history         | 'y'          | "history"
   new_item        | 'n'          | "new item"
   new_room        | 'r'          | "new room"
   edit_entry      | 'e'          | "edit"

@@ -1,5 +1,6 @@
 // Runs the view with no terminal, for tests.
 import io
+import zone
 import extra/term_ui as ui
 import extra/tui
 import ./app { App }
@@ -28,9 +29,12 @@ pub fn pasted(text: Str) -> Text { "\x1b[200~{text}\x1b[201~" }
 
 pub data Driver { app: App, session: ui.Session }
 
-// Starts another copy of the program on the file.
+// Starts another copy of the program on the file, five hours behind UTC.
 pub fn Driver.open(login: Str = "sam") -> Driver {
-  Driver { app: App.open("assets.json", login), session: ui.Session.new((80, 24)) }
+  Driver {
+    app: App.open("assets.json", login, zone.parse_posix("EST5")),
+    session: ui.Session.new((80, 24)),
+  }
 }
 
 // Starts the program on a file that holds this inventory.

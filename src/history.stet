@@ -1,7 +1,7 @@
 // The records of an inventory's changes.
 import ./inventory { Inventory }
 import ./record { Made, Record }
-import ./timeline { Timeline }
+import ./timeline { Time, Timeline }
 
 pub type History {
   // What the file holds, the oldest first.
@@ -27,4 +27,9 @@ pub fn History.add(edit self, made: Made) {
   @timeline.apply(:made(made)) catch _ { panic("a change starts from the entries as they are") }
   @records.append(replace(edit @found, []))
   @records.push(:made(made))
+}
+
+// Returns the record for this time, if it's of a change that was made in the program.
+pub fn History.made(self, time: Time) -> read Made? {
+  if @records.get(time) is some(:made(made)) { made } else { none }
 }

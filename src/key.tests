@@ -4,6 +4,7 @@ pub const move_container = "\x10"
 pub const check_out = "\x0f"
 pub const check_in = "\x07"
 pub const audit = "\x01"
+pub const history = "\x19"
 pub const new_item = "\x0e"
 pub const new_room = "\x12"
 pub const edit_entry = "\x05"

@@ -6,6 +6,7 @@ import io
 import screen_io { ScreenIo }
 import system
 import terminal
+import zone
 import extra/term_ui as ui
 import ./app { App }
 import ./file_format
@@ -48,7 +49,8 @@ fn login_name() -> Text {
 
 fn main() -> u8 {
   options = cli.read<Options>("custody") catch e { return cli.report(e) }
-  var app = App.open(options.file.path(), login_name()) catch e {
+  local = some(zone.local(system.time_zone())) catch _ { none }
+  var app = App.open(options.file.path(), login_name(), local) catch e {
     return match e {
       io.Error(problem) => io.report(1, "custody: can't read the inventory: {problem}")
       file_format.Invalid(problem) => io.report(

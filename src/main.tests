@@ -75,3 +75,12 @@ test "a change is recorded under the login name, or as unknown" {
   Stdin.after(1s, "{key.new_room}101\r\r{key.quit}")
   expect main() == 0 and Fs.files["assets.json"].contains("\"by\":\"{expected}\"")
 }
+
+test "a history gives local times, or says that they're in UTC" {
+  run_as_written()
+  (setting, expected) = each(("EST5", "04:00"), ("nowhere", "09:00 UTC"))
+  Env.vars["TZ"] = setting
+  Stdin.after(1s, "{key.new_room}101\r\r{key.history}")
+  Stdin.after(2s, "\x03")
+  expect main() == 130 and Stdout.out.contains("2027-03-01 {expected}  ")
+}

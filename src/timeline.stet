@@ -36,9 +36,29 @@ pub fn Timeline.new() -> Timeline { Timeline {} }
 
 pub fn Timeline.now(self) -> Time { @events.size }
 
+pub fn Timeline.number_count(self) -> Size { @states.size }
+
 pub fn Timeline.state(self, number: Number, time: Time) -> read State {
   states = @states[number][..]
   states[states.partition_point(state => state.since <= time) - 1]
+}
+
+// Returns all that an entry was inside, starting with its room or person.
+pub fn Timeline.surroundings(self, number: Number, time: Time) -> List<Number> {
+  var outward = List<Number>(), current = number
+  while @state(current, time).location is some(outer) {
+    outward.push(outer)
+    current = outer
+  }
+
+  outward.reversed()
+}
+
+// Returns the number of one of the inventory's entries.
+pub fn Timeline.number_of(self, entry: Entry) -> Number {
+  key = tag_key(entry.tag)
+  number = if entry.kind is :person { @people.get(key) } else { @tags.get(key) }
+  number else panic("the timeline has caught up with the entries")
 }
 
 // Adds a record's event. After a failure, the timeline is of no more use.

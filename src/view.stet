@@ -5,6 +5,7 @@ import ./app { App, FileProblem }
 import ./audit_screen { AuditScreen }
 import ./command { Command }
 import ./form { Form }
+import ./history_screen { HistoryScreen }
 import ./inventory { EntryId }
 import ./look
 import ./outline { Row }
@@ -30,7 +31,7 @@ pub fn show(edit app: App) {
     false
   })
 
-  if app.mode is not :auditing(_) { tree_panel(edit app) }
+  if app.mode is not :auditing(_) | :reading_history(_) { tree_panel(edit app) }
   match app.mode {
     :browsing => browsing_keys(edit app)
     :filling_in(form) => form_dialog(edit app, form)
@@ -39,6 +40,7 @@ pub fn show(edit app: App) {
     :moving(item, picker) => move_dialog(edit app, item, picker)
     :checking_out(item, name) => check_out_dialog(edit app, item, name)
     :auditing(screen) => show_audit(edit app, screen)
+    :reading_history(screen) => show_history(edit app, screen)
   }
 }
 
@@ -53,6 +55,10 @@ fn tree_panel(edit app: App) {
     selection_line(app)
   })
 
+  messages(edit app)
+}
+
+fn messages(edit app: App) {
   if app.file_problem is some(problem) { ui.text(warning(problem), style: look.bad) }
   notice_line(app)
 
@@ -113,6 +119,7 @@ fn run(edit app: App, command: Command) {
     :check_out => app.begin_check_out()
     :check_in => app.begin_check_in()
     :audit => app.begin_audit()
+    :history => app.begin_history()
     :new_item => app.begin_new_item()
     :new_room => app.begin_new_room()
     :edit_entry => app.begin_edit()
@@ -126,6 +133,14 @@ fn run(edit app: App, command: Command) {
 fn show_audit(edit app: App, take screen: AuditScreen) {
   is_ended = screen.show()
   if is_ended { app.return_to_tree() } else { app.mode = :auditing(screen) }
+}
+
+fn show_history(edit app: App, take screen: HistoryScreen) {
+  screen.show(app.zone.value)
+  app.mode = :reading_history(screen)
+  messages(edit app)
+  look.help([("↑↓", "scroll"), ("Esc", "close")])
+  if ui.is_pressed(:escape) { app.return_to_tree() }
 }
 
 // Draws a dialog that Esc closes.

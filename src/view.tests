@@ -62,7 +62,15 @@ test "every screen can be drawn at any size" (columns: u8, rows: u8) {
   set_time_limit(120s)
   var driver = Driver.new(school())
   driver.session.resize((Int(columns), Int(rows)))
-  for opening in ["/", key.move, key.check_out, key.edit_entry, key.delete, "{key.audit}A-4\r"] {
+  for opening in [
+    "/",
+    key.move,
+    key.check_out,
+    key.edit_entry,
+    key.delete,
+    key.history,
+    "{key.audit}A-4\r",
+  ] {
     _ = driver.press("/a-1\r{opening}")
     _ = driver.press(escape)
   }
@@ -71,9 +79,10 @@ test "every screen can be drawn at any size" (columns: u8, rows: u8) {
 test "the help gives every key, and wraps between them" {
   var driver = Driver.new(school())
   help = driver.press("").replace("\u{a0}", " ")
-  expect help.lines().last_items(3).map(line => line.trim_end()) == [
+  expect help.lines().last_items(4).map(line => line.trim_end()) == [
     "Type or / find  Ctrl-T move  Ctrl-P move its container  Ctrl-O check out",
-    "Ctrl-G check in  Ctrl-A audit  Ctrl-N new item  Ctrl-R new room  Ctrl-E edit",
-    "Ctrl-X delete  Ctrl-F fold all  Ctrl-U unfold all  Ctrl-Q quit  ←→ fold",
+    "Ctrl-G check in  Ctrl-A audit  Ctrl-Y history  Ctrl-N new item  Ctrl-R new room",
+    "Ctrl-E edit  Ctrl-X delete  Ctrl-F fold all  Ctrl-U unfold all  Ctrl-Q quit",
+    "←→ fold",
   ]
 }

@@ -1,0 +1,165 @@
+// What a history shows, at 80 columns. These include the cases of the ticket that asked for it.
+import clock { FakeClock }
+import io
+import system { FakeDisk }
+import ./driver { Driver, down, escape, right, up }
+import ./key
+import ./samples { put }
+
+with Clock = FakeClock { frozen: true }, Fs, Disk, FileInfo, FileControl = FakeDisk.new()
+
+// The file in examples/school.json.
+const school_file = """
+  \{"entries":[
+  \{"kind":"room","tag":"101","name":"Science lab"},
+  \{"kind":"cart","tag":"CT-1","name":"Laptop cart","in":"101"},
+  \{"kind":"case","tag":"CS-1","name":"Blue case","in":"CT-1"},
+  \{"kind":"asset","tag":"A-1","name":"ThinkPad","in":"CS-1"},
+  \{"kind":"asset","tag":"A-2","name":"Charger","in":"CS-1"},
+  \{"kind":"asset","tag":"A-3","name":"Microscope","in":"101"},
+  \{"kind":"room","tag":"102","name":"Library"},
+  \{"kind":"asset","tag":"A-4","name":"Projector","in":"102"},
+  \{"kind":"asset","tag":"A-5","name":"Camera","with":"Ann Lee","from":"102"}
+  ]}
+  """
+
+const stamp = "2027-03-01 04:00  sam  "
+const empty: List<Text> = ["Nothing is recorded."]
+
+fn start() -> Driver {
+  io.save("assets.json", school_file)
+  Driver.open()
+}
+
+fn Driver.move(edit self, item: Str, destination: Str) {
+  _ = @press("{item}\r{key.move}{destination}\r")
+}
+
+// Returns the history that's on the screen. Each line's rows are joined, without the usual stamp.
+fn shown(screen: Str) -> List<Text> {
+  var listed = List<Text>()
+  for row in screen.lines().filter_map(row => row.strip_prefix("│")?.strip_suffix("│")) {
+    if row.is_blank() { continue }
+    if row.starts_with(" ") and edit listed.last() is some(line) {
+      line.add(" {row.trim()}")
+    } else {
+      listed.push(row.trim().trim_prefix(stamp))
+    }
+  }
+
+  listed
+}
+
+fn Driver.history_of(edit self, tag: Str) -> List<Text> {
+  screen = @press("{tag}\r{key.history}")
+  expect screen.contains("History of {tag}") and @press(escape).contains("Asset custody")
+  shown(screen)
+}
+
+fn after_a_loan() -> Driver {
+  var driver = start()
+  driver.move("CT-1", "102")
+  driver.move("A-2", "101")
+  _ = driver.press("CS-1\r{key.check_out}Bo\r{key.check_out}Cy\r{key.check_in}\r")
+  Driver.open("kit")
+}
+
+test "an item's history has the moves of the containers that it was in at the time" {
+  var driver = after_a_loan()
+  expect driver.history_of("A-1") == [
+    "A-1 checked in with CS-1 from Cy › CS-1 to 102 Library › CT-1 › CS-1",
+    "A-1 passed on with CS-1 from Bo › CS-1 to Cy › CS-1",
+    "A-1 checked out with CS-1 from 102 Library › CT-1 › CS-1 to Bo › CS-1",
+    "A-1 moved with CT-1 from 101 Science lab › CT-1 › CS-1 to 102 Library › CT-1 › CS-1",
+  ]
+
+  expect driver.history_of("A-2") == [
+    "A-2 moved from 102 Library › CT-1 › CS-1 to 101 Science lab",
+    "A-2 moved with CT-1 from 101 Science lab › CT-1 › CS-1 to 102 Library › CT-1 › CS-1",
+  ]
+
+  expect driver.history_of("CT-1") == ["CT-1 moved from 101 Science lab to 102 Library"]
+  expect driver.history_of("A-3") == empty
+
+  driver.move("A-4", "CT-1")
+  expect driver.history_of("A-4")
+    == ["2027-03-01 04:00  kit  A-4 moved from 102 Library to 102 Library › CT-1"]
+}
+
+test "lines are in the order saved, whatever the clock said" {
+  var driver = start()
+  driver.move("A-3", "102")
+  Clock.ms -= 3_600_000
+  driver.move("A-3", "CS-1")
+  expect driver.history_of("A-3") == [
+    "2027-03-01 03:00  sam  A-3 moved from 102 Library to 101 Science lab › CT-1 › CS-1",
+    "A-3 moved from 101 Science lab to 102 Library",
+  ]
+}
+
+test "an addition gives its place, and an edit the old and new values" {
+  var driver = start()
+  _ = driver.press("CS-1\r{key.new_item}B-1\r\r\r{key.edit_entry}0\rBag\r{right}\r")
+  expect driver.history_of("B-10") == [
+    `B-1 edited tag from B-1 to B-10, name from "" to "Bag", kind from asset to case`,
+    "B-1 added to 101 Science lab › CT-1 › CS-1",
+  ]
+}
+
+test "a change that's overtaken isn't in the history, and the colleague's is" {
+  var first = start(), second = Driver.open()
+  _ = first.press("A-3\r{key.move}")
+  _ = second.press("A-4\r{key.check_out}Bo\r")
+  expect first.press("102\r").contains("Not saved")
+  loan: List<Text> = ["A-4 checked out from 102 Library to Bo"]
+  expect first.history_of("A-3") == empty and first.history_of("A-4") == loan
+  expect second.history_of("A-3") == empty and second.history_of("A-4") == loan
+
+  io.rename("assets.json", "renamed.json")
+  expect first.press(key.history).contains("The file is gone")
+  _ = first.press(escape)
+  _ = first.press(key.write_again)
+  var restarted = Driver.open()
+  expect restarted.history_of("A-4") == loan
+}
+
+test "a history opens with a colleague's latest records, unless they've deleted the selection" {
+  var first = start(), second = Driver.open()
+  second.move("A-3", "102")
+  expect first.history_of("A-3").size == 1 and first.history_of("A-3") != empty
+  _ = second.press("{key.delete}{key.confirm}")
+  expect first.press(key.history).contains("A-3 is no longer listed")
+    and first.app.mode is :browsing
+}
+
+test "a history scrolls" {
+  var driver = start()
+  driver.move("A-3", "CS-1")
+  for _ in 0..10 {
+    driver.move("A-3", "102")
+    driver.move("A-3", "101")
+  }
+
+  oldest = "to 101 Science lab › CT-1 › CS-1"
+  top = driver.press(key.history)
+  expect not top.contains(oldest) and driver.press(down.repeat(42)).contains(oldest)
+  expect driver.press(up.repeat(42)) == top
+  expect driver.press("\x1b[6~".repeat(3)).contains(oldest)
+}
+
+test "a place that's longer than the screen can be read in full" {
+  var stock = samples.school()
+  long_tag = "L".repeat(100)
+  put(edit stock, :case, "C0", "", "102")
+  for depth in 1..=400 { put(edit stock, :case, "C{depth}", "", "C{depth - 1}") }
+  put(edit stock, :case, long_tag, "", "C400")
+  var driver = Driver.new(stock)
+  driver.move("A-3", long_tag)
+  var seen = driver.press(key.history)
+  for _ in 0..3 { seen += driver.press("\x1b[6~") }
+  for depth in 0..=400 {
+    expect seen.contains(" C{depth} ") or seen.contains(" C{depth}│")
+  }
+
+  expect driver.press("").bytes.count(byte => byte == 'L') == 100
+}

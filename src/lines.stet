@@ -1,0 +1,28 @@
+// Which records an entry's history has.
+import ./forest { Forest, Number }
+import ./history { History }
+import ./timeline { Time }
+
+// `change` is the record that was made at that time.
+pub type Line = change(Time)
+
+// Returns an entry's history, the newest line first.
+pub fn of(history: History, number: Number) -> List<Line> { of_item(history, number).reversed() }
+
+// Replays every change of place, to see which of them took the item along.
+fn of_item(history: History, item: Number) -> List<Line> {
+  var lines = List<Line>(), nesting = Forest.new(history.timeline.number_count())
+  for time, event in history.timeline.events {
+    var is_affected = event.subject == item
+    if event.left is not none or event.entered is not none {
+      _ = nesting.take_out(event.subject)
+      is_affected = nesting.top(item) == event.subject
+      location = history.timeline.state(event.subject, time + 1).location
+      if location is some(outer) { nesting.put(event.subject, outer) }
+    }
+
+    if is_affected and history.made(time) is not none { lines.push(:change(time)) }
+  }
+
+  lines
+}

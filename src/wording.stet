@@ -1,0 +1,69 @@
+// What a line of a history says. Tags and names are as they were at the time.
+import ./forest { Number }
+import ./record { Change, Edit, Move }
+import ./timeline { Time, Timeline }
+
+// `detail` has the places or the values. It's empty when a room is added or deleted.
+pub data Wording { summary: Text, detail: Text }
+
+// Describes the change that was made at `time`, for the history of `number`.
+pub fn describe(timeline: Timeline, time: Time, change: Change, number: Number) -> Wording {
+  match change {
+    :added(listing) => Wording {
+      summary: "{listing.entry.label()} added",
+      detail: if listing.location is none { "" } else { "to {place(timeline, number, time + 1)}" },
+    }
+    :deleted(listing) => Wording {
+      summary: "{listing.entry.label()} deleted",
+      detail: if listing.location is none { "" } else { "from {place(timeline, number, time)}" },
+    }
+    :edited(edited) => Wording { summary: "{edited.from.tag} edited", detail: differences(edited) }
+    :moved(move) => {
+      container = if timeline.events[time].subject == number { "" } else { " with {move.item}" }
+      Wording {
+        summary: "{timeline.state(number, time).entry.tag} {verb(timeline, time, move)}{container}",
+        detail: "from {place(timeline, number, time)} to {place(timeline, number, time + 1)}",
+      }
+    }
+  }
+}
+
+fn verb(timeline: Timeline, time: Time, move: Move) -> Str {
+  from constants
+
+  event = timeline.events[time]
+  if move.to is :borrower(_) {
+    is_passed_on = event.left != event.entered and is_person(timeline, event.left)
+    return if is_passed_on { "passed on" } else { "checked out" }
+  }
+
+  if move.from is :borrower(_) and not is_person(timeline, event.entered) {
+    "checked in"
+  } else {
+    "moved"
+  }
+}
+
+fn is_person(timeline: Timeline, holder: Number?) -> Bool {
+  holder is some(number) and timeline.state(number, timeline.now()).entry.kind is :person
+}
+
+// Returns the whole of where an item was, as in "101 Science lab › CT-1 › CS-1".
+fn place(timeline: Timeline, item: Number, time: Time) -> Text {
+  var text = ""
+  for outer in timeline.surroundings(item, time) {
+    entry = timeline.state(outer, time).entry
+    text.add(if text.is_empty() { entry.label() } else { " › {entry.tag}" })
+  }
+
+  text
+}
+
+fn differences(edited: Edit) -> Text {
+  Edit { from, to } = edited
+  var parts = List<Text>()
+  if from.tag != to.tag { parts.push("tag from {from.tag} to {to.tag}") }
+  if from.name != to.name { parts.push("name from \"{from.name}\" to \"{to.name}\"") }
+  if from.kind != to.kind { parts.push("kind from {from.kind.name} to {to.kind.name}") }
+  parts.join(", ")
+}
