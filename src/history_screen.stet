@@ -24,8 +24,7 @@ pub fn HistoryScreen.new(history: Frozen<History>, subject: Number?) -> HistoryS
 
 // Without a zone, times are in UTC.
 pub fn HistoryScreen.show(edit self, local: Zone?) {
-  timeline = @history.timeline
-  label = @subject.map(number => " of {timeline.state(number, timeline.now()).entry.label()}")
+  label = @subject.map(number => " of {@history.timeline.latest(number).label()}")
   ui.panel("History{label else ""}", height: :fill, () => {
     if @subject is some(number) { @line_list(number, local) }
   })

@@ -86,6 +86,55 @@ test "an item's history has the moves of the containers that it was in at the ti
     == ["2027-03-01 04:00  kit  A-4 moved from 102 Library to 102 Library › CT-1"]
 }
 
+test "a room's history has what entered or left it, and no move within it" {
+  var driver = after_a_loan()
+  library: List<Text> = [
+    "CS-1 and 1 item came from Cy to 102 Library › CT-1",
+    "CS-1 and 1 item left for Bo from 102 Library › CT-1",
+    "A-2 left for 101 Science lab from 102 Library › CT-1 › CS-1",
+    "CT-1 and 3 items came from 101 Science lab to 102 Library",
+  ]
+  expect driver.history_of("102") == library
+  driver.move("A-4", "CT-1")
+  expect driver.history_of("102") == library
+}
+
+test "a room's history has its own changes, and what was added to it or deleted" {
+  var driver = start()
+  _ = driver.press("{key.new_room}103\rGym\r{key.new_item}B-1\rBall\r\r{key.edit_entry}0\r\r\r")
+  _ = driver.press("{key.delete}{key.confirm}103\r{key.edit_entry}\r hall\r")
+  expect driver.history_of("103") == [
+    `103 edited name from "Gym" to "Gym hall"`,
+    "B-10 Ball deleted from 103 Gym",
+    "B-1 Ball added to 103 Gym",
+    "103 Gym added",
+  ]
+}
+
+test "a person's history has what was put into or taken out of a container that they had" {
+  var driver = start()
+  _ = driver.press("CT-1\r{key.move}CS-1\r")
+  _ = driver.press(escape)
+  driver.move("A-3", "101")
+  _ = driver.press("A-5\r{key.check_out}ann lee\rA-4\r{key.edit_entry}\r\r\r{key.audit}")
+  _ = driver.press(escape)
+  for tag in ["101", "102", "CT-1", "CS-1", "A-1", "A-2", "A-3", "A-4", "A-5"] {
+    expect driver.history_of(tag) == empty
+  }
+
+  expect shown(driver.press(up + key.history)) == empty
+  _ = driver.press(escape)
+  driver.move("A-4", "A-5")
+  came = "A-4 came from 102 Library to Ann Lee › A-5"
+  screen = driver.press(up + up + key.history)
+  expect screen.contains("History of Ann Lee") and shown(screen) == [came]
+
+  _ = driver.press(escape)
+  driver.move("A-4", "101")
+  expect shown(driver.press("A-5\r{up}{key.history}"))
+    == ["A-4 left for 101 Science lab from Ann Lee › A-5", came]
+}
+
 test "lines are in the order saved, whatever the clock said" {
   var driver = start()
   driver.move("A-3", "102")

@@ -7,7 +7,22 @@ import ./timeline { Time }
 pub type Line = change(Time)
 
 // Returns an entry's history, the newest line first.
-pub fn of(history: History, number: Number) -> List<Line> { of_item(history, number).reversed() }
+pub fn of(history: History, number: Number) -> List<Line> {
+  is_place = history.timeline.latest(number).kind.is_place
+  lines = if is_place { of_place(history, number) } else { of_item(history, number) }
+  lines.reversed()
+}
+
+// A room or a person has its own changes, and whatever entered or left it.
+fn of_place(history: History, place: Number) -> List<Line> {
+  var lines = List<Line>()
+  for time, event in history.timeline.events {
+    is_affected = event.subject == place or (event.left == place) != (event.entered == place)
+    if is_affected and history.made(time) is not none { lines.push(:change(time)) }
+  }
+
+  lines
+}
 
 // Replays every change of place, to see which of them took the item along.
 fn of_item(history: History, item: Number) -> List<Line> {

@@ -43,6 +43,9 @@ pub fn Timeline.state(self, number: Number, time: Time) -> read State {
   states[states.partition_point(state => state.since <= time) - 1]
 }
 
+// Returns what an entry is called now, or was when it was deleted.
+pub fn Timeline.latest(self, number: Number) -> read Entry { @state(number, @now()).entry }
+
 // Returns all that an entry was inside, starting with its room or person.
 pub fn Timeline.surroundings(self, number: Number, time: Time) -> List<Number> {
   var outward = List<Number>(), current = number
@@ -160,7 +163,7 @@ fn Timeline.set(edit self, number: Number, entry: Entry, location: Number?) {
 
 fn Timeline.listing(self, number: Number) -> Listing {
   state = @state(number, @now())
-  location = state.location.map(outer => location_named(@state(outer, @now()).entry))
+  location = state.location.map(outer => location_named(@latest(outer)))
   Listing { entry: state.entry, location }
 }
 
@@ -169,7 +172,7 @@ fn Timeline.listing(self, number: Number) -> Listing {
 pub fn Timeline.catch_up(edit self, inventory: Inventory) -> List<Record> {
   var found = List<Record>()
   for number in @tags.values() {
-    entry = @state(number, @now()).entry
+    entry = @latest(number)
     if inventory.find(entry.tag).map(id => inventory.at(id).kind.is_place) != entry.kind.is_place {
       @note(edit found, :deleted(@listing(number)))
     }

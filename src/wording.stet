@@ -3,28 +3,47 @@ import ./forest { Number }
 import ./record { Change, Edit, Move }
 import ./timeline { Time, Timeline }
 
-// `detail` has the places or the values. It's empty when a room is added or deleted.
+// `detail` goes on a row of its own. It's empty when a room is added or deleted.
 pub data Wording { summary: Text, detail: Text }
 
 // Describes the change that was made at `time`, for the history of `number`.
 pub fn describe(timeline: Timeline, time: Time, change: Change, number: Number) -> Wording {
+  subject = timeline.events[time].subject
   match change {
     :added(listing) => Wording {
       summary: "{listing.entry.label()} added",
-      detail: if listing.location is none { "" } else { "to {place(timeline, number, time + 1)}" },
+      detail: if listing.location is none { "" } else { "to {place(timeline, subject, time + 1)}" },
     }
     :deleted(listing) => Wording {
       summary: "{listing.entry.label()} deleted",
-      detail: if listing.location is none { "" } else { "from {place(timeline, number, time)}" },
+      detail: if listing.location is none { "" } else { "from {place(timeline, subject, time)}" },
     }
     :edited(edited) => Wording { summary: "{edited.from.tag} edited", detail: differences(edited) }
-    :moved(move) => {
-      container = if timeline.events[time].subject == number { "" } else { " with {move.item}" }
-      Wording {
-        summary: "{timeline.state(number, time).entry.tag} {verb(timeline, time, move)}{container}",
-        detail: "from {place(timeline, number, time)} to {place(timeline, number, time + 1)}",
-      }
+    :moved(move) => if timeline.latest(number).kind.is_place {
+      move_of_contents(timeline, time, move, number)
+    } else {
+      move_of_item(timeline, time, move, number)
     }
+  }
+}
+
+fn move_of_item(timeline: Timeline, time: Time, move: Move, item: Number) -> Wording {
+  container = if timeline.events[time].subject == item { "" } else { " with {move.item}" }
+  Wording {
+    summary: "{timeline.state(item, time).entry.tag} {verb(timeline, time, move)}{container}",
+    detail: "from {place(timeline, item, time)} to {place(timeline, item, time + 1)}",
+  }
+}
+
+// `holder` is the room or the person that the item entered or left.
+fn move_of_contents(timeline: Timeline, time: Time, move: Move, holder: Number) -> Wording {
+  event = timeline.events[time]
+  others = if event.carried == 0 { "" } else { " and {event.carried.with_noun("item", "items")}" }
+  (from, to) = (place(timeline, event.subject, time), place(timeline, event.subject, time + 1))
+  if event.entered == holder {
+    Wording { summary: "{move.item}{others} came from {from}", detail: "to {to}" }
+  } else {
+    Wording { summary: "{move.item}{others} left for {to}", detail: "from {from}" }
   }
 }
 
@@ -45,7 +64,7 @@ fn verb(timeline: Timeline, time: Time, move: Move) -> Str {
 }
 
 fn is_person(timeline: Timeline, holder: Number?) -> Bool {
-  holder is some(number) and timeline.state(number, timeline.now()).entry.kind is :person
+  holder is some(number) and timeline.latest(number).kind is :person
 }
 
 // Returns the whole of where an item was, as in "101 Science lab › CT-1 › CS-1".
