@@ -198,6 +198,11 @@ pub fn App.begin_history(edit self) {
   @mode = :reading_history(HistoryScreen.new(@history, subject))
 }
 
+pub fn App.look_up_history(edit self, text: Str) {
+  @catch_up()
+  @mode = :reading_history(HistoryScreen.looked_up(@history, text))
+}
+
 pub fn App.begin_new_room(edit self) { @mode = :filling_in(Form.for_new_room()) }
 
 // A new item goes in the selection. If that's an asset it goes beside it, so that a case can be

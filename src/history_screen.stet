@@ -15,6 +15,11 @@ pub type HistoryScreen {
   // Whose history it is.
   subject: Number?,
   lines: Frozen<List<Line>>,
+  pub readonly typed: Text = "",
+  // The text has been ended and not edited since, so the next scan replaces it.
+  is_ended: Bool = false,
+  // Says what was found, if nothing has the tag that was looked up.
+  remark: Text = "",
 }
 
 pub fn HistoryScreen.new(history: Frozen<History>, subject: Number?) -> HistoryScreen {
@@ -22,12 +27,53 @@ pub fn HistoryScreen.new(history: Frozen<History>, subject: Number?) -> HistoryS
   HistoryScreen { history, subject, lines: Frozen.of(listed) }
 }
 
-// Without a zone, times are in UTC.
-pub fn HistoryScreen.show(edit self, local: Zone?) {
+// Returns the screen that answers a scan of `text`.
+pub fn HistoryScreen.looked_up(history: Frozen<History>, text: Str) -> HistoryScreen {
+  had_it = "This was the last to have the tag {text.trim()}."
+  (subject, remark): (Number?, Text) = match history.timeline.look_up(text) {
+    some(:current(number)) => (number, "")
+    some(:retagged(number)) =>
+      (number, "{had_it} Its tag is now {history.timeline.latest(number).tag}.")
+    some(:gone(number)) => (number, "{had_it} It has been deleted.")
+    none => (none, "{text.trim()} isn't known.")
+  }
+
+  HistoryScreen { ..HistoryScreen.new(history, subject), typed: text, is_ended: true, remark }
+}
+
+// Returns true when there's text to look up. Without a zone, times are in UTC.
+pub fn HistoryScreen.show(edit self, local: Zone?) -> Bool {
+  var is_asked = false
   label = @subject.map(number => " of {@history.timeline.latest(number).label()}")
   ui.panel("History{label else ""}", height: :fill, () => {
+    is_asked = @scan_input() and not @typed.is_blank()
+    if is_asked { ui.scroll_to("lines", 0) }
+    if not @remark.is_empty() { ui.text(@remark, style: look.bad) }
+    ui.separator()
     if @subject is some(number) { @line_list(number, local) }
   })
+
+  is_asked
+}
+
+// This is the screen's only control, so a scan can't go astray. Returns true at Enter.
+fn HistoryScreen.scan_input(edit self) -> Bool {
+  ui.intercept_keys(event => {
+    match event {
+      :key(:char(_), :plain) | :paste(_) => if @is_ended { @typed.clear() }
+      // A scanner ends each tag with one of these. A line feed arrives as Ctrl-J.
+      :key(:enter | :tab, :plain) | :key(:char('j'), :ctrl) => @is_ended = true
+      else => {}
+    }
+
+    false
+  })
+
+  before = copy @typed
+  is_entered =
+    ui.text_input("scan", edit @typed, placeholder: "Scan or type a tag, or a borrower's name")
+  if @typed != before { @is_ended = false }
+  is_entered
 }
 
 fn HistoryScreen.line_list(self, subject: Number, local: Zone?) {

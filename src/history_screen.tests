@@ -2,7 +2,7 @@
 import clock { FakeClock }
 import io
 import system { FakeDisk }
-import ./driver { Driver, down, escape, right, up }
+import ./driver { Driver, TagEnd, down, escape, pasted, right, up }
 import ./key
 import ./samples { put }
 
@@ -38,7 +38,8 @@ fn Driver.move(edit self, item: Str, destination: Str) {
 // Returns the history that's on the screen. Each line's rows are joined, without the usual stamp.
 fn shown(screen: Str) -> List<Text> {
   var listed = List<Text>()
-  for row in screen.lines().filter_map(row => row.strip_prefix("│")?.strip_suffix("│")) {
+  (_, some(below_input)) = screen.cut_text("│─") else panic("that isn't a history")
+  for row in below_input.lines().filter_map(row => row.strip_prefix("│")?.strip_suffix("│")) {
     if row.is_blank() { continue }
     if row.starts_with(" ") and edit listed.last() is some(line) {
       line.add(" {row.trim()}")
@@ -205,10 +206,93 @@ test "a place that's longer than the screen can be read in full" {
   var driver = Driver.new(stock)
   driver.move("A-3", long_tag)
   var seen = driver.press(key.history)
-  for _ in 0..3 { seen += driver.press("\x1b[6~") }
+  for _ in 0..4 { seen += driver.press("\x1b[6~") }
   for depth in 0..=400 {
     expect seen.contains(" C{depth} ") or seen.contains(" C{depth}│")
   }
 
   expect driver.press("").bytes.count(byte => byte == 'L') == 100
+}
+
+test "looking at a file that has no history doesn't write it" {
+  var driver = start()
+  expect shown(driver.press("A-1\r{key.history}")) == empty
+  unknown = driver.press("ZZ-9\r")
+  expect unknown.contains("ZZ-9 isn't known.") and shown(unknown).is_empty()
+  known = driver.press("a-4\r")
+  expect known.contains("History of A-4 Projector") and shown(known) == empty
+  expect not known.contains("ZZ-9")
+  _ = driver.press(escape)
+  _ = driver.press(key.quit)
+  expect driver.session.has_quit() and io.read_text("assets.json") == school_file
+}
+
+test "a borrower is found by name, even with nothing, unless that is or was a tag" {
+  var driver = after_a_loan()
+  expect not driver.press("").contains("Bo")
+  screen = driver.press("{key.history}bo\r")
+  expect screen.contains("History of Bo")
+    and shown(screen) == [
+      "CS-1 and 1 item left for Cy from Bo",
+      "CS-1 and 1 item came from 102 Library › CT-1 to Bo",
+    ]
+  expect driver.press(" ann LEE\r").contains("History of Ann Lee")
+
+  _ = driver.press(escape)
+  expect driver.press("{key.new_room}BO\rOffice\r{key.history}bo\r")
+    .contains("History of BO Office")
+  _ = driver.press(escape)
+  expect driver.press("{key.delete}{key.confirm}{key.history}bo\r").contains("History of BO Office")
+}
+
+test "a history follows its entry through a change of tag, and outlasts it" {
+  var driver = start()
+  driver.move("A-3", "102")
+  _ = driver.press("102\r{key.edit_entry}\x15L-1\r\x15Media centre\r")
+  _ = driver.press("A-3\r{key.edit_entry}0\r\r\r")
+  driver.move("A-30", "101")
+  microscope: List<Text> = [
+    "A-30 moved from L-1 Media centre to 101 Science lab",
+    "A-3 edited tag from A-3 to A-30",
+    "A-3 moved from 101 Science lab to 102 Library",
+  ]
+  expect driver.history_of("A-30") == microscope
+  by_old_tag = driver.press("{key.history}A-3\r")
+  expect shown(by_old_tag) == microscope and by_old_tag.contains("Its tag is now A-30.")
+
+  _ = driver.press(escape)
+  reused = driver.press("101\r{key.new_item}A-3\rScales\r\r{key.history}A-3\r")
+  expect shown(reused) == ["A-3 Scales added to 101 Science lab"] and not reused.contains("last")
+
+  _ = driver.press(escape)
+  deleted = driver.press("A-30\r{key.delete}{key.confirm}{key.history}a-30\r")
+  expect shown(deleted) == ["A-30 Microscope deleted from 101 Science lab"] + microscope
+  expect deleted.contains("This was the last to have the tag a-30. It has been deleted.")
+}
+
+test "what was deleted can be looked up when there's nothing to select" {
+  var driver = Driver.open()
+  screen = driver.press("{key.new_room}101\r\r{key.delete}{key.confirm}{key.history}101\r")
+  expect shown(screen) == ["101 deleted", "101 added"]
+}
+
+test "the next scan replaces the text, however the last one ended" {
+  var driver = start()
+  _ = driver.press("{key.history}{each("A-1", "ZZ-9")}{each(TagEnd.all).text}")
+  expect driver.press(each("A-2", pasted("A-2")) + "\r").contains("History of A-2 Charger")
+  expect driver.press("\x7f4\r").contains("History of A-4 Projector")
+  expect driver.press(" \r").contains("History of A-4 Projector")
+}
+
+test "a scan shows a colleague's latest records, from the newest line" {
+  var first = start(), second = Driver.open()
+  for _ in 0..10 {
+    first.move("A-3", "102")
+    first.move("A-3", "101")
+  }
+
+  _ = first.press(key.history + down.repeat(10))
+  _ = second.wait(2s)
+  second.move("A-3", "CT-1")
+  expect first.press("A-3\r").contains("to 101 Science lab › CT-1")
 }

@@ -59,6 +59,17 @@ test "no run of scans on the tree, or at its question, changes anything or quits
   }
 }
 
+test "no run of scans in a history changes anything or leaves it" (scans: Scans) {
+  set_time_limit(120s)
+  var driver = Driver.at("A-2")
+  _ = driver.press(key.history)
+  for scan in scans {
+    _ = driver.press(scan.keys())
+    expect is_file_untouched() and driver.app.mode is :reading_history(_)
+    expect not driver.session.has_quit()
+  }
+}
+
 fn expect_same_as_in_find(keys: Str) {
   var on_tree = Driver.at("A-2"), in_find = Driver.at("A-2")
   expect on_tree.press(keys) == in_find.press("/{keys}")

@@ -25,9 +25,13 @@ pub type Timeline {
   states: List<List<State>> = [],
   // These are by `tag_key`. A person is never forgotten.
   tags: Map<Text, Number> = Map(),
+  last_to_give_up: Map<Text, Number> = Map(),
   people: Map<Text, Number> = Map(),
   nesting: Forest = Forest.new(0),
 }
+
+// What a tag or a name stands for.
+pub type Match = current(Number) | retagged(Number) | gone(Number)
 
 // A record makes no sense after the ones before it. That's its number, counting from 1.
 pub data DoesNotFollow { record: Size }
@@ -62,6 +66,15 @@ pub fn Timeline.number_of(self, entry: Entry) -> Number {
   key = tag_key(entry.tag)
   number = if entry.kind is :person { @people.get(key) } else { @tags.get(key) }
   number else panic("the timeline has caught up with the entries")
+}
+
+// Returns the entry that has this tag, or else the one that had it last, or else the borrower who
+// has this name.
+pub fn Timeline.look_up(self, text: Str) -> Match? {
+  key = tag_key(text)
+  if @tags.get(key) is some(number) { return :current(number) }
+  number = @last_to_give_up.get(key) else return :current(try @people.get(key))
+  if @tags.get(tag_key(@latest(number).tag)) == number { :retagged(number) } else { :gone(number) }
 }
 
 // Adds a record's event. After a failure, the timeline is of no more use.
@@ -108,7 +121,7 @@ fn Timeline.relabel(edit self, change: Edit) -> Event? {
     return none
   }
 
-  @free_tag(change.from)
+  @free_tag(subject, change.from)
   if not @give_tag(subject, change.to) { return none }
   @set(subject, change.to, state.location)
   Event { subject }
@@ -120,7 +133,7 @@ fn Timeline.delete(edit self, listing: Listing) -> Event? {
   if @listing(subject) != listing { return none }
   left = if listing.location is none { none } else { some(@nesting.top(subject)) }
   _ = @nesting.take_out(subject)
-  @free_tag(listing.entry)
+  @free_tag(subject, listing.entry)
   @set(subject, listing.entry, none)
   Event { subject, left }
 }
@@ -133,7 +146,11 @@ fn Timeline.give_tag(edit self, number: Number, entry: Entry) -> Bool {
   true
 }
 
-fn Timeline.free_tag(edit self, entry: Entry) { _ = @tags.swap_remove(tag_key(entry.tag)) }
+fn Timeline.free_tag(edit self, number: Number, entry: Entry) {
+  key = tag_key(entry.tag)
+  _ = @tags.swap_remove(key)
+  @last_to_give_up[key] = number
+}
 
 // Returns what has this tag or name. A person is added if they're new, and takes this spelling.
 fn Timeline.destination(edit self, location: Location) -> Number? {

@@ -136,10 +136,10 @@ fn show_audit(edit app: App, take screen: AuditScreen) {
 }
 
 fn show_history(edit app: App, take screen: HistoryScreen) {
-  screen.show(app.zone.value)
-  app.mode = :reading_history(screen)
+  is_asked = screen.show(app.zone.value)
+  if is_asked { app.look_up_history(screen.typed) } else { app.mode = :reading_history(screen) }
   messages(edit app)
-  look.help([("↑↓", "scroll"), ("Esc", "close")])
+  look.help([("Enter", "show its history"), ("↑↓", "scroll"), ("Esc", "close")])
   if ui.is_pressed(:escape) { app.return_to_tree() }
 }
 
