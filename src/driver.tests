@@ -54,6 +54,12 @@ pub fn Driver.at(tag: Str) -> Driver {
 // True if the file is byte for byte as `Driver.at` wrote it.
 pub fn is_file_untouched() -> Bool { io.read_text("assets.json") == samples.stocked_file }
 
+pub fn edit_by_hand(old_text: Str, new_text: Str) {
+  text = io.read_text("assets.json")
+  expect text.contains(old_text)
+  io.save("assets.json", text.replace(old_text, new_text))
+}
+
 pub fn saved() -> Inventory { file_format.decode(io.read("assets.json")).inventory }
 
 pub fn saved_records() -> List<Record> {

@@ -34,7 +34,11 @@ pub fn HistoryScreen.looked_up(history: Frozen<History>, text: Str) -> HistorySc
     some(:current(number)) => (number, "")
     some(:retagged(number)) =>
       (number, "{had_it} Its tag is now {history.timeline.latest(number).tag}.")
-    some(:gone(number)) => (number, "{had_it} It has been deleted.")
+    some(:gone(number, time)) => if history.made(time) is none {
+      (number, "{had_it} It's no longer listed.")
+    } else {
+      (number, "{had_it} It has been deleted.")
+    }
     none => (none, "{text.trim()} isn't known.")
   }
 
@@ -88,7 +92,7 @@ fn HistoryScreen.line_list(self, subject: Number, local: Zone?) {
 
 // Only the lines in view are put into words, since a place can be very long.
 fn show_line(history: History, subject: Number, line: Line, local: Zone?) {
-  :change(time) = line
+  :change(time) = line else return ui.text("A later change wasn't recorded.", style: look.bad)
   made = history.made(time) else panic("only what was made in the program has a line")
   when = local.map(known => known.format(time_pattern, made.at))
     else "{zone.format(time_pattern, made.at)} UTC"

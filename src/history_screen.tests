@@ -2,7 +2,7 @@
 import clock { FakeClock }
 import io
 import system { FakeDisk }
-import ./driver { Driver, TagEnd, down, escape, pasted, right, up }
+import ./driver { Driver, TagEnd, down, edit_by_hand, escape, pasted, right, up }
 import ./key
 import ./samples { put }
 
@@ -295,4 +295,63 @@ test "a scan shows a colleague's latest records, from the newest line" {
   _ = second.wait(2s)
   second.move("A-3", "CT-1")
   expect first.press("A-3\r").contains("to 101 Science lab › CT-1")
+}
+
+const gap: Text = "A later change wasn't recorded."
+
+test "a move by hand is reported as not recorded, where it happened" {
+  var driver = start()
+  driver.move("A-3", "102")
+  edit_by_hand(`"Microscope","in":"102"`, `"Microscope","in":"CS-1"`)
+  driver = Driver.open()
+  expect driver.press("A-3\r").contains("A-3 is in 101 Science lab › CT-1 › CS-1")
+  first: Text = "A-3 moved from 101 Science lab to 102 Library"
+  expect driver.history_of("A-3") == [gap, first]
+
+  driver.move("A-3", "101")
+  if each(false, true) { driver = Driver.open() }
+  expect driver.history_of("A-3")
+    == ["A-3 moved from 101 Science lab › CT-1 › CS-1 to 101 Science lab", gap, first]
+}
+
+test "a hand edit doesn't change who went along, before it or after" {
+  var driver = start()
+  driver.move("CS-1", "102")
+  edit_by_hand(`"ThinkPad","in":"CS-1"`, `"ThinkPad","in":"101"`)
+  edit_by_hand(`"Microscope","in":"101"`, `"Microscope","in":"A-2"`)
+  _ = driver.wait(2s)
+  driver.move("CS-1", "CT-1")
+  expect driver.history_of("A-1")
+    == [gap, "A-1 moved with CS-1 from 101 Science lab › CT-1 › CS-1 to 102 Library › CS-1"]
+  expect driver.history_of("A-3")
+    == ["A-3 moved with CS-1 from 102 Library › CS-1 › A-2 to 101 Science lab › CT-1 › CS-1 › A-2"]
+}
+
+test "a container that's moved by hand leaves a gap for what's in it" {
+  var driver = start()
+  driver.move("A-3", "CS-1")
+  edit_by_hand(`"Laptop cart","in":"101"`, `"Laptop cart","in":"102"`)
+  expect driver.history_of("A-3")
+    == [gap, "A-3 moved from 101 Science lab to 101 Science lab › CT-1 › CS-1"]
+  expect driver.history_of("A-1") == empty
+}
+
+test "a name that's changed by hand leaves no gap, and old lines as they were" {
+  var driver = start()
+  _ = driver.press("A-3\r{key.check_out}Bo\r")
+  edit_by_hand(`"with":"Bo"`, `"with":"BO"`)
+  edit_by_hand(`"Science lab"},`, `"Lab"},`)
+  _ = driver.wait(2s)
+  _ = driver.press("{key.check_in}\r")
+  expect driver.history_of("A-3")
+    == ["A-3 checked in from BO to 101 Lab", "A-3 checked out from 101 Science lab to Bo"]
+}
+
+test "an entry that's removed by hand keeps its history, and isn't said to have been deleted" {
+  var driver = start()
+  driver.move("A-3", "102")
+  edit_by_hand(`"tag":"A-3","name":"Microscope","in"`, `"tag":"A-6","name":"Scales","in"`)
+  screen = driver.press("101\r{key.history}A-3\r")
+  expect shown(screen) == [gap, "A-3 moved from 101 Science lab to 102 Library"]
+  expect screen.contains("It's no longer listed.") and shown(driver.press("A-6\r")) == empty
 }

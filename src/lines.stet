@@ -1,10 +1,11 @@
 // Which records an entry's history has.
 import ./forest { Forest, Number }
 import ./history { History }
-import ./timeline { Time }
+import ./timeline { Time, Timeline }
 
-// `change` is the record that was made at that time.
-pub type Line = change(Time)
+// `change` is the record that was made at that time. A `gap` is a change of place that wasn't
+// recorded.
+pub type Line = change(Time) | gap
 
 // Returns an entry's history, the newest line first.
 pub fn of(history: History, number: Number) -> List<Line> {
@@ -26,18 +27,35 @@ fn of_place(history: History, place: Number) -> List<Line> {
 
 // Replays every change of place, to see which of them took the item along.
 fn of_item(history: History, item: Number) -> List<Line> {
-  var lines = List<Line>(), nesting = Forest.new(history.timeline.number_count())
-  for time, event in history.timeline.events {
+  timeline = history.timeline
+  var lines = List<Line>(), nesting = Forest.new(timeline.number_count()), may_have_strayed = false
+  for time, event in timeline.events {
     var is_affected = event.subject == item
     if event.left is not none or event.entered is not none {
       _ = nesting.take_out(event.subject)
       is_affected = nesting.top(item) == event.subject
-      location = history.timeline.state(event.subject, time + 1).location
+      location = timeline.state(event.subject, time + 1).location
       if location is some(outer) { nesting.put(event.subject, outer) }
     }
 
-    if is_affected and history.made(time) is not none { lines.push(:change(time)) }
+    if not is_affected { continue }
+    if history.made(time) is none {
+      may_have_strayed = true
+    } else {
+      if may_have_strayed { note_any_gap(edit lines, timeline, item, time) }
+      may_have_strayed = false
+      lines.push(:change(time))
+    }
   }
 
+  note_any_gap(edit lines, timeline, item, timeline.now())
   lines
+}
+
+// Adds a gap if the item's place at `time` isn't where its previous line left it.
+fn note_any_gap(edit lines: List<Line>, timeline: Timeline, item: Number, time: Time) {
+  some(:change(previous)) = lines.last() else return
+  if timeline.surroundings(item, previous + 1) != timeline.surroundings(item, time) {
+    lines.push(:gap)
+  }
 }

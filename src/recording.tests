@@ -2,7 +2,7 @@
 import clock { FakeClock }
 import io
 import system { FakeDisk }
-import ./driver { Driver, escape, is_file_untouched, saved_records }
+import ./driver { Driver, edit_by_hand, escape, is_file_untouched, saved_records }
 import ./file_format
 import ./key
 
@@ -75,12 +75,6 @@ test "a colleague's records are kept, and so are all of them when the file is wr
   _ = sam.wait(2s)
   _ = sam.press(key.write_again)
   expect io.read("assets.json") == io.read("renamed.json")
-}
-
-fn edit_by_hand(old_text: Str, new_text: Str) {
-  text = io.read_text("assets.json")
-  expect text.contains(old_text)
-  io.save("assets.json", text.replace(old_text, new_text))
 }
 
 test "the first change also notes every entry, and a later one just what was done by hand" {

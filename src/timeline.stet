@@ -30,8 +30,8 @@ pub type Timeline {
   nesting: Forest = Forest.new(0),
 }
 
-// What a tag or a name stands for.
-pub type Match = current(Number) | retagged(Number) | gone(Number)
+// What a tag or a name stands for. `gone` has the time of the record that says so.
+pub type Match = current(Number) | retagged(Number) | gone(Number, Time)
 
 // A record makes no sense after the ones before it. That's its number, counting from 1.
 pub data DoesNotFollow { record: Size }
@@ -74,7 +74,9 @@ pub fn Timeline.look_up(self, text: Str) -> Match? {
   key = tag_key(text)
   if @tags.get(key) is some(number) { return :current(number) }
   number = @last_to_give_up.get(key) else return :current(try @people.get(key))
-  if @tags.get(tag_key(@latest(number).tag)) == number { :retagged(number) } else { :gone(number) }
+  state = @state(number, @now())
+  is_listed = @tags.get(tag_key(state.entry.tag)) == number
+  if is_listed { :retagged(number) } else { :gone(number, state.since - 1) }
 }
 
 // Adds a record's event. After a failure, the timeline is of no more use.
