@@ -355,3 +355,18 @@ test "an entry that's removed by hand keeps its history, and isn't said to have 
   expect shown(screen) == [gap, "A-3 moved from 101 Science lab to 102 Library"]
   expect screen.contains("It's no longer listed.") and shown(driver.press("A-6\r")) == empty
 }
+
+test "a room that's turned into an item by hand is a new entry" {
+  var driver = start()
+  driver.move("A-3", "102")
+  edit_by_hand(`"room","tag":"102","name":"Library"},`, `"cart","tag":"102","in":"101"},`)
+  _ = driver.wait(2s)
+  driver.move("102", "CT-1")
+  driver = Driver.open()
+  expect driver.history_of("102") == ["102 moved from 101 Science lab to 101 Science lab › CT-1"]
+  expect driver.history_of("A-3") == [
+    "A-3 moved with 102 from 101 Science lab › 102 to 101 Science lab › CT-1 › 102",
+    gap,
+    "A-3 moved from 101 Science lab to 102 Library",
+  ]
+}

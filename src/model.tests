@@ -2,11 +2,15 @@
 // model after each one.
 import io
 import system { FakeDisk }
-import ./driver { Driver, TagEnd, ctrl_d, down, escape, left, right, saved }
+import ./driver { Driver, TagEnd, ctrl_d, down, escape, left, right, saved, saved_records }
+import ./history { History }
 import ./inventory { Inventory }
 import ./key
+import ./lines
 import ./plain { Location, Model, Number }
+import ./plain_history { Diary }
 import ./samples { id_of, school }
+import ./wording
 import ./file_format
 
 with Fs, Disk, FileInfo, FileControl = FakeDisk.new()
@@ -53,6 +57,15 @@ type Scan = known(Pick, Spelling) | this_room(Spelling) | other(Tag)
 
 type AuditStep = scan(Scan, TagEnd) | paste(List<Scan>, TagEnd) | undo
 
+// What's done to the file's entries with an editor.
+type HandEdit =
+  | move(Pick, to: Pick)
+  | lend(Pick, Person)
+  | add(inside: Pick)
+  | remove(Pick)  // with all that's in it
+  | rename(Pick, Name)
+  | turn_into_room(Pick)
+
 type Step =
   | move(Pick, to: Pick)
   | move_container(Pick, to: Pick)
@@ -64,10 +77,11 @@ type Step =
   | relabel(Pick, Answers)
   | delete(Pick)
   | audit(Pick, List<AuditStep>)
+  | by_hand(HandEdit)
   | restart
 
 // The program and the model, side by side.
-type Trial { driver: Driver, model: Model, latest_loan: Number = 0 }
+type Trial { driver: Driver, model: Model, diary: Diary = Diary {}, latest_loan: Number = 0 }
 
 // The screen is large enough that nothing is cut short.
 const screen_size = (120, 40)
@@ -315,6 +329,68 @@ fn Trial.restart(edit self) {
   @driver.session.resize(screen_size)
 }
 
+fn Trial.edit_by_hand(edit self, hand_edit: HandEdit) {
+  match hand_edit {
+    :move(pick, to) => if @item(pick) is some(item) { _ = @model.move(item, @pick(to)) }
+    :lend(pick, person) => if @item(pick) is some(item) and not person.name.is_blank() {
+      @model.check_out(item, person.name)
+    }
+    :add(pick) => _ = @model.add("case", "H-{@model.next_number}", "", :inside(@pick(pick)))
+    :remove(pick) => {
+      number = @pick(pick)
+      for gone in @model.all_at(:inside(number)) + [number] { @model.remove(gone) }
+    }
+    :rename(pick, name) => {
+      thing = copy @model.at(@pick(pick))
+      @model.relabel(@pick(pick), thing.kind, thing.tag, name.text)
+    }
+    :turn_into_room(pick) => if @item(pick) is some(item) {
+      thing = copy @model.at(item)
+      room = @model.add("room", thing.tag, thing.name, :nowhere)
+      for inner in @model.directly_at(:inside(item)) { _ = @model.move(inner, room) }
+      @model.remove(item)
+    }
+  }
+
+  file = io.read_text("assets.json")
+  io.save("assets.json", @model.file().trim_suffix("}\n") + file[without_history(file).size - 2..])
+  _ = @driver.press("")  // The timer starts with the first frame.
+  _ = @driver.wait(2s)
+}
+
+fn Trial.item(self, pick: Pick) -> Number? {
+  if @model.at(@pick(pick)).kind == "room" { none } else { @pick(pick) }
+}
+
+// Returns the lines that a scan shows, as the plain model words them.
+fn looked_up(history: History, text: Str) -> List<Text>? {
+  number = match try history.timeline.look_up(text) {
+    :current(found) | :retagged(found) | :gone(found, _) => found
+  }
+
+  lines.of(history, number).map(line => {
+    :change(time) = line else return "gap"
+    made = history.made(time) else panic("it has no record")
+    words = wording.describe(history.timeline, time, made.change, number)
+    "{words.summary} {words.detail}".trim()
+  })
+}
+
+// Compares every history, both as this copy holds it and as the file does.
+fn Trial.expect_same_histories(self) {
+  reloaded = file_format.decode(io.read("assets.json")).history
+  var texts = Set.of(Tag.all.map(tag => copy tag.text) + Person.all.map(person => copy person.name))
+  for model in @diary.changes.map(change => change.before) + [@model] {
+    texts.extend(model.things.values().map(thing => copy thing.tag))
+  }
+
+  for text in texts {
+    expected = @diary.look_up(text, @model)
+    expect looked_up(@driver.app.history.value, text) == expected
+    expect looked_up(reloaded, text) == expected
+  }
+}
+
 fn expect_same_places(inventory: Inventory, model: Model) {
   for number, thing in model.things {
     place = model.holder(number) else model.at(model.outermost(number)).tag
@@ -330,6 +406,7 @@ fn without_history(file: Str) -> Text {
 const no_rooms: Text = "There are no rooms yet. Press Ctrl-R to add one."
 
 fn Trial.take_step(edit self, step: Step) {
+  (before, earlier) = (copy @model, saved_records())
   match step {
     :add_room(answers) => @add(:nowhere, answers)
     :restart => @restart()
@@ -343,7 +420,14 @@ fn Trial.take_step(edit self, step: Step) {
     :relabel(pick, answers) => @relabel(pick, answers)
     :delete(pick) => @delete(pick)
     :audit(pick, steps) => @audit(pick, steps)
+    :by_hand(hand_edit) => @edit_by_hand(hand_edit)
   }
+
+  // The records only grow, and by just one change that was made.
+  is_recorded = step is not :by_hand(_) and @diary.note(before, @model)
+  records = saved_records()
+  expect records.first_items(earlier.size) == earlier and (records == earlier) != is_recorded
+  expect records.count(each => each is :made(_)) == @diary.changes.size
 
   rows = if @model.things.is_empty() { [no_rooms] } else { @model.tree() }
   expect sections(@driver.press(""))[0] == rows
@@ -357,6 +441,24 @@ test "the program agrees with the model" (steps: List<Step>) {
   set_time_limit(120s)
   var trial = Trial.new()
   for step in steps { trial.take_step(step) }
+  trial.expect_same_histories()
+}
+
+// Runs of just these steps are much likelier to nest and unnest the same few things.
+type Shuffle = move(Pick, to: Pick) | check_out(Pick, Person) | by_hand(HandEdit)
+
+test "histories agree with the model when things keep moving" (shuffles: List<Shuffle>) {
+  set_time_limit(120s)
+  var trial = Trial.new()
+  for shuffle in shuffles {
+    trial.take_step(match shuffle {
+      :move(pick, to) => :move(pick, to)
+      :check_out(pick, person) => :check_out(pick, person)
+      :by_hand(hand_edit) => :by_hand(hand_edit)
+    })
+  }
+
+  trial.expect_same_histories()
 }
 
 // These are positions in `Model.school`.
@@ -392,6 +494,7 @@ test "a check-in agrees with the model, whatever happened while the item was out
   if each(false, true) { trial.take_step(:restart) }
   trial.latest_loan = case_number
   trial.take_step(:check_in(:latest_loan, none))
+  trial.expect_same_histories()
 }
 
 test "an inventory that's emptied and filled again agrees with the model" {
@@ -407,6 +510,7 @@ test "an inventory that's emptied and filled again agrees with the model" {
   trial.take_step(:check_out(:nth(1), :ann_again))
   trial.take_step(:add_to_borrower(:latest_loan, Answers { tag: :a_name }))
   trial.take_step(:check_in(:nth(2), none))
+  trial.expect_same_histories()
 }
 
 test "a long audit agrees with the model" (room: Pick, steps: List<AuditStep>) {
