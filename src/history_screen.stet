@@ -10,11 +10,20 @@ import ./wording
 
 const time_pattern = "%Y-%m-%d %H:%M"
 
+// What's in view is laid out again for each key, so a very long place is drawn in several blocks.
+const tags_per_block = 250
+
+// A line of the history, or a part of one.
+data Block { heading: List<Run> = [], detail: Text = "" }
+
 pub type HistoryScreen {
   history: Frozen<History>,
   // Whose history it is.
   subject: Number?,
   lines: Frozen<List<Line>>,
+  // Lines are only put into words as they come into view.
+  lines_worded: Size = 0,
+  blocks: Frozen<List<Block>> = Frozen.of(List<Block>()),
   pub readonly typed: Text = "",
   // The text has been ended and not edited since, so the next scan replaces it.
   is_ended: Bool = false,
@@ -80,32 +89,49 @@ fn HistoryScreen.scan_input(edit self) -> Bool {
   is_entered
 }
 
-fn HistoryScreen.line_list(self, subject: Number, local: Zone?) {
+fn HistoryScreen.line_list(edit self, subject: Number, local: Zone?) {
   if @lines.is_empty() { return ui.label("Nothing is recorded.", style: look.muted) }
-  ui.scroll_list("lines", @lines.size, takes_focus: false, at => {
-    show_line(@history.value, subject, @lines[at], local)
+  count = @blocks.size + @lines.size - @lines_worded
+  ui.scroll_list("lines", count, takes_focus: false, at => {
+    while at >= @blocks.size {
+      more = blocks_for(@history.value, subject, @lines[@lines_worded], local)
+      @blocks.edit_value(blocks => blocks.extend(more))
+      @lines_worded += 1
+    }
+
+    @blocks[at].show()
   })
 
   if ui.is_pressed(:up) { ui.scroll_by("lines", -1) }
   if ui.is_pressed(:down) { ui.scroll_by("lines", 1) }
 }
 
-// Only the lines in view are put into words, since a place can be very long.
-fn show_line(history: History, subject: Number, line: Line, local: Zone?) {
-  :change(time) = line else return ui.text("A later change wasn't recorded.", style: look.bad)
+// Returns at least one block.
+fn blocks_for(history: History, subject: Number, line: Line, local: Zone?) -> List<Block> {
+  :change(time) = line else return [
+    Block { heading: [Run { text: "A later change wasn't recorded.", style: look.bad }] },
+  ]
   made = history.made(time) else panic("only what was made in the program has a line")
   when = local.map(known => known.format(time_pattern, made.at))
     else "{zone.format(time_pattern, made.at)} UTC"
   words = wording.describe(history.timeline, time, made.change, subject)
-  ui.styled_text([
+  tags = words.detail.split_text(" › ").list()
+  var blocks = tags.chunks(tags_per_block).map(some_tags => Block { detail: some_tags.join(" › ") })
+  for edit block in blocks[1..] { block.detail.insert(0, "› ") }
+  blocks[0].heading = [
     Run { text: "{when}  ", style: look.muted },
     Run { text: made.by, style: Style { bold: true } },
     Run { text: "  {words.summary}" },
-  ])
+  ]
 
-  if words.detail.is_empty() { return }
+  blocks
+}
+
+fn Block.show(self) {
+  if not @heading.is_empty() { ui.styled_text(@heading) }
+  if @detail.is_empty() { return }
   ui.row(() => {
     ui.label("", width: :fixed(2))
-    ui.text(words.detail, width: :fill)
+    ui.text(@detail, width: :fill)
   })
 }

@@ -1,18 +1,50 @@
 // Tries each command on 100,000 items: first in carts and cases, and then each inside the last.
+// Each is tried with no history, and with 50,000 records.
 import io
 import ./typist { Typist, ctrl }
 
 const item_count = 100_000
+const record_count = 50_000
 
 fn item_line(kind: Str, tag: Str, location: Str) -> Text {
   ",\n\{\"kind\":\"{kind}\",\"tag\":\"{tag}\",\"name\":\"Spare {kind}\",\"in\":\"{location}\"}"
 }
 
+fn found_line(kind: Str, tag: Str, name: Str, location: Str?) -> Text {
+  inside = location.map(outer => ",\"location\":\{\"inside\":\"{outer}\"}") else ""
+  entry = "\{\"kind\":\"{kind}\",\"tag\":\"{tag}\",\"name\":\"{name}\"}"
+  "\{\"found\":\{\"added\":\{\"entry\":{entry}{inside}}}}"
+}
+
+fn move_line(item: Str, from: Str, to: Str) -> Text {
+  move = "\{\"item\":\"{item}\",\"from\":\{\"inside\":\"{from}\"},\"to\":\{\"inside\":\"{to}\"}}"
+  "\{\"made\":\{\"at\":\"2027-01-07T12:00:00Z\",\"by\":\"sam\",\"change\":\{\"moved\":{move}}}}"
+}
+
+// Takes the outermost item, one in the middle or the innermost to the ward and back, over and over.
+fn history(location: fn(Int) -> Text) -> Text {
+  var lines: List<Text> = [
+    found_line("room", "store", "", none),
+    found_line("room", "ward", "", none),
+  ]
+  for number in 0..item_count {
+    lines.push(found_line("case", "T{number}", "Spare case", location(number)))
+  }
+
+  for trip in 0..record_count / 2 {
+    number = [0, item_count / 2, item_count - 1][trip % 3]
+    lines.push(move_line("T{number}", location(number), "ward"))
+    lines.push(move_line("T{number}", "ward", location(number)))
+  }
+
+  ",\"history\":[{lines.join(",\n")}]"
+}
+
 // Puts everything in the store room. `location` says where each item is, by its number.
-fn write_inventory(location: fn(Int) -> Text) {
+fn write_inventory(has_history: Bool, location: fn(Int) -> Text) {
   var text: Text = `{"entries":[{"kind":"room","tag":"store"},{"kind":"room","tag":"ward"}`
   for number in 0..item_count { text.add(item_line("case", "T{number}", location(number))) }
-  io.save("assets.json", text + "]}")
+  io.save("assets.json", text + "]" + (if has_history { history(location) } else { "" }) + "}")
 }
 
 // T0 has to hold all the other items.
@@ -29,6 +61,10 @@ fn try_each_command() {
   typist.press("{ctrl('N')}X\r\r\r", "Added X.")
   typist.press("{ctrl('E')}\rExtra\r\r", "Changed X Extra.")
   typist.press(ctrl('X') + ctrl('D'), "Deleted X Extra.")
+  typist.press("{last}\r{ctrl('Y')}", "{last} checked in with T0")
+  typist.press("\x1b[6~ward\r", "T0 and 99,999 items came from Ann")
+  typist.press("x\r", "It has been deleted.")
+  typist.press("\x1b", "Asset custody")
   io.remove("assets.json")
   typist.press("", "The file is gone")
   typist.press(ctrl('S'), "Wrote the file again.")
@@ -42,8 +78,15 @@ fn try_each_command() {
 }
 
 fn main() {
-  write_inventory(number => if number == 0 { "store" } else { "T{(number - 1) / 50}" })
-  try_each_command()
-  write_inventory(number => if number == 0 { "store" } else { "T{number - 1}" })
-  try_each_command()
+  for has_history in [false, true] {
+    write_inventory(has_history, number => if number == 0 {
+      "store"
+    } else {
+      "T{(number - 1) / 50}"
+    })
+
+    try_each_command()
+    write_inventory(has_history, number => if number == 0 { "store" } else { "T{number - 1}" })
+    try_each_command()
+  }
 }
