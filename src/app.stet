@@ -5,7 +5,7 @@ import ./audit_screen { AuditScreen }
 import ./command { Command }
 import ./file_format { Contents }
 import ./form { Form }
-import ./history { History }
+import ./history { History, adds_one }
 import ./history_screen { HistoryScreen }
 import ./inventory { EntryId, Inventory, Refusal }
 import ./outline
@@ -265,6 +265,20 @@ fn App.commit(edit self, take draft: Inventory, changed: EntryId, message: Str) 
   claim before Store.save(_, saved, _) { identical(saved, draft) }
   claim if Store.save returned _ { identical(@inventory.value, draft) }
 
+  // The same save has every earlier record, and a new one just if the entry has changed.
+  claim before Store.save(_, _, records) {
+    if record.change_to(changed, old @inventory.value, draft) is some(change) {
+      adds_one(old @history.records, records)
+        and records.last() is some(:made(made))
+        and made.change == change
+        and made.by == old @login
+    } else {
+      records == old @history.records
+    }
+  }
+
+  claim if Store.save returned _ { Store.save(records: @history.records) returned _ }
+
   var history = copy @history.value
   if record.change_to(changed, @inventory.value, draft) is some(change) {
     history.add(Made { at: Clock.now(), by: @login, change })
@@ -295,7 +309,9 @@ fn App.commit(edit self, take draft: Inventory, changed: EntryId, message: Str) 
 
 // Writes a file that has vanished from what's on the screen, unless it has come back.
 pub fn App.write_again(edit self) {
-  claim before Store.write_again(_, written, _) { identical(written, old @inventory.value) }
+  claim before Store.write_again(_, written, records) {
+    identical(written, old @inventory.value) and records == old @history.records
+  }
 
   @store.write_again(@inventory.value, @history.records) catch e {
     @warn(

@@ -1,6 +1,6 @@
 // The records of an inventory's changes.
 import ./inventory { Inventory }
-import ./record { Made, Record }
+import ./record { Change, Made, Record }
 import ./timeline { Time, Timeline }
 
 pub type History {
@@ -8,24 +8,37 @@ pub type History {
   pub readonly records: List<Record> = [],
   // How the entries differed from those records when they were loaded. Looking doesn't write the
   // file, so these wait for the next change.
-  found: List<Record> = [],
+  found: List<Change> = [],
   // Both lists, replayed. It always ends with the entries as they are.
   pub readonly timeline: Timeline = Timeline.new(),
+}
+
+// True if `after` has all the records of `before`, unaltered, and just one more change that was
+// made.
+pub spec fn adds_one(before: [Record], after: [Record]) -> Bool {
+  after.size > before.size
+    and after[..before.size] == before
+    and every at in before.size..after.size { (after[at] is :made(_)) == (at == after.size - 1) }
 }
 
 pub fn History.new() -> History { History {} }
 
 // Fails if a record doesn't follow from those before it.
 pub fn History.load(take records: List<Record>, inventory: Inventory) -> History {
+  claim if succeeds { result.records == old records }
+
   var replayed = Timeline.new()
-  for record in records { replayed.apply(record) }
+  for record in records { replayed.apply(record.change()) }
   found = replayed.catch_up(inventory)
   History { records, found, timeline: replayed }
 }
 
 pub fn History.add(edit self, made: Made) {
-  @timeline.apply(:made(made)) catch _ { panic("a change starts from the entries as they are") }
-  @records.append(replace(edit @found, []))
+  claim adds_one(old @records, @records) and @records.last() == Record.made(made)
+
+  @timeline.apply(made.change) catch _ { panic("a change starts from the entries as they are") }
+  @records.append(@found.map(change => Record.found(change)))
+  @found.clear()
   @records.push(:made(made))
 }
 

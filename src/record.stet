@@ -39,6 +39,12 @@ pub fn listing_of(inventory: Inventory, id: EntryId) -> Listing {
 
 // Returns what a command did to `id`, or none if it left that as it was.
 pub fn change_to(id: EntryId, before: Inventory, after: Inventory) -> Change? {
+  claim (result is none)
+    == (before.has(id)
+      and after.has(id)
+      and before.at(id) == after.at(id)
+      and before.location_of(id) == after.location_of(id))
+
   if not before.has(id) { return :added(listing_of(after, id)) }
   if not after.has(id) { return :deleted(listing_of(before, id)) }
   if before.location_of(id) is some(from) and after.location_of(id) is some(to) and from != to {

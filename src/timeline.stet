@@ -5,7 +5,7 @@
 import ./forest { Forest, Number }
 import ./inventory { Entry, Inventory, tag_key }
 import ./outline
-import ./record { Change, Edit, Listing, Location, Move, Record, listing_of, location_named }
+import ./record { Change, Edit, Listing, Location, Move, listing_of, location_named }
 
 // A number of records. An event at time `t` turns how things were at `t` into how they are at
 // `t + 1`.
@@ -80,8 +80,8 @@ pub fn Timeline.look_up(self, text: Str) -> Match? {
 }
 
 // Adds a record's event. After a failure, the timeline is of no more use.
-pub fn Timeline.apply(edit self, record: Record) {
-  event = match record.change() {
+pub fn Timeline.apply(edit self, change: Change) {
+  event = match change {
     :added(listing) => @add(listing)
     :moved(move) => @move(move)
     :edited(edit_made) => @relabel(edit_made)
@@ -186,10 +186,10 @@ fn Timeline.listing(self, number: Number) -> Listing {
   Listing { entry: state.entry, location }
 }
 
-// Applies and returns records of all that the entries say and the records don't. Tags are all there
-// is to go by. Going from the rooms inward means that nothing is inside itself on the way.
-pub fn Timeline.catch_up(edit self, inventory: Inventory) -> List<Record> {
-  var found = List<Record>()
+// Applies and returns changes for all that the entries say and the records don't. Tags are all
+// there is to go by. Going from the rooms inward means that nothing is inside itself on the way.
+pub fn Timeline.catch_up(edit self, inventory: Inventory) -> List<Change> {
+  var found = List<Change>()
   for number in @tags.values() {
     entry = @latest(number)
     if inventory.find(entry.tag).map(id => inventory.at(id).kind.is_place) != entry.kind.is_place {
@@ -205,7 +205,7 @@ pub fn Timeline.catch_up(edit self, inventory: Inventory) -> List<Record> {
   found
 }
 
-fn Timeline.catch_up_with(edit self, edit found: List<Record>, actual: Listing) {
+fn Timeline.catch_up_with(edit self, edit found: List<Change>, actual: Listing) {
   number = @tags.get(tag_key(actual.entry.tag)) else return @note(edit found, :added(actual))
   known = @listing(number)
   if known.entry != actual.entry {
@@ -221,8 +221,7 @@ fn Timeline.catch_up_with(edit self, edit found: List<Record>, actual: Listing) 
   }
 }
 
-fn Timeline.note(edit self, edit found: List<Record>, take change: Change) {
-  record = Record.found(change)
-  @apply(record) catch _ { panic("what's found follows from what's known") }
-  found.push(record)
+fn Timeline.note(edit self, edit found: List<Change>, take change: Change) {
+  @apply(change) catch _ { panic("what's found follows from what's known") }
+  found.push(change)
 }

@@ -10,6 +10,7 @@ import ./inventory { EntryId }
 import ./look
 import ./outline { Row }
 import ./picker { Picker }
+import ./store { Store }
 
 // Deeper rows show their depth as a number, so that their tags stay on the screen.
 const max_indent = 12
@@ -136,6 +137,9 @@ fn show_audit(edit app: App, take screen: AuditScreen) {
 }
 
 fn show_history(edit app: App, take screen: HistoryScreen) {
+  // Nothing that's scanned here changes the inventory.
+  claim never uses Store.save
+
   is_asked = screen.show(app.zone.value)
   if is_asked { app.look_up_history(screen.typed) } else { app.mode = :reading_history(screen) }
   messages(edit app)
