@@ -10,7 +10,7 @@ import ./history_screen { HistoryScreen }
 import ./inventory { EntryId, Inventory, Refusal }
 import ./outline
 import ./picker { Picker }
-import ./record { Made }
+import ./record { Login, Made }
 import ./store { Outdated, Store }
 import ./tree { Tree }
 
@@ -33,7 +33,7 @@ pub type FileProblem = gone | unreadable(Text) | damaged(Text)
 pub type App {
   store: Store,
   // Who the changes are recorded as made by.
-  login: Text,
+  login: Login,
   // The local time zone, if it's known.
   pub readonly zone: Frozen<Zone?>,
   // These only change once the change has been saved.
@@ -47,7 +47,7 @@ pub type App {
 }
 
 // A file that doesn't exist yet is an empty inventory.
-pub fn App.open(path: Path, login: Str, take local: Zone?) -> App {
+pub fn App.open(path: Path, login: Login, take local: Zone?) -> App {
   var store = Store.new(path)
   contents = store.load_if_changed()
     else Contents { inventory: Inventory.new(), history: History.new() }

@@ -6,7 +6,7 @@ import extra/tui
 import ./app { App }
 import ./file_format
 import ./inventory { Inventory }
-import ./record { Record }
+import ./record { Login, Record }
 import ./samples
 import ./view
 
@@ -30,7 +30,7 @@ pub fn pasted(text: Str) -> Text { "\x1b[200~{text}\x1b[201~" }
 pub data Driver { app: App, session: ui.Session }
 
 // Starts another copy of the program on the file, five hours behind UTC.
-pub fn Driver.open(login: Str = "sam") -> Driver {
+pub fn Driver.open(login: Login = "sam") -> Driver {
   Driver {
     app: App.open("assets.json", login, zone.parse_posix("EST5")),
     session: ui.Session.new((80, 24)),

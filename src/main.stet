@@ -10,6 +10,7 @@ import zone
 import extra/term_ui as ui
 import ./app { App }
 import ./file_format
+import ./record { Login }
 import ./store { Store }
 import ./view
 
@@ -39,9 +40,9 @@ fn run_on_screen(edit app: App) -> ui.Ending {
   ending
 }
 
-fn login_name() -> Text {
+fn login_name() -> Login {
   for setting in [Env.get("USER"), Env.get("LOGNAME")] {
-    if setting is some(name) and not name.is_blank() { return "{name}" }
+    if setting is some(name) and Login.of("{name}") is some(login) { return login }
   }
 
   "unknown"

@@ -12,8 +12,10 @@ pub data Edit { from: Entry, to: Entry }
 
 pub type Change = added(Listing) | moved(Move) | edited(Edit) | deleted(Listing)
 
-// A change that was made in the program. `by` is a login name.
-pub data Made { at: Moment, by: Text, change: Change }
+pub type Login = Text where not it.is_blank()
+
+// A change that was made in the program.
+pub data Made { at: Moment, by: Login, change: Change }
 
 // What's *found* is in the entries, and in no earlier record. It was there before the history
 // began, or was done by hand.

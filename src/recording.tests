@@ -2,9 +2,12 @@
 import clock { FakeClock }
 import io
 import system { FakeDisk }
-import ./driver { Driver, edit_by_hand, escape, is_file_untouched, saved_records }
+import ./driver {
+  Driver, edit_by_hand, escape, is_file_untouched, pasted, saved_records, saved_shape,
+}
 import ./file_format
 import ./key
+import ./record { Login }
 
 with Clock = FakeClock { frozen: true }, Fs, Disk, FileInfo, FileControl = FakeDisk.new()
 
@@ -99,6 +102,8 @@ test "a damaged record is damage like any other" {
 
   (sound, damaged, reason) = each(
     (`"at":"2027-03-01T`, `"at":"2027-13-01T`, "history[11]"),
+    (`"at":"2027-03-01T09:00:00.000Z"`, `"at":999999999999999`, "history[11]"),
+    (`"by":"sam"`, `"by":" "`, "history[11]"),
     (`"by":"sam",`, "", "history[11]"),
     (`"by":"sam",`, `"by":"sam","why":"",`, "history[11]"),
     (`{"moved":`, `{"lost":`, "history[11]"),
@@ -126,4 +131,38 @@ test "a damaged record is damage like any other" {
   expect driver.press("{key.new_room}104\r\r").contains("Not saved")
   expect io.read("assets.json") == left_alone
   expect Driver.open() fails file_format.Invalid { .. }
+}
+
+test "a power cut leaves a change and its record, or neither" {
+  var driver = Driver.at("101")
+  _ = driver.press(Command.move.keys)
+  before = io.read_text("assets.json")
+  Disk.power_loss_after = each(0..12)
+  is_done = driver.press(Command.check_out.keys).contains("Checked out")
+  Disk.restart(each(0..10))
+  if io.read_text("assets.json") == before {
+    expect not is_done
+  } else {
+    expect changes_made() == 2 and saved_shape().ends_with("Bo .A-4")
+  }
+}
+
+test "records read back, whatever the tags and names" (tag: Text, name: Text, login: Login) {
+  set_time_limit(120s)
+  var driver = Driver.at("101")
+  driver = Driver.open(login)
+  for keys in [
+    key.new_item,
+    pasted(tag),
+    "\r",
+    pasted(name),
+    "\r\r",
+    key.check_out,
+    pasted(name),
+    "\r",
+  ] {
+    _ = driver.press(keys)
+  }
+
+  expect saved_records() == driver.app.history.records
 }

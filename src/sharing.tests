@@ -32,6 +32,13 @@ test "two people can't put two containers inside each other at the same time" wi
     expect becomes_true(1s, () => shows(winner, "Moved"))
     ann.signal(:kill)
     bo.signal(:kill)
-    expect shape(file_format.decode(read_file("assets.json") else "").inventory).contains(moved)
+    contents = file_format.decode(read_file("assets.json") else "")
+    expect shape(contents.inventory).contains(moved)
+
+    // Only that move has been recorded.
+    item = if moved.ends_with("A-3") { "A-3" } else { "A-4" }
+    expect contents.history.records.filter(each => each is :made(_)) is [only]
+      and only.change() is :moved(move)
+      and move.item == item
   })
 }

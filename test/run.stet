@@ -1,5 +1,5 @@
-// Enters a small inventory into the built program, and checks that the next run has it and can
-// write it again.
+// Enters a small inventory into the built program, and checks that the next run has it and its
+// history, and can write it again.
 import io
 import ./typist { Typist, ctrl }
 
@@ -14,6 +14,8 @@ fn main() {
   var second = Typist.start()
   second.press("", "Projector")
   second.press("proj\r", "A-1 is in 101 Lab")
+  second.press(ctrl('Y'), "from 102 Library to 101 Lab")
+  second.press("\x1b", "Asset custody")
   io.rename("assets.json", "renamed.json")
   second.press("", "The file is gone")
   second.press(ctrl('S'), "Wrote the file again.")
