@@ -1,6 +1,7 @@
 // The inventory as JSON: a flat list of entries, each of which names what it's in, and then the
 // records of its history.
 import json { Json }
+import time
 import ./history { History }
 import ./inventory { Entry, EntryId, Inventory, Kind, Refusal, tag_key }
 import ./outline
@@ -62,6 +63,14 @@ fn tag_of(inventory: Inventory, id: EntryId?) -> Text? { inventory.at(try id).ta
 pub fn decode(contents: [u8]) -> Contents {
   saved = json.decode_saved<Saved>(contents) catch e { fail Invalid { reason: "{e}" } }
   inventory = inventory_of(saved.entries)
+
+  // Any other time couldn't be written back as it is.
+  for at, record in saved.history {
+    if record is :made(made) and not (time.min_millis <= made.at.ms() <= time.max_millis) {
+      fail Invalid { reason: "record {at + 1} of the history isn't from the years 0 to 9999" }
+    }
+  }
+
   history = History.load(saved.history, inventory) catch e {
     fail Invalid { reason: "record {e.record} of the history doesn't follow from those before it" }
   }

@@ -103,6 +103,7 @@ test "a damaged record is damage like any other" {
   (sound, damaged, reason) = each(
     (`"at":"2027-03-01T`, `"at":"2027-13-01T`, "history[11]"),
     (`"at":"2027-03-01T09:00:00.000Z"`, `"at":999999999999999`, "history[11]"),
+    (`"at":"2027-03-01T09:00:00.000Z"`, `"at":400000000000000`, "record 12 of"),
     (`"by":"sam"`, `"by":" "`, "history[11]"),
     (`"by":"sam",`, "", "history[11]"),
     (`"by":"sam",`, `"by":"sam","why":"",`, "history[11]"),
