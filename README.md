@@ -1,6 +1,6 @@
 # Nested Asset Custody
 
-Tracks tagged assets inside cases, inside carts, inside rooms, on a full-screen tree. Moving a container moves its contents, and no container can end up inside itself.
+Tracks tagged assets inside cases, inside carts, inside rooms, on a full-screen tree. Moving a container moves its contents, and no container can end up inside itself. Every change is recorded, so you can see where an item has been and who had it.
 
     stet release -o out/custody
     cp examples/school.json /tmp/school.json
@@ -19,6 +19,7 @@ A scan on the tree only looks its tag up. Every command is a control key, so a t
 | Ctrl-T, Ctrl-P | Move (**t**ransfer) the selection, or its **p**arent: the container that it's in |
 | Ctrl-O, Ctrl-G | Check the selection **o**ut to a person, or check it in (**g**ive it back) |
 | Ctrl-A | **A**udit the selection's room. Scan, type or paste tags, and the missing and unexpected ones are listed |
+| Ctrl-Y | Show the selection's histor**y**. ↑ ↓, Page Up and Page Down scroll it. Scan or type a whole tag, even a former one, or a borrower's name, and Enter, to see another |
 | Ctrl-R, Ctrl-N | Add a **r**oom, or a **n**ew item |
 | Ctrl-E | **E**dit the selection |
 | Ctrl-X, then Ctrl-D | **D**elete the selection, if it's empty |
@@ -26,6 +27,15 @@ A scan on the tree only looks its tag up. Every command is a control key, so a t
 | Esc, Ctrl-Q | Cancel, or **q**uit |
 
 The file is JSON, as in [examples/school.json](examples/school.json), so an existing list can be converted to it. Entries can be in any order. An item is `in` a tag or `with` a person, and `from` is where a checked-out item came from.
+
+## History
+Each line gives the local time, the login name (from USER or LOGNAME) and what happened. An item's history includes the moves of the containers that it was in at the time. A room's or a person's has whatever entered or left.
+
+The records follow the entries in the file, under `history`. A change that was `made` in the program has one. What's `found` is in the entries and in no earlier record. It's noted along with the next change, so the first change notes every entry.
+
+You can still add, move and remove entries by hand, and the entries are then the truth. An item whose place doesn't follow from its previous line says that a change wasn't recorded. There are two limits:
+- **A tag that's changed by hand counts as a new entry.** The old tag still finds the old history. Use Ctrl-E to keep them together.
+- **Leave `history` alone.** Each record builds on those before it, and a file is refused if one doesn't follow. An earlier version of the program refuses a file that has a history.
 
 ## What's proved
 These hold for every inventory, including one that's read from a file.
@@ -56,7 +66,12 @@ These hold for every inventory, including one that's read from a file.
 **Saving** (src/app.stet, src/store.stet, src/main.stet)
 - Every change to the inventory is saved by one function. It reports a change as done exactly when the save succeeded, and the program then holds the inventory that it saved.
 - A save is refused if it finds anything in the file but what this copy last read or wrote, or if it finds no file once this copy has read or written one.
-- The only other thing that writes the file is the function behind Ctrl-S. It writes just the inventory that the program holds, by a call that refuses a name that's taken.
+- The only other thing that writes the file is the function behind Ctrl-S. It writes just the inventory and the records that the program holds, by a call that refuses a name that's taken.
+
+**Recording** (src/app.stet, src/history.stet, src/record.stet, src/view.stet)
+- The save that writes a change also writes every record that this copy holds, unaltered and in order. The program then holds the records that it saved.
+- That save adds exactly one record of a change that was made, under this copy's login name, unless the entry that the command acted on is just as it was. Then it adds no record at all.
+- The history screen never saves a change.
 
 ## Where the proofs stop
 - They take "the same tag" and "blank" from Unicode's name key. That it ignores case and spaces at the ends is only tested. It also ignores how an accented letter was typed.
@@ -64,10 +79,11 @@ These hold for every inventory, including one that's read from a file.
 - They start from an entry that has been chosen, and from one scanned tag. That no scan on the tree runs a command, that the keys act on the item you chose, that Enter takes the chosen destination, that only Ctrl-S writes a vanished file, and how typing or a paste is split into tags, are only tested.
 - They don't say what's in the file's text, or that it reads back the same. That's only tested. So are taking turns with other copies and surviving a power cut, which rest on the standard library's `io.update` and `io.save_new`. Only copies on the same machine take turns.
 - That a copy shows what it last read from the file, and drops a change that it couldn't save, is only tested.
+- What a record says, and which entry a command acted on, are only tested. So is all that a history shows: which lines it has, that each starts where the one before ended, their words and times, unrecorded changes, and what a scan finds.
 
-It's checked at run time that a chosen entry exists, and that only items are moved or checked out.
+It's checked at run time that a chosen entry exists, that only items are moved or checked out, and that each new record follows from those before it.
 
 ## What's only tested
 Besides those: searching, folding, which container Ctrl-P moves, which origin a check-in is opened with, when a scan replaces the text before it, which warnings are shown and for how long, and how soon a colleague's changes are loaded.
 
-Generated runs of moves, check-outs, check-ins, additions, edits, deletions, audits and restarts are typed into the screen. After each step, the tree and the file are compared with a plain model (src/plain.tests). Its audits have unknown tags, rooms' tags, other spellings, pasted lists, each way to end a tag, and undo. Its loans have origins that are renamed, deleted or put inside the item while it's out. Generated runs of scans are sent to the tree and to a move, and two copies are run on a file that comes and goes. Small hand-written files are compared with a plain check of the rules. Saving is tried with power cuts and with several copies at once, and every command is run on 100,000 items.
+Generated runs of moves, check-outs, check-ins, additions, edits, deletions, audits and restarts are typed into the screen, with hand edits between them. After each step, the tree and the file's entries are compared with a plain model (src/plain.tests), and the records have to have only grown. After each run, every history is compared with a plain one (src/plain_history.tests). Its audits have unknown tags, rooms' tags, other spellings, pasted lists, each way to end a tag, and undo. Its loans have origins that are renamed, deleted or put inside the item while it's out. Generated runs of scans are sent to the tree, to a move and to a history, and two copies are run on a file that comes and goes. Small hand-written files are compared with a plain check of the rules. Saving is tried with power cuts and with several copies at once, and every command is run on 100,000 items, with no history and with 50,000 records. That run prints its times, but doesn't fail if one is over a second.
