@@ -12,11 +12,14 @@ None.
 6. An audit lists as missing just the room's tags that weren't scanned, and as unexpected just the scanned tags that aren't the room's.
 7. A change that the screen shows as done is saved, and never overwrites someone else's.
 8. No run of scans that begins on the tree changes the inventory or quits the program, whatever the tags and however they end.
-9. An item moves only to a destination whose whole tag the user gave, that they chose from the list, or that it's returning to.
+9. An item moves only to a destination whose whole tag the user gave, that they chose from the list, that it's returning to, or that's the room whose audit they asked to bring it to.
 10. A file that has vanished is written again only when someone asks for that.
 11. An item's history shows every change of its place made in the program, alone or inside a container, and no move that left it behind. Barring hand edits, each starts where the one before ended, and the last ends where it is now.
 12. A change and its record are saved together or not at all, and the program never alters or drops a record.
 13. Nothing that's scanned in a history changes the inventory, and looking never writes the file.
+14. After an audit's unexpected items are brought, every scanned item that was in another room is in this one, and no loan has changed.
+15. Bringing is all saved, with its records, or none of it is.
+16. No run of scans in an audit changes the inventory.
 
 ## Other rules
 - A checked-out item leaves its container, takes its contents along, and is in no room until it's checked in.
@@ -31,10 +34,15 @@ None.
 - In a search, a whole tag is the first match. Find takes the best partial match too, but then says that the text isn't a tag, and names what it selected.
 - In Find, a move and a check-in, when Enter leaves the dialog open, the text stays on show and the next thing typed or pasted replaces it. Backspace still edits it. A tab or a line feed ends the text in the same way, but only Enter acts on it.
 - Scanning a case doesn't vouch for its contents. An audit wants every tag in the room, at any depth.
-- An audit doesn't expect what's checked out. It ignores repeats and the room's own tag, goes by the inventory as it was when it began, changes nothing and isn't saved.
+- An audit doesn't expect what's checked out. It ignores repeats and the room's own tag, and its scans aren't saved. It goes by the inventory as it was when it began, until an attempt to bring items changes that or loads a colleague's.
 - In an audit, a tab or a line break ends a tag, whether it's typed or pasted. So every cell that's pasted from a spreadsheet counts as a scan.
 - A scan at "Delete?" is ignored, and the question stays.
 - Esc asks before it ends an audit that has scans, and only Ctrl-D confirms. A scan withdraws the question, and counts.
+- Ctrl-T in an audit asks before it brings the unexpected items, naming the room and how many scanned items will come. Only Ctrl-D confirms. Esc withdraws the question, and so does a scan or any other key, which then has its usual effect. With nothing to bring, it says so and doesn't ask.
+- Bringing leaves alone an unknown tag, another room's tag, an item that's with a person at any depth, and whatever is missing.
+- A scanned item that's inside another one that's brought, at any depth, stays inside it (rule 5), whichever was scanned first. It counts as brought, and its history says that it moved with that container. The rest go directly in the room, each with a record of an ordinary move, in the order scanned. Contents that weren't scanned come along, aren't counted, and are then missing.
+- After bringing, the screen says how many scanned items were brought and how many unexpected tags are left. The audit keeps its scans, the tree keeps its selection, and undoing a scan moves nothing back.
+- If bringing can't be saved, the audit says why and keeps its scans. It shows the tree's warning about a damaged or vanished file, and Ctrl-S then works there too. If a colleague has saved, the lists are worked out again from their inventory, for the room that now has the audit's tag. If no room has, the audit ends and says why.
 - A message about a command stays until the user types, pastes, gives another command or presses Esc, so a scanner's suffix can't wipe it.
 - A change that can't be saved isn't made. If someone else has just saved, theirs is loaded and yours has to be made again. Otherwise their changes appear within two seconds, or as soon as an open dialog or audit closes.
 - If the disk fails at the very end of a save, a change that's reported as not saved may be in the file after all. It then appears as a colleague's would.
@@ -50,4 +58,4 @@ None.
 - Colleagues' records are loaded when a history opens and at each Enter in it. With nothing to select, a history still opens, to look up what was deleted.
 - After a hand edit the entries are the truth, and old lines stay as they were. Where an item's place doesn't follow from its previous line, its history says that a change wasn't recorded. An entry that's changed by hand from a room to an item, or back, counts as new.
 - A record that's malformed, or doesn't follow from those before it, is damage like any other. Ctrl-S writes the records that this copy has, along with its entries.
-- With 100,000 items and 50,000 records, every command answers within a second.
+- With 100,000 items and 50,000 records, every command answers within a second, and so does bringing 1,000 items.
