@@ -5,12 +5,12 @@ import ./audit_screen { AuditScreen }
 import ./command { Command }
 import ./file_format { Contents }
 import ./form { Form }
-import ./history { History, adds_one }
+import ./history { History, adds }
 import ./history_screen { HistoryScreen }
 import ./inventory { EntryId, Inventory, Refusal }
 import ./outline
 import ./picker { Picker }
-import ./record { Login, Made }
+import ./record { Login }
 import ./store { Outdated, Store }
 import ./tree { Tree }
 
@@ -141,7 +141,7 @@ pub fn App.move(edit self, item: EntryId, picker: Picker) {
 
   @commit(
     draft,
-    item,
+    [item],
     "Moved {tag}{with_contents(draft, item)} to {draft.at(destination).label()}.",
   )
 }
@@ -155,7 +155,7 @@ pub fn App.check_out(edit self, item: EntryId, name: Str) {
   tag = @inventory.at(item).tag
   var draft = copy @inventory.value
   person = draft.check_out(item, name) catch refusal { return @refuse("check out {tag}", refusal) }
-  @commit(draft, item, "Checked out {tag}{with_contents(draft, item)} to {draft.at(person).tag}.")
+  @commit(draft, [item], "Checked out {tag}{with_contents(draft, item)} to {draft.at(person).tag}.")
 }
 
 // Checking in is a move, for which where the item came from is already chosen.
@@ -227,11 +227,11 @@ pub fn App.submit(edit self, form: Form) {
   match form.target {
     :new(location) => {
       id = draft.add(form.entry, location) catch refusal { return @refuse("add it", refusal) }
-      @commit(draft, id, "Added {draft.at(id).label()}.")
+      @commit(draft, [id], "Added {draft.at(id).label()}.")
     }
     :existing(id) => {
       draft.relabel(id, form.entry) catch refusal { return @refuse("change it", refusal) }
-      @commit(draft, id, "Changed {draft.at(id).label()}.")
+      @commit(draft, [id], "Changed {draft.at(id).label()}.")
     }
   }
 }
@@ -248,7 +248,7 @@ pub fn App.begin_removal(edit self) {
 pub fn App.remove(edit self, id: EntryId) {
   var draft = copy @inventory.value
   draft.remove(id) catch refusal { return @refuse("delete it", refusal) }
-  @commit(draft, id, "Deleted {@inventory.at(id).label()}.")
+  @commit(draft, [id], "Deleted {@inventory.at(id).label()}.")
 }
 
 fn App.refuse(edit self, action: Str, refusal: Refusal) {
@@ -258,31 +258,30 @@ fn App.refuse(edit self, action: Str, refusal: Refusal) {
 fn App.warn(edit self, message: Str) { @notice = :problem(message) }
 
 // Every change goes through here. If it can't be saved it isn't made, and its dialog stays open.
-// `changed` is the entry that was added, moved, edited or deleted.
-fn App.commit(edit self, take draft: Inventory, changed: EntryId, message: Str) {
+// `changed` has the entries that were added, moved, edited or deleted, and the first is selected.
+fn App.commit(edit self, take draft: Inventory, changed: [EntryId], message: Str) {
+  require not changed.is_empty()
+
   // It's shown as done exactly when it has been saved, and what's then shown is what was saved.
   claim (@notice is some(:done(_))) == Store.save returned _
   claim before Store.save(_, saved, _) { identical(saved, draft) }
   claim if Store.save returned _ { identical(@inventory.value, draft) }
 
-  // The same save has every earlier record, and a new one just if the entry has changed.
+  // The same save has every earlier record, and a new one for just each entry that has changed.
   claim before Store.save(_, _, records) {
-    if record.change_to(changed, old @inventory.value, draft) is some(change) {
-      adds_one(old @history.records, records)
-        and records.last() is some(:made(made))
-        and made.change == change
-        and made.by == old @login
-    } else {
+    made = changed.filter_map(id => record.change_to(id, old @inventory.value, draft))
+    if made.is_empty() {
       records == old @history.records
+    } else {
+      adds(old @history.records, records, made, old @login)
     }
   }
 
   claim if Store.save returned _ { Store.save(records: @history.records) returned _ }
 
   var history = copy @history.value
-  if record.change_to(changed, @inventory.value, draft) is some(change) {
-    history.add(Made { at: Clock.now(), by: @login, change })
-  }
+  changes = record.changes_to(changed, @inventory.value, draft)
+  if not changes.is_empty() { history.add(changes, Clock.now(), @login) }
 
   @store.save(draft, history.records) catch e {
     match e {
@@ -299,7 +298,7 @@ fn App.commit(edit self, take draft: Inventory, changed: EntryId, message: Str) 
     return
   }
 
-  if draft.has(changed) { @tree.select(draft, changed) } else { @tree.refresh(draft) }
+  if draft.has(changed[0]) { @tree.select(draft, changed[0]) } else { @tree.refresh(draft) }
   @inventory = Frozen.of(draft)
   @history = Frozen.of(history)
   @mode = :browsing

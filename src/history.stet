@@ -1,6 +1,6 @@
 // The records of an inventory's changes.
 import ./inventory { Inventory }
-import ./record { Change, Made, Record }
+import ./record { Change, Login, Made, Record }
 import ./timeline { Time, Timeline }
 
 pub type History {
@@ -13,12 +13,16 @@ pub type History {
   pub readonly timeline: Timeline = Timeline.new(),
 }
 
-// True if `after` has all the records of `before`, unaltered, and just one more change that was
-// made.
-pub spec fn adds_one(before: [Record], after: [Record]) -> Bool {
-  after.size > before.size
+// True if `after` has all the records of `before`, unaltered, and ends with one for each of these
+// changes, in order and under this login name. No other new record is of a change that was made.
+pub spec fn adds(before: [Record], after: [Record], changes: [Change], by: Login) -> Bool {
+  first = after.size - changes.size
+  first >= before.size
     and after[..before.size] == before
-    and every at in before.size..after.size { (after[at] is :made(_)) == (at == after.size - 1) }
+    and every at in before.size..first { after[at] is :found(_) }
+    and every at, change in changes {
+      after[first + at] is :made(made) and made.change == change and made.by == by
+    }
 }
 
 pub fn History.new() -> History { History {} }
@@ -33,13 +37,17 @@ pub fn History.load(take records: List<Record>, inventory: Inventory) -> History
   History { records, found, timeline: replayed }
 }
 
-pub fn History.add(edit self, made: Made) {
-  claim adds_one(old @records, @records) and @records.last() == Record.made(made)
+// Records changes that were made together. Each has to follow from those before it.
+pub fn History.add(edit self, changes: [Change], at: Moment, by: Login) {
+  claim adds(old @records, @records, changes, by)
 
-  @timeline.apply(made.change) catch _ { panic("a change starts from the entries as they are") }
+  for change in changes {
+    @timeline.apply(change) catch _ { panic("a change starts from the entries as they are") }
+  }
+
   @records.append(@found.map(change => Record.found(change)))
   @found.clear()
-  @records.push(:made(made))
+  @records.append(changes.map(change => Record.made(Made { at, by, change })))
 }
 
 // Returns the record for this time, if it's of a change that was made in the program.

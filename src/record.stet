@@ -39,6 +39,11 @@ pub fn listing_of(inventory: Inventory, id: EntryId) -> Listing {
   Listing { entry: inventory.at(id), location }
 }
 
+// Returns what a command did to each of `ids`, leaving out those that it left as they were.
+pub fn changes_to(ids: [EntryId], before: Inventory, after: Inventory) -> List<Change> {
+  ids.filter_map(id => change_to(id, before, after))
+}
+
 // Returns what a command did to `id`, or none if it left that as it was.
 pub fn change_to(id: EntryId, before: Inventory, after: Inventory) -> Change? {
   claim (result is none)
