@@ -126,6 +126,26 @@ pub fn Audit.findings(self) -> Findings {
   }
 }
 
+// Returns the scanned items that are in other rooms, in the order they were scanned.
+pub fn Audit.strays(self) -> List<EntryId> {
+  lent = outline.on_loan(@inventory.value)
+  @scans.values()
+    .filter_map(scan => scan.id)
+    .filter(id => not (@expected.has(id) or @inventory.at(id).kind.is_place or lent.has(id)))
+}
+
+// Returns the inventory with the strays in this room, and those that were moved to get them there.
+// The rest came along inside those, since moving a container never changes what's in it.
+pub fn Audit.with_strays_brought(self) -> (Inventory, List<EntryId>) {
+  moved = outline.outermost(@inventory.value, @strays())
+  var draft = copy @inventory.value
+  for item in moved {
+    draft.move(item, @room) catch _ { panic("a room isn't inside anything") }
+  }
+
+  (draft, moved)
+}
+
 proof fn has_no_repeats(ids: Set<EntryId>, id: EntryId) {
   claim ids.keys().count_of(id) == Int(ids.has(id))
 }

@@ -123,6 +123,19 @@ pub fn everything_in(inventory: Inventory, id: EntryId) -> List<EntryId> {
   rows.map(row => row.id)
 }
 
+// Returns all that people have, at any depth.
+pub fn on_loan(inventory: Inventory) -> Set<EntryId> {
+  people = inventory.places().filter(id => inventory.at(id).kind is :person)
+  Set.of(people.flat_map(person => everything_in(inventory, person)))
+}
+
+// Returns those of `items` that aren't inside another of them, in the same order. They're the ones
+// that show when all are folded, and going outward from each could take far longer.
+pub fn outermost(inventory: Inventory, items: [EntryId]) -> List<EntryId> {
+  showing = Set.of(visible_rows(inventory, Set.of(items)).map(row => row.id))
+  items.filter(item => showing.has(item))
+}
+
 // Sorts by kind, and then by tag.
 fn in_order(inventory: Inventory, ids: [EntryId]) -> List<EntryId> {
   claim every id: EntryId { result.count_of(id) == ids.count_of(id) }
