@@ -190,6 +190,18 @@ pub fn App.begin_audit(edit self) {
   @mode = :auditing(AuditScreen.new(@inventory, place))
 }
 
+// Moves the audit's unexpected items to its room.
+pub fn App.bring(edit self, screen: AuditScreen) {
+  audit = screen.audit
+  count = audit.strays().size
+  left =
+    (screen.findings.unexpected.size - count).with_noun("unexpected tag is", "unexpected tags are")
+  (draft, moved) = audit.with_strays_brought()
+  message =
+    "Brought {count.with_noun("item", "items")} to {draft.at(audit.room).label()}. {left} left."
+  @commit(draft, moved, message, selection: @tree.selected())
+}
+
 // Opens the selection's history, unless catching up has moved the selection.
 pub fn App.begin_history(edit self) {
   @catch_up()
@@ -258,8 +270,15 @@ fn App.refuse(edit self, action: Str, refusal: Refusal) {
 fn App.warn(edit self, message: Str) { @notice = :problem(message) }
 
 // Every change goes through here. If it can't be saved it isn't made, and its dialog stays open.
-// `changed` has the entries that were added, moved, edited or deleted, and the first is selected.
-fn App.commit(edit self, take draft: Inventory, changed: [EntryId], message: Str) {
+// `changed` has the entries that were added, moved, edited or deleted. The first is then selected,
+// unless there's another `selection`.
+fn App.commit(
+  edit self,
+  take draft: Inventory,
+  changed: [EntryId],
+  message: Str,
+  selection: EntryId? = none,
+) {
   require not changed.is_empty()
 
   // It's shown as done exactly when it has been saved, and what's then shown is what was saved.
@@ -298,12 +317,22 @@ fn App.commit(edit self, take draft: Inventory, changed: [EntryId], message: Str
     return
   }
 
-  if draft.has(changed[0]) { @tree.select(draft, changed[0]) } else { @tree.refresh(draft) }
+  selected = selection else changed[0]
+  if draft.has(selected) { @tree.select(draft, selected) } else { @tree.refresh(draft) }
   @inventory = Frozen.of(draft)
   @history = Frozen.of(history)
-  @mode = :browsing
+  @carry_mode_over()
   @notice = :done(message)
   @file_problem = none
+}
+
+// Once the inventory has been replaced, a dialog closes, and an audit goes on with its scans.
+fn App.carry_mode_over(edit self) {
+  @mode = if @mode is :auditing(screen) and screen.carried_over(@inventory) is some(latest) {
+    :auditing(latest)
+  } else {
+    :browsing
+  }
 }
 
 // Writes a file that has vanished from what's on the screen, unless it has come back.

@@ -48,6 +48,18 @@ pub fn Audit.new(inventory: Frozen<Inventory>, room: EntryId) -> Audit {
   Audit { inventory, room, expected: Set.of(outline.everything_in(inventory.value, room)) }
 }
 
+// Returns an audit with the same scans, of the room that has this one's tag in `latest`.
+pub fn Audit.carried_over(self, latest: Frozen<Inventory>) -> Audit? {
+  room = try latest.find(@inventory.at(@room).tag)
+  if latest.at(room).kind is not :room { return none }
+  var audit = Audit.new(latest, room)
+  for key, scan in @scans {
+    audit.scans[key] = Scan { ..scan, id: latest.find(scan.tag) }
+  }
+
+  audit
+}
+
 pub fn Audit.has_scans(self) -> Bool { not @scans.is_empty() }
 
 // Records a scan, unless it says nothing new.

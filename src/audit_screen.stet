@@ -8,13 +8,18 @@ import ./look
 // A scanner ends each tag with one of these, or with CR LF.
 const tag_ends = ascii_set("\r\n\t")
 
+// What the user can do besides scanning. The screen leaves the last two to its caller.
+pub type AuditCommand = undo | ask | bring | end
+
+type Question = bring(count: Size) | end
+
 pub type AuditScreen {
-  audit: Frozen<Audit>,
-  findings: Frozen<Findings>,
+  pub readonly audit: Frozen<Audit>,
+  pub readonly findings: Frozen<Findings>,
   typed: Text = "",
   // What came of the latest scan.
   feedback: (Text, Style) = ("", Style {}),
-  is_confirming_end: Bool = false,
+  question: Question? = none,
 }
   // The lists on the screen are never out of date.
   claim @findings.value == @audit.findings()
@@ -22,6 +27,12 @@ pub type AuditScreen {
 pub fn AuditScreen.new(inventory: Frozen<Inventory>, room: EntryId) -> AuditScreen {
   audit = Audit.new(inventory, room)
   AuditScreen { findings: Frozen.of(audit.findings()), audit: Frozen.of(audit) }
+}
+
+// Returns none if no room in `latest` has the audit's tag.
+pub fn AuditScreen.carried_over(self, latest: Frozen<Inventory>) -> AuditScreen? {
+  audit = try @audit.carried_over(latest)
+  AuditScreen { findings: Frozen.of(audit.findings()), audit: Frozen.of(audit), typed: @typed }
 }
 
 // Records each tag in a list. Editing a Frozen may copy it, so all the tags share one edit.
@@ -55,13 +66,22 @@ fn AuditScreen.undo(edit self) {
   @findings = Frozen.of(@audit.findings())
 }
 
-// Returns true when the user ends the audit.
-pub fn AuditScreen.show(edit self) -> Bool {
-  if @answer_to_end() { return true }
+fn AuditScreen.ask_to_bring(edit self) {
+  count = @audit.strays().size
+  if count == 0 {
+    @feedback = ("There's nothing to bring.", look.muted)
+  } else {
+    @question = :bring(count)
+  }
+}
 
+fn AuditScreen.room_label(self) -> Text { @audit.inventory.at(@audit.room).label() }
+
+// Draws the scans and the lists, and returns any command that the user has given.
+pub fn AuditScreen.show(edit self) -> AuditCommand? {
+  confirmed = @answer()
   inventory = @audit.inventory
-  title = "Audit of {inventory.at(@audit.room).label()}"
-  ui.panel(title, height: :fill, () => {
+  ui.panel("Audit of {@room_label()}", height: :fill, () => {
     @scan_input()
     ui.separator()
     report(inventory.value, @findings.value)
@@ -69,26 +89,49 @@ pub fn AuditScreen.show(edit self) -> Bool {
     if ui.is_pressed(:down) { ui.scroll_by("report", 1) }
   })
 
-  if @is_confirming_end {
-    ui.label("End the audit? Its scans and lists aren't kept.", style: look.bad)
-    look.help([("Ctrl-D", "end it"), ("Esc", "keep scanning")])
-    return false
+  if ui.is_pressed(:char('x'), mods: :ctrl) {
+    @undo()
+    return :undo
   }
 
-  ui.label(@feedback.0, style: @feedback.1)
-  look.help([
-    ("Enter", "scan"),
-    ("Ctrl-X", "undo a scan"),
-    ("↑↓", "scroll"),
-    ("Esc", "end the audit"),
-  ])
-  if ui.is_pressed(:char('x'), mods: :ctrl) { @undo() }
+  // This is the tree's key for a move, which neither a scanner nor the input uses.
+  if ui.is_pressed(:char('t'), mods: :ctrl) {
+    @ask_to_bring()
+    return :ask
+  }
+
   if ui.is_pressed(:escape) {
-    if not @audit.has_scans() { return true }
-    @is_confirming_end = true
+    if not @audit.has_scans() { return :end }
+    @question = :end
+    return :ask
   }
 
-  false
+  confirmed
+}
+
+// Draws the question or what came of the latest scan, and then the keys.
+pub fn AuditScreen.show_prompt(self) {
+  match @question {
+    some(:bring(count)) => {
+      items = count.with_noun("item", "items")
+      ui.text("Bring {items} to {@room_label()}?", style: look.bad)
+      look.help([("Ctrl-D", "bring"), ("Esc", "keep scanning")])
+    }
+    some(:end) => {
+      ui.label("End the audit? Its scans and lists aren't kept.", style: look.bad)
+      look.help([("Ctrl-D", "end it"), ("Esc", "keep scanning")])
+    }
+    none => {
+      ui.label(@feedback.0, style: @feedback.1)
+      look.help([
+        ("Enter", "scan"),
+        ("Ctrl-X", "undo a scan"),
+        ("Ctrl-T", "bring here"),
+        ("↑↓", "scroll"),
+        ("Esc", "end the audit"),
+      ])
+    }
+  }
 }
 
 // This is the screen's only control, so a scan can't go astray.
@@ -109,19 +152,23 @@ fn AuditScreen.scan_input(edit self) {
   }
 }
 
-// Returns true if "End the audit?" is answered with Ctrl-D, which no scan begins with. Anything
-// else withdraws the question, and all but Esc then has its usual effect, since the user may be
-// scanning and not looking.
-fn AuditScreen.answer_to_end(edit self) -> Bool {
-  var is_ended = false
+// Returns what was asked about if the answer is Ctrl-D, which no scan begins with. Anything else
+// withdraws the question, and all but Esc then has its usual effect, since the user may be scanning
+// and not looking.
+fn AuditScreen.answer(edit self) -> AuditCommand? {
+  var confirmed: AuditCommand? = none
   ui.intercept_keys(event => {
-    if not @is_confirming_end { return false }
-    @is_confirming_end = false
-    is_ended = event is :key(:char('d'), :ctrl)
-    is_ended or event is :key(:escape, _)
+    question = @question.take() else return false
+    if event is not :key(:char('d'), :ctrl) { return event is :key(:escape, _) }
+    confirmed = match question {
+      :bring(_) => :bring
+      :end => :end
+    }
+
+    true
   })
 
-  is_ended
+  confirmed
 }
 
 // Lists the unexpected tags and then the missing ones, each under a heading.

@@ -6,6 +6,7 @@ import extra/tui
 import ./app { App }
 import ./file_format
 import ./inventory { Inventory }
+import ./key
 import ./record { Login, Record }
 import ./samples
 import ./view
@@ -40,6 +41,12 @@ pub fn Driver.open(login: Login = "sam") -> Driver {
 // Starts the program on a file that holds this inventory.
 pub fn Driver.new(inventory: Inventory) -> Driver {
   io.save("assets.json", file_format.encode(inventory, []))
+  Driver.open()
+}
+
+// Starts the program on examples/school.json.
+pub fn Driver.at_school() -> Driver {
+  io.save("assets.json", samples.school_file)
   Driver.open()
 }
 
@@ -91,4 +98,29 @@ pub fn Driver.wait(edit self, time: Duration) -> Text {
 
 pub fn Driver.selected_tag(self) -> Text {
   @app.inventory.at(@app.tree.selected() else panic("nothing is selected")).tag
+}
+
+// How a line of a history begins while the clock is frozen.
+const stamp = "2027-03-01 04:00  sam  "
+
+// Returns the history that's on the screen. Each line's rows are joined, without the usual stamp.
+pub fn shown(screen: Str) -> List<Text> {
+  var listed = List<Text>()
+  (_, some(below_input)) = screen.cut_text("│─") else panic("that isn't a history")
+  for row in below_input.lines().filter_map(row => row.strip_prefix("│")?.strip_suffix("│")) {
+    if row.is_blank() { continue }
+    if row.starts_with(" ") and edit listed.last() is some(line) {
+      line.add(" {row.trim()}")
+    } else {
+      listed.push(row.trim().trim_prefix(stamp))
+    }
+  }
+
+  listed
+}
+
+pub fn Driver.history_of(edit self, tag: Str) -> List<Text> {
+  screen = @press("{tag}\r{key.history}")
+  expect screen.contains("History of {tag}") and @press(escape).contains("Asset custody")
+  shown(screen)
 }

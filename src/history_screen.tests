@@ -2,63 +2,20 @@
 import clock { FakeClock }
 import io
 import system { FakeDisk }
-import ./driver { Driver, TagEnd, down, edit_by_hand, escape, pasted, right, up }
+import ./driver { Driver, TagEnd, down, edit_by_hand, escape, pasted, right, shown, up }
 import ./key
-import ./samples { put }
+import ./samples { put, school_file }
 
 with Clock = FakeClock { frozen: true }, Fs, Disk, FileInfo, FileControl = FakeDisk.new()
 
-// The file in examples/school.json.
-const school_file = """
-  \{"entries":[
-  \{"kind":"room","tag":"101","name":"Science lab"},
-  \{"kind":"cart","tag":"CT-1","name":"Laptop cart","in":"101"},
-  \{"kind":"case","tag":"CS-1","name":"Blue case","in":"CT-1"},
-  \{"kind":"asset","tag":"A-1","name":"ThinkPad","in":"CS-1"},
-  \{"kind":"asset","tag":"A-2","name":"Charger","in":"CS-1"},
-  \{"kind":"asset","tag":"A-3","name":"Microscope","in":"101"},
-  \{"kind":"room","tag":"102","name":"Library"},
-  \{"kind":"asset","tag":"A-4","name":"Projector","in":"102"},
-  \{"kind":"asset","tag":"A-5","name":"Camera","with":"Ann Lee","from":"102"}
-  ]}
-  """
-
-const stamp = "2027-03-01 04:00  sam  "
 const empty: List<Text> = ["Nothing is recorded."]
-
-fn start() -> Driver {
-  io.save("assets.json", school_file)
-  Driver.open()
-}
 
 fn Driver.move(edit self, item: Str, destination: Str) {
   _ = @press("{item}\r{key.move}{destination}\r")
 }
 
-// Returns the history that's on the screen. Each line's rows are joined, without the usual stamp.
-fn shown(screen: Str) -> List<Text> {
-  var listed = List<Text>()
-  (_, some(below_input)) = screen.cut_text("│─") else panic("that isn't a history")
-  for row in below_input.lines().filter_map(row => row.strip_prefix("│")?.strip_suffix("│")) {
-    if row.is_blank() { continue }
-    if row.starts_with(" ") and edit listed.last() is some(line) {
-      line.add(" {row.trim()}")
-    } else {
-      listed.push(row.trim().trim_prefix(stamp))
-    }
-  }
-
-  listed
-}
-
-fn Driver.history_of(edit self, tag: Str) -> List<Text> {
-  screen = @press("{tag}\r{key.history}")
-  expect screen.contains("History of {tag}") and @press(escape).contains("Asset custody")
-  shown(screen)
-}
-
 fn after_a_loan() -> Driver {
-  var driver = start()
+  var driver = Driver.at_school()
   driver.move("CT-1", "102")
   driver.move("A-2", "101")
   _ = driver.press("CS-1\r{key.check_out}Bo\r{key.check_out}Cy\r{key.check_in}\r")
@@ -101,7 +58,7 @@ test "a room's history has what entered or left it, and no move within it" {
 }
 
 test "a room's history has its own changes, and what was added to it or deleted" {
-  var driver = start()
+  var driver = Driver.at_school()
   _ = driver.press("{key.new_room}103\rGym\r{key.new_item}B-1\rBall\r\r{key.edit_entry}0\r\r\r")
   _ = driver.press("{key.delete}{key.confirm}103\r{key.edit_entry}\r hall\r")
   expect driver.history_of("103") == [
@@ -113,7 +70,7 @@ test "a room's history has its own changes, and what was added to it or deleted"
 }
 
 test "a person's history has what was put into or taken out of a container that they had" {
-  var driver = start()
+  var driver = Driver.at_school()
   _ = driver.press("CT-1\r{key.move}CS-1\r")
   _ = driver.press(escape)
   driver.move("A-3", "101")
@@ -137,7 +94,7 @@ test "a person's history has what was put into or taken out of a container that 
 }
 
 test "lines are in the order saved, whatever the clock said" {
-  var driver = start()
+  var driver = Driver.at_school()
   driver.move("A-3", "102")
   Clock.ms -= 3_600_000
   driver.move("A-3", "CS-1")
@@ -148,7 +105,7 @@ test "lines are in the order saved, whatever the clock said" {
 }
 
 test "an addition gives its place, and an edit the old and new values" {
-  var driver = start()
+  var driver = Driver.at_school()
   _ = driver.press("CS-1\r{key.new_item}B-1\r\r\r{key.edit_entry}0\rBag\r{right}\r")
   expect driver.history_of("B-10") == [
     `B-1 edited tag from B-1 to B-10, name from "" to "Bag", kind from asset to case`,
@@ -157,7 +114,7 @@ test "an addition gives its place, and an edit the old and new values" {
 }
 
 test "a change that's overtaken isn't in the history, and the colleague's is" {
-  var first = start(), second = Driver.open()
+  var first = Driver.at_school(), second = Driver.open()
   _ = first.press("A-3\r{key.move}")
   _ = second.press("A-4\r{key.check_out}Bo\r")
   expect first.press("102\r").contains("Not saved")
@@ -174,7 +131,7 @@ test "a change that's overtaken isn't in the history, and the colleague's is" {
 }
 
 test "a history opens with a colleague's latest records, unless they've deleted the selection" {
-  var first = start(), second = Driver.open()
+  var first = Driver.at_school(), second = Driver.open()
   second.move("A-3", "102")
   expect first.history_of("A-3").size == 1 and first.history_of("A-3") != empty
   _ = second.press("{key.delete}{key.confirm}")
@@ -183,7 +140,7 @@ test "a history opens with a colleague's latest records, unless they've deleted 
 }
 
 test "a history scrolls" {
-  var driver = start()
+  var driver = Driver.at_school()
   driver.move("A-3", "CS-1")
   for _ in 0..10 {
     driver.move("A-3", "102")
@@ -215,7 +172,7 @@ test "a place that's longer than the screen can be read in full" {
 }
 
 test "looking at a file that has no history doesn't write it" {
-  var driver = start()
+  var driver = Driver.at_school()
   expect shown(driver.press("A-1\r{key.history}")) == empty
   unknown = driver.press("ZZ-9\r")
   expect unknown.contains("ZZ-9 isn't known.") and shown(unknown).is_empty()
@@ -246,7 +203,7 @@ test "a borrower is found by name, even with nothing, unless that is or was a ta
 }
 
 test "a history follows its entry through a change of tag, and outlasts it" {
-  var driver = start()
+  var driver = Driver.at_school()
   driver.move("A-3", "102")
   _ = driver.press("102\r{key.edit_entry}\x15L-1\r\x15Media centre\r")
   _ = driver.press("A-3\r{key.edit_entry}0\r\r\r")
@@ -277,7 +234,7 @@ test "what was deleted can be looked up when there's nothing to select" {
 }
 
 test "the next scan replaces the text, however the last one ended" {
-  var driver = start()
+  var driver = Driver.at_school()
   _ = driver.press("{key.history}{each("A-1", "ZZ-9")}{each(TagEnd.all).text}")
   expect driver.press(each("A-2", pasted("A-2")) + "\r").contains("History of A-2 Charger")
   expect driver.press("\x7f4\r").contains("History of A-4 Projector")
@@ -285,7 +242,7 @@ test "the next scan replaces the text, however the last one ended" {
 }
 
 test "a scan shows a colleague's latest records, from the newest line" {
-  var first = start(), second = Driver.open()
+  var first = Driver.at_school(), second = Driver.open()
   for _ in 0..10 {
     first.move("A-3", "102")
     first.move("A-3", "101")
@@ -300,7 +257,7 @@ test "a scan shows a colleague's latest records, from the newest line" {
 const gap: Text = "A later change wasn't recorded."
 
 test "a move by hand is reported as not recorded, where it happened" {
-  var driver = start()
+  var driver = Driver.at_school()
   driver.move("A-3", "102")
   edit_by_hand(`"Microscope","in":"102"`, `"Microscope","in":"CS-1"`)
   driver = Driver.open()
@@ -315,7 +272,7 @@ test "a move by hand is reported as not recorded, where it happened" {
 }
 
 test "a hand edit doesn't change who went along, before it or after" {
-  var driver = start()
+  var driver = Driver.at_school()
   driver.move("CS-1", "102")
   edit_by_hand(`"ThinkPad","in":"CS-1"`, `"ThinkPad","in":"101"`)
   edit_by_hand(`"Microscope","in":"101"`, `"Microscope","in":"A-2"`)
@@ -328,7 +285,7 @@ test "a hand edit doesn't change who went along, before it or after" {
 }
 
 test "a container that's moved by hand leaves a gap for what's in it" {
-  var driver = start()
+  var driver = Driver.at_school()
   driver.move("A-3", "CS-1")
   edit_by_hand(`"Laptop cart","in":"101"`, `"Laptop cart","in":"102"`)
   expect driver.history_of("A-3")
@@ -337,7 +294,7 @@ test "a container that's moved by hand leaves a gap for what's in it" {
 }
 
 test "a name that's changed by hand leaves no gap, and old lines as they were" {
-  var driver = start()
+  var driver = Driver.at_school()
   _ = driver.press("A-3\r{key.check_out}Bo\r")
   edit_by_hand(`"with":"Bo"`, `"with":"BO"`)
   edit_by_hand(`"Science lab"},`, `"Lab"},`)
@@ -348,7 +305,7 @@ test "a name that's changed by hand leaves no gap, and old lines as they were" {
 }
 
 test "an entry that's removed by hand keeps its history, and isn't said to have been deleted" {
-  var driver = start()
+  var driver = Driver.at_school()
   driver.move("A-3", "102")
   edit_by_hand(`"tag":"A-3","name":"Microscope","in"`, `"tag":"A-6","name":"Scales","in"`)
   screen = driver.press("101\r{key.history}A-3\r")
@@ -357,7 +314,7 @@ test "an entry that's removed by hand keeps its history, and isn't said to have 
 }
 
 test "a room that's turned into an item by hand is a new entry" {
-  var driver = start()
+  var driver = Driver.at_school()
   driver.move("A-3", "102")
   edit_by_hand(`"room","tag":"102","name":"Library"},`, `"cart","tag":"102","in":"101"},`)
   _ = driver.wait(2s)

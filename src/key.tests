@@ -4,6 +4,8 @@ pub const move_container = "\x10"
 pub const check_out = "\x0f"
 pub const check_in = "\x07"
 pub const audit = "\x01"
+pub const bring = "\x14"
+pub const undo_scan = "\x18"
 pub const history = "\x19"
 pub const new_item = "\x0e"
 pub const new_room = "\x12"

@@ -132,8 +132,13 @@ fn run(edit app: App, command: Command) {
 }
 
 fn show_audit(edit app: App, take screen: AuditScreen) {
-  is_ended = screen.show()
-  if is_ended { app.return_to_tree() } else { app.mode = :auditing(screen) }
+  command = screen.show()
+  app.mode = :auditing(screen)
+  if command is not none { app.notice = none }
+  if command is some(:bring) { app.bring(screen) }
+  if command is some(:end) { app.return_to_tree() }
+  if app.notice is not none { notice_line(app) }
+  screen.show_prompt()
 }
 
 fn show_history(edit app: App, take screen: HistoryScreen) {
