@@ -269,6 +269,12 @@ fn App.refuse(edit self, action: Str, refusal: Refusal) {
 
 fn App.warn(edit self, message: Str) { @notice = :problem(message) }
 
+// Adds to any warning that's showing, so as not to hide why a change wasn't made.
+fn App.warn_too(edit self, message: Str) {
+  earlier = if @notice is some(:problem(shown)) { "{shown}\n" } else { "" }
+  @warn("{earlier}{message}")
+}
+
 // Every change goes through here. If it can't be saved it isn't made, and its dialog stays open.
 // `changed` has the entries that were added, moved, edited or deleted. The first is then selected,
 // unless there's another `selection`.
@@ -328,10 +334,12 @@ fn App.commit(
 
 // Once the inventory has been replaced, a dialog closes, and an audit goes on with its scans.
 fn App.carry_mode_over(edit self) {
-  @mode = if @mode is :auditing(screen) and screen.carried_over(@inventory) is some(latest) {
-    :auditing(latest)
+  :auditing(screen) = replace(edit @mode, :browsing) else return
+  if screen.carried_over(@inventory) is some(latest) {
+    @mode = :auditing(latest)
   } else {
-    :browsing
+    tag = screen.audit.inventory.at(screen.audit.room).tag
+    @warn_too("The audit has ended, as no room has the tag {tag} now.")
   }
 }
 
@@ -370,13 +378,11 @@ pub fn App.catch_up(edit self) {
   @file_problem = none
   Contents { inventory: latest, history } = changed else return
   if @tree.selected() is some(id) and tree.counterpart(@inventory.value, latest, id) is none {
-    // This mustn't hide why a change wasn't made.
-    earlier = if @notice is some(:problem(message)) { "{message}\n" } else { "" }
-    @warn("{earlier}{@inventory.at(id).tag} is no longer listed, so the selection has moved.")
+    @warn_too("{@inventory.at(id).tag} is no longer listed, so the selection has moved.")
   }
 
   @tree = @tree.carried_over(@inventory.value, latest)
   @inventory = Frozen.of(latest)
   @history = Frozen.of(history)
-  @mode = :browsing
+  @carry_mode_over()
 }

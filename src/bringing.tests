@@ -3,7 +3,9 @@
 import clock { FakeClock }
 import io
 import system { FakeDisk }
-import ./driver { Driver, TagEnd, ctrl_d, escape, pasted, saved, saved_shape }
+import ./driver {
+  Driver, TagEnd, ctrl_d, edit_by_hand, escape, pasted, saved, saved_records, saved_shape,
+}
 import ./key
 import ./samples { id_of, school_file }
 
@@ -142,4 +144,118 @@ test "what came of bringing stays until the user types, and a half-typed tag is 
   expect driver.press(ctrl_d).contains("Brought 1 item")
   screen = driver.press("4\r")
   expect screen.contains("Found 2 of 2") and not screen.contains("Brought")
+}
+
+test "after a colleague's save, the lists are worked out again from their inventory" {
+  var first = Driver.at_school(), second = Driver.open()
+  first.audit("102", ["A-3", "A-2"])
+  _ = second.press("A-3\r{key.check_out}Bo\r")
+  theirs = io.read("assets.json")
+  screen = first.bring()
+  expect screen.contains("Not saved, as someone else") and io.read("assets.json") == theirs
+  expect screen.contains("2 unexpected") and has_row(screen, "A-3 Microscope with Bo")
+  expect first.press(ctrl_d) == screen
+
+  expect first.press(key.bring).contains("Bring 1 item to 102 Library?")
+  _ = first.press(ctrl_d)
+  expect saved_shape() == "101 .CT-1 ..CS-1 ...A-1 102 .A-2 .A-4 Ann Lee .A-5 Bo .A-3"
+}
+
+test "scans follow their tags into a colleague's inventory" {
+  var driver = Driver.at_school()
+  driver.audit("102", ["A-3", "B-1", "A-2"])
+  edit_by_hand(`"A-3"`, `"B-1"`)
+  edit_by_hand(`"Charger","in":"CS-1"`, `"Charger","in":"102"`)
+  screen = driver.bring()
+  expect screen.contains("Found 1 of 2 · 1 missing · 2 unexpected")
+  expect has_row(screen, "A-3 not in the inventory")
+    and has_row(screen, "B-1 Microscope in 101 Science lab")
+  expect driver.press(key.undo_scan).contains("Forgot the scan of A-2.")
+}
+
+test "the audit ends if a colleague has left no room with its tag" {
+  var first = Driver.at_school(), second = Driver.open()
+  first.audit("102", ["A-3"])
+  expect second.press("102\r{key.edit_entry}\x15L-1\r\r").contains("Changed L-1 Library.")
+  if each(false, true) {
+    expect second.press("{key.new_item}102\r\r\r").contains("Added 102.")
+  }
+
+  theirs = io.read("assets.json")
+  screen = first.bring()
+  expect screen.contains("Not saved")
+    and screen.contains("The audit has ended, as no room has the tag 102 now.")
+  expect screen.contains("Asset custody") and not screen.contains("Ctrl-X\u{a0}undo")
+  expect io.read("assets.json") == theirs
+  expect first.press("A-3\r").contains("A-3 is in 101")
+}
+
+test "the audit goes on in another room that has been given its tag" {
+  var driver = Driver.at_school()
+  driver.audit("102", ["A-3"])
+  edit_by_hand(`"102"`, `"L-1"`)
+  edit_by_hand("\n]", `,{"kind":"room","tag":"102","name":"Gym"}]`)
+  expect driver.bring().contains("Not saved")
+  expect driver.press(key.bring).contains("Bring 1 item to 102 Gym?")
+}
+
+table Trouble | reason: Str {
+  gone        | "The file is gone"
+  damaged     | "until the file is mended"
+  full        | "Not saved: "
+}
+
+test "if it can't be saved, nothing moves, the screen says why, and it can be tried again" {
+  var driver = Driver.at_school()
+  driver.audit("102", ["A-3"])
+  trouble = each(Trouble.all)
+  match trouble {
+    :gone => io.rename("assets.json", "renamed.json")
+    :damaged => io.save("assets.json", "oops")
+    :full => Fs.free_bytes = 0
+  }
+
+  screen = driver.bring()
+  expect screen.contains("Not saved") and screen.contains(trouble.reason)
+  expect screen.contains("1 unexpected") and has_row(screen, "A-3 Microscope in 101 Science lab")
+  match trouble {
+    :gone => io.rename_new("renamed.json", "assets.json")
+    :damaged => edit_by_hand("oops", school_file)
+    :full => Fs.free_bytes = 1 << 20
+  }
+
+  expect is_file_untouched()
+  done = driver.bring()
+  expect done.contains("Brought 1 item") and not done.contains(trouble.reason)
+  _ = driver.end_audit()
+  expect driver.history_of("A-3") == ["A-3 moved from 101 Science lab to 102 Library"]
+}
+
+test "Ctrl-S in an audit keeps its scans, whether or not the file has come back" {
+  var driver = Driver.at_school()
+  driver.audit("102", ["A-3"])
+  io.remove("assets.json")
+  expect driver.bring().contains("Press Ctrl-S") and not io.exists("assets.json")
+  is_back = each(false, true)
+  if is_back {
+    io.save("assets.json", school_file.replace("Library", "Gym"))
+  }
+
+  expect driver.press(key.write_again).contains(if is_back { "Not written" } else { "Wrote" })
+  expect driver.bring().contains("Brought 1 item to 102 {if is_back { "Gym" } else { "Library" }}.")
+  expect saved_shape() == "101 .CT-1 ..CS-1 ...A-1 ...A-2 102 .A-3 .A-4 Ann Lee .A-5"
+}
+
+test "a power cut leaves every move and its record, or none of them" {
+  var driver = Driver.at_school()
+  driver.audit("102", ["A-3", "A-2"])
+  Disk.power_loss_after = each(0..12)
+  is_done = driver.bring().contains("Brought")
+  Disk.restart(each(0..10))
+  if is_file_untouched() {
+    expect not is_done
+  } else {
+    expect saved_shape() == "101 .CT-1 ..CS-1 ...A-1 102 .A-2 .A-3 .A-4 Ann Lee .A-5"
+    expect saved_records().count(each => each is :made(_)) == 2
+  }
 }

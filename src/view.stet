@@ -137,7 +137,7 @@ fn show_audit(edit app: App, take screen: AuditScreen) {
   if command is not none { app.notice = none }
   if command is some(:bring) { app.bring(screen) }
   if command is some(:end) { app.return_to_tree() }
-  if app.notice is not none { notice_line(app) }
+  if app.notice is not none or app.file_problem is not none { messages(edit app) }
   screen.show_prompt()
 }
 
