@@ -55,7 +55,7 @@ type Spelling = exact | lower_case | padded
 // A `Tag` may be unknown or blank, or be a person's name.
 type Scan = known(Pick, Spelling) | this_room(Spelling) | other(Tag)
 
-type AuditStep = scan(Scan, TagEnd) | paste(List<Scan>, TagEnd) | undo
+type AuditStep = scan(Scan, TagEnd) | paste(List<Scan>, TagEnd) | undo | bring(is_confirmed: Bool)
 
 // What's done to the file's entries with an editor.
 type HandEdit =
@@ -282,7 +282,7 @@ fn Spelling.of(self, tag: Str) -> Text {
 }
 
 // Returns the keys for a step of an audit, and updates the scans that count.
-fn Trial.audit_keys(self, room: Number, edit scans: List<Text>, step: AuditStep) -> Text {
+fn Trial.audit_keys(edit self, room: Number, edit scans: List<Text>, step: AuditStep) -> Text {
   match step {
     :scan(scan, end) => {
       tag = @text_of(scan, room)
@@ -300,7 +300,37 @@ fn Trial.audit_keys(self, room: Number, edit scans: List<Text>, step: AuditStep)
       _ = scans.pop()
       "\x18"
     }
+    :bring(is_confirmed) => {
+      @bring(room, scans, is_confirmed)
+      ""
+    }
   }
+}
+
+// Asks to bring an audit's unexpected items, and answers the question if there is one.
+fn Trial.bring(edit self, room: Number, scans: [Text], is_confirmed: Bool) {
+  items = @model.to_bring(room, scans)
+  if items.is_empty() {
+    return @expect_notice(key.bring + ctrl_d, "nothing to bring")
+  }
+
+  what =
+    "{items.size} {if items.size == 1 { "item" } else { "items" }} to {@model.at(room).label()}"
+  @expect_notice(key.bring, "Bring {what}?")
+  if not is_confirmed {
+    expect not @driver.press(escape).contains("Bring")
+      and not @driver.press(ctrl_d).contains("Bring")
+    return
+  }
+
+  // Moving a container never changes what's inside it.
+  for item in items.filter(each => not @model.around(each).any(outer => items.has(outer))) {
+    before = copy @model
+    expect @model.move(item, room) and @diary.note(before, @model)
+  }
+
+  unexpected = scans.count(tag => @model.find(tag).map(number => @model.outermost(number)) != room)
+  @expect_notice(ctrl_d, "Brought {what}. {unexpected} unexpected")
 }
 
 fn Trial.expect_report(edit self, keys: Str, room: Number, scans: [Text]) {
@@ -406,7 +436,7 @@ fn without_history(file: Str) -> Text {
 const no_rooms: Text = "There are no rooms yet. Press Ctrl-R to add one."
 
 fn Trial.take_step(edit self, step: Step) {
-  (before, earlier) = (copy @model, saved_records())
+  (before, earlier, noted) = (copy @model, saved_records(), @diary.changes.size)
   match step {
     :add_room(answers) => @add(:nowhere, answers)
     :restart => @restart()
@@ -423,8 +453,9 @@ fn Trial.take_step(edit self, step: Step) {
     :by_hand(hand_edit) => @edit_by_hand(hand_edit)
   }
 
-  // The records only grow, and by just one change that was made.
-  is_recorded = step is not :by_hand(_) and @diary.note(before, @model)
+  // The records only grow, and by just the changes that were made. An audit has noted its own.
+  if step is not :by_hand(_) | :audit(_, _) { _ = @diary.note(before, @model) }
+  is_recorded = @diary.changes.size > noted
   records = saved_records()
   expect records.first_items(earlier.size) == earlier and (records == earlier) != is_recorded
   expect records.count(each => each is :made(_)) == @diary.changes.size
@@ -447,17 +478,18 @@ test "the program agrees with the model" (steps: List<Step>) {
 // Runs of just these steps are much likelier to nest and unnest the same few things.
 type Shuffle = move(Pick, to: Pick) | check_out(Pick, Person) | by_hand(HandEdit)
 
+fn Shuffle.step(self) -> Step {
+  match self {
+    :move(pick, to) => :move(pick, to)
+    :check_out(pick, person) => :check_out(pick, person)
+    :by_hand(hand_edit) => :by_hand(hand_edit)
+  }
+}
+
 test "histories agree with the model when things keep moving" (shuffles: List<Shuffle>) {
   set_time_limit(120s)
   var trial = Trial.new()
-  for shuffle in shuffles {
-    trial.take_step(match shuffle {
-      :move(pick, to) => :move(pick, to)
-      :check_out(pick, person) => :check_out(pick, person)
-      :by_hand(hand_edit) => :by_hand(hand_edit)
-    })
-  }
-
+  for shuffle in shuffles { trial.take_step(shuffle.step()) }
   trial.expect_same_histories()
 }
 
@@ -518,4 +550,19 @@ test "a long audit agrees with the model" (room: Pick, steps: List<AuditStep>) {
   var trial = Trial.new()
   trial.take_step(:check_out(laptop, :ann))
   trial.take_step(:audit(room, steps))
+}
+
+// Each has a room, by something that's in it, and what's scanned there.
+type Rounds = List<(Shuffle, Pick, List<Pick>)> where it.size <= 4
+
+test "bringing agrees with the model, however things are nested and lent" (rounds: Rounds) {
+  set_time_limit(120s)
+  var trial = Trial.new()
+  for (shuffle, room, picks) in rounds {
+    trial.take_step(shuffle.step())
+    scans = picks.map(pick => Scan.known(pick, :exact))
+    trial.take_step(:audit(room, [:paste(scans, :lf), :bring(true)]))
+  }
+
+  trial.expect_same_histories()
 }

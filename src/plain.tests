@@ -180,6 +180,17 @@ pub fn Model.report(self, room: Number, scans: [Text]) -> List<Text> {
     + headed("Missing", missing)
 }
 
+// Returns the scanned items that an audit of this room would bring, in the order scanned.
+pub fn Model.to_bring(self, room: Number, scans: [Text]) -> List<Number> {
+  scans
+    .filter_map(tag => @find(tag))
+    .filter(
+      number => @at(number).kind != "room"
+        and @holder(number) is none
+        and @outermost(number) != room
+    )
+}
+
 fn Model.located(self, number: Number) -> Text {
   "{@at(number).label()} {@whereabouts(number)}".trim()
 }

@@ -70,6 +70,33 @@ test "no run of scans in a history changes anything or leaves it" (scans: Scans)
   }
 }
 
+test "no run of scans in an audit, or at its question, changes anything or leaves it" (
+  scans: Scans,
+) {
+  set_time_limit(120s)
+  var driver = Driver.at("A-2")
+  _ = driver.press("{key.audit}A-4\r")
+  is_asked = each(false, true)
+  for scan in scans {
+    if is_asked {
+      expect driver.press(key.bring).contains("to 101 Science lab?")
+    }
+
+    _ = driver.press(scan.keys())
+    expect is_file_untouched() and driver.app.mode is :auditing(_)
+    expect not driver.session.has_quit()
+  }
+}
+
+test "nor does a scanner that frames its tags with control characters, or a paste of the keys" {
+  var driver = Driver.at("A-2")
+  _ = driver.press("{key.audit}A-4\r{each("", key.bring)}")
+  _ = driver.press(
+    each("\x02{ctrl_d}", "\x02MON-7{ctrl_d}", "MON-7\r{ctrl_d}", pasted(key.bring + ctrl_d))
+  )
+  expect is_file_untouched() and driver.app.mode is :auditing(_)
+}
+
 fn expect_same_as_in_find(keys: Str) {
   var on_tree = Driver.at("A-2"), in_find = Driver.at("A-2")
   expect on_tree.press(keys) == in_find.press("/{keys}")

@@ -70,6 +70,7 @@ test "every screen can be drawn at any size" (columns: u8, rows: u8) {
     key.delete,
     key.history,
     "{key.audit}A-4\r",
+    key.bring,  // The audit is still open.
   ] {
     _ = driver.press("/a-1\r{opening}")
     _ = driver.press(escape)
