@@ -74,7 +74,22 @@ fn try_each_command() {
   typist.press("stray\r", "1 missing · 1 unexpected")
   typist.press("\x1b", "End the audit?")
   typist.press(ctrl('D'), "Asset custody")
+
+  // The last items are the deepest. In carts and cases, each of them is a move of its own.
+  bring(edit typist, "store", 1000)
+  bring(edit typist, "ward", 1000)
+  bring(edit typist, "store", item_count)
   typist.quit()
+}
+
+// Audits a room, and brings the last `count` items to it, which are scanned from the inside out.
+fn bring(edit typist: Typist, room: Str, count: Size) {
+  scans = List.filled_by(count, at => "T{item_count - 1 - at}\n").join("")
+  typist.press("/{room}\r{ctrl('A')}\x1b[200~{scans}\x1b[201~", "{count} unexpected")
+  typist.press(ctrl('T'), "Bring {count.with_noun("item", "items")} to {room}?")
+  typist.press(ctrl('D'), "0 unexpected tags are left.")
+  typist.press("\x1b", "End the audit?")
+  typist.press(ctrl('D'), "Asset custody")
 }
 
 fn main() {
