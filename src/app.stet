@@ -192,6 +192,10 @@ pub fn App.begin_audit(edit self) {
 
 // Moves the audit's unexpected items to its room.
 pub fn App.bring(edit self, screen: AuditScreen) {
+  // One save has all the moves, so either all of them are made or none is.
+  claim Store.save.calls.size == 1
+  claim before Store.save(_, saved, _) { identical(saved, screen.audit.with_strays_brought().0) }
+
   audit = screen.audit
   count = audit.strays().size
   left =
@@ -366,6 +370,9 @@ pub fn App.write_again(edit self) {
 
 // Loads what others have saved. Ids don't carry over, so that closes any dialog.
 pub fn App.catch_up(edit self) {
+  // It never makes a change that wasn't saved look done.
+  claim if old @notice is some(:problem(_)) { @notice is some(:problem(_)) }
+
   changed = @store.load_if_changed() catch e {
     @file_problem = match e {
       io.Error(problem) => if problem.reason is :missing { :gone } else { :unreadable("{problem}") }

@@ -1,6 +1,9 @@
 // Compares the tags that were scanned in a room with what the inventory has there.
 import unicode
-import ./inventory { EntryId, Inventory, tag_key, top_is_outermost }
+import ./inventory {
+  EntryId, Inventory, one_link_out, one_link_out_of_any, shares_its_containers_room, tag_key,
+  top_is_a_place, top_is_outermost,
+}
 import ./outline
 
 // `id` is none if nothing has this tag.
@@ -17,6 +20,7 @@ pub type Audit {
   // By each tag's key, in the order they were scanned.
   scans: Map<Text, Scan> = Map(),
 }
+  claim @inventory.has(@room) and @inventory.at(@room).kind is :room
   claim every id: EntryId { @expected.has(id) == is_in(@inventory.value, id, @room) }
   claim every key, scan in @scans {
     key == tag_key(scan.tag) and scan.id == @inventory.find(scan.tag)
@@ -34,10 +38,15 @@ spec fn Audit.belongs(self, tag: Str) -> Bool {
   @inventory.find(tag) is some(id) and is_in(@inventory.value, id, @room)
 }
 
+// True of an item that's in some other room, at any depth.
+spec fn Audit.is_elsewhere(self, id: EntryId) -> Bool {
+  @inventory.is_in_a(id, :room) and @inventory.top(id) != @room
+}
+
 pub data Findings { found: Size, missing: List<EntryId>, unexpected: List<Scan> }
 
 pub fn Audit.new(inventory: Frozen<Inventory>, room: EntryId) -> Audit {
-  require inventory.location_of(room) is none
+  require inventory.has(room) and inventory.at(room).kind is :room
 
   claim identical(result.inventory, inventory) and result.room == room and not result.has_scans()
 
@@ -50,14 +59,20 @@ pub fn Audit.new(inventory: Frozen<Inventory>, room: EntryId) -> Audit {
 
 // Returns an audit with the same scans, of the room that has this one's tag in `latest`.
 pub fn Audit.carried_over(self, latest: Frozen<Inventory>) -> Audit? {
-  room = try latest.find(@inventory.at(@room).tag)
-  if latest.at(room).kind is not :room { return none }
-  var audit = Audit.new(latest, room)
-  for key, scan in @scans {
-    audit.scans[key] = Scan { ..scan, id: latest.find(scan.tag) }
+  spec tag = @inventory.at(@room).tag
+  claim (result is not none) == (latest.find(tag) is some(id) and latest.at(id).kind is :room)
+  claim if result is some(audit) {
+    identical(audit.inventory, latest)
+      and latest.is_tagged(audit.room, tag)
+      and audit.scans.keys() == @scans.keys()
+      and every key, scan in @scans { audit.scans.get(key) is some(kept) and kept.tag == scan.tag }
   }
 
-  audit
+  room = try latest.find(@inventory.at(@room).tag)
+  if latest.at(room).kind is not :room { return none }
+  var scans = copy @scans
+  for _, edit scan in scans { scan.id = latest.find(scan.tag) }
+  Audit { ..Audit.new(latest, room), scans }
 }
 
 pub fn Audit.has_scans(self) -> Bool { not @scans.is_empty() }
@@ -140,19 +155,67 @@ pub fn Audit.findings(self) -> Findings {
 
 // Returns the scanned items that are in other rooms, in the order they were scanned.
 pub fn Audit.strays(self) -> List<EntryId> {
+  claim result == @scans.values().filter_map(scan => scan.id).filter(id => @is_elsewhere(id))
+
   lent = outline.on_loan(@inventory.value)
-  @scans.values()
-    .filter_map(scan => scan.id)
-    .filter(id => not (@expected.has(id) or @inventory.at(id).kind.is_place or lent.has(id)))
+  scanned = @scans.values().filter_map(scan => scan.id)
+  prove every id in scanned { @inventory.has(id) }
+  prove every id in scanned {
+    @is_elsewhere(id) == not (@expected.has(id) or @inventory.at(id).kind.is_place or lent.has(id))
+  } by {
+    top_is_a_place(@inventory.value, id)
+  }
+
+  scanned.filter(id => not (@expected.has(id) or @inventory.at(id).kind.is_place or lent.has(id)))
 }
 
 // Returns the inventory with the strays in this room, and those that were moved to get them there.
 // The rest came along inside those, since moving a container never changes what's in it.
 pub fn Audit.with_strays_brought(self) -> (Inventory, List<EntryId>) {
-  moved = outline.outermost(@inventory.value, @strays())
+  // **Brought.** Every scanned item that was in another room is in this one.
+  claim every _, scan in @scans {
+    if scan.id is some(id) and @is_elsewhere(id) { result.0.top(id) == @room }
+  }
+
+  // **Left alone.** What a person has stays with them, as it was, and nothing leaves this room.
+  claim every id: EntryId {
+    if not @is_elsewhere(id) {
+      result.0.top(id) == @inventory.top(id)
+        and result.0.location_of(id) == @inventory.location_of(id)
+        and result.0.origin_of(id) == @inventory.origin_of(id)
+    }
+  }
+
+  // Just the strays that aren't inside another are moved, in the order scanned.
+  claim result.1 == @strays().filter(id => not @inventory.is_inside_any(id, @strays()))
+  claim every id: EntryId {
+    result.0.location_of(id)
+      == if result.1.has(id) { some(@room) } else { @inventory.location_of(id) }
+  }
+
+  strays = @strays()
+  prove every id in strays { @is_elsewhere(id) }
+  prove every id in strays { @inventory.location_of(id) is not none } by {
+    one_link_out(@inventory.value, id, id)
+  }
+
+  moved = outline.outermost(@inventory.value, strays)
   var draft = copy @inventory.value
-  for item in moved {
-    draft.move(item, @room) catch _ { panic("a room isn't inside anything") }
+  draft.move_all(moved, @room)
+  prove every id in strays { draft.top(id) == @room } by {
+    one_link_out_of_any(@inventory.value, id, strays)
+  }
+
+  prove every id: EntryId {
+    if @inventory.lies_in_any(id, strays) { @is_elsewhere(id) }
+  } by {
+    one_link_out(@inventory.value, id, id)
+    top_is_a_place(@inventory.value, id)
+    prove every stray in strays {
+      if @inventory.lies_in(id, stray) { @inventory.top(id) == @inventory.top(stray) }
+    } by {
+      shares_its_containers_room(@inventory.value, id, stray)
+    }
   }
 
   (draft, moved)

@@ -161,6 +161,21 @@ pub spec fn Inventory.is_listed(self, id: EntryId) -> Bool {
   @entries.get(id) is some(entry) and (entry.kind is not :person or not @contents_of(id).is_empty())
 }
 
+// True of an item whose outermost container is in a place of this kind.
+pub spec fn Inventory.is_in_a(self, id: EntryId, kind: Kind) -> Bool {
+  @top(id) != id and @entries.get(@top(id)) is some(place) and place.kind == kind
+}
+
+// True if `id` is one of `containers`, or lies anywhere inside one.
+pub spec fn Inventory.lies_in_any(self, id: EntryId, containers: [EntryId]) -> Bool {
+  any container in containers { @lies_in(id, container) }
+}
+
+// True if `id` is inside one of `containers` at any depth, and not just one of them itself.
+pub spec fn Inventory.is_inside_any(self, id: EntryId, containers: [EntryId]) -> Bool {
+  @location_of(id) is some(outer) and @lies_in_any(outer, containers)
+}
+
 // No container is ever inside itself.
 pub proof fn nothing_is_inside_itself(inventory: Inventory, id: EntryId) {
   claim if inventory.links.owner_of(id) is some(outer) { not inventory.lies_in(outer, id) }
@@ -181,6 +196,21 @@ pub proof fn top_is_outermost(inventory: Inventory, id: EntryId, place: EntryId)
     == (inventory.lies_in(id, place) and inventory.location_of(place) is none)
 
   stops_at_the_top(inventory.links, id, place, inventory.depth_bound.count)
+}
+
+// Going outward from an entry ends at a room or a person, and only they are their own top.
+pub proof fn top_is_a_place(inventory: Inventory, id: EntryId) {
+  decreases inventory.depth(id)
+
+  claim if inventory.has(id) {
+    inventory.has(inventory.top(id)) and inventory.at(inventory.top(id)).kind.is_place
+  }
+
+  claim (inventory.top(id) == id) == (inventory.location_of(id) is none)
+
+  one_link_out(inventory, id, id)
+  top_is_outermost(inventory, id, id)
+  if inventory.location_of(id) is some(outer) { top_is_a_place(inventory, outer) }
 }
 
 // Lets other modules prove things by going outward one link at a time.
@@ -204,6 +234,20 @@ pub proof fn one_link_out(inventory: Inventory, id: EntryId, container: EntryId)
       inventory.depth_bound.count - 1,
       inventory.depth_bound.count,
     )
+  }
+}
+
+// The same, for several containers.
+pub proof fn one_link_out_of_any(inventory: Inventory, id: EntryId, containers: [EntryId]) {
+  claim inventory.lies_in_any(id, containers)
+    == (containers.has(id) or inventory.is_inside_any(id, containers))
+
+  prove every container in containers {
+    inventory.lies_in(id, container)
+      == (id == container
+        or (inventory.location_of(id) is some(outer) and inventory.lies_in(outer, container)))
+  } by {
+    one_link_out(inventory, id, container)
   }
 }
 
@@ -424,6 +468,36 @@ pub fn Inventory.move(edit self, item: EntryId, destination: EntryId) {
   }
 
   @depth_bound = proof_only(Steps { count: 2 * bound + 1 })
+}
+
+// Puts each item directly in a room, along with all that's in it.
+pub fn Inventory.move_all(edit self, items: [EntryId], room: EntryId) {
+  require @has(room) and @entries.at(room).kind is :room
+  require every item in items { @has(item) and not @entries.at(item).kind.is_place }
+
+  claim identical(@entries, old @entries) and identical(@origins, old @origins)
+  claim every id: EntryId {
+    @location_of(id) == if items.has(id) { some(room) } else { (old self).location_of(id) }
+  }
+
+  claim every id: EntryId {
+    @top(id) == if (old self).lies_in_any(id, items) { room } else { (old self).top(id) }
+  }
+
+  for at, item in items {
+    invariant identical(@entries, old @entries) and identical(@origins, old @origins)
+    invariant every id: EntryId {
+      @location_of(id) == if items[..at].has(id) { some(room) } else { (old self).location_of(id) }
+    }
+
+    @move(item, room) catch _ { panic("a room isn't inside anything") }
+  }
+
+  prove every id: EntryId {
+    @top(id) == if (old self).lies_in_any(id, items) { room } else { (old self).top(id) }
+  } by {
+    follows_its_container(old self, self, items, room, id)
+  }
 }
 
 // Returns the person who has this name, and adds them if they're new.

@@ -1,5 +1,8 @@
 // Flattens the tree into the rows that the screen lists.
-import ./inventory { EntryId, Inventory, nothing_is_inside_itself, one_link_out, tag_key }
+import ./inventory {
+  EntryId, Inventory, nothing_is_inside_itself, one_link_out, one_link_out_of_any, tag_key,
+  top_is_outermost,
+}
 
 part proofs/listing
 
@@ -125,15 +128,64 @@ pub fn everything_in(inventory: Inventory, id: EntryId) -> List<EntryId> {
 
 // Returns all that people have, at any depth.
 pub fn on_loan(inventory: Inventory) -> Set<EntryId> {
+  claim every id: EntryId { result.has(id) == inventory.is_in_a(id, :person) }
+
   people = inventory.places().filter(id => inventory.at(id).kind is :person)
-  Set.of(people.flat_map(person => everything_in(inventory, person)))
+  var lent = Set<EntryId>()
+  for at, person in people {
+    invariant every id: EntryId {
+      lent.has(id) == (inventory.top(id) != id and people[..at].has(inventory.top(id)))
+    }
+
+    prove every id: EntryId {
+      inventory.lies_in(id, person) == (inventory.top(id) == person)
+    } by {
+      top_is_outermost(inventory, id, person)
+    }
+
+    lent.extend(everything_in(inventory, person))
+  }
+
+  prove every id: EntryId {
+    if inventory.is_in_a(id, :person) { people.has(inventory.top(id)) }
+  } by {
+    holder_is_listed(inventory, id)
+  }
+
+  lent
 }
 
 // Returns those of `items` that aren't inside another of them, in the same order. They're the ones
 // that show when all are folded, and going outward from each could take far longer.
 pub fn outermost(inventory: Inventory, items: [EntryId]) -> List<EntryId> {
-  showing = Set.of(visible_rows(inventory, Set.of(items)).map(row => row.id))
-  items.filter(item => showing.has(item))
+  require every item in items { inventory.location_of(item) is not none }
+
+  claim result == items.filter(item => not inventory.is_inside_any(item, items))
+  claim every id: EntryId {
+    inventory.lies_in_any(id, result) == inventory.lies_in_any(id, items)
+  }
+
+  rows = rows_from(inventory, inventory.places(), Set.of(items))
+  prove every id: EntryId {
+    times_listed(rows, id)
+      == Int(inventory.is_listed(id) and not inventory.is_inside_any(id, items))
+  } by {
+    hides_what_is_folded(inventory, rows, items, id)
+  }
+
+  showing = Set.of(rows.map(row => row.id))
+  prove every item in items {
+    showing.has(item) == not inventory.is_inside_any(item, items)
+  }
+
+  kept = items.filter(item => showing.has(item))
+  prove every id: EntryId {
+    inventory.lies_in_any(id, kept) == inventory.lies_in_any(id, items)
+  } by {
+    outermost_hold_the_rest(inventory, items, kept, id)
+  }
+
+  kept
 }
 
 // Sorts by kind, and then by tag.

@@ -158,3 +158,30 @@ proof fn move_keeps_the_tree(
     spare_steps(after, id, item, steps, 2 * steps + 1)
   }
 }
+
+// Whatever lay in one of the items that were put in a room is now in that room.
+proof fn follows_its_container(
+  before: Inventory,
+  after: Inventory,
+  items: [EntryId],
+  room: EntryId,
+  id: EntryId,
+) {
+  require after.location_of(room) is none
+  require every other: EntryId {
+    after.location_of(other)
+      == if items.has(other) { some(room) } else { before.location_of(other) }
+  }
+
+  decreases before.depth(id)
+
+  claim after.top(id) == if before.lies_in_any(id, items) { room } else { before.top(id) }
+
+  one_link_out(before, id, id)
+  one_link_out(after, id, id)
+  one_link_out(after, room, room)
+  one_link_out_of_any(before, id, items)
+  if before.location_of(id) is some(outer) {
+    follows_its_container(before, after, items, room, outer)
+  }
+}
