@@ -194,11 +194,6 @@ pub fn Audit.with_strays_brought(self) -> (Inventory, List<EntryId>) {
   }
 
   strays = @strays()
-  prove every id in strays { @is_elsewhere(id) }
-  prove every id in strays { @inventory.location_of(id) is not none } by {
-    one_link_out(@inventory.value, id, id)
-  }
-
   moved = outline.outermost(@inventory.value, strays)
   var draft = copy @inventory.value
   draft.move_all(moved, @room)
@@ -209,8 +204,6 @@ pub fn Audit.with_strays_brought(self) -> (Inventory, List<EntryId>) {
   prove every id: EntryId {
     if @inventory.lies_in_any(id, strays) { @is_elsewhere(id) }
   } by {
-    one_link_out(@inventory.value, id, id)
-    top_is_a_place(@inventory.value, id)
     prove every stray in strays {
       if @inventory.lies_in(id, stray) { @inventory.top(id) == @inventory.top(stray) }
     } by {

@@ -209,7 +209,6 @@ pub proof fn top_is_a_place(inventory: Inventory, id: EntryId) {
   claim (inventory.top(id) == id) == (inventory.location_of(id) is none)
 
   one_link_out(inventory, id, id)
-  top_is_outermost(inventory, id, id)
   if inventory.location_of(id) is some(outer) { top_is_a_place(inventory, outer) }
 }
 
@@ -484,12 +483,7 @@ pub fn Inventory.move_all(edit self, items: [EntryId], room: EntryId) {
     @top(id) == if (old self).lies_in_any(id, items) { room } else { (old self).top(id) }
   }
 
-  for at, item in items {
-    invariant identical(@entries, old @entries) and identical(@origins, old @origins)
-    invariant every id: EntryId {
-      @location_of(id) == if items[..at].has(id) { some(room) } else { (old self).location_of(id) }
-    }
-
+  for item in items {
     @move(item, room) catch _ { panic("a room isn't inside anything") }
   }
 

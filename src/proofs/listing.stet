@@ -78,7 +78,6 @@ proof fn outermost_hold_the_rest(
 
   one_link_out(inventory, id, id)
   one_link_out_of_any(inventory, id, items)
-  one_link_out_of_any(inventory, id, kept)
   if inventory.location_of(id) is some(outer) {
     outermost_hold_the_rest(inventory, items, kept, outer)
   }
@@ -94,7 +93,6 @@ proof fn holder_is_listed(inventory: Inventory, id: EntryId) {
 
   one_link_out(inventory, id, id)
   if inventory.location_of(id) is some(outer) {
-    one_link_out(inventory, outer, outer)
     top_is_outermost(inventory, id, inventory.top(id))
     holder_is_listed(inventory, outer)
   }

@@ -179,7 +179,6 @@ proof fn follows_its_container(
 
   one_link_out(before, id, id)
   one_link_out(after, id, id)
-  one_link_out(after, room, room)
   one_link_out_of_any(before, id, items)
   if before.location_of(id) is some(outer) {
     follows_its_container(before, after, items, room, outer)
