@@ -19,6 +19,7 @@ A scan on the tree only looks its tag up. Every command is a control key, so a t
 | Ctrl-T, Ctrl-P | Move (**t**ransfer) the selection, or its **p**arent: the container that it's in |
 | Ctrl-O, Ctrl-G | Check the selection **o**ut to a person, or check it in (**g**ive it back) |
 | Ctrl-A | **A**udit the selection's room. Scan, type or paste tags, and the missing and unexpected ones are listed |
+| Ctrl-T in an audit, then Ctrl-D | Bring the unexpected items into the room. Unknown tags, rooms and what's with a person are left alone. A container comes with all that's in it, and a scanned item inside it stays there |
 | Ctrl-Y | Show the selection's histor**y**. ↑ ↓, Page Up and Page Down scroll it. Scan or type a whole tag, even a former one, or a borrower's name, and Enter, to see another |
 | Ctrl-R, Ctrl-N | Add a **r**oom, or a **n**ew item |
 | Ctrl-E | **E**dit the selection |
@@ -59,6 +60,12 @@ These hold for every inventory, including one that's read from a file.
 **Audits** (src/audit.stet)
 - The missing list has just the room's items, at any depth, whose tags weren't scanned, each once. The unexpected list has just the scanned tags that no item in the room has.
 - Every scan counts, except a blank, a repeat and the room's own tag. Undo forgets just the latest one that counted, and the lists are up to date after either.
+- An audit that goes on in a newer inventory keeps all its scans, in order, and its lists are then that inventory's. It can go on exactly when a room there has its tag.
+
+**Bringing** (src/audit.stet, src/app.stet)
+- Afterwards, every scanned item that was in another room is in the audited one. Whatever was with a person or already in the room stays exactly where it was, and a loan keeps its origin.
+- The items that are put directly in the room are just the scanned ones from other rooms that aren't inside another of those, in the order scanned. Everything else stays directly in what it was in.
+- All the moves are written by one save.
 
 **Choosing a destination** (src/picker.stet)
 - A search for a destination chooses a listed row for you exactly when the text is its whole tag, or there's no text and it's the origin that the dialog was opened with. That each edit of the text starts a search is only tested.
@@ -70,20 +77,20 @@ These hold for every inventory, including one that's read from a file.
 
 **Recording** (src/app.stet, src/history.stet, src/record.stet, src/view.stet)
 - The save that writes a change also writes every record that this copy holds, unaltered and in order. The program then holds the records that it saved.
-- That save adds exactly one record of a change that was made, under this copy's login name, unless the entry that the command acted on is just as it was. Then it adds no record at all.
+- That save adds exactly one record of a change that was made for each entry that the command acted on, in order and under this copy's login name, unless the entry is just as it was. If they all are, it adds no record at all.
 - The history screen never saves a change.
 
 ## Where the proofs stop
 - They take "the same tag" and "blank" from Unicode's name key. That it ignores case and spaces at the ends is only tested. It also ignores how an accented letter was typed.
 - They end at rows, lists and text. Sorting and drawing those, and redrawing the tree after a change, are only tested.
-- They start from an entry that has been chosen, and from one scanned tag. That no scan on the tree runs a command, that the keys act on the item you chose, that Enter takes the chosen destination, that only Ctrl-S writes a vanished file, and how typing or a paste is split into tags, are only tested.
+- They start from an entry that has been chosen, and from one scanned tag. That no scan on the tree or in an audit runs a command, that only Ctrl-D confirms bringing, that the keys act on the item you chose, that Enter takes the chosen destination, that only Ctrl-S writes a vanished file, and how typing or a paste is split into tags, are only tested.
 - They don't say what's in the file's text, or that it reads back the same. That's only tested. So are taking turns with other copies and surviving a power cut, which rest on the standard library's `io.update` and `io.save_new`. Only copies on the same machine take turns.
-- That a copy shows what it last read from the file, and drops a change that it couldn't save, is only tested.
-- What a record says, and which entry a command acted on, are only tested. So is all that a history shows: which lines it has, that each starts where the one before ended, their words and times, unrecorded changes, and what a scan finds.
+- That a copy shows what it last read from the file, that an audit goes on in that after an attempt to bring items, and that a copy drops a change that it couldn't save, is only tested.
+- What a record says, and which entries a command acted on, are only tested. So is all that a history shows: which lines it has, that each starts where the one before ended, their words and times, unrecorded changes, and what a scan finds.
 
 It's checked at run time that a chosen entry exists, that only items are moved or checked out, and that each new record follows from those before it.
 
 ## What's only tested
-Besides those: searching, folding, which container Ctrl-P moves, which origin a check-in is opened with, when a scan replaces the text before it, which warnings are shown and for how long, and how soon a colleague's changes are loaded.
+Besides those: searching, folding, which container Ctrl-P moves, which origin a check-in is opened with, the counts that bringing shows, when a scan replaces the text before it, which warnings are shown and for how long, and how soon a colleague's changes are loaded.
 
-Generated runs of moves, check-outs, check-ins, additions, edits, deletions, audits and restarts are typed into the screen, with hand edits between them. After each step, the tree and the file's entries are compared with a plain model (src/plain.tests), and the records have to have only grown. After each run, every history is compared with a plain one (src/plain_history.tests). Its audits have unknown tags, rooms' tags, other spellings, pasted lists, each way to end a tag, and undo. Its loans have origins that are renamed, deleted or put inside the item while it's out. Generated runs of scans are sent to the tree, to a move and to a history, and two copies are run on a file that comes and goes. Small hand-written files are compared with a plain check of the rules. Saving is tried with power cuts and with several copies at once, and every command is run on 100,000 items, with no history and with 50,000 records. That run prints its times, but doesn't fail if one is over a second.
+Generated runs of moves, check-outs, check-ins, additions, edits, deletions, audits and restarts are typed into the screen, with hand edits between them. After each step, the tree and the file's entries are compared with a plain model (src/plain.tests), and the records have to have only grown. After each run, every history is compared with a plain one (src/plain_history.tests). Its audits have unknown tags, rooms' tags, other spellings, pasted lists, each way to end a tag, undo and bringing. Its loans have origins that are renamed, deleted or put inside the item while it's out. Generated runs of scans are sent to the tree, to a move, to an audit and to a history, and two copies are run on a file that comes and goes. Small hand-written files are compared with a plain check of the rules. Saving is tried with power cuts and with several copies at once, and every command, including bringing 1,000 items and all of them, is run on 100,000 items, with no history and with 50,000 records. That run prints its times, but doesn't fail if one is over a second.
