@@ -368,7 +368,7 @@ pub fn App.write_again(edit self) {
   @file_problem = none
 }
 
-// Loads what others have saved. Ids don't carry over, so that closes any dialog.
+// Loads what others have saved. Ids don't carry over, so that closes any dialog but an audit.
 pub fn App.catch_up(edit self) {
   // It never makes a change that wasn't saved look done.
   claim if old @notice is some(:problem(_)) { @notice is some(:problem(_)) }

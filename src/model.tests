@@ -566,3 +566,12 @@ test "bringing agrees with the model, however things are nested and lent" (round
 
   trial.expect_same_histories()
 }
+
+// Generated runs seldom scan both a container and what's in it.
+test "bringing agrees with the model, in any order of a cart, its case and a laptop in that" {
+  var trial = Trial.new()
+  if each(false, true) { trial.take_step(:check_out(case, :ann)) }
+  scans = [each(2..5), each(2..5), each(2..5)].map(at => Scan.known(:nth(u8(at)), :exact))
+  trial.take_step(:audit(library, [:paste(scans, :lf), :bring(true)]))
+  trial.expect_same_histories()
+}
