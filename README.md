@@ -58,33 +58,34 @@ These hold for every inventory, including one that's read from a file.
 - The text that says where an item is begins with its outermost container's room, or with the person who has that.
 
 **Audits** (src/audit.stet)
-- The missing list has just the room's items, at any depth, whose tags weren't scanned, each once. The unexpected list has just the scanned tags that no item in the room has.
+- The missing list has just the room's items, at any depth, whose tags weren't scanned, each once. The unexpected list has just the scanned tags that no item in the room has. Neither shows what colleagues change during the audit, until you confirm bringing items.
 - Every scan counts, except a blank, a repeat and the room's own tag. Undo forgets just the latest one that counted, and the lists are up to date after either.
-- An audit that goes on in a newer inventory keeps all its scans, in order, and its lists are then that inventory's. It can go on exactly when a room there has its tag.
+- When an audit takes up a newer inventory, it keeps all its scans, in order, and works out its lists again. It can do that exactly when a room there has the audited room's tag.
 
 **Bringing** (src/audit.stet, src/app.stet)
 - Afterwards, every scanned item that was in another room is in the audited one. Whatever was with a person or already in the room stays exactly where it was, and a loan keeps its origin.
-- The items that are put directly in the room are just the scanned ones from other rooms that aren't inside another of those, in the order scanned. Everything else stays directly in what it was in.
-- All the moves are written by one save.
+- A scanned item from another room goes directly in this one, unless it's inside another that's brought. Everything else stays directly in what it was in.
+- All the moves are written by one save. That each gets its record, in the order scanned, is only tested.
 
 **Choosing a destination** (src/picker.stet)
-- A search for a destination chooses a listed row for you exactly when the text is its whole tag, or there's no text and it's the origin that the dialog was opened with. That each edit of the text starts a search is only tested.
+- A search chooses a destination for you in just two cases: the text is its whole tag, or there's no text and it's where a checked-out item came from. That the search is for the text you last gave is only tested.
 
 **Saving** (src/app.stet, src/store.stet, src/main.stet)
-- Every change to the inventory is saved by one function. It reports a change as done exactly when the save succeeded, and the program then holds the inventory that it saved.
+- Only one function saves changes. It reports a change as done exactly when the save succeeded, and the program then holds the inventory that it saved.
 - A save is refused if it finds anything in the file but what this copy last read or wrote, or if it finds no file once this copy has read or written one.
-- The only other thing that writes the file is the function behind Ctrl-S. It writes just the inventory and the records that the program holds, by a call that refuses a name that's taken.
+- The only other thing that writes the file is the function behind Ctrl-S. It writes just the inventory and the records that the program holds, and never over a file that exists.
 
 **Recording** (src/app.stet, src/history.stet, src/record.stet, src/view.stet)
 - The save that writes a change also writes every record that this copy holds, unaltered and in order. The program then holds the records that it saved.
-- That save adds exactly one record of a change that was made for each entry that the command acted on, in order and under this copy's login name, unless the entry is just as it was. If they all are, it adds no record at all.
+- Each entry that the command says it changed gets exactly one `made` record in that save, under this copy's login name. An entry that's just as it was gets none, and if nothing changed, no record is added at all.
 - The history screen never saves a change.
 
 ## Where the proofs stop
 - They take "the same tag" and "blank" from Unicode's name key. That it ignores case and spaces at the ends is only tested. It also ignores how an accented letter was typed.
 - They end at rows, lists and text. Sorting and drawing those, and redrawing the tree after a change, are only tested.
 - They start from an entry that has been chosen, and from one scanned tag. That no scan on the tree or in an audit runs a command, that only Ctrl-D confirms bringing, that the keys act on the item you chose, that Enter takes the chosen destination, that only Ctrl-S writes a vanished file, and how typing or a paste is split into tags, are only tested.
-- They don't say what's in the file's text, or that it reads back the same. That's only tested. So are taking turns with other copies and surviving a power cut, which rest on the standard library's `io.update` and `io.save_new`. Only copies on the same machine take turns.
+- They don't say what's in the file's text, or that it reads back the same. That's only tested. So are taking turns with other copies and surviving a power cut, which rest on the standard library's `io.update` and `io.save_new`. Only copies on the same machine take turns, and a text editor doesn't.
+- The rules and saving are proved separately. That a move, a check-out, an addition, an edit or a deletion follows its rule and then saves the result is only tested.
 - That a copy shows what it last read from the file, that an audit goes on in that after an attempt to bring items, and that a copy drops a change that it couldn't save, is only tested.
 - What a record says, and which entries a command acted on, are only tested. So is all that a history shows: which lines it has, that each starts where the one before ended, their words and times, unrecorded changes, and what a scan finds.
 
