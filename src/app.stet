@@ -5,7 +5,7 @@ import ./audit_screen { AuditScreen }
 import ./command { Command }
 import ./file_format { Contents }
 import ./form { Form }
-import ./history { History, adds }
+import ./history { History, adds, keeps }
 import ./history_screen { HistoryScreen }
 import ./inventory { EntryId, Inventory, Refusal }
 import ./outline
@@ -45,6 +45,8 @@ pub type App {
   // What was wrong with the file when it was last looked at.
   pub readonly file_problem: FileProblem? = none,
 }
+  // A running copy never drops a record that it holds.
+  claim every method { keeps(old @history.records, @history.records) }
 
 // A file that doesn't exist yet is an empty inventory.
 pub fn App.open(path: Path, login: Login, take local: Zone?) -> App {

@@ -25,6 +25,11 @@ pub spec fn adds(before: [Record], after: [Record], changes: [Change], by: Login
     }
 }
 
+// True if `after` has every record of `before`, unaltered, and at least as many times.
+pub spec fn keeps(before: [Record], after: [Record]) -> Bool {
+  every record: Record { after.count_of(record) >= before.count_of(record) }
+}
+
 pub fn History.new() -> History { History {} }
 
 // Fails if a record doesn't follow from those before it.

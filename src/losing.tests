@@ -3,6 +3,7 @@ import io
 import system { FakeDisk }
 import ./driver { Driver, edit_by_hand, escape, saved_records, saved_shape }
 import ./key
+import ./record { Record }
 import ./samples { shape }
 
 with Fs, Disk, FileInfo, FileControl = FakeDisk.new()
@@ -59,4 +60,55 @@ test "a hand edit that keeps the records is loaded with no warning" {
   edit_by_hand(`"Projector","in":"102"`, `"Projector","in":"101"`)
   expect not driver.wait(2s).contains(warning)
   expect shape(driver.app.inventory.value) == after_both_moves
+}
+
+// `restore` puts back any file that there has been.
+type Step = move | add_room | audit | history | wait | write_again | restart | vanish | restore(u8)
+
+// Each says whether it's the second copy that acts.
+type Steps = List<(Bool, Step)> where it.size <= 10
+
+fn file_text() -> Text? {
+  if io.exists("assets.json") { io.read_text("assets.json") } else { none }
+}
+
+fn has_all(records: [Record], held: [Record]) -> Bool {
+  held.all(one => records.count(each => each == one) >= held.count(each => each == one))
+}
+
+fn Driver.take_step(edit self, step: Step, number: Int) {
+  match step {
+    :move => _ = @press("A-3\r{key.move}{101 + number % 2}\r{escape}")
+    :add_room => _ = @press("{key.new_room}R-{number}\r\r{escape}")
+    :audit => {
+      _ = @press("102\r{key.audit}A-1\r{key.bring}{key.confirm}{escape}")
+      _ = @press(key.confirm)
+    }
+    :history => _ = @press("{key.history}A-3\r{escape}")
+    :write_again => _ = @press(key.write_again)
+    else => _ = @wait(2s)
+  }
+}
+
+test "whatever becomes of the file, a copy keeps its records, and warns if that lacks one" (
+  steps: Steps,
+) {
+  set_time_limit(120s)
+  var copies: List<Driver> = [Driver.at_school(), Driver.open()]
+  var versions: List<Text> = [io.read_text("assets.json")]
+  for number, (is_second, step) in [(false, Step.move)] + steps {
+    edit driver = copies[Int(is_second)]
+    if step is :restart { driver = Driver.open() }
+    if step is :vanish { io.remove("assets.json") }
+    if step is :restore(at) { io.save("assets.json", versions[at % versions.size]) }
+
+    _ = driver.press("")
+    (before, held, shown) = (file_text(), copy driver.app.history.records, driver.held())
+    is_lacking = before is not none and not has_all(saved_records(), held)
+    driver.take_step(step, number + 1)
+    expect has_all(driver.app.history.records, held)
+    expect driver.wait(2s).contains(warning) == is_lacking
+    if is_lacking { expect file_text() == before and driver.held() == shown }
+    if file_text() is some(text) { versions.push_unique(text) }
+  }
 }
