@@ -20,6 +20,7 @@ None.
 14. After an audit's unexpected items are brought, every scanned item that was in another room is in this one, and no loan has changed.
 15. Bringing is all saved, with its records, or none of it is.
 16. No run of scans in an audit changes the inventory.
+17. A running copy never drops a record that it holds.
 
 ## Other rules
 - A checked-out item leaves its container, takes its contents along, and is in no room until it's checked in.
@@ -58,4 +59,5 @@ None.
 - Colleagues' records are loaded when a history opens and at each Enter in it. With nothing to select, a history still opens, to look up what was deleted.
 - After a hand edit the entries are the truth, and old lines stay as they were. Where an item's place doesn't follow from its previous line, its history says that a change wasn't recorded. An entry that's changed by hand from a room to an item, or back, counts as new.
 - A record that's malformed, or doesn't follow from those before it, is damage like any other. Ctrl-S writes the records that this copy has, along with its entries.
+- A file that lacks a record that this copy holds, or has it altered, is damage too, whatever order its records are in. The copy keeps its inventory and histories, warns, and refuses changes until the file has them all again. A restart accepts the file. Ctrl-S works while this warning shows, as soon as the file has been moved away.
 - With 100,000 items and 50,000 records, every command answers within a second, and so does bringing 1,000 items.

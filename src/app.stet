@@ -11,7 +11,7 @@ import ./inventory { EntryId, Inventory, Refusal }
 import ./outline
 import ./picker { Picker }
 import ./record { Login }
-import ./store { Outdated, Store }
+import ./store { LacksRecords, Outdated, Store }
 import ./tree { Tree }
 
 // What the keys are doing now.
@@ -28,7 +28,7 @@ pub type Mode =
 // What came of the last command.
 pub type Notice = done(Text) | problem(Text)
 
-pub type FileProblem = gone | unreadable(Text) | damaged(Text)
+pub type FileProblem = gone | unreadable(Text) | damaged(Text) | lacks_records
 
 pub type App {
   store: Store,
@@ -51,8 +51,8 @@ pub type App {
 // A file that doesn't exist yet is an empty inventory.
 pub fn App.open(path: Path, login: Login, take local: Zone?) -> App {
   var store = Store.new(path)
-  contents = store.load_if_changed()
-    else Contents { inventory: Inventory.new(), history: History.new() }
+  loaded = store.load_if_changed() catch LacksRecords(_) { panic("it holds no records yet") }
+  contents = loaded else Contents { inventory: Inventory.new(), history: History.new() }
   Contents { inventory, history } = take contents
   App {
     store,
@@ -349,20 +349,19 @@ fn App.carry_mode_over(edit self) {
   }
 }
 
-// Writes a file that has vanished from what's on the screen, unless it has come back.
+// Writes a file that has vanished from what's on the screen, unless one is there by now.
 pub fn App.write_again(edit self) {
   claim before Store.write_again(_, written, records) {
     identical(written, old @inventory.value) and records == old @history.records
   }
 
   @store.write_again(@inventory.value, @history.records) catch e {
-    @warn(
-      if e.reason is :exists {
-        "Not written, as the file has come back."
-      } else {
-        "Not written: {e}"
-      }
-    )
+    @warn(match e.reason {
+      :exists if @file_problem is some(:gone) => "Not written, as the file has come back."
+      :exists => "Not written, as the file is still there."
+      else => "Not written: {e}"
+    })
+
     return @catch_up()
   }
 
@@ -375,10 +374,11 @@ pub fn App.catch_up(edit self) {
   // It never makes a change that wasn't saved look done.
   claim if old @notice is some(:problem(_)) { @notice is some(:problem(_)) }
 
-  changed = @store.load_if_changed() catch e {
+  changed = @store.load_if_changed(@history.records) catch e {
     @file_problem = match e {
       io.Error(problem) => if problem.reason is :missing { :gone } else { :unreadable("{problem}") }
       file_format.Invalid(problem) => :damaged(problem.reason)
+      LacksRecords(_) => :lacks_records
     }
 
     return

@@ -30,6 +30,32 @@ pub spec fn keeps(before: [Record], after: [Record]) -> Bool {
   every record: Record { after.count_of(record) >= before.count_of(record) }
 }
 
+pub fn has_all(records: [Record], held: [Record]) -> Bool {
+  claim result == keeps(held, records)
+
+  // Only a hand edit puts them in another order.
+  if records.starts_with(held) { return true }
+
+  var spare = Map<Record, Int>()
+  for at, record in records {
+    invariant every each: Record { (spare.get(each) else 0) == records[..at].count_of(each) }
+
+    spare.increment(record)
+  }
+
+  for at, record in held {
+    invariant every each: Record {
+      0 <= (spare.get(each) else 0) == records.count_of(each) - held[..at].count_of(each)
+    }
+
+    edit count = spare.get(record) else return false
+    if count == 0 { return false }
+    count -= 1
+  }
+
+  true
+}
+
 pub fn History.new() -> History { History {} }
 
 // Fails if a record doesn't follow from those before it.

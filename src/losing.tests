@@ -1,9 +1,10 @@
 // What happens when the file is replaced by one that lacks a record that a running copy holds.
 import io
 import system { FakeDisk }
-import ./driver { Driver, edit_by_hand, escape, saved_records, saved_shape }
+import ./driver { Driver, edit_by_hand, escape, saved, saved_records, saved_shape }
+import ./file_format
 import ./key
-import ./record { Record }
+import ./record { Made, Record }
 import ./samples { shape }
 
 with Fs, Disk, FileInfo, FileControl = FakeDisk.new()
@@ -60,6 +61,37 @@ test "a hand edit that keeps the records is loaded with no warning" {
   edit_by_hand(`"Projector","in":"102"`, `"Projector","in":"101"`)
   expect not driver.wait(2s).contains(warning)
   expect shape(driver.app.inventory.value) == after_both_moves
+}
+
+test "Ctrl-S never replaces the older file, and works as soon as that has been moved away" {
+  var driver = with_older_file()
+  older = io.read("assets.json")
+  expect driver.press("A-1\r{key.move}102\r").contains(warning)
+  expect driver.press(key.write_again).contains("Not written, as the file is still there.")
+  expect io.read("assets.json") == older
+
+  io.rename("assets.json", "renamed.json")
+  expect not driver.press(key.write_again).contains(warning) and saved_shape() == after_both_moves
+}
+
+test "any record that's missing or altered counts, and their order doesn't" {
+  var driver = Driver.at_school()
+  _ = driver.press("A-3\r{key.move}102\rA-4\r{key.move}101\r")
+  (inventory, records) = (saved(), saved_records())
+  [.., first, :made(second)] = records else panic("there were two moves")
+  (last_ones, is_lacking): (List<Record>, Bool) = each(
+    ([:made(second), first], false),
+    ([:made(second)], true),
+    ([first, :made(Made { ..second, by: "kit" })], true),
+  )
+
+  io.save("assets.json", file_format.encode(inventory, records[..records.size - 2] + last_ones))
+  expect driver.wait(2s).contains(warning) == is_lacking
+
+  // Putting the file back mends it.
+  io.save("assets.json", file_format.encode(inventory, records))
+  expect not driver.wait(2s).contains(warning)
+  expect driver.press("A-1\r{key.move}102\r").contains("Moved A-1")
 }
 
 // `restore` puts back any file that there has been.

@@ -3,6 +3,7 @@
 import file_details
 import io
 import ./file_format { Contents }
+import ./history { has_all, keeps }
 import ./inventory { Inventory }
 import ./record { Record }
 
@@ -13,6 +14,8 @@ pub type Store {
   path: Path,
   // What the file held when this copy last loaded or wrote it.
   known: Frozen<List<u8>>? = none,
+  // The latest file that lacked a record. It's kept so that each look doesn't decode it again.
+  lacking: Frozen<List<u8>>? = none,
   // This copy has read or written the file, even if it was damaged, so it shouldn't be missing.
   has_met_file: Bool = false,
 }
@@ -21,11 +24,19 @@ pub type Store {
 // Someone else has changed the file since this copy read it.
 pub data Outdated {}
 
+// The file lacks a record that this copy holds, as an older one does.
+pub data LacksRecords {}
+
 pub fn Store.new(path: Path) -> Store { Store { path } }
 
-// Returns what the file holds, or none if it has nothing new or hasn't been made yet.
-pub fn Store.load_if_changed(edit self) -> Contents? {
+// Returns what the file holds, or none if it has nothing new or hasn't been made yet. `held` has
+// this copy's records, which only ever grow.
+pub fn Store.load_if_changed(edit self, held: [Record] = []) -> Contents? {
   claim if old @has_met_file or io.read returned _ { @has_met_file }
+  claim if succeeds and result is some(loaded) { keeps(held, loaded.history.records) }
+
+  // A file that's refused doesn't become one that a save may replace.
+  claim if fails { identical(@known, old @known) }
 
   contents = io.read(@path) catch e {
     if e.reason is :missing and not @has_met_file { return none }
@@ -34,7 +45,13 @@ pub fn Store.load_if_changed(edit self) -> Contents? {
 
   @has_met_file = true
   if @knows(contents) { return none }
+  if @lacking is some(lacking) and lacking.value == contents { fail LacksRecords {} }
   decoded = file_format.decode(contents)
+  if not has_all(decoded.history.records, held) {
+    @lacking = Frozen.of(contents)
+    fail LacksRecords {}
+  }
+
   @known = Frozen.of(contents)
   decoded
 }

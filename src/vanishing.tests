@@ -89,7 +89,7 @@ test "a vanished file is only written when that's asked for, and never over anot
   for (is_second, step) in steps {
     edit driver = copies[Int(is_second)]
     before = file_text()
-    is_warned = driver.press("").contains(warning)
+    is_warned = driver.press("").contains("Ctrl-S")
     match step {
       :change(change) => {
         _ = driver.press(escape)

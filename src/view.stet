@@ -63,9 +63,10 @@ fn messages(edit app: App) {
   if app.file_problem is some(problem) { ui.text(warning(problem), style: look.bad) }
   notice_line(app)
 
-  // The warning shows behind a dialog too, so its key has to work there.
+  // The warning shows behind a dialog too, so its key has to work there. A file that lacks records
+  // may have been moved away since it was last looked at.
   ui.intercept_keys(event => {
-    is_asked = app.file_problem is some(:gone) and event is :key(:char('s'), :ctrl)
+    is_asked = app.file_problem is some(:gone | :lacks_records) and event is :key(:char('s'), :ctrl)
     if is_asked { app.write_again() }
     is_asked
   })
@@ -77,6 +78,9 @@ fn warning(problem: FileProblem) -> Text {
       + "from this screen, which may lack colleagues' latest changes."
     :unreadable(reason) => "Can't read the file: {reason}"
     :damaged(reason) => "Nothing can be saved until the file is mended: {reason}"
+    :lacks_records => "Nothing can be saved until the file is mended: it lacks records that this "
+      + "copy has. Restart to accept the file, or move it away and press Ctrl-S to write it again "
+      + "from this screen."
   }
 }
 
