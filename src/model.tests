@@ -151,6 +151,10 @@ fn Trial.finish_move(edit self, item: Number, to: Pick?) {
   destination = to.map(pick => @pick(pick))
     else @model.at(item).origin
     else return @expect_refusal("\r", "Scan or type a destination")
+  if to is none and @model.holder(destination) is some(person) {
+    return @expect_refusal("\r", "which is with {person}. Scan or type a destination")
+  }
+
   keys = if to is none { "\r" } else { "{@tag(destination)}\r" }
   if @model.move(item, destination) {
     @expect_notice(keys, "Moved {@tag(item)}{@carried(item)} to {@model.at(destination).label()}.")
@@ -496,26 +500,31 @@ test "histories agree with the model when things keep moving" (shuffles: List<Sh
 // These are positions in `Model.school`.
 const lab: Pick = :nth(0)
 const library: Pick = :nth(1)
+const cart: Pick = :nth(2)
 const case: Pick = :nth(3)
 const laptop: Pick = :nth(4)
+const projector: Pick = :nth(7)
 
 const add_another_cart: Step = :add_item(library, Answers { tag: :cart, kind: :cart })
 
 // The case comes from the cart.
-table Disturbance        | steps: List<Step> {
-  nothing                | []
-  passed_on              | [:check_out(case, :bo)]
-  origin_moved           | [:move(:its_origin, library)]
-  origin_inside_item     | [:move(:its_origin, case)]
-  origin_deep_inside     | [:move(:its_origin, laptop)]
-  origin_checked_out     | [:check_out(:its_origin, :bo)]
-  origin_renamed         | [:relabel(:its_origin, Answers { tag: :new })]
-  origin_deleted         | [:delete(:its_origin)]
-  renamed_and_tag_reused | [:relabel(:its_origin, Answers { tag: :new }), add_another_cart]
-  deleted_and_tag_reused | [:delete(:its_origin), add_another_cart]
-  item_renamed           | [:relabel(case, Answers { tag: :a_name, kind: :cart })]
-  in_and_out_again       | [:check_in(case, library), :check_out(case, :ann_again)]
-  contents_passed_on     | [:check_out(laptop, :bo)]
+table Disturbance         | steps: List<Step> {
+  nothing                 | []
+  passed_on               | [:check_out(case, :bo)]
+  origin_moved            | [:move(:its_origin, library)]
+  origin_inside_item      | [:move(:its_origin, case)]
+  origin_deep_inside      | [:move(:its_origin, laptop)]
+  origin_checked_out      | [:check_out(:its_origin, :bo)]
+  origin_with_same_person | [:check_out(:its_origin, :ann)]
+  origin_in_a_loan        | [:move(:its_origin, projector), :check_out(projector, :bo)]
+  origin_back_again       | [:check_out(:its_origin, :bo), :check_in(cart, library)]
+  origin_renamed          | [:relabel(:its_origin, Answers { tag: :new })]
+  origin_deleted          | [:delete(:its_origin)]
+  renamed_and_tag_reused  | [:relabel(:its_origin, Answers { tag: :new }), add_another_cart]
+  deleted_and_tag_reused  | [:delete(:its_origin), add_another_cart]
+  item_renamed            | [:relabel(case, Answers { tag: :a_name, kind: :cart })]
+  in_and_out_again        | [:check_in(case, library), :check_out(case, :ann_again)]
+  contents_passed_on      | [:check_out(laptop, :bo)]
 }
 
 test "a check-in agrees with the model, whatever happened while the item was out" {

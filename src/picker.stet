@@ -47,6 +47,11 @@ fn Picker.search(edit self, inventory: Inventory, query: Str) {
     }
   }
 
+  // Nothing that a person has is chosen for the user, unless they gave its tag.
+  claim if @purpose is :destination(_) and @chosen() is some(id) {
+    inventory.is_tagged(id, query) or not inventory.is_in_a(id, :person)
+  }
+
   var matches = if query.is_empty() { copy @choices.value } else { @partial_matches(query) }
   named = if query.is_empty() and @purpose is :destination(origin) {
     origin
