@@ -21,15 +21,16 @@ None.
 15. Bringing is all saved, with its records, or none of it is.
 16. No run of scans in an audit changes the inventory.
 17. A running copy never drops a record that it holds.
+18. An item goes to a person only when the user gave that person, or gave or chose something that they have.
 
 ## Other rules
 - A checked-out item leaves its container, takes its contents along, and is in no room until it's checked in.
 - Any item may hold any other, so cart, case and asset are only labels. Rooms and people aren't items, and don't move.
 - Rooms have tags too. No two tags are the same, ignoring case and spaces at the ends. People's names are compared in the same way, but apart from tags.
 - A person is listed only while they have something. Checking out an item that's already out passes it on.
-- In a move or a check-in, Enter takes only the chosen row, and with none it says why and what to do. A row is chosen for the user only if the text is its whole tag, or if there's no text and it's the origin in a check-in. ↓ chooses the first row, and a click any row. Changing the text drops the choice.
+- In a move or a check-in, Enter takes only the chosen row, and with none it says why and what to do. A row is chosen for the user only if the text is its whole tag, or if there's no text and it's the origin in a check-in, and no person has that. ↓ chooses the first row, and a click any row. Changing the text drops the choice.
 - Checking in is a move that lists the origin first. Moving a checked-out item checks it in too, but doesn't choose its origin, and moving something into a checked-out container hands it to that person.
-- An item's origin is the room or container itself, wherever that is now and whatever it's called. If it's now inside the item, it's still chosen, and that move is refused. If it has been deleted, it's forgotten.
+- An item's origin is the room or container itself, wherever that is now and whatever it's called. If it's now with a person at any depth, even the item's own borrower or inside the item, it's listed first but isn't chosen, and Enter says who has it. If it has been deleted, it's forgotten.
 - A new item goes in the selection, or beside it if that's an asset.
 - Rooms are listed before people, and carts before cases before assets, each by tag, with A9 and A009 before A10.
 - In a search, a whole tag is the first match. Find takes the best partial match too, but then says that the text isn't a tag, and names what it selected.

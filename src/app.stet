@@ -122,11 +122,14 @@ fn App.destination_picker(self, origin: EntryId? = none) -> Picker {
   Picker.new(@inventory.value, :destination(origin), rooms + items)
 }
 
-fn why_none_is_chosen(picker: Picker) -> Text {
-  why = if picker.query.is_blank() {
-    "Nothing was chosen"
-  } else {
+fn App.why_none_is_chosen(self, item: EntryId, picker: Picker) -> Text {
+  why = if not picker.query.is_blank() {
     "{picker.query.trim()} isn't a tag"
+  } else if picker.origin() is some(origin) and @inventory.holder_of(origin) is some(person) {
+    "{@inventory.at(item).tag} came from {@inventory.at(origin).tag}, "
+      + "which is with {@inventory.at(person).tag}"
+  } else {
+    "Nothing was chosen"
   }
 
   or_choose = if picker.matches.is_empty() { "" } else { ", or press ↓ to choose one" }
@@ -134,7 +137,7 @@ fn why_none_is_chosen(picker: Picker) -> Text {
 }
 
 pub fn App.move(edit self, item: EntryId, picker: Picker) {
-  destination = picker.chosen() else return @warn(why_none_is_chosen(picker))
+  destination = picker.chosen() else return @warn(@why_none_is_chosen(item, picker))
   tag = @inventory.at(item).tag
   var draft = copy @inventory.value
   draft.move(item, destination) catch refusal {
@@ -160,7 +163,8 @@ pub fn App.check_out(edit self, item: EntryId, name: Str) {
   @commit(draft, [item], "Checked out {tag}{with_contents(draft, item)} to {draft.at(person).tag}.")
 }
 
-// Checking in is a move, for which where the item came from is already chosen.
+// Checking in is a move, for which where the item came from is already chosen, unless a person has
+// that.
 pub fn App.begin_check_in(edit self) {
   item = @selected_item() else return
   tag = @inventory.at(item).tag

@@ -318,6 +318,14 @@ pub fn Inventory.borrower_of(self, item: EntryId) -> EntryId? {
   if @at(location).kind is :person { location } else { none }
 }
 
+// Returns the person who has this item, at whatever depth.
+pub fn Inventory.holder_of(self, item: EntryId) -> EntryId? {
+  claim result == if @is_in_a(item, :person) { some(@top(item)) } else { none }
+
+  place = @place_of(item)
+  if place != item and @at(place).kind is :person { place } else { none }
+}
+
 // Returns where a checked-out item came from, if that's known and is still there.
 pub fn Inventory.origin_of(self, item: EntryId) -> EntryId? {
   _ = try @borrower_of(item)

@@ -35,15 +35,23 @@ pub fn Picker.new(
 
 pub fn Picker.chosen(self) -> EntryId? { @matches.get(try @cursor) }
 
+pub fn Picker.origin(self) -> EntryId? {
+  if @purpose is :destination(origin) { origin } else { none }
+}
+
 // Lists the best matches first, and drops any earlier choice.
 fn Picker.search(edit self, inventory: Inventory, query: Str) {
   // A destination is chosen for the user just when the text is its whole tag, or when there's no
-  // text and it's the origin.
+  // text and it's the origin, which no person has.
   claim if @purpose is :destination(origin) {
     every id: EntryId {
       (@chosen() == id)
         == (@choices.has(id)
-          and if query.is_empty() { origin == id } else { inventory.is_tagged(id, query) })
+          and if query.is_empty() {
+            origin == id and not inventory.is_in_a(id, :person)
+          } else {
+            inventory.is_tagged(id, query)
+          })
     }
   }
 
@@ -53,17 +61,12 @@ fn Picker.search(edit self, inventory: Inventory, query: Str) {
   }
 
   var matches = if query.is_empty() { copy @choices.value } else { @partial_matches(query) }
-  named = if query.is_empty() and @purpose is :destination(origin) {
-    origin
-  } else {
-    inventory.find(query)
-  }
-
+  named = if query.is_empty() { @origin() } else { inventory.find(query) }
   @cursor = if @purpose is :look_up { 0 } else { none }
   if named is some(first) and @choices.has(first) {
     matches.retain(id => id != first)
     matches.insert(0, first)
-    @cursor = 0
+    if not query.is_empty() or inventory.holder_of(first) is none { @cursor = 0 }
   }
 
   @query = query
