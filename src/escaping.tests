@@ -3,7 +3,7 @@
 import tasks
 import extra/tui
 import server/scenarios { HostProcess, read_file, start_command, write_file }
-import ./driver { escape }
+import ./driver { TagEnd, escape, pasted }
 import ./key
 import ./main
 import ./samples { school_file }
@@ -45,4 +45,77 @@ test "Esc withdraws an audit's question, and the scan behind it counts" with sce
     expect not screen.contains("Bring 1 item") and screen.contains("Found A-4")
     expect screen.contains("Found 1 of 1 · 0 missing · 1 unexpected")
   })
+}
+
+table Screen | keys: Text {
+  tree       | ""
+  find       | "/A"
+  move       | key.move
+  check_out  | key.check_out
+  check_in   | "A-5\r{key.check_in}"
+  form       | key.edit_entry
+  removal    | key.delete
+  history    | key.history
+  new_audit  | key.audit
+  audit      | "{key.audit}A-1\r"
+  bringing   | "{key.audit}A-4\r{key.bring}"
+}
+
+// After Esc, most of these begin something that a terminal could send, but none ends as a key does.
+const beginnings: List<Text> = [
+  "A", "4", "é", "O", "O-", "OT", "Oé", "O1", "O1A", "O101u", "P", "P1", "P>", "[", "[X", "[1",
+  "[Inv", "[12]", "]1", "]C1", "_G", "^", "X",
+]
+
+table Rest | text: Str {
+  nothing  | ""
+  number   | "-4"
+  word     | "é x"
+}
+
+// The times before the scan and between its characters.
+table Haste    | gap: Duration | pace: Duration {
+  all_at_once  | 0s            | 0s
+  close_behind | 20ms          | 0s
+  key_by_key   | 20ms          | 10ms
+  slow_keys    | 0s            | 60ms
+}
+
+// Checks that Esc and a scan have the same effect as when there's a pause between them.
+fn expect_both_count(screen: Screen, scan: Str, haste: Haste) {
+  scenarios.run(main.main, autostart: false, () => {
+    (hurried, patient) = (start_at_school(), start_at_school())
+    for program in [hurried, patient] { _ = press(program, "A-3\r{screen.keys}") }
+    _ = press(patient, escape)
+    send(hurried, escape, haste.gap)
+    for character in scan.chars { send(hurried, "{character}", haste.pace) }
+    expect press(hurried, "") == press(patient, scan) and read_file("assets.json") == school_file
+  })
+}
+
+test "Esc and the whole of the next scan count, however soon it comes" (
+  screen: Screen,
+  beginning: u8,
+  rest: Rest,
+  end: TagEnd?,
+  is_pasted: Bool,
+  haste: Haste,
+) with scenarios {
+  set_time_limit(120s)
+  scan = beginnings[beginning % beginnings.size] + rest.text + (end?.text else "")
+  if is_pasted {
+    expect_both_count(screen, pasted(scan), Haste.close_behind)
+  } else {
+    expect_both_count(screen, scan, haste)
+  }
+}
+
+test "they count on every screen" with scenarios {
+  set_time_limit(120s)
+  expect_both_count(each(Screen.all), "A-4\r", :all_at_once)
+}
+
+test "they count however the tag begins" with scenarios {
+  set_time_limit(120s)
+  expect_both_count(:check_out, "{each(beginnings)}-4\r", each(Haste.all_at_once, Haste.key_by_key))
 }
