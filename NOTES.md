@@ -22,6 +22,7 @@ None.
 16. No run of scans in an audit changes the inventory.
 17. A running copy never drops a record that it holds.
 18. An item goes to a person only when the user gave that person, or gave or chose something that they have.
+19. A scan is never cut short by Esc, unless a terminal sends the very same characters for another key.
 
 ## Other rules
 - A checked-out item leaves its container, takes its contents along, and is in no room until it's checked in.
@@ -38,6 +39,7 @@ None.
 - Scanning a case doesn't vouch for its contents. An audit wants every tag in the room, at any depth.
 - An audit doesn't expect what's checked out. It ignores repeats and the room's own tag, and its scans aren't saved. It goes by the inventory as it was when it began, until an attempt to bring items changes that or loads a colleague's.
 - In an audit, a tab or a line break ends a tag, whether it's typed or pasted. So every cell that's pasted from a spreadsheet counts as a scan.
+- Alt with a letter or Backspace counts as Esc and then that key, since a terminal sends the same for both.
 - A scan at "Delete?" is ignored, and the question stays.
 - Esc asks before it ends an audit that has scans, and only Ctrl-D confirms. A scan withdraws the question, and counts.
 - Ctrl-T in an audit asks before it brings the unexpected items, naming the room and how many scanned items will come. Only Ctrl-D confirms. Esc withdraws the question, and so does a scan or any other key, which then has its usual effect. With nothing to bring, it says so and doesn't ask.

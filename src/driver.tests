@@ -7,6 +7,7 @@ import ./app { App }
 import ./file_format
 import ./inventory { Inventory }
 import ./key
+import ./keyboard { Keys }
 import ./record { Login, Record }
 import ./samples
 import ./view
@@ -86,7 +87,10 @@ pub fn Driver.render(edit self) -> tui.Frame {
 
 // Types the keys, and returns what's then on the screen.
 pub fn Driver.press(edit self, keys: Str) -> Text {
-  @session.send_keys(keys)
+  var keyboard = Keys.new()
+  keyboard.push(keys)
+  keyboard.flush()
+  @session.send_keys(keyboard.take_ready(Size.largest()).utf8_lossy())
   @render().text()
 }
 

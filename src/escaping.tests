@@ -21,6 +21,10 @@ fn send(process: HostProcess, keys: Str, pause: Duration) {
 // Types the keys, and returns the screen once that has settled.
 fn press(process: HostProcess, keys: Str) -> Text {
   send(process, keys, 1500ms)
+  screen_of(process)
+}
+
+fn screen_of(process: HostProcess) -> Text {
   var pane = tui.Pane.new(80, 24, 0)
   _ = pane.push(process.terminal_output().bytes)
   pane.frame(0).text()
@@ -118,4 +122,32 @@ test "they count on every screen" with scenarios {
 test "they count however the tag begins" with scenarios {
   set_time_limit(120s)
   expect_both_count(:check_out, "{each(beginnings)}-4\r", each(Haste.all_at_once, Haste.key_by_key))
+}
+
+test "Esc by itself doesn't wait for another key" with scenarios {
+  scenarios.run(main.main, autostart: false, () => {
+    program = start_at_school()
+    expect press(program, "A-3\r{key.check_out}").contains("Check out A-3")
+    send(program, escape, 100ms)
+    expect not screen_of(program).contains("Check out A-3")
+  })
+}
+
+test "a key that's sent as Esc and more is still that key, even in pieces" with scenarios {
+  (keys, expected) = each(
+    ("\x1b[A\r", "Checked out A-3 to Ann Lee."),
+    ("\x1bOA\r", "Checked out A-3 to Ann Lee."),
+    ("o\x1b[1;5DB\r", "Checked out A-3 to Bo."),
+    ("o\x1b[HB\x1bOM", "Checked out A-3 to Bo."),
+    ("B\x1bOP\x1b[15~\x1b[29~\x1b[E\x1b[<64;9;9Mo\r", "Checked out A-3 to Bo."),
+    (pasted("Zoë") + "\r", "Checked out A-3 to Zoë."),
+  )
+
+  pace = each(0s, 10ms)
+  scenarios.run(main.main, autostart: false, () => {
+    program = start_at_school()
+    _ = press(program, "A-3\r{key.check_out}")
+    for character in keys.chars { send(program, "{character}", pace) }
+    expect press(program, "").contains(expected)
+  })
 }

@@ -10,6 +10,7 @@ import zone
 import extra/term_ui as ui
 import ./app { App }
 import ./file_format
+import ./keyboard { Input, Keyboard, Keys }
 import ./record { Login }
 import ./store { Store }
 import ./view
@@ -30,9 +31,11 @@ const time_to_stop = 5s
 // Takes over the terminal, runs the view until it ends, and then puts the terminal back.
 fn run_on_screen(edit app: App) -> ui.Ending {
   (ending, received) = terminal.full_screen(time_to_stop, screen => with ScreenIo = screen.io() {
-    ui.run(edit app, (edit draft, edit provider) => with ui.View = edit provider {
-      view.show(edit draft)
-    })
+    with Input = Keys.new(), ScreenIo = Keyboard {} {
+      ui.run(edit app, (edit draft, edit provider) => with ui.View = edit provider {
+        view.show(edit draft)
+      })
+    }
   })
 
   // If a signal stopped the program, it exits by that signal once main has returned.
