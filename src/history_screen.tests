@@ -241,6 +241,12 @@ test "the next scan replaces the text, however the last one ended" {
   expect driver.press(" \r").contains("History of A-4 Projector")
 }
 
+test "a pasted line break ends the text, and doesn't act as Enter" {
+  var driver = Driver.at_school()
+  expect driver.press(key.history + pasted("A-1\n") + pasted("A-2\n")).contains("History of 101")
+  expect driver.press("\r").contains("History of A-2 Charger")
+}
+
 test "a scan shows a colleague's latest records, from the newest line" {
   var first = Driver.at_school(), second = Driver.open()
   for _ in 0..10 {

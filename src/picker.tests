@@ -2,6 +2,7 @@
 import io
 import system { FakeDisk }
 import ./driver { Driver, TagEnd, down, escape, is_file_untouched, pasted, saved, saved_shape }
+import ./inventory { Inventory }
 import ./key
 import ./plain
 import ./samples
@@ -199,5 +200,25 @@ test "a row is highlighted just when it's chosen, and a click chooses one" {
   _ = driver.press(each(down, "\x1b[<0;10;9M\x1b[<0;10;9m"))
   expect ui.highlighted_text(driver.render()).contains("102 Library")
   _ = driver.press("\r")
+  expect saved_location("A-3") == "102"
+}
+
+test "a pasted tab or line break ends a destination, and doesn't act as Enter" {
+  var rooms = Inventory.new()
+  for tag in ["1", "2", "12", "Store"] { samples.put(edit rooms, :room, tag, "") }
+  samples.put(edit rooms, :asset, "A-1", "", "Store")
+  var driver = Driver.new(rooms)
+  end = each(TagEnd.all).text
+  _ = driver.press("A-1\r{key.move}{pasted("1{end}")}{pasted("2{end}")}")
+  expect saved_location("A-1") == "Store"
+  _ = driver.press("\r")
+  expect saved_location("A-1") == "2"
+}
+
+test "a scan replaces a pasted destination" {
+  var driver = Driver.at("A-3")
+  _ = driver.press(key.move + pasted("101\n"))
+  expect is_file_untouched()
+  _ = driver.press("102\r")
   expect saved_location("A-3") == "102"
 }
