@@ -22,7 +22,7 @@ None.
 16. No run of scans in an audit changes the inventory.
 17. A running copy never drops a record that it holds.
 18. An item goes to a person only when the user gave that person, or gave or chose something that they have.
-19. A scan is never cut short by Esc, unless a terminal sends the very same characters for another key.
+19. A scan is never joined to text that has ended. Nor is it cut short by Esc, unless a terminal sends the very same characters for another key.
 
 ## Other rules
 - A checked-out item leaves its container, takes its contents along, and is in no room until it's checked in.
@@ -35,7 +35,8 @@ None.
 - A new item goes in the selection, or beside it if that's an asset.
 - Rooms are listed before people, and carts before cases before assets, each by tag, with A9 and A009 before A10.
 - In a search, a whole tag is the first match. Find takes the best partial match too, but then says that the text isn't a tag, and names what it selected.
-- In Find, a move and a check-in, when Enter leaves the dialog open, the text stays on show and the next thing typed or pasted replaces it. Backspace still edits it. A tab or a line feed ends the text in the same way, but only Enter acts on it.
+- In Find, a move, a check-in, a check-out and a history, a tab or a line break ends the text, whether it's typed or pasted, and so does an Enter that leaves it open. The text stays on show, and the next thing typed or pasted replaces it, so a pasted list leaves its last tag. Backspace still edits it. Only Enter acts on it, and a paste never does.
+- A form that refuses a tag, as blank or in use, goes back to the tag, which the next thing typed or pasted there replaces. Its name and kind are kept, and typing adds to the name, as in an edit.
 - Scanning a case doesn't vouch for its contents. An audit wants every tag in the room, at any depth.
 - An audit doesn't expect what's checked out. It ignores repeats and the room's own tag, and its scans aren't saved. It goes by the inventory as it was when it began, until an attempt to bring items changes that or loads a colleague's.
 - In an audit, a tab or a line break ends a tag, whether it's typed or pasted. So every cell that's pasted from a spreadsheet counts as a scan.
@@ -58,7 +59,7 @@ None.
 - An item's history has its own changes, and each change of place of a container that it was then inside, at any depth. A room's or a person's has its own changes and whatever entered or left, with a count of what went along, but no move within it.
 - A line says "checked out" for an item that's handed straight to a person, or "passed on" if someone else had it. It says "checked in" for a checked-out item that goes back to a room. Any other change of place is "moved", even into or out of a borrowed container.
 - A history follows its entry through a change of tag, and a new entry that reuses a tag starts its own. A borrower is known by name alone.
-- Enter in a history looks for the entry that has the text as its tag, then the one that had it last, and then a borrower. If there's none, it says so and shows no lines. The next scan replaces the text, as in Find.
+- Enter in a history looks for the entry that has the text as its tag, then the one that had it last, and then a borrower. If there's none, it says so and shows no lines.
 - Colleagues' records are loaded when a history opens and at each Enter in it. With nothing to select, a history still opens, to look up what was deleted.
 - After a hand edit the entries are the truth, and old lines stay as they were. Where an item's place doesn't follow from its previous line, its history says that a change wasn't recorded. An entry that's changed by hand from a room to an item, or back, counts as new.
 - A record that's malformed, or doesn't follow from those before it, is damage like any other. Ctrl-S writes the records that this copy has, along with its entries.

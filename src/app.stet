@@ -11,6 +11,7 @@ import ./inventory { EntryId, Inventory, Refusal }
 import ./outline
 import ./picker { Picker }
 import ./record { Login }
+import ./scan_input { ScanInput }
 import ./store { LacksRecords, Outdated, Store }
 import ./tree { Tree }
 
@@ -21,7 +22,7 @@ pub type Mode =
   | confirming_removal(EntryId)
   | finding(Picker)
   | moving(item: EntryId, Picker)
-  | checking_out(item: EntryId, name: Text)
+  | checking_out(item: EntryId, name: ScanInput)
   | auditing(AuditScreen)
   | reading_history(HistoryScreen)
 
@@ -153,7 +154,7 @@ pub fn App.move(edit self, item: EntryId, picker: Picker) {
 
 pub fn App.begin_check_out(edit self) {
   item = @selected_item() else return
-  @mode = :checking_out(item, "")
+  @mode = :checking_out(item, ScanInput.new())
 }
 
 pub fn App.check_out(edit self, item: EntryId, name: Str) {
@@ -248,14 +249,23 @@ pub fn App.submit(edit self, form: Form) {
   var draft = copy @inventory.value
   match form.target {
     :new(location) => {
-      id = draft.add(form.entry, location) catch refusal { return @refuse("add it", refusal) }
+      id = draft.add(form.entry, location) catch refusal {
+        return @refuse_tag(form, "add it", refusal)
+      }
+
       @commit(draft, [id], "Added {draft.at(id).label()}.")
     }
     :existing(id) => {
-      draft.relabel(id, form.entry) catch refusal { return @refuse("change it", refusal) }
+      draft.relabel(id, form.entry) catch refusal { return @refuse_tag(form, "change it", refusal) }
       @commit(draft, [id], "Changed {draft.at(id).label()}.")
     }
   }
+}
+
+// A form is only ever refused for its tag.
+fn App.refuse_tag(edit self, form: Form, action: Str, refusal: Refusal) {
+  @mode = :filling_in(Form { ..form, is_tag_refused: true })
+  @refuse(action, refusal)
 }
 
 pub fn App.begin_removal(edit self) {

@@ -4,9 +4,7 @@ import extra/tui { Style }
 import ./audit { Audit, Findings, Scan, Verdict }
 import ./inventory { EntryId, Inventory }
 import ./look
-
-// A scanner ends each tag with one of these, or with CR LF.
-const tag_ends = ascii_set("\r\n\t")
+import ./scan_input { tag_ends }
 
 // What the user can do besides scanning. The screen leaves the last two to its caller.
 pub type AuditCommand = undo | ask | bring | end

@@ -1,7 +1,7 @@
 // A scan is never joined to text that has ended, in any input.
 import io
 import system { FakeDisk }
-import ./driver { Driver, TagEnd, is_file_untouched, pasted, saved }
+import ./driver { Driver, TagEnd, is_file_untouched, left, pasted, saved }
 import ./key
 import ./samples { id_of }
 
@@ -71,6 +71,13 @@ test "what's typed or pasted replaces text that has ended, and joins any other" 
     screen = driver.press(expected.act(action))
     expect screen.replace("│", "\n").lines().any(line => line.trim() == expected.text)
   }
+}
+
+test "a pasted tag goes in at the cursor, and then ends the text" {
+  var driver = Driver.at("A-5")
+  paste = pasted("CS{each(TagEnd.all).text}")
+  expect driver.press("{key.move}-20{left.repeat(3)}{paste}").contains("│ CS-20  ")
+  expect driver.press(each("\r", "CS-20\r")).contains("Moved A-5 to CS-20")
 }
 
 test "a paste never acts as Enter" {

@@ -6,7 +6,13 @@ import ./look
 // A new room has no location.
 pub type Target = new(location: EntryId?) | existing(EntryId)
 
-pub data Form { title: Text, entry: Entry, target: Target }
+pub data Form {
+  title: Text,
+  entry: Entry,
+  target: Target,
+  // The tag has been refused and not edited since, so the next scan replaces it.
+  is_tag_refused: Bool = false,
+}
 
 const item_kinds: List<Kind> = [:asset, :case, :cart]
 
@@ -27,7 +33,7 @@ pub fn Form.for_existing(inventory: Inventory, id: EntryId) -> Form {
 // scanner ends each tag with it.
 pub fn Form.show(edit self) -> Bool {
   var is_submitted = false
-  field("Tag", () => if ui.text_input("tag", edit @entry.tag) { ui.focus("name") })
+  field("Tag", () => @tag_input())
   field("Name", () => if ui.text_input("name", edit @entry.name) {
     if @entry.kind.is_place { is_submitted = true } else { ui.focus("kind") }
   })
@@ -38,6 +44,25 @@ pub fn Form.show(edit self) -> Bool {
   }
 
   is_submitted
+}
+
+fn Form.tag_input(edit self) {
+  is_replaced = @is_tag_refused and ui.has_focus("tag")
+  ui.intercept_keys(event => {
+    if is_replaced and event is :key(:char(_), :plain) | :paste(_) {
+      (@entry.tag, @is_tag_refused) = ("", false)
+    }
+
+    false
+  })
+
+  before = copy @entry.tag
+  if ui.text_input("tag", edit @entry.tag) { ui.focus("name") }
+  if @entry.tag != before { @is_tag_refused = false }
+}
+
+pub fn Form.focus_refused_tag(self) {
+  if @is_tag_refused { ui.focus("tag") }
 }
 
 fn field(title: Str, control: fn()) {

@@ -6,6 +6,7 @@ import ./forest { Number }
 import ./history { History }
 import ./lines { Line }
 import ./look
+import ./scan_input { ScanInput }
 import ./wording
 
 const time_pattern = "%Y-%m-%d %H:%M"
@@ -24,9 +25,8 @@ pub type HistoryScreen {
   // Lines are only put into words as they come into view.
   lines_worded: Size = 0,
   blocks: Frozen<List<Block>> = Frozen.of(List<Block>()),
-  pub readonly typed: Text = "",
-  // The text has been ended and not edited since, so the next scan replaces it.
-  is_ended: Bool = false,
+  // This is the screen's only control, so a scan can't go astray.
+  pub readonly input: ScanInput = ScanInput.new(),
   // Says what was found, if nothing has the tag that was looked up.
   remark: Text = "",
 }
@@ -51,7 +51,7 @@ pub fn HistoryScreen.looked_up(history: Frozen<History>, text: Str) -> HistorySc
     none => (none, "{text.trim()} isn't known.")
   }
 
-  HistoryScreen { ..HistoryScreen.new(history, subject), typed: text, is_ended: true, remark }
+  HistoryScreen { ..HistoryScreen.new(history, subject), input: ScanInput.ended(text), remark }
 }
 
 // Returns true when there's text to look up. Without a zone, times are in UTC.
@@ -59,7 +59,8 @@ pub fn HistoryScreen.show(edit self, local: Zone?) -> Bool {
   var is_asked = false
   label = @subject.map(number => " of {@history.timeline.latest(number).label()}")
   ui.panel("History{label else ""}", height: :fill, () => {
-    is_asked = @scan_input() and not @typed.is_blank()
+    effect = @input.show("Scan or type a tag, or a borrower's name")
+    is_asked = effect is :entered and not @input.text.is_blank()
     if is_asked { ui.scroll_to("lines", 0) }
     if not @remark.is_empty() { ui.text(@remark, style: look.bad) }
     ui.separator()
@@ -67,26 +68,6 @@ pub fn HistoryScreen.show(edit self, local: Zone?) -> Bool {
   })
 
   is_asked
-}
-
-// This is the screen's only control, so a scan can't go astray. Returns true at Enter.
-fn HistoryScreen.scan_input(edit self) -> Bool {
-  ui.intercept_keys(event => {
-    match event {
-      :key(:char(_), :plain) | :paste(_) => if @is_ended { @typed.clear() }
-      // A scanner ends each tag with one of these. A line feed arrives as Ctrl-J.
-      :key(:enter | :tab, :plain) | :key(:char('j'), :ctrl) => @is_ended = true
-      else => {}
-    }
-
-    false
-  })
-
-  before = copy @typed
-  is_entered =
-    ui.text_input("scan", edit @typed, placeholder: "Scan or type a tag, or a borrower's name")
-  if @typed != before { @is_ended = false }
-  is_entered
 }
 
 fn HistoryScreen.line_list(edit self, subject: Number, local: Zone?) {

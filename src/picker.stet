@@ -4,6 +4,7 @@ import extra/fuzzy
 import extra/term_ui as ui
 import ./inventory { EntryId, Inventory }
 import ./look
+import ./scan_input { ScanInput }
 
 // Looking something up does no harm, so only that may guess. A check-in may have an origin.
 pub type Purpose = look_up | destination(origin: EntryId?)
@@ -12,11 +13,11 @@ pub type Picker {
   purpose: Purpose,
   choices: Frozen<List<EntryId>>,
   labels: Frozen<List<Text>>,  // One for each choice.
+  input: ScanInput,
+  // The text that the matches are for.
   pub readonly query: Text = "",
   pub readonly matches: Frozen<List<EntryId>>,
   cursor: Size? = none,
-  // The text has been ended and not edited since, so the next scan replaces it.
-  is_ended: Bool = false,
 }
 
 // Until something is typed, the choices are listed in this order, after any origin.
@@ -24,12 +25,12 @@ pub fn Picker.new(
   inventory: Inventory,
   purpose: Purpose,
   take choices: List<EntryId>,
-  query: Str = "",
+  typed: Str = "",
 ) -> Picker {
   labels = Frozen.of(choices.map(id => inventory.at(id).label()))
   all = Frozen.of(choices)
-  var picker = Picker { purpose, choices: all, labels, matches: all }
-  picker.search(inventory, query)
+  var picker = Picker { purpose, choices: all, labels, input: ScanInput.new(typed), matches: all }
+  picker.search(inventory, picker.input.text)
   picker
 }
 
@@ -70,7 +71,6 @@ fn Picker.search(edit self, inventory: Inventory, query: Str) {
   }
 
   @query = query
-  @is_ended = false
   @matches = Frozen.of(matches)
 }
 
@@ -82,28 +82,16 @@ fn Picker.partial_matches(self, query: Str) -> List<EntryId> {
 
 // Returns true when Enter is pressed.
 pub fn Picker.show(edit self, inventory: Inventory) -> Bool {
-  ui.intercept_keys(event => {
-    match event {
-      :key(:char(_), :plain) | :paste(_) => if @is_ended { @search(inventory, "") }
-      // A scanner ends each tag with one of these. A line feed arrives as Ctrl-J.
-      :key(:enter | :tab, :plain) | :key(:char('j'), :ctrl) => @is_ended = true
-      else => {}
-    }
-
-    false
-  })
-
-  var typed = copy @query
-  is_entered = ui.text_input("query", edit typed, placeholder: "Type part of a tag or name")
-  if typed != @query {
-    @search(inventory, typed)
+  effect = @input.show("Type part of a tag or name")
+  if effect is :changed {
+    @search(inventory, @input.text)
     ui.scroll_to("unchosen", 0)
   }
 
   ui.separator()
   if @matches.is_empty() { ui.label("Nothing matches.", style: look.muted) }
   @match_list(inventory)
-  is_entered
+  effect is :entered
 }
 
 // A `ui.list` always has a selection, so until there is one this draws a list that only scrolls.

@@ -10,6 +10,7 @@ import ./inventory { EntryId }
 import ./look
 import ./outline { Row }
 import ./picker { Picker }
+import ./scan_input { ScanInput }
 import ./store { Store }
 
 // Deeper rows show their depth as a number, so that their tags stay on the screen.
@@ -17,8 +18,6 @@ const max_indent = 12
 
 // How often to look for changes that others have saved.
 const refresh_interval = 2s
-
-const line_breaks = ascii_set("\r\n")
 
 const dialog_width: ui.Length = :percent(90)
 const picker_height: ui.Length = :percent(60)
@@ -109,9 +108,7 @@ fn browsing_keys(edit app: App) {
 fn text_of(event: tui.Event) -> Text? {
   match event {
     :key(:char(typed), :plain) => "{typed}"
-    // This puts it on one line, as Find's own input would.
-    :paste(text) =>
-      text.replace("\r\n", "\n").trim_end_chars(line_breaks).split_in(line_breaks).list().join(" ")
+    :paste(text) => text
     else => none
   }
 }
@@ -150,7 +147,12 @@ fn show_history(edit app: App, take screen: HistoryScreen) {
   claim never uses Store.save
 
   is_asked = screen.show(app.zone.value)
-  if is_asked { app.look_up_history(screen.typed) } else { app.mode = :reading_history(screen) }
+  if is_asked {
+    app.look_up_history(screen.input.text)
+  } else {
+    app.mode = :reading_history(screen)
+  }
+
   messages(edit app)
   look.help([("Enter", "show its history"), ("↑↓", "scroll"), ("Esc", "close")])
   if ui.is_pressed(:escape) { app.return_to_tree() }
@@ -184,16 +186,16 @@ fn move_dialog(edit app: App, item: EntryId, take picker: Picker) {
   })
 }
 
-fn check_out_dialog(edit app: App, item: EntryId, take name: Text) {
+fn check_out_dialog(edit app: App, item: EntryId, take name: ScanInput) {
   look.help([("↑↓", "people who have something"), ("Enter", "check out"), ("Esc", "cancel")])
   inventory = app.inventory
   people = app.tree.rows
     .filter(row => row.depth == 0 and inventory.at(row.id).kind is :person)
     .map(row => copy inventory.at(row.id).tag)
   dialog(edit app, "check out", "Check out {inventory.at(item).label()} to", (edit state) => {
-    is_entered = ui.text_input("person", edit name, placeholder: "A person's name", history: people)
+    effect = name.show("A person's name", offered: people)
     state.mode = :checking_out(item, name)
-    if is_entered { state.check_out(item, name) }
+    if effect is :entered { state.check_out(item, name.text) }
   })
 }
 
@@ -202,7 +204,9 @@ fn form_dialog(edit app: App, take form: Form) {
   dialog(edit app, "form", copy form.title, (edit state) => {
     is_submitted = form.show()
     state.mode = :filling_in(form)
-    if is_submitted { state.submit(form) }
+    if not is_submitted { return }
+    state.submit(form)
+    if state.mode is :filling_in(still_open) { still_open.focus_refused_tag() }
   })
 }
 
