@@ -29,7 +29,10 @@ pub fn Typist.start() -> Typist {
 }
 
 // Types the keys, waits for the screen to show `expected`, and prints how long that took.
-pub fn Typist.press(edit self, keys: Str, expected: Str) {
+pub fn Typist.press(edit self, keys: Str, expected: Str) { _ = @time(keys, expected) }
+
+// The same, but it also returns the time.
+pub fn Typist.time(edit self, keys: Str, expected: Str) -> Duration {
   terminal = Exec.stream(@child, :input) else panic("it has no terminal")
   start = Clock.monotonic()
   terminal.add(keys.bytes)
@@ -38,7 +41,9 @@ pub fn Typist.press(edit self, keys: Str, expected: Str) {
     _ = @screen.push(output else panic("it didn't show {expected}, but {@screen.frame(0).text()}"))
   }
 
-  Console.print("{(Clock.monotonic() - start).ms()} ms until it showed {expected}")
+  taken = Clock.monotonic() - start
+  Console.print("{taken.ms()} ms until it showed {expected}")
+  taken
 }
 
 pub fn Typist.quit(take self) {
