@@ -1,4 +1,4 @@
-// Scans long tags, as keys, among 100,000 assets whose names aren't ASCII.
+// Scans long tags, as keys, among 100,000 assets whose names and tags are in various alphabets.
 import io
 import ./typist { Typist, ctrl }
 
@@ -10,8 +10,9 @@ const tries = 3
 
 fn tag(prefix: Str, number: Int) -> Text { "{prefix}{number.zero_pad(10)}" }
 
-fn write_inventory(prefix: Str, name: Str) {
+fn write_inventory(prefix: Str, names: [Str]) {
   lines = List.filled_by(item_count, number => {
+    name = names[number % names.size]
     `{"kind":"asset","in":"101","tag":"` + tag(prefix, number) + `","name":"` + name + `"}`
   })
 
@@ -20,8 +21,8 @@ fn write_inventory(prefix: Str, name: Str) {
 
 fn quickest(times: [Duration]) -> Duration { times.min() else panic("nothing was tried") }
 
-fn try_scans(prefix: Str, name: Str) {
-  write_inventory(prefix, name)
+fn try_scans(prefix: Str, names: [Str]) {
+  write_inventory(prefix, names)
   var typist = Typist.start()
   var selections = List<Duration>(), moves = List<Duration>(), moves_back = List<Duration>()
   typist.press("", tag(prefix, 0))
@@ -41,5 +42,14 @@ fn try_scans(prefix: Str, name: Str) {
 }
 
 fn main() {
-  try_scans("E2801160600002", "Moniteur de surveillance pédiatrique")
+  try_scans("E2801160600002", ["Moniteur de surveillance pédiatrique"])
+
+  // Neither the tag's alphabet nor the length of a name should matter.
+  try_scans("ИНВ-Педиатрия-", [
+    "Children’s ward vital signs monitor",
+    "Монитор пациента",
+    "Οθόνη ασθενούς",
+    "患者监护仪",
+    "Vital signs monitor ".repeat(12),
+  ])
 }
