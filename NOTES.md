@@ -64,4 +64,5 @@ None.
 - After a hand edit the entries are the truth, and old lines stay as they were. Where an item's place doesn't follow from its previous line, its history says that a change wasn't recorded. An entry that's changed by hand from a room to an item, or back, counts as new.
 - A record that's malformed, or doesn't follow from those before it, is damage like any other. Ctrl-S writes the records that this copy has, along with its entries.
 - A file that lacks a record that this copy holds, or has it altered, is damage too, whatever order its records are in. The copy keeps its inventory and histories, warns, and refuses changes until the file has them all again. A restart accepts the file. Ctrl-S works while this warning shows, as soon as the file has been moved away.
-- With 100,000 items and 50,000 records, every command answers within a second, and so does bringing 1,000 items.
+- With over 1,000 choices, the list of partial matches catches up when the typing pauses for a twentieth of a second, or at a key that uses it. A whole tag is chosen at once.
+- With 100,000 items and 50,000 records, every command answers within a second, and so do a scan in any alphabet and bringing 1,000 items.

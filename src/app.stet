@@ -72,8 +72,8 @@ pub fn App.begin_find(edit self, text: Str) {
 
 pub fn App.finish_find(edit self, picker: Picker) {
   id = picker.chosen() else return
-  if not picker.query.is_blank() and @inventory.find(picker.query) is none {
-    @warn("{picker.query.trim()} isn't a tag. Selected {@inventory.at(id).label()}.")
+  if not picker.query().is_blank() and @inventory.find(picker.query()) is none {
+    @warn("{picker.query().trim()} isn't a tag. Selected {@inventory.at(id).label()}.")
   }
 
   @tree.select(@inventory.value, id)
@@ -124,8 +124,8 @@ fn App.destination_picker(self, origin: EntryId? = none) -> Picker {
 }
 
 fn App.why_none_is_chosen(self, item: EntryId, picker: Picker) -> Text {
-  why = if not picker.query.is_blank() {
-    "{picker.query.trim()} isn't a tag"
+  why = if not picker.query().is_blank() {
+    "{picker.query().trim()} isn't a tag"
   } else if picker.origin() is some(origin) and @inventory.holder_of(origin) is some(person) {
     "{@inventory.at(item).tag} came from {@inventory.at(origin).tag}, "
       + "which is with {@inventory.at(person).tag}"

@@ -222,3 +222,39 @@ test "a scan replaces a pasted destination" {
   _ = driver.press("102\r")
   expect saved_location("A-3") == "102"
 }
+
+// There are so many choices here that a search waits for a pause.
+fn at_large_school(opening: Str) -> Driver {
+  shelves = List.filled_by(few_choices, at => `{"kind":"case","in":"102","tag":"W` + "{at}\"},\n")
+  io.save("assets.json", samples.stocked_file.replace("[\n", "[\n{shelves.join("")}"))
+  var driver = Driver.open()
+  _ = driver.press("A-5\r{opening}")
+  _ = driver.wait(typing_pause)
+  driver
+}
+
+test "keys have the same effect whether or not the search has caught up" (presses: Presses) {
+  set_time_limit(120s)
+  opening = each("", key.check_in)
+  var asked = Asked {}
+  keys = (presses + [:end(:cr)]).map(press => asked.press(press))
+  screens = [0s, typing_pause].map(pause => {
+    var driver = at_large_school(opening)
+    for next in keys {
+      _ = driver.press(next)
+      _ = driver.wait(pause)
+    }
+
+    driver.wait(typing_pause)
+  })
+
+  expect screens[0] == screens[1]
+}
+
+test "a long list catches up whenever the typing pauses" {
+  var driver = at_large_school(key.move)
+  for (keys, first) in [("la", "101"), ("p", "CT-1"), ("\x7f", "101"), ("\x7fi", "102")] {
+    _ = driver.press(keys)
+    expect listed_tags(driver.wait(typing_pause))[0] == first
+  }
+}
