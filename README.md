@@ -10,6 +10,10 @@ Type `think` and Enter to find the ThinkPad. Then press Ctrl-P, type `libr` and 
 
 A scan on the tree only looks its tag up. Every command is a control key, so a tag's letters can't run one. To give a destination, scan or type its whole tag, or type part of it and choose a match with ↓. Scanners that end tags with Ctrl-C or Ctrl-D (ETX or EOT) aren't supported.
 
+A tab or a line break ends what you give to Find, a move, a check-in, a check-out or a history, and the next scan replaces it. Only Enter acts on it, and a paste never does.
+
+You can scan straight after Esc, with one limit. A terminal sends some keys as Esc and more, so a scan that completes one is taken as that key, followed by the rest of the scan, and the dialog stays open. That's a tag that begins with a capital `O` and then one of `A B C D F H M P Q R S a b c d`, such as `OB-1` (↓) or `OM-1` (the keypad's Enter), and some that begin with `[`. Before scanning one of those, wait until the screen has answered Esc.
+
 | Key | What it does |
 |-|-|
 | ↑ ↓ | Select a row |
@@ -17,14 +21,14 @@ A scan on the tree only looks its tag up. Every command is a control key, so a t
 | Ctrl-F, Ctrl-U | **F**old or **u**nfold everything |
 | Type, scan or paste | Find something by part of its tag or name. `/` opens Find with no text |
 | Ctrl-T, Ctrl-P | Move (**t**ransfer) the selection, or its **p**arent: the container that it's in |
-| Ctrl-O, Ctrl-G | Check the selection **o**ut to a person, or check it in (**g**ive it back) |
+| Ctrl-O, Ctrl-G | Check the selection **o**ut to a person, or check it in (**g**ive it back). Enter returns it to where it came from, unless someone now has that |
 | Ctrl-A | **A**udit the selection's room. Scan, type or paste tags, and the missing and unexpected ones are listed |
 | Ctrl-T in an audit, then Ctrl-D | Bring the unexpected items into the room. Unknown tags, rooms and what's with a person are left alone. A container comes with all that's in it, and a scanned item inside it stays there |
 | Ctrl-Y | Show the selection's histor**y**. ↑ ↓, Page Up and Page Down scroll it. Scan or type a whole tag, even a former one, or a borrower's name, and Enter, to see another |
 | Ctrl-R, Ctrl-N | Add a **r**oom, or a **n**ew item |
 | Ctrl-E | **E**dit the selection |
 | Ctrl-X, then Ctrl-D | **D**elete the selection, if it's empty |
-| Ctrl-S | If the tree says that the file is gone, **s**ave it again from the screen. That may lack colleagues' latest changes |
+| Ctrl-S | If the tree says that the file is gone, or you've moved away one that lacks records, **s**ave it again from the screen. That may lack colleagues' latest changes |
 | Esc, Ctrl-Q | Cancel, or **q**uit |
 
 The file is JSON, as in [examples/school.json](examples/school.json), so an existing list can be converted to it. Entries can be in any order. An item is `in` a tag or `with` a person, and `from` is where a checked-out item came from.
@@ -37,6 +41,8 @@ The records follow the entries in the file, under `history`. A change that was `
 You can still add, move and remove entries by hand, and the entries are then the truth. An item whose place doesn't follow from its previous line says that a change wasn't recorded. There are two limits:
 - **A tag that's changed by hand counts as a new entry.** The old tag still finds the old history. Use Ctrl-E to keep them together.
 - **Leave `history` alone.** Each record builds on those before it, and a file is refused if one doesn't follow. An earlier version of the program refuses a file that has a history.
+
+If the file is replaced by one that lacks a record, such as an older copy, the program keeps what it has, warns, and refuses changes. Restart to accept the file, or move it away and press Ctrl-S. **Only a running copy that holds the lost records can notice.** One that starts afterwards, or hadn't loaded them yet, takes the file as it is.
 
 ## What's proved
 These hold for every inventory, including one that's read from a file.
@@ -68,7 +74,8 @@ These hold for every inventory, including one that's read from a file.
 - All the moves are written by one save. That each gets its record, in the order scanned, is only tested.
 
 **Choosing a destination** (src/picker.stet)
-- A search chooses a destination for you in just two cases: the text is its whole tag, or there's no text and it's where a checked-out item came from. That the search is for the text you last gave is only tested.
+- A search chooses a destination for you in just two cases: the text is its whole tag, or there's no text and it's where a checked-out item came from, and no person has that. That it runs again whenever the text changes is only tested.
+- It never chooses something that a person has, at any depth, unless the text is its tag.
 
 **Saving** (src/app.stet, src/store.stet, src/main.stet)
 - Only one function saves changes. It reports a change as done exactly when the save succeeded, and the program then holds the inventory that it saved.
@@ -78,12 +85,13 @@ These hold for every inventory, including one that's read from a file.
 **Recording** (src/app.stet, src/history.stet, src/record.stet, src/view.stet)
 - The save that writes a change also writes every record that this copy holds, unaltered and in order. The program then holds the records that it saved.
 - Each entry that the command says it changed gets exactly one `made` record in that save, under this copy's login name. An entry that's just as it was gets none, and if nothing changed, no record is added at all.
+- A running copy never drops a record that it holds, whatever it loads or saves. A file that lacks one isn't loaded, and no save replaces it.
 - The history screen never saves a change.
 
 ## Where the proofs stop
 - They take "the same tag" and "blank" from Unicode's name key. That it ignores case and spaces at the ends is only tested. It also ignores how an accented letter was typed.
 - They end at rows, lists and text. Sorting and drawing those, and redrawing the tree after a change, are only tested.
-- They start from an entry that has been chosen, and from one scanned tag. That no scan on the tree or in an audit runs a command, that only Ctrl-D confirms bringing, that the keys act on the item you chose, that Enter takes the chosen destination, that only Ctrl-S writes a vanished file, and how typing or a paste is split into tags, are only tested.
+- They start from an entry that has been chosen, and from one scanned tag. That no scan on the tree or in an audit runs a command, that only Ctrl-D confirms bringing, that the keys act on the item you chose, that Enter takes the chosen destination, that only Ctrl-S writes a vanished file, how Esc is told from other keys, and how typing or a paste is split into tags, are only tested.
 - They don't say what's in the file's text, or that it reads back the same. That's only tested. So are taking turns with other copies and surviving a power cut, which rest on the standard library's `io.update` and `io.save_new`. Only copies on the same machine take turns, and a text editor doesn't.
 - The rules and saving are proved separately. That a move, a check-out, an addition, an edit or a deletion follows its rule and then saves the result is only tested.
 - That a copy shows what it last read from the file, that an audit goes on in that after an attempt to bring items, and that a copy drops a change that it couldn't save, is only tested.
@@ -92,6 +100,6 @@ These hold for every inventory, including one that's read from a file.
 It's checked at run time that a chosen entry exists, that only items are moved or checked out, and that each new record follows from those before it.
 
 ## What's only tested
-Besides those: searching, folding, which container Ctrl-P moves, which origin a check-in is opened with, the counts that bringing shows, when a scan replaces the text before it, which warnings are shown and for how long, and how soon a colleague's changes are loaded.
+Besides those: searching, folding, which container Ctrl-P moves, which origin a check-in is opened with, the counts that bringing shows, when a scan replaces the text before it, that a file which keeps every record is loaded, which warnings are shown and for how long, and how soon a colleague's changes are loaded.
 
-Generated runs of moves, check-outs, check-ins, additions, edits, deletions, audits and restarts are typed into the screen, with hand edits between them. After each step, the tree and the file's entries are compared with a plain model (src/plain.tests), and the records have to have only grown. After each run, every history is compared with a plain one (src/plain_history.tests). Its audits have unknown tags, rooms' tags, other spellings, pasted lists, each way to end a tag, undo and bringing. Its loans have origins that are renamed, deleted or put inside the item while it's out. Generated runs of scans are sent to the tree, to a move, to an audit and to a history, and two copies are run on a file that comes and goes. Small hand-written files are compared with a plain check of the rules. Saving is tried with power cuts and with several copies at once, and every command, including bringing 1,000 items and all of them, is run on 100,000 items, with no history and with 50,000 records. That run prints its times, but doesn't fail if one is over a second.
+Generated runs of moves, check-outs, check-ins, additions, edits, deletions, audits and restarts are typed into the screen, with hand edits between them. After each step, the tree and the file's entries are compared with a plain model (src/plain.tests), and the records have to have only grown. After each run, every history is compared with a plain one (src/plain_history.tests). Its audits have unknown tags, rooms' tags, other spellings, pasted lists, each way to end a tag, undo and bringing. Its loans have origins that are renamed, deleted, lent or put inside the item while it's out. Generated runs of scans are sent to the tree, to a move, to an audit and to a history, and two copies are run on a file that comes and goes, or is put back as it was earlier. Typing and pastes are sent to each input, and Esc to each screen with a scan close behind it. Small hand-written files are compared with a plain check of the rules. Saving is tried with power cuts and with several copies at once, and every command, including bringing 1,000 items and all of them, is run on 100,000 items, with no history and with 50,000 records. That run prints its times, but doesn't fail if one is over a second. Another scans long tags among 100,000 names in several alphabets, and fails if a scan takes a second, not counting the save.
