@@ -12,7 +12,7 @@ A scan on the tree only looks its tag up. Every command is a control key, so a t
 
 A tab or a line break ends what you give to Find, a move, a check-in, a check-out or a history, and the next scan replaces it. Only Enter acts on it, and a paste never does.
 
-You can scan straight after Esc, with one limit. A terminal sends some keys as Esc and more, so a scan that completes one is taken as that key, followed by the rest of the scan, and the dialog stays open. That's a tag that begins with a capital `O` and then one of `A B C D F H M P Q R S a b c d`, such as `OB-1` (↓) or `OM-1` (the keypad's Enter), and some that begin with `[`. Before scanning one of those, wait until the screen has answered Esc.
+You can scan straight after Esc, with one limit. A terminal sends some keys as Esc and more, so a scan that completes one is taken as that key, followed by the rest of the scan, and nothing is cancelled. That's a tag that begins with a capital `O` and then one of `A B C D F H M P Q R S a b c d`, such as `OB-1` (↓) or `OM-1` (the keypad's Enter), and some that begin with `[`. Before scanning one of those, wait until the screen has answered Esc.
 
 | Key | What it does |
 |-|-|
@@ -85,7 +85,7 @@ These hold for every inventory, including one that's read from a file.
 **Recording** (src/app.stet, src/history.stet, src/record.stet, src/view.stet)
 - The save that writes a change also writes every record that this copy holds, unaltered and in order. The program then holds the records that it saved.
 - Each entry that the command says it changed gets exactly one `made` record in that save, under this copy's login name. An entry that's just as it was gets none, and if nothing changed, no record is added at all.
-- A running copy never drops a record that it holds, whatever it loads or saves. A file that lacks one isn't loaded, and no save replaces it.
+- A running copy never drops a record that it holds, whatever it loads or saves. A file that lacks one isn't loaded.
 - The history screen never saves a change.
 
 ## Where the proofs stop
