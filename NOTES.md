@@ -4,25 +4,18 @@
 None.
 
 ## Rules that must always hold
-1. No container ever ends up inside itself.
-2. A move is refused exactly when the destination is the item itself or lies anywhere inside it.
-3. Every asset has exactly one location.
-4. An asset's room is always the room of its outermost container.
-5. Moving a container never changes what is inside it.
-6. An audit lists as missing just the room's tags that weren't scanned, and as unexpected just the scanned tags that aren't the room's.
-7. A change that the screen shows as done is saved, and never overwrites someone else's.
-8. No run of scans that begins on the tree changes the inventory or quits the program, whatever the tags and however they end.
-9. An item moves only to a destination whose whole tag the user gave, that they chose from the list, that it's returning to, or that's the room whose audit they asked to bring it to.
-10. A file that has vanished is written again only when someone asks for that.
-11. An item's history shows every change of its place made in the program, alone or inside a container, and no move that left it behind. Barring hand edits, each starts where the one before ended, and the last ends where it is now.
-12. A change and its record are saved together or not at all, and the program never alters or drops a record.
-13. Nothing that's scanned in a history changes the inventory, and looking never writes the file.
-14. After an audit's unexpected items are brought, every scanned item that was in another room is in this one, and no loan has changed.
-15. Bringing is all saved, with its records, or none of it is.
-16. No run of scans in an audit changes the inventory.
-17. A running copy never drops a record that it holds.
-18. An item goes to a person only when the user gave that person, or gave or chose something that they have.
-19. A scan is never joined to text that has ended. Nor is it cut short by Esc, unless a terminal sends the very same characters for another key.
+1. A move is refused exactly when the destination is the item itself or lies anywhere inside it, so no container ever ends up inside itself.
+2. Every asset has exactly one location, and its room is always the room of its outermost container.
+3. Moving a container never changes what is inside it.
+4. An item moves only to a destination whose whole tag the user gave, that they chose from the list, that it's returning to, or that's the room whose audit they asked to bring it to. It goes to a person only when the user gave that person, or gave or chose something that they have.
+5. An audit lists as missing just the room's tags that weren't scanned, and as unexpected just the scanned tags that aren't the room's.
+6. After an audit's unexpected items are brought, every scanned item that was in another room is in this one, and no loan has changed.
+7. A change and its records are saved together or not at all, even when it brings many items. One that the screen shows as done is saved, and never overwrites someone else's.
+8. The program never alters or drops a record, whether it's in the file or held by a running copy.
+9. Looking never writes the file, and a file that has vanished is written again only when someone asks for that.
+10. An item's history shows every change of its place made in the program, alone or inside a container, and no move that left it behind. Barring hand edits, each starts where the one before ended, and the last ends where it is now.
+11. No run of scans that begins on the tree, in a history or in an audit changes the inventory or quits the program, whatever the tags. That leaves out scanners that end a tag with Ctrl-C or Ctrl-D, which aren't supported.
+12. A scan is never joined to text that has ended. Nor is it cut short by Esc, unless a terminal sends the very same characters for another key.
 
 ## Other rules
 - A checked-out item leaves its container, takes its contents along, and is in no room until it's checked in.
@@ -45,7 +38,7 @@ None.
 - Esc asks before it ends an audit that has scans, and only Ctrl-D confirms. A scan withdraws the question, and counts.
 - Ctrl-T in an audit asks before it brings the unexpected items, naming the room and how many scanned items will come. Only Ctrl-D confirms. Esc withdraws the question, and so does a scan or any other key, which then has its usual effect. With nothing to bring, it says so and doesn't ask.
 - Bringing leaves alone an unknown tag, another room's tag, an item that's with a person at any depth, and whatever is missing.
-- A scanned item that's inside another one that's brought, at any depth, stays inside it (rule 5), whichever was scanned first. It counts as brought, and its history says that it moved with that container. The rest go directly in the room, each with a record of an ordinary move, in the order scanned. Contents that weren't scanned come along, aren't counted, and are then missing.
+- A scanned item that's inside another one that's brought, at any depth, stays inside it (rule 3), whichever was scanned first. It counts as brought, and its history says that it moved with that container. The rest go directly in the room, each with a record of an ordinary move, in the order scanned. Contents that weren't scanned come along, aren't counted, and are then missing.
 - After bringing, the screen says how many scanned items were brought and how many unexpected tags are left. The audit keeps its scans, the tree keeps its selection, and undoing a scan moves nothing back.
 - If bringing can't be saved, the audit says why and keeps its scans. It shows the tree's warning about a damaged or vanished file, and Ctrl-S then works there too. If a colleague has saved, the lists are worked out again from their inventory, for the room that now has the audit's tag. If no room has, the audit ends and says why.
 - A message about a command stays until the user types, pastes, gives another command or presses Esc, so a scanner's suffix can't wipe it.
@@ -60,7 +53,7 @@ None.
 - A line says "checked out" for an item that's handed straight to a person, or "passed on" if someone else had it. It says "checked in" for a checked-out item that goes back to a room. Any other change of place is "moved", even into or out of a borrowed container.
 - A history follows its entry through a change of tag, and a new entry that reuses a tag starts its own. A borrower is known by name alone.
 - Enter in a history looks for the entry that has the text as its tag, then the one that had it last, and then a borrower. If there's none, it says so and shows no lines.
-- Colleagues' records are loaded when a history opens and at each Enter in it. With nothing to select, a history still opens, to look up what was deleted.
+- Colleagues' records are loaded when a history opens and at an Enter in it that has text. With nothing to select, a history still opens, to look up what was deleted.
 - After a hand edit the entries are the truth, and old lines stay as they were. Where an item's place doesn't follow from its previous line, its history says that a change wasn't recorded. An entry that's changed by hand from a room to an item, or back, counts as new.
 - A record that's malformed, or doesn't follow from those before it, is damage like any other. Ctrl-S writes the records that this copy has, along with its entries.
 - A file that lacks a record that this copy holds, or has it altered, is damage too, whatever order its records are in. The copy keeps its inventory and histories, warns, and refuses changes until the file has them all again. A restart accepts the file. Ctrl-S works while this warning shows, as soon as the file has been moved away.
