@@ -405,3 +405,33 @@ test "doing what the hint says corrects a borrower's name, whatever was wrong wi
   for tag in tags { _ = driver.press("/{tag}\r{key.check_out}Ann Lee\r") }
   expect saved_shape().ends_with("102 Ann Lee .A-3 .A-4")
 }
+
+test "a person can be found, but isn't an item and can't be deleted" {
+  var driver = Driver.at_school()
+  expect driver.press("ann\r").contains("ann isn't a tag. Selected Ann Lee.")
+  expect driver.press(each(key.move, key.check_out, key.check_in))
+    .contains("Ann Lee is a person. Select an item.")
+  expect driver.press(key.delete).contains("Can't delete Ann Lee: it isn't empty.")
+  expect io.read_text("assets.json") == samples.school_file
+}
+
+test "an item that's added to a person has no origin, so its check-in asks for a destination" {
+  var driver = Driver.at_school()
+  expect driver.press("ann\r{key.new_item}").contains("New item with Ann Lee")
+  expect driver.press("B-1\r\r\r{key.check_in}\r")
+    .contains("Nothing was chosen. Scan or type a destination, or press ↓ to choose one.")
+  expect driver.press("zzz\r").contains("zzz isn't a tag. Scan or type a destination.")
+  expect driver.press("102\r").contains("B-1 is in 102")
+  expect saved_shape().ends_with("102 .A-4 .B-1 Ann Lee .A-5")
+}
+
+test "Ctrl-S does nothing to a damaged file, and a history still opens, above the warning" {
+  var driver = Driver.at_school()
+  _ = driver.press("A-3\r")
+  io.save("assets.json", "oops")
+  warned = driver.wait(2s)
+  expect warned.contains("until the file is mended")
+  expect driver.press(key.write_again) == warned and io.read_text("assets.json") == "oops"
+  (above, below) = driver.press(key.history).cut_text("until the file is mended")
+  expect above.contains("History of A-3 Microscope") and below is not none
+}

@@ -1,5 +1,5 @@
 import system { FakeDisk }
-import ./driver { Driver, ctrl_d, down, escape, saved_shape }
+import ./driver { Driver, ctrl_d, down, escape, pasted, saved_shape }
 import ./key
 import ./samples { put, school, school_shape }
 
@@ -123,4 +123,23 @@ test "an earlier refusal doesn't stop an audit from starting" {
   var driver = Driver.new(school())
   expect driver.press(key.move).contains("101 is a room.")
   expect driver.press(key.audit).contains("Audit of 101")
+}
+
+test "a pasted list goes on from what's typed, and a single pasted tag waits to be ended" {
+  var driver = Driver.at_school()
+  _ = driver.press("{key.audit}A-")
+  listed = driver.press(pasted("1\nA-2"))
+  expect listed.contains("Found 2 of 5") and listed.contains("│Scan or type a tag")
+  single = driver.press(pasted("A-3"))
+  expect single.contains("Found 2 of 5") and single.lines()[1].starts_with("│A-3 ")
+  expect driver.press("\t").contains("Found 3 of 5")
+}
+
+test "a repeat and the room's own tag are answered, and aren't what Ctrl-X forgets" {
+  var driver = Driver.at_school()
+  _ = driver.press("{key.audit}A-1\r")
+  expect driver.press("a-1\r").contains("A-1 ThinkPad has already been scanned.")
+  expect driver.press("101\r").contains("That's this room's own tag.")
+  screen = driver.press(key.undo_scan)
+  expect screen.contains("Forgot the scan of A-1.") and screen.contains("Found 0 of 5")
 }

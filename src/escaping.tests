@@ -151,3 +151,16 @@ test "a key that's sent as Esc and more is still that key, even in pieces" with 
     expect press(program, "").contains(expected)
   })
 }
+
+test "Alt with Backspace or a letter is Esc and then that key" with scenarios {
+  scenarios.run(main.main, autostart: false, () => {
+    program = start_at_school()
+    tree = press(program, "A-3\r")
+    expect press(program, "{key.check_out}Bob").contains("Check out A-3")
+    expect press(program, "{escape}\x7f") == tree
+    expect press(program, "{key.check_out}Bob").contains("Check out A-3")
+    screen = press(program, "{escape}b")
+    expect screen.contains("Find") and screen.contains("│ b  ") and not screen.contains("Check out")
+    expect read_file("assets.json") == school_file
+  })
+}

@@ -94,6 +94,23 @@ test "any record that's missing or altered counts, and their order doesn't" {
   expect driver.press("A-1\r{key.move}102\r").contains("Moved A-1")
 }
 
+test "an audit brings nothing while the file is older, and can once the newer one is back" {
+  var driver = Driver.at_school()
+  _ = driver.press("A-3\r{key.move}102\r")
+  older = io.read("assets.json")
+  _ = driver.press("A-4\r{key.move}101\r")
+  newer = io.read("assets.json")
+  _ = driver.press("102\r{key.audit}A-1\r")
+  io.save("assets.json", older)
+  screen = driver.press(key.bring + key.confirm)
+  expect screen.contains(warning) and screen.contains("1 missing · 1 unexpected")
+  expect io.read("assets.json") == older
+
+  io.save("assets.json", newer)
+  expect driver.press(key.bring + key.confirm)
+    .contains("Brought 1 item to 102 Library. 0 unexpected tags are left.")
+}
+
 // `restore` puts back any file that there has been.
 type Step = move | add_room | audit | history | wait | write_again | restart | vanish | restore(u8)
 

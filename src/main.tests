@@ -53,6 +53,13 @@ test "a file that isn't an inventory is left alone" {
   expect Log.lines.any(line => line.contains("isn't a valid inventory"))
 }
 
+test "a folder can't be read as an inventory" {
+  run_as_written()
+  io.make_folders("assets.json")
+  expect main() == 1
+  expect Log.lines is [line] and line.starts_with("custody: can't read the inventory:")
+}
+
 test "a blank tag is refused with its entry's number" {
   run_as_written()
   damaged = stocked_file.replace("MON-7", " ")
