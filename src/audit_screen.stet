@@ -4,7 +4,7 @@ import extra/tui { Style }
 import ./audit { Audit, Findings, Scan, Verdict }
 import ./inventory { EntryId, Inventory }
 import ./look
-import ./scan_input { tag_ends }
+import ./scanner { tag_ends }
 
 // What the user can do besides scanning. The screen leaves the last two to its caller.
 pub type AuditCommand = undo | ask | bring | end
@@ -80,7 +80,7 @@ pub fn AuditScreen.show(edit self) -> AuditCommand? {
   confirmed = @answer()
   inventory = @audit.inventory
   ui.panel("Audit of {@room_label()}", height: :fill, () => {
-    @scan_input()
+    @tag_input()
     ui.separator()
     report(inventory.value, @findings.value)
     if ui.is_pressed(:up) { ui.scroll_by("report", -1) }
@@ -132,22 +132,21 @@ pub fn AuditScreen.show_prompt(self) {
   }
 }
 
-// This is the screen's only control, so a scan can't go astray.
-fn AuditScreen.scan_input(edit self) {
+// This is the screen's only control, so a scan can't go astray. It isn't a `ScanInput`, which keeps
+// just the latest tag and waits for Enter. Here every tag counts as soon as it ends, even in a
+// pasted list, and then leaves the input, so there's never any ended text to replace.
+fn AuditScreen.tag_input(edit self) {
   // The input would join a pasted list into one tag.
   ui.intercept_keys(event => {
-    :paste(text) = event else return false
+    text = scanner.text_of(event) else return false
     if text.find_in(tag_ends) is none { return false }
     @scan(replace(edit @typed, "") + text)
     true
   })
 
-  // These are `tag_ends` as keys. A line feed arrives as Ctrl-J.
   is_entered =
     ui.text_input("scan", edit @typed, placeholder: "Scan or type a tag, or paste a list")
-  if ui.is_pressed(:tab) or ui.is_pressed(:char('j'), mods: :ctrl) or is_entered {
-    @scan(replace(edit @typed, ""))
-  }
+  if scanner.is_end_pressed() or is_entered { @scan(replace(edit @typed, "")) }
 }
 
 // Returns what was asked about if the answer is Ctrl-D, which no scan begins with. Anything else

@@ -2,6 +2,7 @@
 import extra/term_ui as ui
 import ./inventory { Entry, EntryId, Inventory, Kind }
 import ./look
+import ./scanner
 
 // A new room has no location.
 pub type Target = new(location: EntryId?) | existing(EntryId)
@@ -49,9 +50,7 @@ pub fn Form.show(edit self) -> Bool {
 fn Form.tag_input(edit self) {
   is_replaced = @is_tag_refused and ui.has_focus("tag")
   ui.intercept_keys(event => {
-    if is_replaced and event is :key(:char(_), :plain) | :paste(_) {
-      (@entry.tag, @is_tag_refused) = ("", false)
-    }
+    if is_replaced and scanner.has_text(event) { (@entry.tag, @is_tag_refused) = ("", false) }
 
     false
   })

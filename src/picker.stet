@@ -6,6 +6,7 @@ import extra/tui
 import ./inventory { EntryId, Inventory }
 import ./look
 import ./scan_input { ScanInput }
+import ./scanner
 
 // Searching more choices than this for each of a scan's keys could take seconds, so it waits for a
 // pause in the typing.
@@ -123,10 +124,9 @@ pub fn Picker.show(edit self, inventory: Inventory) -> Bool {
 // Returns false for the keys of a scan of a whole tag, and for Esc. Any other may act on the list.
 fn Picker.needs_matches(self, inventory: Inventory, event: tui.Event) -> Bool {
   match event {
-    :key(:char(_) | :tab | :backspace | :escape, :plain) | :key(:char('j'), :ctrl) | :paste(_) =>
-      false
+    :key(:backspace | :escape, :plain) => false
     :key(:enter, :plain) => inventory.find(@query()) is none
-    else => true
+    else => not scanner.has_text(event) and not scanner.is_end_key(event)
   }
 }
 

@@ -1,8 +1,6 @@
 // A text input in which the next scan replaces the one before.
 import extra/term_ui as ui
-
-// A scanner ends each tag with one of these, or with CR LF.
-pub const tag_ends = ascii_set("\r\n\t")
+import ./scanner { tag_ends }
 
 const line_breaks = ascii_set("\r\n")
 
@@ -41,21 +39,10 @@ fn ScanInput.make_room(edit self) {
 pub fn ScanInput.show(edit self, placeholder: Str, offered: [Text] = []) -> Effect {
   var is_changed = false
   ui.intercept_keys(event => {
-    match event {
-      :key(:char(_), :plain) => {
-        is_changed = true
-        @make_room()
-      }
-      :paste(pasted) => {
-        is_changed = not pasted.trim_chars(tag_ends).is_empty()
-        return @take_paste(pasted)
-      }
-      // These are `tag_ends` as keys. A line feed arrives as Ctrl-J.
-      :key(:enter | :tab, :plain) | :key(:char('j'), :ctrl) => @stage = :ended
-      else => {}
-    }
-
-    false
+    if scanner.is_end_key(event) { @stage = :ended }
+    text = scanner.text_of(event) else return false
+    is_changed = not text.trim_chars(tag_ends).is_empty()
+    @take_paste(text)
   })
 
   before = copy @text

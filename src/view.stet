@@ -1,6 +1,5 @@
 // The main screen, and what each key does there.
 import extra/term_ui as ui
-import extra/tui
 import ./app { App, FileProblem }
 import ./audit_screen { AuditScreen }
 import ./command { Command }
@@ -11,6 +10,7 @@ import ./look
 import ./outline { Row }
 import ./picker { Picker }
 import ./scan_input { ScanInput }
+import ./scanner
 import ./store { Store }
 
 // Deeper rows show their depth as a number, so that their tags stay on the screen.
@@ -27,7 +27,7 @@ pub fn show(edit app: App) {
   // Only typing, Esc or a command dismisses a notice. Any other key may be the end of a scanner's
   // suffix, which arrives before anyone could read it.
   ui.intercept_keys(event => {
-    if event is :key(:char(_) | :escape, :plain) | :paste(_) { app.notice = none }
+    if scanner.has_text(event) or event is :key(:escape, :plain) { app.notice = none }
     false
   })
 
@@ -97,20 +97,11 @@ fn browsing_keys(edit app: App) {
   if ui.is_pressed(:right) { app.tree.unfold(app.inventory.value) }
   if ui.is_pressed(:char('/')) { app.begin_find("") }
   ui.on_event(event => {
-    app.begin_find(text_of(event) else return false)
+    app.begin_find(scanner.text_of(event) else return false)
     true
   })
 
   if ui.every("refresh", refresh_interval) { app.catch_up() }
-}
-
-// Returns the text that an event types or pastes.
-fn text_of(event: tui.Event) -> Text? {
-  match event {
-    :key(:char(typed), :plain) => "{typed}"
-    :paste(text) => text
-    else => none
-  }
 }
 
 fn run(edit app: App, command: Command) {
