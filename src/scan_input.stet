@@ -4,11 +4,13 @@ import ./scanner { tag_ends }
 
 const line_breaks = ascii_set("\r\n")
 
-// Text that has `ended` stays on show until something replaces or edits it. It's `ending` while a
-// paste that ends it is on its way to the input.
-type Stage = open | ending | ended
-
-pub type ScanInput { pub readonly text: Text = "", stage: Stage = :open }
+pub type ScanInput {
+  pub readonly text: Text = "",
+  // Text that has ended stays on show until a scan replaces it or a key edits it.
+  is_ended: Bool = false,
+  // A pasted tag and its end are on their way to the field, which gets them on a later pass.
+  is_end_coming: Bool = false,
+}
 
 // What an event did. Replacing the text with the same again is a change.
 pub type Effect = nothing | changed | entered
@@ -20,11 +22,11 @@ pub fn ScanInput.new(typed: Str = "") -> ScanInput {
   input
 }
 
-pub fn ScanInput.ended(text: Str) -> ScanInput { ScanInput { text, stage: :ended } }
+pub fn ScanInput.ended(text: Str) -> ScanInput { ScanInput { text, is_ended: true } }
 
 fn ScanInput.add(edit self, typed: Str) {
   for at, part in typed.split_in(tag_ends).list() {
-    if at > 0 { @stage = :ended }
+    if at > 0 { @is_ended = true }
     if part.is_empty() { continue }
     @make_room()
     @text.add(part)
@@ -32,42 +34,45 @@ fn ScanInput.add(edit self, typed: Str) {
 }
 
 fn ScanInput.make_room(edit self) {
-  if @stage is :ended { self = ScanInput {} }
+  if @is_ended { self = ScanInput {} }
 }
 
 // ↑ and ↓ go through `offered`.
 pub fn ScanInput.show(edit self, placeholder: Str, offered: [Text] = []) -> Effect {
-  var is_changed = false
+  var is_scanned = false
   ui.intercept_keys(event => {
-    if scanner.is_end_key(event) { @stage = :ended }
+    if scanner.is_end_key(event) { @is_ended = true }
     text = scanner.text_of(event) else return false
-    is_changed = not text.trim_chars(tag_ends).is_empty()
-    @take_paste(text)
+    is_scanned = not text.trim_chars(tag_ends).is_empty()
+    if not is_one_tag(text) {
+      @add(text)
+      return true
+    }
+
+    // This is left to the field, which knows where its cursor is.
+    @make_room()
+    @is_end_coming = text.find_in(tag_ends) is not none
+    false
   })
 
-  before = copy @text
-  if ui.text_input("scan", edit @text, placeholder: placeholder, history: offered) {
-    return :entered
-  }
+  effect = @field("scan", placeholder, offered)
 
-  if @text == before {
-    return if is_changed { :changed } else { :nothing }
-  }
-
-  // The input drops the line breaks at the end of a paste, but not the tabs.
-  if @stage is :ending { self = ScanInput.ended(@text.replace("\t", "")) } else { @stage = :open }
-  :changed
+  // The field drops the line breaks at the end of a paste, but not the tabs.
+  if effect is :changed and @is_end_coming { self = ScanInput.ended(@text.replace("\t", "")) }
+  if is_scanned { :changed } else { effect }
 }
 
-// Returns false for a single tag. That's left to the input, which knows where its cursor is.
-fn ScanInput.take_paste(edit self, pasted: Str) -> Bool {
-  tag = pasted.trim_end_chars(line_breaks).trim_end_chars("\t")
-  if tag.is_empty() or tag.find_in(tag_ends) is not none {
-    @add(pasted)
-    return true
-  }
+// True of a tag or a part of one, with or without its end.
+fn is_one_tag(text: Str) -> Bool {
+  tag = text.trim_end_chars(line_breaks).trim_end_chars("\t")
+  not tag.is_empty() and tag.find_in(tag_ends) is none
+}
 
-  @make_room()
-  if tag != pasted { @stage = :ending }
-  false
+// Any edit reopens the text.
+fn ScanInput.field(edit self, name: Str, placeholder: Str = "", offered: [Text] = []) -> Effect {
+  before = copy @text
+  if ui.text_input(name, edit @text, placeholder: placeholder, history: offered) { return :entered }
+  if @text == before { return :nothing }
+  @is_ended = false
+  :changed
 }
