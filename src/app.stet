@@ -245,27 +245,29 @@ pub fn App.begin_edit(edit self) {
   @mode = :filling_in(Form.for_existing(@inventory.value, id))
 }
 
-pub fn App.submit(edit self, form: Form) {
+// Returns false if the form's tag is refused, as nothing else in it can be.
+pub fn App.submit(edit self, form: Form) -> Bool {
   var draft = copy @inventory.value
   match form.target {
     :new(location) => {
-      id = draft.add(form.entry, location) catch refusal {
-        return @refuse_tag(form, "add it", refusal)
+      id = draft.add(form.entry(), location) catch refusal {
+        @refuse("add it", refusal)
+        return false
       }
 
       @commit(draft, [id], "Added {draft.at(id).label()}.")
     }
     :existing(id) => {
-      draft.relabel(id, form.entry) catch refusal { return @refuse_tag(form, "change it", refusal) }
+      draft.relabel(id, form.entry()) catch refusal {
+        @refuse("change it", refusal)
+        return false
+      }
+
       @commit(draft, [id], "Changed {draft.at(id).label()}.")
     }
   }
-}
 
-// A form is only ever refused for its tag.
-fn App.refuse_tag(edit self, form: Form, action: Str, refusal: Refusal) {
-  @mode = :filling_in(Form { ..form, is_tag_refused: true })
-  @refuse(action, refusal)
+  true
 }
 
 pub fn App.begin_removal(edit self) {

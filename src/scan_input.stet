@@ -22,6 +22,8 @@ pub fn ScanInput.new(typed: Str = "") -> ScanInput {
   input
 }
 
+// These two take the text just as it is.
+pub fn ScanInput.open(text: Str) -> ScanInput { ScanInput { text } }
 pub fn ScanInput.ended(text: Str) -> ScanInput { ScanInput { text, is_ended: true } }
 
 fn ScanInput.add(edit self, typed: Str) {
@@ -66,6 +68,18 @@ pub fn ScanInput.show(edit self, placeholder: Str, offered: [Text] = []) -> Effe
 fn is_one_tag(text: Str) -> Bool {
   tag = text.trim_end_chars(line_breaks).trim_end_chars("\t")
   not tag.is_empty() and tag.find_in(tag_ends) is none
+}
+
+// Draws it as one of a form's fields, and returns true at Enter. In a form, Enter and Tab only go
+// on to the next field, so nothing here ends the text.
+pub fn ScanInput.show_in_form(edit self, name: Str) -> Bool {
+  has_focus = ui.has_focus(name)
+  ui.intercept_keys(event => {
+    if has_focus and scanner.has_text(event) { @make_room() }
+    false
+  })
+
+  @field(name) is :entered
 }
 
 // Any edit reopens the text.

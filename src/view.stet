@@ -195,9 +195,10 @@ fn form_dialog(edit app: App, take form: Form) {
   dialog(edit app, "form", copy form.title, (edit state) => {
     is_submitted = form.show()
     state.mode = :filling_in(form)
-    if not is_submitted { return }
-    state.submit(form)
-    if state.mode is :filling_in(still_open) { still_open.focus_refused_tag() }
+    if is_submitted and not state.submit(form) {
+      form.ask_for_another_tag()
+      state.mode = :filling_in(form)
+    }
   })
 }
 
