@@ -49,11 +49,8 @@ pub type App {
   // A running copy never drops a record that it holds.
   claim every method { keeps(old @history.records, @history.records) }
 
-// A file that doesn't exist yet is an empty inventory.
 pub fn App.open(path: Path, login: Login, take local: Zone?) -> App {
-  var store = Store.new(path)
-  loaded = store.load_if_changed() catch LacksRecords(_) { panic("it holds no records yet") }
-  contents = loaded else Contents { inventory: Inventory.new(), history: History.new() }
+  (store, contents) = Store.open(path)
   Contents { inventory, history } = take contents
   App {
     store,

@@ -3,7 +3,7 @@
 import file_details
 import io
 import ./file_format { Contents }
-import ./history { has_all, keeps }
+import ./history { History, has_all, keeps }
 import ./inventory { Inventory }
 import ./record { Record }
 
@@ -27,11 +27,21 @@ pub data Outdated {}
 // The file lacks a record that this copy holds, as an older one does.
 pub data LacksRecords {}
 
-pub fn Store.new(path: Path) -> Store { Store { path } }
+// Also returns what the file holds. One that doesn't exist yet is an empty inventory.
+pub fn Store.open(path: Path) -> (Store, Contents) {
+  claim if succeeds and io.read returned _ { result.0.has_met_file }
+
+  contents = io.read(path) catch io.Error { reason: :missing, .. } {
+    return (Store { path }, Contents { inventory: Inventory.new(), history: History.new() })
+  }
+
+  decoded = file_format.decode(contents)
+  (Store { path, known: Frozen.of(contents), has_met_file: true }, decoded)
+}
 
 // Returns what the file holds, or none if it has nothing new or hasn't been made yet. `held` has
 // this copy's records, which only ever grow.
-pub fn Store.load_if_changed(edit self, held: [Record] = []) -> Contents? {
+pub fn Store.load_if_changed(edit self, held: [Record]) -> Contents? {
   claim if old @has_met_file or io.read returned _ { @has_met_file }
   claim if succeeds and result is some(loaded) { keeps(held, loaded.history.records) }
 

@@ -13,36 +13,36 @@ fn school_with(tag: Str) -> Inventory {
 }
 
 test "what one copy saves, another loads once" {
-  var ours = Store.new("assets.json"), theirs = Store.new("assets.json")
-  expect ours.load_if_changed() is none
+  var ours = Store.open("assets.json").0, theirs = Store.open("assets.json").0
+  expect ours.load_if_changed([]) is none
   theirs.save(school(), [])
-  expect theirs.load_if_changed() is none
-  expect ours.load_if_changed() is some(loaded) and shape(loaded.inventory) == school_shape
-  expect ours.load_if_changed() is none
+  expect theirs.load_if_changed([]) is none
+  expect ours.load_if_changed([]) is some(loaded) and shape(loaded.inventory) == school_shape
+  expect ours.load_if_changed([]) is none
 }
 
 test "a save never replaces what this copy hasn't read" {
-  var ours = Store.new("assets.json"), theirs = Store.new("assets.json")
+  var ours = Store.open("assets.json").0, theirs = Store.open("assets.json").0
   theirs.save(school(), [])
   expect ours.save(school_with("X"), []) fails Outdated {}
   expect saved_shape() == school_shape
 
-  _ = ours.load_if_changed()
+  _ = ours.load_if_changed([])
   ours.save(school_with("X"), [])
   expect theirs.save(school_with("Y"), []) fails Outdated {}
   expect saved_shape() == "{school_shape} X"
 }
 
 test "a file that has been damaged isn't replaced either" {
-  var store = Store.new("assets.json")
+  var store = Store.open("assets.json").0
   store.save(school(), [])
   Fs.files["assets.json"] = copy "half an edit".bytes
-  expect store.load_if_changed() fails file_format.Invalid { .. }
+  expect store.load_if_changed([]) fails file_format.Invalid { .. }
   expect store.save(school(), []) fails Outdated {}
 }
 
 test "of several copies that save at the same time, just one succeeds" {
-  var first = Store.new("assets.json")
+  var first = Store.open("assets.json").0
   first.save(school(), [])
   tags: List<Text> = ["X", "Y", "Z"]
   simulate(only: [], () => {
@@ -57,7 +57,7 @@ test "of several copies that save at the same time, just one succeeds" {
 }
 
 test "a power cut leaves the old inventory or the new one" {
-  var store = Store.new("assets.json")
+  var store = Store.open("assets.json").0
   store.save(school(), [])
   Disk.power_loss_after = each(0..12)
   var is_saved = true
@@ -67,7 +67,7 @@ test "a power cut leaves the old inventory or the new one" {
 }
 
 test "of several copies that write a vanished file again at the same time, just one succeeds" {
-  var first = Store.new("assets.json")
+  var first = Store.open("assets.json").0
   first.save(school(), [])
   io.remove("assets.json")
   tags: List<Text> = ["X", "Y", "Z"]
