@@ -29,6 +29,9 @@ pub type Mode =
 // What came of the last command.
 pub type Notice = done(Text) | problem(Text)
 
+// What came of looking at the file. `lost_selection` is up to date too, with another row selected.
+pub type Reload = up_to_date | lost_selection | failed
+
 pub type FileProblem = gone | unreadable(Text) | damaged(Text) | lacks_records
 
 pub type App {
@@ -80,7 +83,7 @@ pub fn App.finish_find(edit self, picker: Picker) {
 // Nothing is loaded under a dialog or an audit, so the tree catches up as soon as that closes.
 pub fn App.return_to_tree(edit self) {
   @mode = :browsing
-  @catch_up()
+  _ = @reload()
 }
 
 // Returns the selection if it's an item, and otherwise says why it can't be used.
@@ -185,10 +188,9 @@ fn with_contents(inventory: Inventory, item: EntryId) -> Text {
   if count == 0 { "" } else { " and the {count.with_noun("item", "items")} in it" }
 }
 
-// Audits the room that the selection is in, unless catching up gives a warning.
+// Audits the room that the selection is in, as the file has it now.
 pub fn App.begin_audit(edit self) {
-  @catch_up()
-  if @file_problem is not none or @notice is some(:problem(_)) { return }
+  if @reload() is not :up_to_date { return }
   place = @inventory.place_of(@tree.selected() else return)
   if @inventory.at(place).kind is not :room { return @warn("Select a room, or something in one.") }
   @mode = :auditing(AuditScreen.new(@inventory, place))
@@ -210,16 +212,15 @@ pub fn App.bring(edit self, screen: AuditScreen) {
   @commit(draft, moved, message, selection: @tree.selected())
 }
 
-// Opens the selection's history, unless catching up has moved the selection.
+// Opens the selection's history, even if something is wrong with the file.
 pub fn App.begin_history(edit self) {
-  @catch_up()
-  if @notice is some(:problem(_)) { return }
+  if @reload() is :lost_selection { return }
   subject = @tree.selected().map(id => @history.timeline.number_of(@inventory.at(id)))
   @mode = :reading_history(HistoryScreen.new(@history, subject))
 }
 
 pub fn App.look_up_history(edit self, text: Str) {
-  @catch_up()
+  _ = @reload()
   @mode = :reading_history(HistoryScreen.looked_up(@history, text))
 }
 
@@ -331,11 +332,11 @@ fn App.commit(
     match e {
       io.Error(problem) => {
         @warn("Not saved: {problem}")
-        if problem.reason is :missing { @catch_up() }
+        if problem.reason is :missing { _ = @reload() }
       }
       Outdated(_) => {
         @warn("Not saved, as someone else had just changed the file. Try again.")
-        @catch_up()
+        _ = @reload()
       }
     }
 
@@ -375,7 +376,8 @@ pub fn App.write_again(edit self) {
       else => "Not written: {e}"
     })
 
-    return @catch_up()
+    _ = @reload()
+    return
   }
 
   @notice = :done("Wrote the file again.")
@@ -383,7 +385,7 @@ pub fn App.write_again(edit self) {
 }
 
 // Loads what others have saved. Ids don't carry over, so that closes any dialog but an audit.
-pub fn App.catch_up(edit self) {
+pub fn App.reload(edit self) -> Reload {
   // It never makes a change that wasn't saved look done.
   claim if old @notice is some(:problem(_)) { @notice is some(:problem(_)) }
 
@@ -394,17 +396,20 @@ pub fn App.catch_up(edit self) {
       LacksRecords(_) => :lacks_records
     }
 
-    return
+    return :failed
   }
 
   @file_problem = none
-  Contents { inventory: latest, history } = changed else return
+  Contents { inventory: latest, history } = changed else return :up_to_date
+  var outcome = Reload.up_to_date
   if @tree.selected() is some(id) and tree.counterpart(@inventory.value, latest, id) is none {
     @warn_too("{@inventory.at(id).tag} is no longer listed, so the selection has moved.")
+    outcome = :lost_selection
   }
 
   @tree = @tree.carried_over(@inventory.value, latest)
   @inventory = Frozen.of(latest)
   @history = Frozen.of(history)
   @carry_mode_over()
+  outcome
 }

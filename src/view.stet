@@ -101,7 +101,7 @@ fn browsing_keys(edit app: App) {
     true
   })
 
-  if ui.every("refresh", refresh_interval) { app.catch_up() }
+  if ui.every("refresh", refresh_interval) { _ = app.reload() }
 }
 
 fn run(edit app: App, command: Command) {
