@@ -4,6 +4,7 @@ import zone { Zone }
 import ./audit_screen { AuditScreen }
 import ./command { Command }
 import ./file_format { Contents }
+import ./file_problem { FileProblem }
 import ./form { Form }
 import ./history { History, adds, keeps }
 import ./history_screen { HistoryScreen }
@@ -31,8 +32,6 @@ pub type Notice = done(Text) | problem(Text)
 
 // What came of looking at the file. `lost_selection` is up to date too, with another row selected.
 pub type Reload = up_to_date | lost_selection | failed
-
-pub type FileProblem = gone | unreadable(Text) | damaged(Text) | lacks_records
 
 pub type App {
   store: Store,

@@ -1,6 +1,6 @@
 // The main screen, and what each key does there.
 import extra/term_ui as ui
-import ./app { App, FileProblem }
+import ./app { App }
 import ./audit_screen { AuditScreen }
 import ./command { Command }
 import ./form { Form }
@@ -55,32 +55,29 @@ fn tree_panel(edit app: App) {
     selection_line(app)
   })
 
-  messages(edit app)
+  messages(app)
+  write_again_key(edit app)
 }
 
-fn messages(edit app: App) {
-  if app.file_problem is some(problem) { ui.text(warning(problem), style: look.bad) }
-  notice_line(app)
+// Draws any warning about the file, and then what came of the last command.
+fn messages(app: App) {
+  if app.file_problem is some(problem) { ui.text(problem.warning(), style: look.bad) }
+  match app.notice {
+    some(:done(message)) => ui.text(message, style: look.good)
+    some(:problem(message)) => ui.text(message, style: look.bad)
+    none => ui.label("")
+  }
+}
 
-  // The warning shows behind a dialog too, so its key has to work there. A file that lacks records
-  // may have been moved away since it was last looked at.
+// The warning shows behind a dialog too, so its key has to work there.
+fn write_again_key(edit app: App) {
+  problem = app.file_problem else return
+  if not problem.offers_writing_again() { return }
   ui.intercept_keys(event => {
-    is_asked = app.file_problem is some(:gone | :lacks_records) and event is :key(:char('s'), :ctrl)
+    is_asked = event is :key(:char('s'), :ctrl)
     if is_asked { app.write_again() }
     is_asked
   })
-}
-
-fn warning(problem: FileProblem) -> Text {
-  match problem {
-    :gone => "The file is gone, so nothing can be saved. Press Ctrl-S to write it again "
-      + "from this screen, which may lack colleagues' latest changes."
-    :unreadable(reason) => "Can't read the file: {reason}"
-    :damaged(reason) => "Nothing can be saved until the file is mended: {reason}"
-    :lacks_records => "Nothing can be saved until the file is mended: it lacks records that this "
-      + "copy has. Restart to accept the file, or move it away and press Ctrl-S to write it again "
-      + "from this screen."
-  }
 }
 
 fn browsing_keys(edit app: App) {
@@ -129,7 +126,8 @@ fn show_audit(edit app: App, take screen: AuditScreen) {
   if command is not none { app.notice = none }
   if command is some(:bring) { app.bring(screen) }
   if command is some(:end) { app.return_to_tree() }
-  if app.notice is not none or app.file_problem is not none { messages(edit app) }
+  if app.notice is not none or app.file_problem is not none { messages(app) }
+  write_again_key(edit app)
   screen.show_prompt()
 }
 
@@ -144,7 +142,8 @@ fn show_history(edit app: App, take screen: HistoryScreen) {
     app.mode = :reading_history(screen)
   }
 
-  messages(edit app)
+  messages(app)
+  write_again_key(edit app)
   look.help([("Enter", "show its history"), ("↑↓", "scroll"), ("Esc", "close")])
   if ui.is_pressed(:escape) { app.return_to_tree() }
 }
@@ -208,14 +207,6 @@ fn removal_dialog(edit app: App, id: EntryId) {
     ui.text("Delete {state.inventory.at(id).label()} from the inventory for good?")
     if ui.is_pressed(:char('d'), mods: :ctrl) { state.remove(id) }
   })
-}
-
-fn notice_line(app: App) {
-  match app.notice {
-    some(:done(message)) => ui.text(message, style: look.good)
-    some(:problem(message)) => ui.text(message, style: look.bad)
-    none => ui.label("")
-  }
 }
 
 fn tree_list(edit app: App) {
