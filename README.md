@@ -68,7 +68,7 @@ These hold for every inventory, including one that's read from a file.
 - Every scan counts, except a blank, a repeat and the room's own tag. Undo forgets just the latest one that counted, and the lists are up to date after either.
 - When an audit takes up a newer inventory, it keeps all its scans, in order, and works out its lists again. It can do that exactly when a room there has the audited room's tag.
 
-**Bringing** (src/audit.stet, src/app.stet)
+**Bringing** (src/audit.stet, src/app/actions.stet)
 - Afterwards, every scanned item that was in another room is in the audited one. Whatever was with a person or already in the room stays exactly where it was, and a loan keeps its origin.
 - A scanned item from another room goes directly in this one, unless it's inside another that's brought. Everything else stays directly in what it was in.
 - All the moves are written by one save. That each gets its record, in the order scanned, is only tested.
@@ -77,12 +77,12 @@ These hold for every inventory, including one that's read from a file.
 - A search chooses a destination for you in just two cases: the text is its whole tag, or there's no text and it's where a checked-out item came from, and no person has that. That it runs again whenever the text changes is only tested.
 - It never chooses something that a person has, at any depth, unless the text is its tag.
 
-**Saving** (src/app.stet, src/store.stet, src/main.stet)
+**Saving** (src/app/saving.stet, src/store.stet, src/main.stet)
 - Only one function saves changes. It reports a change as done exactly when the save succeeded, and the program then holds the inventory that it saved.
 - A save is refused if it finds anything in the file but what this copy last read or wrote, or if it finds no file once this copy has read or written one.
 - The only other thing that writes the file is the function behind Ctrl-S. It writes just the inventory and the records that the program holds, and never over a file that exists.
 
-**Recording** (src/app.stet, src/history.stet, src/record.stet, src/view.stet)
+**Recording** (src/app.stet, src/app/saving.stet, src/history.stet, src/record.stet, src/view.stet)
 - The save that writes a change also writes every record that this copy holds, unaltered and in order. The program then holds the records that it saved.
 - Each entry that the command says it changed gets exactly one `made` record in that save, under this copy's login name. An entry that's just as it was gets none, and if nothing changed, no record is added at all.
 - A running copy never drops a record that it holds, whatever it loads or saves. A file that lacks one isn't loaded.
