@@ -6,10 +6,8 @@ import ./inventory { EntryId, Inventory }
 import ./look
 import ./scanner { tag_ends }
 
-// What the user can do besides scanning. The screen leaves the last two to its caller.
-pub type AuditCommand = undo | ask | bring | end
-
-type Question = bring(count: Size) | end
+// What the screen asks the user to confirm, and then leaves to its caller.
+pub type AuditCommand = bring(count: Size) | end
 
 pub type AuditScreen {
   pub readonly audit: Frozen<Audit>,
@@ -17,7 +15,8 @@ pub type AuditScreen {
   typed: Text = "",
   // What came of the latest scan.
   feedback: (Text, Style) = ("", Style {}),
-  question: Question? = none,
+  // What the user is being asked about.
+  question: AuditCommand? = none,
 }
   // The lists on the screen are never out of date.
   claim @findings.value == @audit.findings()
@@ -75,8 +74,9 @@ fn AuditScreen.ask_to_bring(edit self) {
 
 fn AuditScreen.room_label(self) -> Text { @audit.inventory.at(@audit.room).label() }
 
-// Draws the scans and the lists, and returns any command that the user has given.
-pub fn AuditScreen.show(edit self) -> AuditCommand? {
+// Draws the scans and the lists, and returns a command once it's to be carried out. Ctrl-X and
+// Ctrl-T answer for themselves, so they call `dismiss_notice`.
+pub fn AuditScreen.show(edit self, dismiss_notice: fn()) -> AuditCommand? {
   confirmed = @answer()
   inventory = @audit.inventory
   ui.panel("Audit of {@room_label()}", height: :fill, () => {
@@ -88,20 +88,19 @@ pub fn AuditScreen.show(edit self) -> AuditCommand? {
   })
 
   if ui.is_pressed(:char('x'), mods: :ctrl) {
+    dismiss_notice()
     @undo()
-    return :undo
   }
 
   // This is the tree's key for a move, which neither a scanner nor the input uses.
   if ui.is_pressed(:char('t'), mods: :ctrl) {
+    dismiss_notice()
     @ask_to_bring()
-    return :ask
   }
 
   if ui.is_pressed(:escape) {
     if not @audit.has_scans() { return :end }
     @question = :end
-    return :ask
   }
 
   confirmed
@@ -157,11 +156,7 @@ fn AuditScreen.answer(edit self) -> AuditCommand? {
   ui.intercept_keys(event => {
     question = @question.take() else return false
     if event is not :key(:char('d'), :ctrl) { return event is :key(:escape, _) }
-    confirmed = match question {
-      :bring(_) => :bring
-      :end => :end
-    }
-
+    confirmed = question
     true
   })
 

@@ -121,11 +121,14 @@ fn run(edit app: App, command: Command) {
 }
 
 fn show_audit(edit app: App, take screen: AuditScreen) {
-  command = screen.show()
+  command = screen.show(dismiss_notice: () => app.notice = none)
   app.mode = :auditing(screen)
-  if command is not none { app.notice = none }
-  if command is some(:bring) { app.bring(screen) }
-  if command is some(:end) { app.return_to_tree() }
+  match command {
+    some(:bring(_)) => app.bring(screen)
+    some(:end) => app.return_to_tree()
+    none => {}
+  }
+
   if app.notice is not none or app.file_problem is not none { messages(app) }
   write_again_key(edit app)
   screen.show_prompt()
