@@ -30,22 +30,22 @@ pub spec fn keeps(before: [Record], after: [Record]) -> Bool {
   every record: Record { after.count_of(record) >= before.count_of(record) }
 }
 
-pub fn has_all(records: [Record], held: [Record]) -> Bool {
-  claim result == keeps(held, records)
+pub fn are_kept(before: [Record], after: [Record]) -> Bool {
+  claim result == keeps(before, after)
 
   // Only a hand edit puts them in another order.
-  if records.starts_with(held) { return true }
+  if after.starts_with(before) { return true }
 
   var spare = Map<Record, Int>()
-  for at, record in records {
-    invariant every each: Record { (spare.get(each) else 0) == records[..at].count_of(each) }
+  for at, record in after {
+    invariant every each: Record { (spare.get(each) else 0) == after[..at].count_of(each) }
 
     spare.increment(record)
   }
 
-  for at, record in held {
+  for at, record in before {
     invariant every each: Record {
-      0 <= (spare.get(each) else 0) == records.count_of(each) - held[..at].count_of(each)
+      0 <= (spare.get(each) else 0) == after.count_of(each) - before[..at].count_of(each)
     }
 
     edit count = spare.get(record) else return false
@@ -64,7 +64,7 @@ pub fn History.load(take records: List<Record>, inventory: Inventory) -> History
 
   var replayed = Timeline.new()
   for record in records { replayed.apply(record.change()) }
-  found = replayed.catch_up(inventory)
+  found = replayed.reconcile(inventory)
   History { records, found, timeline: replayed }
 }
 

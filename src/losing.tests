@@ -121,7 +121,8 @@ fn file_text() -> Text? {
   if io.exists("assets.json") { io.read_text("assets.json") } else { none }
 }
 
-fn has_all(records: [Record], held: [Record]) -> Bool {
+// This is the plain version of `history.keeps`.
+fn are_all_in(held: [Record], records: [Record]) -> Bool {
   held.all(one => records.count(each => each == one) >= held.count(each => each == one))
 }
 
@@ -153,9 +154,9 @@ test "whatever becomes of the file, a copy keeps its records, and warns if that 
 
     _ = driver.press("")
     (before, held, shown) = (file_text(), copy driver.app.history.records, driver.held())
-    is_lacking = before is not none and not has_all(saved_records(), held)
+    is_lacking = before is not none and not are_all_in(held, saved_records())
     driver.take_step(step, number + 1)
-    expect has_all(driver.app.history.records, held)
+    expect are_all_in(held, driver.app.history.records)
     expect driver.wait(2s).contains(warning) == is_lacking
     if is_lacking { expect file_text() == before and driver.held() == shown }
     if file_text() is some(text) { versions.push_unique(text) }

@@ -149,7 +149,7 @@ pub fn on_loan(inventory: Inventory) -> Set<EntryId> {
   prove every id: EntryId {
     if inventory.is_in_a(id, :person) { people.has(inventory.top(id)) }
   } by {
-    holder_is_listed(inventory, id)
+    top_is_listed(inventory, id)
   }
 
   lent

@@ -82,7 +82,7 @@ fn Snapshots.for_item(self, item: Number) -> Text {
     else "{@before.at(item).tag} {@verb()}{container} from {place_text(@before, item)} to {place_text(@after, item)}"
 }
 
-fn Snapshots.for_holder(self, has_entered: Bool) -> Text {
+fn Snapshots.for_room_or_person(self, has_entered: Bool) -> Text {
   if @unless_moved() is some(text) { return text }
   count = @before.all_at(:inside(@subject)).size
   what = @before.at(@subject).tag + match count {
@@ -109,12 +109,12 @@ fn Diary.of_item(self, item: Number, now: Model) -> List<Text> {
   lines.reversed()
 }
 
-fn Diary.of_holder(self, holder: Place) -> List<Text> {
+fn Diary.of_room_or_person(self, outermost: Place) -> List<Text> {
   @changes.reversed().filter_map(change => {
-    was_in = place_of(change.before, change.subject).outermost() == holder
-    is_in = place_of(change.after, change.subject).outermost() == holder
-    if was_in != is_in or holder.around == [change.subject] {
-      change.for_holder(is_in)
+    was_in = place_of(change.before, change.subject).outermost() == outermost
+    is_in = place_of(change.after, change.subject).outermost() == outermost
+    if was_in != is_in or outermost.around == [change.subject] {
+      change.for_room_or_person(is_in)
     } else {
       none
     }
@@ -126,10 +126,10 @@ pub fn Diary.look_up(self, text: Str, now: Model) -> List<Text>? {
   models = @changes.flat_map(change => [change.before, change.after]) + [now]
   for model in reverse models {
     number = model.find(text) else continue
-    if model.at(number).kind == "room" { return @of_holder(Place { around: [number] }) }
+    if model.at(number).kind == "room" { return @of_room_or_person(Place { around: [number] }) }
     return @of_item(number, now)
   }
 
   if not models.any(model => model.people().any(name => is_same(name, text))) { return none }
-  @of_holder(Place { person: text.trim().lower_ascii() })
+  @of_room_or_person(Place { person: text.trim().lower_ascii() })
 }

@@ -3,7 +3,7 @@
 import file_details
 import io
 import ./file_format { Contents }
-import ./history { History, has_all, keeps }
+import ./history { History, are_kept, keeps }
 import ./inventory { Inventory }
 import ./record { Record }
 
@@ -57,7 +57,7 @@ pub fn Store.load_if_changed(edit self, held: [Record]) -> Contents? {
   if @knows(contents) { return none }
   if @lacking is some(lacking) and lacking.value == contents { fail LacksRecords {} }
   decoded = file_format.decode(contents)
-  if not has_all(decoded.history.records, held) {
+  if not are_kept(held, decoded.history.records) {
     @lacking = Frozen.of(contents)
     fail LacksRecords {}
   }

@@ -65,7 +65,7 @@ pub fn Timeline.surroundings(self, number: Number, time: Time) -> List<Number> {
 pub fn Timeline.number_of(self, entry: Entry) -> Number {
   key = tag_key(entry.tag)
   number = if entry.kind is :person { @people.get(key) } else { @tags.get(key) }
-  number else panic("the timeline has caught up with the entries")
+  number else panic("the timeline ends with the entries as they are")
 }
 
 // Returns the entry that has this tag, or else the one that had it last, or else the borrower who
@@ -188,7 +188,7 @@ fn Timeline.listing(self, number: Number) -> Listing {
 
 // Applies and returns changes for all that the entries say and the records don't. Tags are all
 // there is to go by. Going from the rooms inward means that nothing is inside itself on the way.
-pub fn Timeline.catch_up(edit self, inventory: Inventory) -> List<Change> {
+pub fn Timeline.reconcile(edit self, inventory: Inventory) -> List<Change> {
   var found = List<Change>()
   for number in @tags.values() {
     entry = @latest(number)
@@ -199,13 +199,13 @@ pub fn Timeline.catch_up(edit self, inventory: Inventory) -> List<Change> {
 
   for row in outline.all_rows(inventory) {
     actual = listing_of(inventory, row.id)
-    if actual.entry.kind is not :person { @catch_up_with(edit found, actual) }
+    if actual.entry.kind is not :person { @reconcile_entry(edit found, actual) }
   }
 
   found
 }
 
-fn Timeline.catch_up_with(edit self, edit found: List<Change>, actual: Listing) {
+fn Timeline.reconcile_entry(edit self, edit found: List<Change>, actual: Listing) {
   number = @tags.get(tag_key(actual.entry.tag)) else return @note(edit found, :added(actual))
   known = @listing(number)
   if known.entry != actual.entry {

@@ -60,8 +60,8 @@ pub fn Tree.unfold(edit self, inventory: Inventory) {
 // Leaves only the places showing.
 pub fn Tree.fold_all(edit self, inventory: Inventory) {
   id = @selected() else return
-  holders = outline.all_rows(inventory).filter(row => not inventory.contents_of(row.id).is_empty())
-  @folded = Frozen.of(Set.of(holders.map(row => row.id)))
+  foldable = outline.all_rows(inventory).filter(row => not inventory.contents_of(row.id).is_empty())
+  @folded = Frozen.of(Set.of(foldable.map(row => row.id)))
   @select(inventory, inventory.place_of(id))
 }
 

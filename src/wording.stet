@@ -12,11 +12,19 @@ pub fn describe(timeline: Timeline, time: Time, change: Change, number: Number) 
   match change {
     :added(listing) => Wording {
       summary: "{listing.entry.label()} added",
-      detail: if listing.location is none { "" } else { "to {place(timeline, subject, time + 1)}" },
+      detail: if listing.location is none {
+        ""
+      } else {
+        "to {whereabouts(timeline, subject, time + 1)}"
+      },
     }
     :deleted(listing) => Wording {
       summary: "{listing.entry.label()} deleted",
-      detail: if listing.location is none { "" } else { "from {place(timeline, subject, time)}" },
+      detail: if listing.location is none {
+        ""
+      } else {
+        "from {whereabouts(timeline, subject, time)}"
+      },
     }
     :edited(edited) => Wording { summary: "{edited.from.tag} edited", detail: differences(edited) }
     :moved(move) => if timeline.latest(number).kind.is_place {
@@ -31,16 +39,17 @@ fn move_of_item(timeline: Timeline, time: Time, move: Move, item: Number) -> Wor
   container = if timeline.events[time].subject == item { "" } else { " with {move.item}" }
   Wording {
     summary: "{timeline.state(item, time).entry.tag} {verb(timeline, time, move)}{container}",
-    detail: "from {place(timeline, item, time)} to {place(timeline, item, time + 1)}",
+    detail: "from {whereabouts(timeline, item, time)} to {whereabouts(timeline, item, time + 1)}",
   }
 }
 
-// `holder` is the room or the person that the item entered or left.
-fn move_of_contents(timeline: Timeline, time: Time, move: Move, holder: Number) -> Wording {
+// `place` is the room or the person that the item entered or left.
+fn move_of_contents(timeline: Timeline, time: Time, move: Move, place: Number) -> Wording {
   event = timeline.events[time]
   others = if event.carried == 0 { "" } else { " and {event.carried.with_noun("item", "items")}" }
-  (from, to) = (place(timeline, event.subject, time), place(timeline, event.subject, time + 1))
-  if event.entered == holder {
+  (from, to) =
+    (whereabouts(timeline, event.subject, time), whereabouts(timeline, event.subject, time + 1))
+  if event.entered == place {
     Wording { summary: "{move.item}{others} came from {from}", detail: "to {to}" }
   } else {
     Wording { summary: "{move.item}{others} left for {to}", detail: "from {from}" }
@@ -63,12 +72,12 @@ fn verb(timeline: Timeline, time: Time, move: Move) -> Str {
   }
 }
 
-fn is_person(timeline: Timeline, holder: Number?) -> Bool {
-  holder is some(number) and timeline.latest(number).kind is :person
+fn is_person(timeline: Timeline, place: Number?) -> Bool {
+  place is some(number) and timeline.latest(number).kind is :person
 }
 
 // Returns the whole of where an item was, as in "101 Science lab › CT-1 › CS-1".
-fn place(timeline: Timeline, item: Number, time: Time) -> Text {
+fn whereabouts(timeline: Timeline, item: Number, time: Time) -> Text {
   var text = ""
   for outer in timeline.surroundings(item, time) {
     entry = timeline.state(outer, time).entry

@@ -84,7 +84,7 @@ proof fn outermost_hold_the_rest(
 }
 
 // A room or a person that has an item at any depth has something directly.
-proof fn holder_is_listed(inventory: Inventory, id: EntryId) {
+proof fn top_is_listed(inventory: Inventory, id: EntryId) {
   decreases inventory.depth(id)
 
   claim if inventory.top(id) != id {
@@ -94,6 +94,6 @@ proof fn holder_is_listed(inventory: Inventory, id: EntryId) {
   one_link_out(inventory, id, id)
   if inventory.location_of(id) is some(outer) {
     top_is_outermost(inventory, id, inventory.top(id))
-    holder_is_listed(inventory, outer)
+    top_is_listed(inventory, outer)
   }
 }
