@@ -57,13 +57,13 @@ fn feedback_for(inventory: Inventory, tag: Str, verdict: Verdict) -> (Text, Styl
   }
 }
 
-fn AuditScreen.undo(edit self) {
+pub fn AuditScreen.undo(edit self) {
   scan = @audit.edit_value(audit => audit.undo()) else return
   @feedback = ("Forgot the scan of {scan.tag}.", look.muted)
   @findings = Frozen.of(@audit.findings())
 }
 
-fn AuditScreen.ask_to_bring(edit self) {
+pub fn AuditScreen.ask_to_bring(edit self) {
   count = @audit.strays().size
   if count == 0 {
     @feedback = ("There's nothing to bring.", look.muted)
@@ -74,9 +74,8 @@ fn AuditScreen.ask_to_bring(edit self) {
 
 fn AuditScreen.room_label(self) -> Text { @audit.inventory.at(@audit.room).label() }
 
-// Draws the scans and the lists, and returns a command once it's to be carried out. Ctrl-X and
-// Ctrl-T answer for themselves, so they call `dismiss_notice`.
-pub fn AuditScreen.show(edit self, dismiss_notice: fn()) -> AuditCommand? {
+// Draws the scans and the lists, and returns a command once it's to be carried out.
+pub fn AuditScreen.show(edit self) -> AuditCommand? {
   confirmed = @answer()
   inventory = @audit.inventory
   ui.panel("Audit of {@room_label()}", height: :fill, () => {
@@ -86,17 +85,6 @@ pub fn AuditScreen.show(edit self, dismiss_notice: fn()) -> AuditCommand? {
     if ui.is_pressed(:up) { ui.scroll_by("report", -1) }
     if ui.is_pressed(:down) { ui.scroll_by("report", 1) }
   })
-
-  if ui.is_pressed(:char('x'), mods: :ctrl) {
-    dismiss_notice()
-    @undo()
-  }
-
-  // This is the tree's key for a move, which neither a scanner nor the input uses.
-  if ui.is_pressed(:char('t'), mods: :ctrl) {
-    dismiss_notice()
-    @ask_to_bring()
-  }
 
   if ui.is_pressed(:escape) {
     if not @audit.has_scans() { return :end }

@@ -121,7 +121,18 @@ fn run(edit app: App, command: Command) {
 }
 
 fn show_audit(edit app: App, take screen: AuditScreen) {
-  command = screen.show(dismiss_notice: () => app.notice = none)
+  command = screen.show()
+  if ui.is_pressed(:char('x'), mods: :ctrl) {
+    app.notice = none
+    screen.undo()
+  }
+
+  // This is the tree's key for a move, which neither a scanner nor the input uses.
+  if ui.is_pressed(:char('t'), mods: :ctrl) {
+    app.notice = none
+    screen.ask_to_bring()
+  }
+
   app.mode = :auditing(screen)
   match command {
     some(:bring(_)) => app.bring(screen)
