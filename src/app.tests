@@ -1,8 +1,8 @@
 // What each key does to the inventory, typed into the real view and read back from the file.
 import system { FakeDisk }
-import ./driver { Driver, down, escape, left, right, saved, saved_shape, up }
-import ./key
-import ./samples { id_of, school, school_shape, shape }
+import ./helpers/driver { Driver, down, escape, left, right, saved, saved_shape, up }
+import ./helpers/key
+import ./helpers/samples { id_of, school, school_shape, shape }
 
 with Fs, Disk, FileInfo, FileControl = FakeDisk.new()
 

@@ -1,4 +1,4 @@
-import ./samples { id_of, school, shape }
+import ./helpers/samples { id_of, school, shape }
 
 // Returns the missing tags and the unexpected ones.
 fn listed(inventory: Inventory, audit: Audit) -> (Text, Text) {

@@ -1,7 +1,7 @@
 import system { FakeDisk }
-import ./driver { Driver, ctrl_d, down, escape, pasted, saved_shape }
-import ./key
-import ./samples { put, school, school_shape }
+import ./helpers/driver { Driver, ctrl_d, down, escape, pasted, saved_shape }
+import ./helpers/key
+import ./helpers/samples { put, school, school_shape }
 
 with Fs, Disk, FileInfo, FileControl = FakeDisk.new()
 

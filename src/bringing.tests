@@ -3,11 +3,11 @@
 import clock { FakeClock }
 import io
 import system { FakeDisk }
-import ./driver {
+import ./helpers/driver {
   Driver, TagEnd, ctrl_d, edit_by_hand, escape, pasted, saved, saved_records, saved_shape,
 }
-import ./key
-import ./samples { id_of, school_file }
+import ./helpers/key
+import ./helpers/samples { id_of, school_file }
 
 with Clock = FakeClock { frozen: true }, Fs, Disk, FileInfo, FileControl = FakeDisk.new()
 

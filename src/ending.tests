@@ -1,9 +1,9 @@
 // A scan is never joined to text that has ended, in any input.
 import io
 import system { FakeDisk }
-import ./driver { Driver, TagEnd, is_file_untouched, left, pasted, saved }
-import ./key
-import ./samples { id_of }
+import ./helpers/driver { Driver, TagEnd, is_file_untouched, left, pasted, saved }
+import ./helpers/key
+import ./helpers/samples { id_of }
 
 with Fs, Disk, FileInfo, FileControl = FakeDisk.new()
 

@@ -3,10 +3,10 @@
 import tasks
 import extra/tui
 import server/scenarios { HostProcess, read_file, start_command, write_file }
-import ./driver { TagEnd, escape, pasted }
-import ./key
+import ./helpers/driver { TagEnd, escape, pasted }
+import ./helpers/key
 import ./main
-import ./samples { school_file }
+import ./helpers/samples { school_file }
 
 fn start_at_school() -> HostProcess {
   write_file("assets.json", school_file)

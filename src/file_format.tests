@@ -1,4 +1,4 @@
-import ./samples { school, school_shape, shape }
+import ./helpers/samples { school, school_shape, shape }
 
 const room = `{"kind":"room","tag":"R"}`
 

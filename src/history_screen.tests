@@ -2,9 +2,9 @@
 import clock { FakeClock }
 import io
 import system { FakeDisk }
-import ./driver { Driver, TagEnd, down, edit_by_hand, escape, pasted, right, shown, up }
-import ./key
-import ./samples { put, school_file }
+import ./helpers/driver { Driver, TagEnd, down, edit_by_hand, escape, pasted, right, shown, up }
+import ./helpers/key
+import ./helpers/samples { put, school_file }
 
 with Clock = FakeClock { frozen: true }, Fs, Disk, FileInfo, FileControl = FakeDisk.new()
 

@@ -1,4 +1,4 @@
-import ./samples { id_of, put, school, school_shape, shape }
+import ./helpers/samples { id_of, put, school, school_shape, shape }
 
 test "an item is where it was added, and a room is nowhere" {
   inventory = school()

@@ -1,11 +1,11 @@
 // What happens when the file is replaced by one that lacks a record that a running copy holds.
 import io
 import system { FakeDisk }
-import ./driver { Driver, edit_by_hand, escape, saved, saved_records, saved_shape }
+import ./helpers/driver { Driver, edit_by_hand, escape, saved, saved_records, saved_shape }
 import ./file_format
-import ./key
+import ./helpers/key
 import ./record { Made, Record }
-import ./samples { shape }
+import ./helpers/samples { shape }
 
 with Fs, Disk, FileInfo, FileControl = FakeDisk.new()
 

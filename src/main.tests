@@ -2,8 +2,8 @@
 import sockets { FakeSignals }
 import system { FakeDisk, FakeEnv, FakeLog, FakeStdin, FakeStdout }
 import unix { FakeTerminal }
-import ./key
-import ./samples { school, stocked_file }
+import ./helpers/key
+import ./helpers/samples { school, stocked_file }
 
 with Env = FakeEnv { vars: Map(), arguments: ["assets.json"] },
   Fs, Disk, FileInfo, FileControl = FakeDisk.new(),

@@ -2,14 +2,14 @@
 // model after each one.
 import io
 import system { FakeDisk }
-import ./driver { Driver, TagEnd, ctrl_d, down, escape, left, right, saved, saved_records }
+import ./helpers/driver { Driver, TagEnd, ctrl_d, down, escape, left, right, saved, saved_records }
 import ./history { History }
 import ./inventory { Inventory }
-import ./key
+import ./helpers/key
 import ./lines
 import ./plain { Location, Model, Number }
 import ./plain_history { Diary }
-import ./samples { id_of, school }
+import ./helpers/samples { id_of, school }
 import ./wording
 import ./file_format
 

@@ -1,4 +1,4 @@
-import ./samples { put, shape }
+import ./helpers/samples { put, shape }
 
 test "containers come before assets, and numbers in tags are in order" {
   var inventory = Inventory.new()

@@ -1,11 +1,13 @@
 // How a destination, or something to find, is chosen.
 import io
 import system { FakeDisk }
-import ./driver { Driver, TagEnd, down, escape, is_file_untouched, pasted, saved, saved_shape }
+import ./helpers/driver {
+  Driver, TagEnd, down, escape, is_file_untouched, pasted, saved, saved_shape,
+}
 import ./inventory { Inventory }
-import ./key
+import ./helpers/key
 import ./plain
-import ./samples
+import ./helpers/samples
 
 with Fs, Disk, FileInfo, FileControl = FakeDisk.new()
 

@@ -2,11 +2,11 @@
 import clock { FakeClock }
 import io
 import system { FakeDisk }
-import ./driver {
+import ./helpers/driver {
   Driver, edit_by_hand, escape, is_file_untouched, pasted, saved_records, saved_shape,
 }
 import ./file_format
-import ./key
+import ./helpers/key
 import ./record { Login }
 
 with Clock = FakeClock { frozen: true }, Fs, Disk, FileInfo, FileControl = FakeDisk.new()

@@ -1,7 +1,7 @@
 // What a scan does on the tree, where the user may not be looking.
 import system { FakeDisk }
-import ./driver { Driver, TagEnd, ctrl_d, is_file_untouched, pasted, saved }
-import ./key
+import ./helpers/driver { Driver, TagEnd, ctrl_d, is_file_untouched, pasted, saved }
+import ./helpers/key
 
 with Fs, Disk, FileInfo, FileControl = FakeDisk.new()
 

@@ -2,9 +2,9 @@
 import extra/tui
 import server/scenarios { HostProcess, becomes_true, read_file, start_command, write_file }
 import ./file_format
-import ./key
+import ./helpers/key
 import ./main
-import ./samples { school, shape }
+import ./helpers/samples { school, shape }
 
 fn shows(process: HostProcess, text: Str) -> Bool {
   var pane = tui.Pane.new(80, 24, 0)

@@ -1,6 +1,6 @@
 import system { FakeDisk }
 import tasks
-import ./samples { put, school, school_shape, shape }
+import ./helpers/samples { put, school, school_shape, shape }
 
 with Fs, Disk, FileInfo, FileControl = FakeDisk.new()
 

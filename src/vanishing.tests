@@ -2,10 +2,10 @@
 import file_details
 import io
 import system { FakeDisk }
-import ./driver { Driver, escape, is_file_untouched, saved_shape }
+import ./helpers/driver { Driver, escape, is_file_untouched, saved_shape }
 import ./file_format
-import ./key
-import ./samples { shape }
+import ./helpers/key
+import ./helpers/samples { shape }
 
 with Fs, Disk, FileInfo, FileControl = FakeDisk.new()
 

@@ -1,9 +1,9 @@
 import system { FakeDisk }
-import ./driver { Driver, down, escape, left, right, saved, saved_records }
+import ./helpers/driver { Driver, down, escape, left, right, saved, saved_records }
 import ./file_format
 import ./inventory { Inventory }
-import ./key
-import ./samples { put, school }
+import ./helpers/key
+import ./helpers/samples { put, school }
 
 with Fs, Disk, FileInfo, FileControl = FakeDisk.new()
 

@@ -3,14 +3,14 @@ import io
 import zone
 import extra/term_ui as ui
 import extra/tui
-import ./app { App }
-import ./file_format
-import ./inventory { Inventory }
+import ../app { App }
+import ../file_format
+import ../inventory { Inventory }
 import ./key
-import ./keyboard { Keys }
-import ./record { Login, Record }
+import ../keyboard { Keys }
+import ../record { Login, Record }
 import ./samples
-import ./view
+import ../view
 
 pub const escape = "\x1b"
 pub const ctrl_d = "\x04"

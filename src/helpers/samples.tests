@@ -1,6 +1,6 @@
 // A small inventory for tests, and ways to look at one by tag.
-import ./inventory { Entry, EntryId, Inventory, Kind }
-import ./outline
+import ../inventory { Entry, EntryId, Inventory, Kind }
+import ../outline
 
 pub fn id_of(inventory: Inventory, tag: Str) -> EntryId {
   inventory.find(tag) else panic("nothing is tagged {tag}")
