@@ -1,7 +1,7 @@
 // What each key does to the inventory, typed into the real view and read back from the file.
 import system { FakeDisk }
-import ./helpers/driver { Driver, down, escape, left, right, saved, saved_shape, up }
-import ./helpers/key
+import ./helpers/driver { Driver, saved, saved_shape }
+import ./helpers/key { down, escape, left, right, up }
 import ./helpers/samples { id_of, school, school_shape, shape }
 
 with Fs, Disk, FileInfo, FileControl = FakeDisk.new()
@@ -97,14 +97,12 @@ test "a file that's damaged meanwhile is reported, and left alone" {
   expect Fs.files["assets.json"] == "oops"
 }
 
-const clear_field = "\x15"
-
 test "a container that's given a new tag keeps its contents" {
   var driver = Driver.new(school())
-  expect driver.press("{down}{key.edit_entry}{clear_field}a-4\r\r\r")
+  expect driver.press("{down}{key.edit_entry}{key.clear_field}a-4\r\r\r")
     .contains("the tag a-4 is already in use")
   _ = driver.press(escape)
-  expect driver.press("{key.edit_entry}{clear_field}CT-9\r B\r\r")
+  expect driver.press("{key.edit_entry}{key.clear_field}CT-9\r B\r\r")
     .contains("Changed CT-9 Laptop cart B.")
   expect saved_shape() == school_shape.replace("CT-1", "CT-9")
   expect driver.app.inventory.find("CT-1") is none
@@ -112,7 +110,8 @@ test "a container that's given a new tag keeps its contents" {
 
 test "a name can be changed without changing the tag" {
   var driver = Driver.new(school())
-  expect driver.press("{key.edit_entry}\r{clear_field}Physics\r").contains("Changed 101 Physics.")
+  expect driver.press("{key.edit_entry}\r{key.clear_field}Physics\r")
+    .contains("Changed 101 Physics.")
 }
 
 test "only what's empty can be deleted, and only after Ctrl-D" {
@@ -386,7 +385,7 @@ test "the tree is never more than two seconds behind the file" (visits: Visits) 
   _ = ann.press("/a-4\r")
   for number, (visit, away, back) in visits {
     _ = bo.press(visit.open)
-    expect ann.press("{key.edit_entry}\r{clear_field}Mark {number}\r\r").contains("Changed")
+    expect ann.press("{key.edit_entry}\r{key.clear_field}Mark {number}\r\r").contains("Changed")
     _ = bo.wait(100ms * away)
     _ = bo.press(visit.close)
     screen = bo.wait(100ms * back)

@@ -1,6 +1,6 @@
 import system { FakeDisk }
-import ./helpers/driver { Driver, ctrl_d, down, escape, pasted, saved_shape }
-import ./helpers/key
+import ./helpers/driver { Driver, saved_shape }
+import ./helpers/key { Printable, down, escape, pasted, printed }
 import ./helpers/samples { put, school, school_shape }
 
 with Fs, Disk, FileInfo, FileControl = FakeDisk.new()
@@ -30,25 +30,25 @@ test "an audit lists what's unexpected and what's missing, and changes nothing" 
 test "a pasted list is a scan for each line" {
   var driver = Driver.new(school())
   list = ["CT-1", "CS-1", "", "A-1", "A-2", "A-3"].join(each("\n", "\r", "\r\n"))
-  screen = driver.press("{key.audit}\x1b[200~{list}\x1b[201~")
+  screen = driver.press(key.audit + pasted(list))
   expect report_rows(screen) == ["Unexpected: none", "Missing: none"]
 }
 
 test "Ctrl-X undoes a scan" {
   var driver = Driver.new(school())
-  expect driver.press("{key.audit}A-3\rtypo\r\x18")
+  expect driver.press("{key.audit}A-3\rtypo\r{key.undo_scan}")
     .contains("Found 1 of 5 · 4 missing · 0 unexpected")
 }
 
 test "Esc asks before it drops any scans" {
   var driver = Driver.new(school())
   expect not driver.press("{key.audit}{escape}").contains("Audit of")
-  expect driver.press("{key.audit}A-3\r{ctrl_d}").contains("Found 1 of 5")
+  expect driver.press("{key.audit}A-3\r{key.confirm}").contains("Found 1 of 5")
   expect driver.press(escape).contains("End the audit?")
   _ = driver.press(escape)
   expect driver.press("A-1\r").contains("Found 2 of 5")
   _ = driver.press(escape)
-  expect not driver.press(ctrl_d).contains("Audit of")
+  expect not driver.press(key.confirm).contains("Audit of")
   expect driver.press(key.audit).contains("Found 0 of 5")
 }
 
@@ -94,14 +94,12 @@ test "a tag that's scanned after a stray Esc doesn't end the audit" {
     and screen.contains("Found 1 of 5 · 4 missing · 1 unexpected")
 }
 
-type Printable = u8 where 0x20 <= it <= 0x7e
-
 test "whatever is scanned or pasted after a stray Esc counts as it would have" (
   tag: List<Printable>,
 ) {
   set_time_limit(120s)
-  text = tag.map(byte => "{Char(byte)}").join("")
-  keys = each("{text}\r", "{text}\t", "\x1b[200~{text}\x1b[201~\r", "\x1b[200~{text}\nA-2\x1b[201~")
+  text = printed(tag)
+  keys = each("{text}\r", "{text}\t", pasted(text) + "\r", pasted("{text}\nA-2"))
   var asked = Driver.new(school()), undisturbed = Driver.open()
   expect asked.press("/a-3\r{key.audit}A-1\r{escape}").contains("End the audit?")
   _ = undisturbed.press("/a-3\r{key.audit}A-1\r")
@@ -110,7 +108,7 @@ test "whatever is scanned or pasted after a stray Esc counts as it would have" (
 
 test "a pasted list may have tabs between its tags, as a scanner's does" {
   var driver = Driver.new(school())
-  screen = driver.press("{key.audit}\x1b[200~CT-1\tCS-1\tA-1\tA-2\tA-3\t\x1b[201~\r")
+  screen = driver.press(key.audit + pasted("CT-1\tCS-1\tA-1\tA-2\tA-3\t") + "\r")
   expect report_rows(screen) == ["Unexpected: none", "Missing: none"]
 }
 

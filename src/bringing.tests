@@ -3,10 +3,8 @@
 import clock { FakeClock }
 import io
 import system { FakeDisk }
-import ./helpers/driver {
-  Driver, TagEnd, ctrl_d, edit_by_hand, escape, pasted, saved, saved_records, saved_shape,
-}
-import ./helpers/key
+import ./helpers/driver { Driver, edit_by_hand, saved, saved_records, saved_shape }
+import ./helpers/key { TagEnd, escape, pasted }
 import ./helpers/samples { id_of, school_file }
 
 with Clock = FakeClock { frozen: true }, Fs, Disk, FileInfo, FileControl = FakeDisk.new()
@@ -17,11 +15,11 @@ fn Driver.audit(edit self, room: Str, tags: [Str]) {
 
 fn Driver.bring(edit self) -> Text {
   expect is_asking(@press(key.bring))
-  @press(ctrl_d)
+  @press(key.confirm)
 }
 
 fn Driver.end_audit(edit self) -> Text {
-  if @press(escape).contains("End the audit?") { _ = @press(ctrl_d) }
+  if @press(escape).contains("End the audit?") { _ = @press(key.confirm) }
   expect @app.mode is :browsing
   @press("")
 }
@@ -39,7 +37,7 @@ test "unexpected items are brought, and recorded as moves in the order scanned" 
   driver.audit("102", ["A-4", "A-3", "A-2"])
   expect driver.press("").replace("\u{a0}", " ").contains("Ctrl-T bring here")
   expect driver.press(key.bring).contains("Bring 2 items to 102 Library?") and is_file_untouched()
-  screen = driver.press(ctrl_d)
+  screen = driver.press(key.confirm)
   expect screen.contains("Brought 2 items to 102 Library. 0 unexpected tags are left.")
   expect screen.contains("Found 3 of 3") and not screen.contains("isn't expected")
 
@@ -57,7 +55,7 @@ test "unknown tags, rooms and loans are left alone, and stay listed" {
   driver.audit("102", ["A-5", "A-1", "ZZ-9", "101"])
   refused = driver.press(key.bring)
   expect refused.contains("There's nothing to bring.") and not is_asking(refused)
-  expect driver.press(ctrl_d) == refused
+  expect driver.press(key.confirm) == refused
 
   _ = driver.press("A-3\r")
   screen = driver.bring()
@@ -85,7 +83,7 @@ test "Esc withdraws the question, and so does a scan, which counts" {
   scan = "A-4{each(TagEnd.all).text}"
   screen = driver.press(each(scan, pasted(scan)))
   expect not is_asking(screen) and screen.contains("Found 1 of 1 · 0 missing · 1 unexpected")
-  expect driver.press(ctrl_d) == screen
+  expect driver.press(key.confirm) == screen
   _ = driver.end_audit()
   expect is_file_untouched()
 }
@@ -95,7 +93,7 @@ test "Ctrl-D answers only the question that's showing" {
   driver.audit("102", ["A-3", "A-2"])
   _ = driver.press(key.bring)
   expect driver.press(key.undo_scan).contains("Forgot the scan of A-2.")
-  expect driver.press(ctrl_d).contains("1 unexpected") and is_file_untouched()
+  expect driver.press(key.confirm).contains("1 unexpected") and is_file_untouched()
   expect driver.press(escape).contains("End the audit?")
   expect driver.bring().contains("Brought 1 item") and driver.app.mode is :auditing(_)
 }
@@ -141,7 +139,7 @@ test "what came of bringing stays until the user types, and a half-typed tag is 
   driver.audit("102", ["A-3"])
   _ = driver.press("A-")
   _ = driver.bring()
-  expect driver.press(ctrl_d).contains("Brought 1 item")
+  expect driver.press(key.confirm).contains("Brought 1 item")
   screen = driver.press("4\r")
   expect screen.contains("Found 2 of 2") and not screen.contains("Brought")
 }
@@ -154,10 +152,10 @@ test "after a colleague's save, the lists are worked out again from their invent
   screen = first.bring()
   expect screen.contains("Not saved, as someone else") and io.read("assets.json") == theirs
   expect screen.contains("2 unexpected") and has_row(screen, "A-3 Microscope with Bo")
-  expect first.press(ctrl_d) == screen
+  expect first.press(key.confirm) == screen
 
   expect first.press(key.bring).contains("Bring 1 item to 102 Library?")
-  _ = first.press(ctrl_d)
+  _ = first.press(key.confirm)
   expect saved_shape() == "101 .CT-1 ..CS-1 ...A-1 102 .A-2 .A-4 Ann Lee .A-5 Bo .A-3"
 }
 
@@ -176,7 +174,8 @@ test "scans follow their tags into a colleague's inventory" {
 test "the audit ends if a colleague has left no room with its tag" {
   var first = Driver.at_school(), second = Driver.open()
   first.audit("102", ["A-3"])
-  expect second.press("102\r{key.edit_entry}\x15L-1\r\r").contains("Changed L-1 Library.")
+  expect second.press("102\r{key.edit_entry}{key.clear_field}L-1\r\r")
+    .contains("Changed L-1 Library.")
   if each(false, true) {
     expect second.press("{key.new_item}102\r\r\r").contains("Added 102.")
   }

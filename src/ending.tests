@@ -1,8 +1,8 @@
 // A scan is never joined to text that has ended, in any input.
 import io
 import system { FakeDisk }
-import ./helpers/driver { Driver, TagEnd, is_file_untouched, left, pasted, saved }
-import ./helpers/key
+import ./helpers/driver { Driver, is_file_untouched, saved }
+import ./helpers/key { TagEnd, left, pasted }
 import ./helpers/samples { id_of }
 
 with Fs, Disk, FileInfo, FileControl = FakeDisk.new()
@@ -100,8 +100,9 @@ table FormKeys | opening: Text           | submit: Str  | kind: Str {
 test "every form goes back to a tag that it refuses, each time, and keeps the rest" {
   var driver = Driver.at("A-5")
   form = each(FormKeys.all)
-  clear_field = "\x15"
-  _ = driver.press("{form.opening}{clear_field}{each("101", " ")}\r{clear_field}Gym{form.submit}")
+  _ = driver.press(
+    "{form.opening}{key.clear_field}{each("101", " ")}\r{key.clear_field}Gym{form.submit}"
+  )
   finish = if form.kind == "room" { "\r" } else { "\r\r" }
   expect driver.press("A-1\r{finish}").contains("the tag A-1 is already in use")
 

@@ -3,10 +3,9 @@
 import tasks
 import extra/tui
 import server/scenarios { HostProcess, read_file, start_command, write_file }
-import ./helpers/driver { TagEnd, escape, pasted }
-import ./helpers/key
-import ./main
+import ./helpers/key { TagEnd, escape, pasted }
 import ./helpers/samples { school_file }
+import ./main
 
 fn start_at_school() -> HostProcess {
   write_file("assets.json", school_file)

@@ -1,6 +1,6 @@
+import ./helpers/samples { id_of, school }
 import ./lines
 import ./record
-import ./helpers/samples { id_of, school }
 
 test "changes that are made together follow what was found, each with a record of its own" {
   before = school()

@@ -2,8 +2,8 @@
 import clock { FakeClock }
 import io
 import system { FakeDisk }
-import ./helpers/driver { Driver, TagEnd, down, edit_by_hand, escape, pasted, right, shown, up }
-import ./helpers/key
+import ./helpers/driver { Driver, edit_by_hand, shown }
+import ./helpers/key { TagEnd, down, escape, pasted, right, up }
 import ./helpers/samples { put, school_file }
 
 with Clock = FakeClock { frozen: true }, Fs, Disk, FileInfo, FileControl = FakeDisk.new()
@@ -205,7 +205,7 @@ test "a borrower is found by name, even with nothing, unless that is or was a ta
 test "a history follows its entry through a change of tag, and outlasts it" {
   var driver = Driver.at_school()
   driver.move("A-3", "102")
-  _ = driver.press("102\r{key.edit_entry}\x15L-1\r\x15Media centre\r")
+  _ = driver.press("102\r{key.edit_entry}{key.clear_field}L-1\r{key.clear_field}Media centre\r")
   _ = driver.press("A-3\r{key.edit_entry}0\r\r\r")
   driver.move("A-30", "101")
   microscope: List<Text> = [

@@ -1,11 +1,11 @@
 // What happens when the file is replaced by one that lacks a record that a running copy holds.
 import io
 import system { FakeDisk }
-import ./helpers/driver { Driver, edit_by_hand, escape, saved, saved_records, saved_shape }
 import ./file_format
-import ./helpers/key
-import ./record { Made, Record }
+import ./helpers/driver { Driver, edit_by_hand, saved, saved_records, saved_shape }
+import ./helpers/key { escape }
 import ./helpers/samples { shape }
+import ./record { Made, Record }
 
 with Fs, Disk, FileInfo, FileControl = FakeDisk.new()
 

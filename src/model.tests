@@ -2,16 +2,16 @@
 // model after each one.
 import io
 import system { FakeDisk }
-import ./helpers/driver { Driver, TagEnd, ctrl_d, down, escape, left, right, saved, saved_records }
+import ./file_format
+import ./helpers/driver { Driver, saved, saved_records }
+import ./helpers/key { TagEnd, down, escape, left, pasted, right }
+import ./helpers/samples { id_of, school }
 import ./history { History }
 import ./inventory { Inventory }
-import ./helpers/key
 import ./lines
 import ./plain { Location, Model, Number }
 import ./plain_history { Diary }
-import ./helpers/samples { id_of, school }
 import ./wording
-import ./file_format
 
 with Fs, Disk, FileInfo, FileControl = FakeDisk.new()
 
@@ -208,8 +208,7 @@ fn Trial.check_in(edit self, pick: Pick, to: Pick?) {
 // Returns the keys that replace what a form holds, and submit it. `shown` is the kind that it
 // starts with.
 fn Answers.keys(self, shown: Str) -> Text {
-  clear_field = "\x15"
-  text = "{clear_field}{@tag.text}\r{clear_field}{@name.text}\r"
+  text = "{key.clear_field}{@tag.text}\r{key.clear_field}{@name.text}\r"
   from = ItemKind.from_name(shown) else return text
   ahead = Int(@kind) - Int(from)
   text + (if ahead < 0 { left.repeat(-ahead) } else { right.repeat(ahead) }) + "\r"
@@ -293,16 +292,16 @@ fn Trial.audit_keys(edit self, room: Number, edit scans: List<Text>, step: Audit
       scans = @model.with_scan(room, scans, tag)
       "{tag}{end.text}"
     }
-    :paste(pasted, end) => {
-      tags = pasted.map(scan => @text_of(scan, room))
+    :paste(list, end) => {
+      tags = list.map(scan => @text_of(scan, room))
       for tag in tags { scans = @model.with_scan(room, scans, tag) }
 
       // A single tag is only typed, so it needs Enter.
-      "\x1b[200~{tags.join(end.text)}\x1b[201~{if tags.size == 1 { "\r" } else { "" }}"
+      pasted(tags.join(end.text)) + if tags.size == 1 { "\r" } else { "" }
     }
     :undo => {
       _ = scans.pop()
-      "\x18"
+      key.undo_scan
     }
     :bring(is_confirmed) => {
       @bring(room, scans, is_confirmed)
@@ -315,7 +314,7 @@ fn Trial.audit_keys(edit self, room: Number, edit scans: List<Text>, step: Audit
 fn Trial.bring(edit self, room: Number, scans: [Text], is_confirmed: Bool) {
   items = @model.to_bring(room, scans)
   if items.is_empty() {
-    return @expect_notice(key.bring + ctrl_d, "nothing to bring")
+    return @expect_notice(key.bring + key.confirm, "nothing to bring")
   }
 
   what =
@@ -323,7 +322,7 @@ fn Trial.bring(edit self, room: Number, scans: [Text], is_confirmed: Bool) {
   @expect_notice(key.bring, "Bring {what}?")
   if not is_confirmed {
     expect not @driver.press(escape).contains("Bring")
-      and not @driver.press(ctrl_d).contains("Bring")
+      and not @driver.press(key.confirm).contains("Bring")
     return
   }
 
@@ -334,7 +333,7 @@ fn Trial.bring(edit self, room: Number, scans: [Text], is_confirmed: Bool) {
   }
 
   unexpected = scans.count(tag => @model.find(tag).map(number => @model.outermost(number)) != room)
-  @expect_notice(ctrl_d, "Brought {what}. {unexpected} unexpected")
+  @expect_notice(key.confirm, "Brought {what}. {unexpected} unexpected")
 }
 
 fn Trial.expect_report(edit self, keys: Str, room: Number, scans: [Text]) {
@@ -355,7 +354,7 @@ fn Trial.audit(edit self, pick: Pick, steps: [AuditStep]) {
   }
 
   expect @driver.press(escape).contains("End the audit?") == not scans.is_empty()
-  if not scans.is_empty() { _ = @driver.press(ctrl_d) }
+  if not scans.is_empty() { _ = @driver.press(key.confirm) }
 }
 
 fn Trial.restart(edit self) {

@@ -1,13 +1,11 @@
 // How a destination, or something to find, is chosen.
 import io
 import system { FakeDisk }
-import ./helpers/driver {
-  Driver, TagEnd, down, escape, is_file_untouched, pasted, saved, saved_shape,
-}
-import ./inventory { Inventory }
-import ./helpers/key
-import ./plain
+import ./helpers/driver { Driver, is_file_untouched, saved, saved_shape }
+import ./helpers/key { TagEnd, down, escape, pasted }
 import ./helpers/samples
+import ./inventory { Inventory }
+import ./plain
 
 with Fs, Disk, FileInfo, FileControl = FakeDisk.new()
 

@@ -2,11 +2,9 @@
 import clock { FakeClock }
 import io
 import system { FakeDisk }
-import ./helpers/driver {
-  Driver, edit_by_hand, escape, is_file_untouched, pasted, saved_records, saved_shape,
-}
 import ./file_format
-import ./helpers/key
+import ./helpers/driver { Driver, edit_by_hand, is_file_untouched, saved_records, saved_shape }
+import ./helpers/key { escape, pasted }
 import ./record { Login }
 
 with Clock = FakeClock { frozen: true }, Fs, Disk, FileInfo, FileControl = FakeDisk.new()

@@ -1,7 +1,7 @@
 // What a scan does on the tree, where the user may not be looking.
 import system { FakeDisk }
-import ./helpers/driver { Driver, TagEnd, ctrl_d, is_file_untouched, pasted, saved }
-import ./helpers/key
+import ./helpers/driver { Driver, is_file_untouched, saved }
+import ./helpers/key { Printable, TagEnd, pasted, printed }
 
 with Fs, Disk, FileInfo, FileControl = FakeDisk.new()
 
@@ -18,11 +18,9 @@ test "a scan on the tree only looks its tag up" {
 test "a scan doesn't confirm a deletion" {
   var driver = Driver.at("A-2")
   expect driver.press("{key.delete}yoga-1\r").contains("Delete A-2 Charger") and is_file_untouched()
-  _ = driver.press(ctrl_d)
+  _ = driver.press(key.confirm)
   expect saved().find("A-2") is none
 }
-
-type Printable = u8 where 0x20 <= it <= 0x7e
 
 // Each key draws the screen again, so long tags only make the tests slow.
 type ShortAscii = List<Printable> where it.size <= 10
@@ -35,7 +33,7 @@ const listed_tags: List<Text> = ["101", "102", "CT-1", "cs-1", "A-1", "a-5", "MO
 fn Tag.text(self) -> Text {
   match self {
     :listed(at) => listed_tags[at % listed_tags.size]
-    :ascii(bytes) => bytes.map(byte => "{Char(byte)}").join("")
+    :ascii(bytes) => printed(bytes)
     :any_script(text) => text.char_list().filter(c => c >= ' ').map(c => "{c}").join("")
   }
 }
@@ -92,7 +90,12 @@ test "nor does a scanner that frames its tags with control characters, or a past
   var driver = Driver.at("A-2")
   _ = driver.press("{key.audit}A-4\r{each("", key.bring)}")
   _ = driver.press(
-    each("\x02{ctrl_d}", "\x02MON-7{ctrl_d}", "MON-7\r{ctrl_d}", pasted(key.bring + ctrl_d))
+    each(
+      "\x02{key.confirm}",
+      "\x02MON-7{key.confirm}",
+      "MON-7\r{key.confirm}",
+      pasted(key.bring + key.confirm),
+    )
   )
   expect is_file_untouched() and driver.app.mode is :auditing(_)
 }

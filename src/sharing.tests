@@ -3,8 +3,8 @@ import extra/tui
 import server/scenarios { HostProcess, becomes_true, read_file, start_command, write_file }
 import ./file_format
 import ./helpers/key
-import ./main
 import ./helpers/samples { school, shape }
+import ./main
 
 fn shows(process: HostProcess, text: Str) -> Bool {
   var pane = tui.Pane.new(80, 24, 0)

@@ -2,9 +2,9 @@
 import file_details
 import io
 import system { FakeDisk }
-import ./helpers/driver { Driver, escape, is_file_untouched, saved_shape }
 import ./file_format
-import ./helpers/key
+import ./helpers/driver { Driver, is_file_untouched, saved_shape }
+import ./helpers/key { escape }
 import ./helpers/samples { shape }
 
 with Fs, Disk, FileInfo, FileControl = FakeDisk.new()

@@ -1,9 +1,9 @@
 import system { FakeDisk }
-import ./helpers/driver { Driver, down, escape, left, right, saved, saved_records }
 import ./file_format
-import ./inventory { Inventory }
-import ./helpers/key
+import ./helpers/driver { Driver, saved, saved_records }
+import ./helpers/key { down, escape, left, right }
 import ./helpers/samples { put, school }
+import ./inventory { Inventory }
 
 with Fs, Disk, FileInfo, FileControl = FakeDisk.new()
 

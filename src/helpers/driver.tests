@@ -6,28 +6,11 @@ import extra/tui
 import ../app { App }
 import ../file_format
 import ../inventory { Inventory }
-import ./key
 import ../keyboard { Keys }
 import ../record { Login, Record }
-import ./samples
 import ../view
-
-pub const escape = "\x1b"
-pub const ctrl_d = "\x04"
-pub const up = "\x1b[A"
-pub const down = "\x1b[B"
-pub const right = "\x1b[C"
-pub const left = "\x1b[D"
-
-// Each of these ends a tag, whether it's typed or pasted.
-pub table TagEnd | text: Str {
-  tab            | "\t"
-  lf             | "\n"
-  cr             | "\r"
-  cr_lf          | "\r\n"
-}
-
-pub fn pasted(text: Str) -> Text { "\x1b[200~{text}\x1b[201~" }
+import ./key { escape }
+import ./samples
 
 pub data Driver { app: App, session: ui.Session }
 
