@@ -1,6 +1,7 @@
 // What each key does to the inventory, typed into the real view and read back from the file.
 import system { FakeDisk }
-import ./helpers/driver { Driver, saved, saved_shape }
+import ./helpers/disk { saved, saved_shape }
+import ./helpers/driver { Driver }
 import ./helpers/key { down, escape, left, right, up }
 import ./helpers/samples { id_of, school, school_shape, shape }
 
@@ -411,7 +412,7 @@ test "a person can be found, but isn't an item and can't be deleted" {
   expect driver.press(each(key.move, key.check_out, key.check_in))
     .contains("Ann Lee is a person. Select an item.")
   expect driver.press(key.delete).contains("Can't delete Ann Lee: it isn't empty.")
-  expect io.read_text("assets.json") == samples.school_file
+  expect driver.is_file_untouched()
 }
 
 test "an item that's added to a person has no origin, so its check-in asks for a destination" {

@@ -1,5 +1,6 @@
 import system { FakeDisk }
-import ./helpers/driver { Driver, saved_shape }
+import ./helpers/disk { saved_shape }
+import ./helpers/driver { Driver }
 import ./helpers/key { Printable, down, escape, pasted, printed }
 import ./helpers/samples { put, school, school_shape }
 

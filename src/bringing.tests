@@ -3,7 +3,8 @@
 import clock { FakeClock }
 import io
 import system { FakeDisk }
-import ./helpers/driver { Driver, edit_by_hand, saved, saved_records, saved_shape }
+import ./helpers/disk { changes_made, edit_by_hand, saved, saved_shape }
+import ./helpers/driver { Driver }
 import ./helpers/key { TagEnd, escape, pasted }
 import ./helpers/samples { id_of, school_file }
 
@@ -30,13 +31,12 @@ fn has_row(screen: Str, row: Str) -> Bool {
   screen.lines().any(line => line.replace("│", " ").words().list().join(" ") == row)
 }
 
-fn is_file_untouched() -> Bool { io.read_text("assets.json") == school_file }
-
 test "unexpected items are brought, and recorded as moves in the order scanned" {
   var driver = Driver.at_school()
   driver.audit("102", ["A-4", "A-3", "A-2"])
   expect driver.press("").replace("\u{a0}", " ").contains("Ctrl-T bring here")
-  expect driver.press(key.bring).contains("Bring 2 items to 102 Library?") and is_file_untouched()
+  expect driver.press(key.bring).contains("Bring 2 items to 102 Library?")
+    and driver.is_file_untouched()
   screen = driver.press(key.confirm)
   expect screen.contains("Brought 2 items to 102 Library. 0 unexpected tags are left.")
   expect screen.contains("Found 3 of 3") and not screen.contains("isn't expected")
@@ -85,7 +85,7 @@ test "Esc withdraws the question, and so does a scan, which counts" {
   expect not is_asking(screen) and screen.contains("Found 1 of 1 · 0 missing · 1 unexpected")
   expect driver.press(key.confirm) == screen
   _ = driver.end_audit()
-  expect is_file_untouched()
+  expect driver.is_file_untouched()
 }
 
 test "Ctrl-D answers only the question that's showing" {
@@ -93,7 +93,7 @@ test "Ctrl-D answers only the question that's showing" {
   driver.audit("102", ["A-3", "A-2"])
   _ = driver.press(key.bring)
   expect driver.press(key.undo_scan).contains("Forgot the scan of A-2.")
-  expect driver.press(key.confirm).contains("1 unexpected") and is_file_untouched()
+  expect driver.press(key.confirm).contains("1 unexpected") and driver.is_file_untouched()
   expect driver.press(escape).contains("End the audit?")
   expect driver.bring().contains("Brought 1 item") and driver.app.mode is :auditing(_)
 }
@@ -223,7 +223,7 @@ test "if it can't be saved, nothing moves, the screen says why, and it can be tr
     :full => Fs.free_bytes = 1 << 20
   }
 
-  expect is_file_untouched()
+  expect driver.is_file_untouched()
   done = driver.bring()
   expect done.contains("Brought 1 item") and not done.contains(trouble.reason)
   _ = driver.end_audit()
@@ -251,10 +251,10 @@ test "a power cut leaves every move and its record, or none of them" {
   Disk.power_loss_after = each(0..12)
   is_done = driver.bring().contains("Brought")
   Disk.restart(each(0..10))
-  if is_file_untouched() {
+  if driver.is_file_untouched() {
     expect not is_done
   } else {
     expect saved_shape() == "101 .CT-1 ..CS-1 ...A-1 102 .A-2 .A-3 .A-4 Ann Lee .A-5"
-    expect saved_records().count(each => each is :made(_)) == 2
+    expect changes_made() == 2
   }
 }

@@ -1,7 +1,8 @@
 // A scan is never joined to text that has ended, in any input.
 import io
 import system { FakeDisk }
-import ./helpers/driver { Driver, is_file_untouched, saved }
+import ./helpers/disk { saved }
+import ./helpers/driver { Driver }
 import ./helpers/key { TagEnd, left, pasted }
 import ./helpers/samples { id_of }
 
@@ -85,7 +86,7 @@ test "a paste never acts as Enter" {
   _ = driver.press(each(Input.all).keys)
   end = each(TagEnd.all).text
   screen = driver.press(pasted(each(end, "101{end}", "102{end}101{end}")))
-  expect is_file_untouched() and driver.app.mode is not :browsing
+  expect driver.is_file_untouched() and driver.app.mode is not :browsing
   expect not screen.contains("History of 101") and not screen.contains("Scan or type a destination")
 }
 

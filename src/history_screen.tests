@@ -2,9 +2,10 @@
 import clock { FakeClock }
 import io
 import system { FakeDisk }
-import ./helpers/driver { Driver, edit_by_hand, shown }
+import ./helpers/disk { edit_by_hand }
+import ./helpers/driver { Driver, shown }
 import ./helpers/key { TagEnd, down, escape, pasted, right, up }
-import ./helpers/samples { put, school_file }
+import ./helpers/samples { put }
 
 with Clock = FakeClock { frozen: true }, Fs, Disk, FileInfo, FileControl = FakeDisk.new()
 
@@ -181,7 +182,7 @@ test "looking at a file that has no history doesn't write it" {
   expect not known.contains("ZZ-9")
   _ = driver.press(escape)
   _ = driver.press(key.quit)
-  expect driver.session.has_quit() and io.read_text("assets.json") == school_file
+  expect driver.session.has_quit() and driver.is_file_untouched()
 }
 
 test "a borrower is found by name, even with nothing, unless that is or was a tag" {

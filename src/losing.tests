@@ -2,7 +2,8 @@
 import io
 import system { FakeDisk }
 import ./file_format
-import ./helpers/driver { Driver, edit_by_hand, saved, saved_records, saved_shape }
+import ./helpers/disk { changes_made, edit_by_hand, file_text, saved, saved_records, saved_shape }
+import ./helpers/driver { Driver }
 import ./helpers/key { escape }
 import ./helpers/samples { shape }
 import ./record { Made, Record }
@@ -38,7 +39,7 @@ test "an older file doesn't wipe out saved work, and can be moved away and writt
   io.rename("assets.json", "renamed.json")
   expect driver.wait(2s).contains("The file is gone")
   expect not driver.press(key.write_again).contains("Ctrl-S") and saved_shape() == after_both_moves
-  expect saved_records().count(each => each is :made(_)) == 2
+  expect changes_made() == 2
 }
 
 test "a new copy's file doesn't replace a vanished inventory, until a restart" {
@@ -116,10 +117,6 @@ type Step = move | add_room | audit | history | wait | write_again | restart | v
 
 // Each says whether it's the second copy that acts.
 type Steps = List<(Bool, Step)> where it.size <= 10
-
-fn file_text() -> Text? {
-  if io.exists("assets.json") { io.read_text("assets.json") } else { none }
-}
 
 // This is the plain version of `history.keeps`.
 fn are_all_in(held: [Record], records: [Record]) -> Bool {

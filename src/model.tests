@@ -3,7 +3,8 @@
 import io
 import system { FakeDisk }
 import ./file_format
-import ./helpers/driver { Driver, saved, saved_records }
+import ./helpers/disk { saved, saved_records }
+import ./helpers/driver { Driver }
 import ./helpers/key { TagEnd, down, escape, left, pasted, right }
 import ./helpers/samples { id_of, school }
 import ./history { History }

@@ -1,7 +1,8 @@
 // How a destination, or something to find, is chosen.
 import io
 import system { FakeDisk }
-import ./helpers/driver { Driver, is_file_untouched, saved, saved_shape }
+import ./helpers/disk { saved_location, saved_shape }
+import ./helpers/driver { Driver }
 import ./helpers/key { TagEnd, down, escape, pasted }
 import ./helpers/samples
 import ./inventory { Inventory }
@@ -9,16 +10,10 @@ import ./plain
 
 with Fs, Disk, FileInfo, FileControl = FakeDisk.new()
 
-// Returns the tag or the name of what the file says an item is directly in.
-fn saved_location(tag: Str) -> Text {
-  stored = saved()
-  stored.at(stored.location_of(samples.id_of(stored, tag)) else panic("it's a room")).tag
-}
-
 test "a destination that isn't listed moves nothing, and Down chooses a match" {
   var driver = Driver.at("A-3")
   screen = driver.press("{key.move}CS-2\r\n")
-  expect is_file_untouched()
+  expect driver.is_file_untouched()
   expect screen.contains("│ CS-20 Red case") and screen.contains("CS-2 isn't a tag")
   _ = driver.press("cs-1\r")
   expect saved_location("A-3") == "CS-1"
@@ -174,7 +169,7 @@ test "an item only goes where the user has said" (presses: Presses) {
       )
     }
 
-    expect is_file_untouched()
+    expect driver.is_file_untouched()
     expect asked.text.is_empty() or dialog_lines(screen)[0] == asked.text.trim()
   }
 }
@@ -190,7 +185,7 @@ test "however a scan ends, the next one replaces it, and Backspace edits it" {
 test "typing the same text again drops the choice" {
   var driver = Driver.at("A-3")
   expect driver.press("{key.move}l\r{down}{each("l", pasted("l"))}\r").contains("l isn't a tag")
-  expect is_file_untouched()
+  expect driver.is_file_untouched()
 }
 
 test "a row is highlighted just when it's chosen, and a click chooses one" {
@@ -218,7 +213,7 @@ test "a pasted tab or line break ends a destination, and doesn't act as Enter" {
 test "a scan replaces a pasted destination" {
   var driver = Driver.at("A-3")
   _ = driver.press(key.move + pasted("101\n"))
-  expect is_file_untouched()
+  expect driver.is_file_untouched()
   _ = driver.press("102\r")
   expect saved_location("A-3") == "102"
 }

@@ -3,13 +3,12 @@ import clock { FakeClock }
 import io
 import system { FakeDisk }
 import ./file_format
-import ./helpers/driver { Driver, edit_by_hand, is_file_untouched, saved_records, saved_shape }
+import ./helpers/disk { changes_made, edit_by_hand, saved_records, saved_shape }
+import ./helpers/driver { Driver }
 import ./helpers/key { escape, pasted }
 import ./record { Login }
 
 with Clock = FakeClock { frozen: true }, Fs, Disk, FileInfo, FileControl = FakeDisk.new()
-
-fn changes_made() -> Size { saved_records().count(each => each is :made(_)) }
 
 // Each of these changes `samples.stocked_file`.
 table Command    | keys: Text                         | json: Str {
@@ -38,7 +37,7 @@ test "each change is saved with one record, which has its time and login name" {
 test "a change that isn't saved records nothing, then or later" {
   var driver = Driver.at("101")
   Fs.free_bytes = 0
-  expect driver.press(each(Command.all).keys).contains("Not saved") and is_file_untouched()
+  expect driver.press(each(Command.all).keys).contains("Not saved") and driver.is_file_untouched()
   Fs.free_bytes = 1 << 20
   _ = driver.press(escape)
   _ = driver.press("{key.new_room}104\r\r")

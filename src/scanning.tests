@@ -1,6 +1,7 @@
 // What a scan does on the tree, where the user may not be looking.
 import system { FakeDisk }
-import ./helpers/driver { Driver, is_file_untouched, saved }
+import ./helpers/disk { saved }
+import ./helpers/driver { Driver }
 import ./helpers/key { Printable, TagEnd, pasted, printed }
 
 with Fs, Disk, FileInfo, FileControl = FakeDisk.new()
@@ -8,16 +9,17 @@ with Fs, Disk, FileInfo, FileControl = FakeDisk.new()
 test "a scan on the tree only looks its tag up" {
   var driver = Driver.at("A-2")
   _ = driver.press("MON-7\r\n")
-  expect is_file_untouched() and driver.selected_tag() == "MON-7"
+  expect driver.is_file_untouched() and driver.selected_tag() == "MON-7"
 
   for tag in ["dymo-3", "qr-5", "+H123", "a-3"] { _ = driver.press("{tag}\r") }
   expect driver.selected_tag() == "A-3" and driver.app.mode is :browsing
-  expect is_file_untouched() and not driver.session.has_quit()
+  expect driver.is_file_untouched() and not driver.session.has_quit()
 }
 
 test "a scan doesn't confirm a deletion" {
   var driver = Driver.at("A-2")
-  expect driver.press("{key.delete}yoga-1\r").contains("Delete A-2 Charger") and is_file_untouched()
+  expect driver.press("{key.delete}yoga-1\r").contains("Delete A-2 Charger")
+    and driver.is_file_untouched()
   _ = driver.press(key.confirm)
   expect saved().find("A-2") is none
 }
@@ -53,7 +55,7 @@ test "no run of scans on the tree, or at its question, changes anything or quits
   _ = driver.press(each("", key.delete))
   for scan in scans {
     _ = driver.press(scan.keys())
-    expect is_file_untouched() and not driver.session.has_quit()
+    expect driver.is_file_untouched() and not driver.session.has_quit()
   }
 }
 
@@ -63,7 +65,7 @@ test "no run of scans in a history changes anything or leaves it" (scans: Scans)
   _ = driver.press(key.history)
   for scan in scans {
     _ = driver.press(scan.keys())
-    expect is_file_untouched() and driver.app.mode is :reading_history(_)
+    expect driver.is_file_untouched() and driver.app.mode is :reading_history(_)
     expect not driver.session.has_quit()
   }
 }
@@ -81,7 +83,7 @@ test "no run of scans in an audit, or at its question, changes anything or leave
     }
 
     _ = driver.press(scan.keys())
-    expect is_file_untouched() and driver.app.mode is :auditing(_)
+    expect driver.is_file_untouched() and driver.app.mode is :auditing(_)
     expect not driver.session.has_quit()
   }
 }
@@ -97,7 +99,7 @@ test "nor does a scanner that frames its tags with control characters, or a past
       pasted(key.bring + key.confirm),
     )
   )
-  expect is_file_untouched() and driver.app.mode is :auditing(_)
+  expect driver.is_file_untouched() and driver.app.mode is :auditing(_)
 }
 
 fn expect_same_as_in_find(keys: Str) {

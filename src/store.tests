@@ -1,10 +1,9 @@
 import system { FakeDisk }
 import tasks
+import ./helpers/disk { saved_shape }
 import ./helpers/samples { put, school, school_shape, shape }
 
 with Fs, Disk, FileInfo, FileControl = FakeDisk.new()
-
-fn saved_shape() -> Text { shape(file_format.decode(io.read("assets.json")).inventory) }
 
 fn school_with(tag: Str) -> Inventory {
   var inventory = school()

@@ -3,7 +3,8 @@ import file_details
 import io
 import system { FakeDisk }
 import ./file_format
-import ./helpers/driver { Driver, is_file_untouched, saved_shape }
+import ./helpers/disk { file_text, saved_shape }
+import ./helpers/driver { Driver }
 import ./helpers/key { escape }
 import ./helpers/samples { shape }
 
@@ -51,7 +52,9 @@ test "every change is refused until the file is back" {
 
   io.rename("renamed.json", "assets.json")
   _ = driver.press(escape)
-  expect not driver.press(change.keys).contains(warning) and not is_file_untouched()
+  expect not driver.press(change.keys).contains(warning)
+    and not driver.is_file_untouched()
+    and file_text() is not none
 }
 
 test "a copy that began with no file misses it once it has read or written one" {
@@ -75,10 +78,6 @@ type Step = change(Change) | escape | wait | write_again | vanish | come_back(is
 
 // Each says whether it's the second copy that acts.
 type Steps = List<(Bool, Step)> where it.size <= 10
-
-fn file_text() -> Text? {
-  if io.exists("assets.json") { io.read_text("assets.json") } else { none }
-}
 
 test "a vanished file is only written when that's asked for, and never over another" (
   steps: Steps,

@@ -1,6 +1,7 @@
 import system { FakeDisk }
 import ./file_format
-import ./helpers/driver { Driver, saved, saved_records }
+import ./helpers/disk { saved, saved_records }
+import ./helpers/driver { Driver }
 import ./helpers/key { down, escape, left, right }
 import ./helpers/samples { put, school }
 import ./inventory { Inventory }

@@ -9,16 +9,18 @@ import ../inventory { Inventory }
 import ../keyboard { Keys }
 import ../record { Login, Record }
 import ../view
+import ./disk { file_text }
 import ./key { escape }
 import ./samples
 
-pub data Driver { app: App, session: ui.Session }
+pub data Driver { app: App, session: ui.Session, file_at_start: Text? }
 
 // Starts another copy of the program on the file, five hours behind UTC.
 pub fn Driver.open(login: Login = "sam") -> Driver {
   Driver {
     app: App.open("assets.json", login, zone.parse_posix("EST5")),
     session: ui.Session.new((80, 24)),
+    file_at_start: file_text(),
   }
 }
 
@@ -42,22 +44,8 @@ pub fn Driver.at(tag: Str) -> Driver {
   driver
 }
 
-// True if the file is byte for byte as `Driver.at` wrote it.
-pub fn is_file_untouched() -> Bool { io.read_text("assets.json") == samples.stocked_file }
-
-pub fn edit_by_hand(old_text: Str, new_text: Str) {
-  text = io.read_text("assets.json")
-  expect text.contains(old_text)
-  io.save("assets.json", text.replace(old_text, new_text))
-}
-
-pub fn saved() -> Inventory { file_format.decode(io.read("assets.json")).inventory }
-
-pub fn saved_records() -> List<Record> {
-  file_format.decode(io.read("assets.json")).history.records
-}
-
-pub fn saved_shape() -> Text { samples.shape(saved()) }
+// True if the file is byte for byte as it was when this copy started.
+pub fn Driver.is_file_untouched(self) -> Bool { file_text() == @file_at_start }
 
 // Returns the file that this copy would write.
 pub fn Driver.held(self) -> Text {
