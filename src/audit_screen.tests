@@ -3,14 +3,9 @@ import ./helpers/disk { saved_shape }
 import ./helpers/driver { Driver }
 import ./helpers/key { Printable, down, escape, pasted, printed }
 import ./helpers/samples { put, school, school_shape }
+import ./helpers/screens { has_row, report_rows, sections }
 
 with Fs, Disk, FileInfo, FileControl = FakeDisk.new()
-
-// Returns the rows of the report, with single spaces and no borders.
-fn report_rows(screen: Str) -> List<Text> {
-  rows = screen.lines().map(line => line.replace("│", " ").words().list().join(" "))
-  rows[5..rows.size - 3].filter(row => not row.is_empty())
-}
 
 test "an audit lists what's unexpected and what's missing, and changes nothing" {
   var driver = Driver.new(school())
@@ -128,9 +123,9 @@ test "a pasted list goes on from what's typed, and a single pasted tag waits to 
   var driver = Driver.at_school()
   _ = driver.press("{key.audit}A-")
   listed = driver.press(pasted("1\nA-2"))
-  expect listed.contains("Found 2 of 5") and listed.contains("│Scan or type a tag")
+  expect listed.contains("Found 2 of 5") and has_row(listed, "Scan or type a tag, or paste a list")
   single = driver.press(pasted("A-3"))
-  expect single.contains("Found 2 of 5") and single.lines()[1].starts_with("│A-3 ")
+  expect single.contains("Found 2 of 5") and sections(single)[0] == ["A-3"]
   expect driver.press("\t").contains("Found 3 of 5")
 }
 

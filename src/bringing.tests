@@ -7,6 +7,7 @@ import ./helpers/disk { changes_made, edit_by_hand, saved, saved_shape }
 import ./helpers/driver { Driver }
 import ./helpers/key { TagEnd, escape, pasted }
 import ./helpers/samples { id_of, school_file }
+import ./helpers/screens { has_row }
 
 with Clock = FakeClock { frozen: true }, Fs, Disk, FileInfo, FileControl = FakeDisk.new()
 
@@ -26,10 +27,6 @@ fn Driver.end_audit(edit self) -> Text {
 }
 
 fn is_asking(screen: Str) -> Bool { screen.lines().any(line => line.starts_with("Bring ")) }
-
-fn has_row(screen: Str, row: Str) -> Bool {
-  screen.lines().any(line => line.replace("│", " ").words().list().join(" ") == row)
-}
 
 test "unexpected items are brought, and recorded as moves in the order scanned" {
   var driver = Driver.at_school()

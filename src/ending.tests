@@ -5,6 +5,7 @@ import ./helpers/disk { saved }
 import ./helpers/driver { Driver }
 import ./helpers/key { TagEnd, left, pasted }
 import ./helpers/samples { id_of }
+import ./helpers/screens { dialog_lines, sections }
 
 with Fs, Disk, FileInfo, FileControl = FakeDisk.new()
 
@@ -70,7 +71,8 @@ test "what's typed or pasted replaces text that has ended, and joins any other" 
   _ = driver.press(input.keys + "z")
   for action in actions {
     screen = driver.press(expected.act(action))
-    expect screen.replace("│", "\n").lines().any(line => line.trim() == expected.text)
+    rows = if input is :history { sections(screen)[0] } else { dialog_lines(screen) }
+    expect rows[0] == expected.text
   }
 }
 

@@ -1,10 +1,10 @@
 // Esc with a scan close behind it. These run the real program, since it's how that reads the
 // terminal's bytes that matters.
 import tasks
-import extra/tui
 import server/scenarios { HostProcess, read_file, start_command, write_file }
 import ./helpers/key { TagEnd, escape, pasted }
 import ./helpers/samples { school_file }
+import ./helpers/screens { screen_of }
 import ./main
 
 fn start_at_school() -> HostProcess {
@@ -21,12 +21,6 @@ fn send(process: HostProcess, keys: Str, pause: Duration) {
 fn press(process: HostProcess, keys: Str) -> Text {
   send(process, keys, 1500ms)
   screen_of(process)
-}
-
-fn screen_of(process: HostProcess) -> Text {
-  var pane = tui.Pane.new(80, 24, 0)
-  _ = pane.push(process.terminal_output().bytes)
-  pane.frame(0).text()
 }
 
 test "Esc cancels a check-out, and the scan behind it selects its item" with scenarios {

@@ -3,9 +3,10 @@ import clock { FakeClock }
 import io
 import system { FakeDisk }
 import ./helpers/disk { edit_by_hand }
-import ./helpers/driver { Driver, shown }
+import ./helpers/driver { Driver }
 import ./helpers/key { TagEnd, down, escape, pasted, right, up }
 import ./helpers/samples { put }
+import ./helpers/screens { history_lines }
 
 with Clock = FakeClock { frozen: true }, Fs, Disk, FileInfo, FileControl = FakeDisk.new()
 
@@ -81,16 +82,16 @@ test "a person's history has what was put into or taken out of a container that 
     expect driver.history_of(tag) == empty
   }
 
-  expect shown(driver.press(up + key.history)) == empty
+  expect history_lines(driver.press(up + key.history)) == empty
   _ = driver.press(escape)
   driver.move("A-4", "A-5")
   came = "A-4 came from 102 Library to Ann Lee › A-5"
   screen = driver.press(up + up + key.history)
-  expect screen.contains("History of Ann Lee") and shown(screen) == [came]
+  expect screen.contains("History of Ann Lee") and history_lines(screen) == [came]
 
   _ = driver.press(escape)
   driver.move("A-4", "101")
-  expect shown(driver.press("A-5\r{up}{key.history}"))
+  expect history_lines(driver.press("A-5\r{up}{key.history}"))
     == ["A-4 left for 101 Science lab from Ann Lee › A-5", came]
 }
 
@@ -174,11 +175,11 @@ test "a place that's longer than the screen can be read in full" {
 
 test "looking at a file that has no history doesn't write it" {
   var driver = Driver.at_school()
-  expect shown(driver.press("A-1\r{key.history}")) == empty
+  expect history_lines(driver.press("A-1\r{key.history}")) == empty
   unknown = driver.press("ZZ-9\r")
-  expect unknown.contains("ZZ-9 isn't known.") and shown(unknown).is_empty()
+  expect unknown.contains("ZZ-9 isn't known.") and history_lines(unknown).is_empty()
   known = driver.press("a-4\r")
-  expect known.contains("History of A-4 Projector") and shown(known) == empty
+  expect known.contains("History of A-4 Projector") and history_lines(known) == empty
   expect not known.contains("ZZ-9")
   _ = driver.press(escape)
   _ = driver.press(key.quit)
@@ -190,7 +191,7 @@ test "a borrower is found by name, even with nothing, unless that is or was a ta
   expect not driver.press("").contains("Bo")
   screen = driver.press("{key.history}bo\r")
   expect screen.contains("History of Bo")
-    and shown(screen) == [
+    and history_lines(screen) == [
       "CS-1 and 1 item left for Cy from Bo",
       "CS-1 and 1 item came from 102 Library › CT-1 to Bo",
     ]
@@ -216,22 +217,23 @@ test "a history follows its entry through a change of tag, and outlasts it" {
   ]
   expect driver.history_of("A-30") == microscope
   by_old_tag = driver.press("{key.history}A-3\r")
-  expect shown(by_old_tag) == microscope and by_old_tag.contains("Its tag is now A-30.")
+  expect history_lines(by_old_tag) == microscope and by_old_tag.contains("Its tag is now A-30.")
 
   _ = driver.press(escape)
   reused = driver.press("101\r{key.new_item}A-3\rScales\r\r{key.history}A-3\r")
-  expect shown(reused) == ["A-3 Scales added to 101 Science lab"] and not reused.contains("last")
+  expect history_lines(reused) == ["A-3 Scales added to 101 Science lab"]
+    and not reused.contains("last")
 
   _ = driver.press(escape)
   deleted = driver.press("A-30\r{key.delete}{key.confirm}{key.history}a-30\r")
-  expect shown(deleted) == ["A-30 Microscope deleted from 101 Science lab"] + microscope
+  expect history_lines(deleted) == ["A-30 Microscope deleted from 101 Science lab"] + microscope
   expect deleted.contains("This was the last to have the tag a-30. It has been deleted.")
 }
 
 test "what was deleted can be looked up when there's nothing to select" {
   var driver = Driver.open()
   screen = driver.press("{key.new_room}101\r\r{key.delete}{key.confirm}{key.history}101\r")
-  expect shown(screen) == ["101 deleted", "101 added"]
+  expect history_lines(screen) == ["101 deleted", "101 added"]
 }
 
 test "the next scan replaces the text, however the last one ended" {
@@ -316,8 +318,8 @@ test "an entry that's removed by hand keeps its history, and isn't said to have 
   driver.move("A-3", "102")
   edit_by_hand(`"tag":"A-3","name":"Microscope","in"`, `"tag":"A-6","name":"Scales","in"`)
   screen = driver.press("101\r{key.history}A-3\r")
-  expect shown(screen) == [gap, "A-3 moved from 101 Science lab to 102 Library"]
-  expect screen.contains("It's no longer listed.") and shown(driver.press("A-6\r")) == empty
+  expect history_lines(screen) == [gap, "A-3 moved from 101 Science lab to 102 Library"]
+  expect screen.contains("It's no longer listed.") and history_lines(driver.press("A-6\r")) == empty
 }
 
 test "a room that's turned into an item by hand is a new entry" {

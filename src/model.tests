@@ -7,6 +7,7 @@ import ./helpers/disk { saved, saved_records }
 import ./helpers/driver { Driver }
 import ./helpers/key { TagEnd, down, escape, left, pasted, right }
 import ./helpers/samples { id_of, school }
+import ./helpers/screens { report_rows, sections }
 import ./history { History }
 import ./inventory { Inventory }
 import ./lines
@@ -103,22 +104,6 @@ fn Trial.pick(self, pick: Pick) -> Number {
 }
 
 fn Trial.tag(self, number: Number) -> Text { @model.at(number).tag }
-
-// Returns the lines inside the screen's frame, by the separators between them. Only an indent
-// keeps its spaces.
-fn sections(screen: Str) -> List<List<Text>> {
-  var sections: List<List<Text>> = [[]]
-  for line in screen.lines() {
-    if line.starts_with("│─") or line.starts_with("├") {
-      sections.push([])
-    } else if line.strip_prefix("│")?.strip_suffix("│") is some(row) and not row.is_blank() {
-      indent = row[..row.size - row.trim_start().size]
-      sections[sections.size - 1].push(indent + row.words().list().join(" "))
-    }
-  }
-
-  sections
-}
 
 // Selects a thing, and checks where the screen says it is.
 fn Trial.select(edit self, pick: Pick) -> Number {
@@ -340,7 +325,7 @@ fn Trial.bring(edit self, room: Number, scans: [Text], is_confirmed: Bool) {
 fn Trial.expect_report(edit self, keys: Str, room: Number, scans: [Text]) {
   screen = @driver.press(keys)
   expect screen.contains("Audit of {@model.at(room).label()}")
-  expect sections(screen)[1] + sections(screen)[2] == @model.report(room, scans)
+  expect sections(screen)[1] + report_rows(screen) == @model.report(room, scans)
 }
 
 fn Trial.audit(edit self, pick: Pick, steps: [AuditStep]) {

@@ -5,6 +5,7 @@ import ./helpers/disk { saved_location, saved_shape }
 import ./helpers/driver { Driver }
 import ./helpers/key { TagEnd, down, escape, pasted }
 import ./helpers/samples
+import ./helpers/screens { dialog_lines }
 import ./inventory { Inventory }
 import ./plain
 
@@ -133,14 +134,6 @@ fn Asked.destination(self, errand: Errand, listed: [Text]) -> Text? {
 
   if @downs == 0 { return try given }
   listed.first_items(@downs + Int(given is not none)).last()
-}
-
-// Returns the lines inside the dialog: its text, a separator and then its rows.
-fn dialog_lines(screen: Str) -> List<Text> {
-  screen.lines()
-    .filter(line => line.count("│") == 4)
-    .filter_map(line => line.split_text("│").get(2)?.trim())
-    .map(line => copy line)
 }
 
 fn listed_tags(screen: Str) -> List<Text> {

@@ -12,6 +12,7 @@ import ../view
 import ./disk { file_text }
 import ./key { escape }
 import ./samples
+import ./screens { history_lines }
 
 pub data Driver { app: App, session: ui.Session, file_at_start: Text? }
 
@@ -75,27 +76,8 @@ pub fn Driver.selected_tag(self) -> Text {
   @app.inventory.at(@app.tree.selected() else panic("nothing is selected")).tag
 }
 
-// How a line of a history begins while the clock is frozen.
-const stamp = "2027-03-01 04:00  sam  "
-
-// Returns the history that's on the screen. Each line's rows are joined, without the usual stamp.
-pub fn shown(screen: Str) -> List<Text> {
-  var listed = List<Text>()
-  (_, some(below_input)) = screen.cut_text("│─") else panic("that isn't a history")
-  for row in below_input.lines().filter_map(row => row.strip_prefix("│")?.strip_suffix("│")) {
-    if row.is_blank() { continue }
-    if row.starts_with(" ") and edit listed.last() is some(line) {
-      line.add(" {row.trim()}")
-    } else {
-      listed.push(row.trim().trim_prefix(stamp))
-    }
-  }
-
-  listed
-}
-
 pub fn Driver.history_of(edit self, tag: Str) -> List<Text> {
   screen = @press("{tag}\r{key.history}")
   expect screen.contains("History of {tag}") and @press(escape).contains("Asset custody")
-  shown(screen)
+  history_lines(screen)
 }
