@@ -28,13 +28,13 @@ test "a form that's refused stays open, until Esc" {
 }
 
 test "a form that refuses a tag goes back to it, and the next scan replaces it" {
-  var driver = Driver.at_school()
+  var driver = Driver.at_example_school()
   expect driver.press("{key.new_room}101\rGym\r").contains("the tag 101 is already in use")
   expect driver.press("103\r\r").contains("Added 103 Gym.")
 }
 
 test "a name that's given again, after a check-out that wasn't saved, isn't doubled" {
-  var driver = Driver.at_school()
+  var driver = Driver.at_example_school()
   _ = driver.press("A-3\r{key.check_out}")
   io.rename("assets.json", "renamed.json")
   expect driver.press("Bo\r").contains("Not saved")
@@ -407,7 +407,7 @@ test "doing what the hint says corrects a borrower's name, whatever was wrong wi
 }
 
 test "a person can be found, but isn't an item and can't be deleted" {
-  var driver = Driver.at_school()
+  var driver = Driver.at_example_school()
   expect driver.press("ann\r").contains("ann isn't a tag. Selected Ann Lee.")
   expect driver.press(each(key.move, key.check_out, key.check_in))
     .contains("Ann Lee is a person. Select an item.")
@@ -416,7 +416,7 @@ test "a person can be found, but isn't an item and can't be deleted" {
 }
 
 test "an item that's added to a person has no origin, so its check-in asks for a destination" {
-  var driver = Driver.at_school()
+  var driver = Driver.at_example_school()
   expect driver.press("ann\r{key.new_item}").contains("New item with Ann Lee")
   expect driver.press("B-1\r\r\r{key.check_in}\r")
     .contains("Nothing was chosen. Scan or type a destination, or press ↓ to choose one.")
@@ -426,7 +426,7 @@ test "an item that's added to a person has no origin, so its check-in asks for a
 }
 
 test "Ctrl-S does nothing to a damaged file, and a history still opens, above the warning" {
-  var driver = Driver.at_school()
+  var driver = Driver.at_example_school()
   _ = driver.press("A-3\r")
   io.save("assets.json", "oops")
   warned = driver.wait(2s)

@@ -120,7 +120,7 @@ test "an earlier refusal doesn't stop an audit from starting" {
 }
 
 test "a pasted list goes on from what's typed, and a single pasted tag waits to be ended" {
-  var driver = Driver.at_school()
+  var driver = Driver.at_example_school()
   _ = driver.press("{key.audit}A-")
   listed = driver.press(pasted("1\nA-2"))
   expect listed.contains("Found 2 of 5") and has_row(listed, "Scan or type a tag, or paste a list")
@@ -130,7 +130,7 @@ test "a pasted list goes on from what's typed, and a single pasted tag waits to 
 }
 
 test "a repeat and the room's own tag are answered, and aren't what Ctrl-X forgets" {
-  var driver = Driver.at_school()
+  var driver = Driver.at_example_school()
   _ = driver.press("{key.audit}A-1\r")
   expect driver.press("a-1\r").contains("A-1 ThinkPad has already been scanned.")
   expect driver.press("101\r").contains("That's this room's own tag.")

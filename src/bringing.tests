@@ -6,7 +6,7 @@ import system { FakeDisk }
 import ./helpers/disk { changes_made, edit_by_hand, saved, saved_shape }
 import ./helpers/driver { Driver }
 import ./helpers/key { TagEnd, escape, pasted }
-import ./helpers/samples { id_of, school_file }
+import ./helpers/samples { example_file, id_of }
 import ./helpers/screens { has_row }
 
 with Clock = FakeClock { frozen: true }, Fs, Disk, FileInfo, FileControl = FakeDisk.new()
@@ -29,7 +29,7 @@ fn Driver.end_audit(edit self) -> Text {
 fn is_asking(screen: Str) -> Bool { screen.lines().any(line => line.starts_with("Bring ")) }
 
 test "unexpected items are brought, and recorded as moves in the order scanned" {
-  var driver = Driver.at_school()
+  var driver = Driver.at_example_school()
   driver.audit("102", ["A-4", "A-3", "A-2"])
   expect driver.press("").replace("\u{a0}", " ").contains("Ctrl-T bring here")
   expect driver.press(key.bring).contains("Bring 2 items to 102 Library?")
@@ -47,7 +47,7 @@ test "unexpected items are brought, and recorded as moves in the order scanned" 
 }
 
 test "unknown tags, rooms and loans are left alone, and stay listed" {
-  var driver = Driver.at_school()
+  var driver = Driver.at_example_school()
   _ = driver.press("CS-1\r{key.check_out}Bo\r")
   driver.audit("102", ["A-5", "A-1", "ZZ-9", "101"])
   refused = driver.press(key.bring)
@@ -72,7 +72,7 @@ test "unknown tags, rooms and loans are left alone, and stay listed" {
 }
 
 test "Esc withdraws the question, and so does a scan, which counts" {
-  var driver = Driver.at_school()
+  var driver = Driver.at_example_school()
   driver.audit("102", ["A-3"])
   before = driver.press("")
   expect is_asking(driver.press(key.bring)) and driver.press(escape) == before
@@ -86,7 +86,7 @@ test "Esc withdraws the question, and so does a scan, which counts" {
 }
 
 test "Ctrl-D answers only the question that's showing" {
-  var driver = Driver.at_school()
+  var driver = Driver.at_example_school()
   driver.audit("102", ["A-3", "A-2"])
   _ = driver.press(key.bring)
   expect driver.press(key.undo_scan).contains("Forgot the scan of A-2.")
@@ -96,7 +96,7 @@ test "Ctrl-D answers only the question that's showing" {
 }
 
 test "undoing a scan moves nothing back" {
-  var driver = Driver.at_school()
+  var driver = Driver.at_example_school()
   driver.audit("101", ["A-4"])
   expect driver.bring().contains("Found 1 of 6")
   screen = driver.press(key.undo_scan)
@@ -108,7 +108,7 @@ test "undoing a scan moves nothing back" {
 }
 
 test "a container comes whole, and what's in it and wasn't scanned is then missing" {
-  var driver = Driver.at_school()
+  var driver = Driver.at_example_school()
   driver.audit("102", each(["A-1", "A-3", "CT-1"], ["A-3", "CT-1", "A-1"]))
   screen = driver.bring()
   expect screen.contains("Brought 3 items") and screen.contains("Found 3 of 6 · 3 missing")
@@ -123,7 +123,7 @@ test "a container comes whole, and what's in it and wasn't scanned is then missi
 }
 
 test "a loan keeps its origin when that's brought" {
-  var driver = Driver.at_school()
+  var driver = Driver.at_example_school()
   _ = driver.press("A-1\r{key.check_out}Bo\r")
   driver.audit("102", ["CS-1", "A-1"])
   expect driver.bring().contains("Brought 1 item to 102 Library. 1 unexpected tag is left.")
@@ -132,7 +132,7 @@ test "a loan keeps its origin when that's brought" {
 }
 
 test "what came of bringing stays until the user types, and a half-typed tag is kept" {
-  var driver = Driver.at_school()
+  var driver = Driver.at_example_school()
   driver.audit("102", ["A-3"])
   _ = driver.press("A-")
   _ = driver.bring()
@@ -142,7 +142,7 @@ test "what came of bringing stays until the user types, and a half-typed tag is 
 }
 
 test "after a colleague's save, the lists are worked out again from their inventory" {
-  var first = Driver.at_school(), second = Driver.open()
+  var first = Driver.at_example_school(), second = Driver.open()
   first.audit("102", ["A-3", "A-2"])
   _ = second.press("A-3\r{key.check_out}Bo\r")
   theirs = io.read("assets.json")
@@ -157,7 +157,7 @@ test "after a colleague's save, the lists are worked out again from their invent
 }
 
 test "scans follow their tags into a colleague's inventory" {
-  var driver = Driver.at_school()
+  var driver = Driver.at_example_school()
   driver.audit("102", ["A-3", "B-1", "A-2"])
   edit_by_hand(`"A-3"`, `"B-1"`)
   edit_by_hand(`"Charger","in":"CS-1"`, `"Charger","in":"102"`)
@@ -169,7 +169,7 @@ test "scans follow their tags into a colleague's inventory" {
 }
 
 test "the audit ends if a colleague has left no room with its tag" {
-  var first = Driver.at_school(), second = Driver.open()
+  var first = Driver.at_example_school(), second = Driver.open()
   first.audit("102", ["A-3"])
   expect second.press("102\r{key.edit_entry}{key.clear_field}L-1\r\r")
     .contains("Changed L-1 Library.")
@@ -187,7 +187,7 @@ test "the audit ends if a colleague has left no room with its tag" {
 }
 
 test "the audit goes on in another room that has been given its tag" {
-  var driver = Driver.at_school()
+  var driver = Driver.at_example_school()
   driver.audit("102", ["A-3"])
   edit_by_hand(`"102"`, `"L-1"`)
   edit_by_hand("\n]", `,{"kind":"room","tag":"102","name":"Gym"}]`)
@@ -202,7 +202,7 @@ table Trouble | reason: Str {
 }
 
 test "if it can't be saved, nothing moves, the screen says why, and it can be tried again" {
-  var driver = Driver.at_school()
+  var driver = Driver.at_example_school()
   driver.audit("102", ["A-3"])
   trouble = each(Trouble.all)
   match trouble {
@@ -216,7 +216,7 @@ test "if it can't be saved, nothing moves, the screen says why, and it can be tr
   expect screen.contains("1 unexpected") and has_row(screen, "A-3 Microscope in 101 Science lab")
   match trouble {
     :gone => io.rename_new("renamed.json", "assets.json")
-    :damaged => edit_by_hand("oops", school_file)
+    :damaged => edit_by_hand("oops", example_file)
     :full => Fs.free_bytes = 1 << 20
   }
 
@@ -228,13 +228,13 @@ test "if it can't be saved, nothing moves, the screen says why, and it can be tr
 }
 
 test "Ctrl-S in an audit keeps its scans, whether or not the file has come back" {
-  var driver = Driver.at_school()
+  var driver = Driver.at_example_school()
   driver.audit("102", ["A-3"])
   io.remove("assets.json")
   expect driver.bring().contains("Press Ctrl-S") and not io.exists("assets.json")
   is_back = each(false, true)
   if is_back {
-    io.save("assets.json", school_file.replace("Library", "Gym"))
+    io.save("assets.json", example_file.replace("Library", "Gym"))
   }
 
   expect driver.press(key.write_again).contains(if is_back { "Not written" } else { "Wrote" })
@@ -243,7 +243,7 @@ test "Ctrl-S in an audit keeps its scans, whether or not the file has come back"
 }
 
 test "a power cut leaves every move and its record, or none of them" {
-  var driver = Driver.at_school()
+  var driver = Driver.at_example_school()
   driver.audit("102", ["A-3", "A-2"])
   Disk.power_loss_after = each(0..12)
   is_done = driver.bring().contains("Brought")

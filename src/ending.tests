@@ -66,7 +66,7 @@ test "what's typed or pasted replaces text that has ended, and joins any other" 
   actions: Actions,
 ) {
   set_time_limit(120s)
-  var driver = Driver.at("A-5"), expected = Expected { text: "z" }
+  var driver = Driver.at_stocked_school("A-5"), expected = Expected { text: "z" }
   io.remove("assets.json")  // A check-out then stays open too.
   _ = driver.press(input.keys + "z")
   for action in actions {
@@ -77,14 +77,14 @@ test "what's typed or pasted replaces text that has ended, and joins any other" 
 }
 
 test "a pasted tag goes in at the cursor, and then ends the text" {
-  var driver = Driver.at("A-5")
+  var driver = Driver.at_stocked_school("A-5")
   paste = pasted("CS{each(TagEnd.all).text}")
   expect driver.press("{key.move}-20{left.repeat(3)}{paste}").contains("│ CS-20  ")
   expect driver.press(each("\r", "CS-20\r")).contains("Moved A-5 to CS-20")
 }
 
 test "a paste never acts as Enter" {
-  var driver = Driver.at("A-5")
+  var driver = Driver.at_stocked_school("A-5")
   _ = driver.press(each(Input.all).keys)
   end = each(TagEnd.all).text
   screen = driver.press(pasted(each(end, "101{end}", "102{end}101{end}")))
@@ -101,7 +101,7 @@ table FormKeys | opening: Text           | submit: Str  | kind: Str {
 }
 
 test "every form goes back to a tag that it refuses, each time, and keeps the rest" {
-  var driver = Driver.at("A-5")
+  var driver = Driver.at_stocked_school("A-5")
   form = each(FormKeys.all)
   _ = driver.press(
     "{form.opening}{key.clear_field}{each("101", " ")}\r{key.clear_field}Gym{form.submit}"

@@ -3,12 +3,12 @@
 import tasks
 import server/scenarios { HostProcess, read_file, start_command, write_file }
 import ./helpers/key { TagEnd, escape, pasted }
-import ./helpers/samples { school_file }
+import ./helpers/samples { example_file }
 import ./helpers/screens { screen_of }
 import ./main
 
-fn start_at_school() -> HostProcess {
-  write_file("assets.json", school_file)
+fn start_at_example_school() -> HostProcess {
+  write_file("assets.json", example_file)
   start_command("assets.json", has_terminal: true)
 }
 
@@ -26,17 +26,17 @@ fn press(process: HostProcess, keys: Str) -> Text {
 test "Esc cancels a check-out, and the scan behind it selects its item" with scenarios {
   gap = each(0s, 20ms)
   scenarios.run(main.main, autostart: false, () => {
-    program = start_at_school()
+    program = start_at_example_school()
     _ = press(program, "A-3\r{key.check_out}")
     send(program, escape, gap)
     expect press(program, "A-4\r").contains("A-4 is in 102")
-    expect read_file("assets.json") == school_file
+    expect read_file("assets.json") == example_file
   })
 }
 
 test "Esc withdraws an audit's question, and the scan behind it counts" with scenarios {
   scenarios.run(main.main, autostart: false, () => {
-    program = start_at_school()
+    program = start_at_example_school()
     expect press(program, "102\r{key.audit}A-3\r{key.bring}").contains("Bring 1 item")
     screen = press(program, "{escape}A-4\r")
     expect not screen.contains("Bring 1 item") and screen.contains("Found A-4")
@@ -81,12 +81,12 @@ table Haste    | gap: Duration | pace: Duration {
 // Checks that Esc and a scan have the same effect as when there's a pause between them.
 fn expect_both_count(screen: Screen, scan: Str, haste: Haste) {
   scenarios.run(main.main, autostart: false, () => {
-    (hurried, patient) = (start_at_school(), start_at_school())
+    (hurried, patient) = (start_at_example_school(), start_at_example_school())
     for program in [hurried, patient] { _ = press(program, "A-3\r{screen.keys}") }
     _ = press(patient, escape)
     send(hurried, escape, haste.gap)
     for character in scan.chars { send(hurried, "{character}", haste.pace) }
-    expect press(hurried, "") == press(patient, scan) and read_file("assets.json") == school_file
+    expect press(hurried, "") == press(patient, scan) and read_file("assets.json") == example_file
   })
 }
 
@@ -119,7 +119,7 @@ test "they count however the tag begins" with scenarios {
 
 test "Esc by itself doesn't wait for another key" with scenarios {
   scenarios.run(main.main, autostart: false, () => {
-    program = start_at_school()
+    program = start_at_example_school()
     expect press(program, "A-3\r{key.check_out}").contains("Check out A-3")
     send(program, escape, 100ms)
     expect not screen_of(program).contains("Check out A-3")
@@ -138,7 +138,7 @@ test "a key that's sent as Esc and more is still that key, even in pieces" with 
 
   pace = each(0s, 10ms)
   scenarios.run(main.main, autostart: false, () => {
-    program = start_at_school()
+    program = start_at_example_school()
     _ = press(program, "A-3\r{key.check_out}")
     for character in keys.chars { send(program, "{character}", pace) }
     expect press(program, "").contains(expected)
@@ -147,13 +147,13 @@ test "a key that's sent as Esc and more is still that key, even in pieces" with 
 
 test "Alt with Backspace or a letter is Esc and then that key" with scenarios {
   scenarios.run(main.main, autostart: false, () => {
-    program = start_at_school()
+    program = start_at_example_school()
     tree = press(program, "A-3\r")
     expect press(program, "{key.check_out}Bob").contains("Check out A-3")
     expect press(program, "{escape}\x7f") == tree
     expect press(program, "{key.check_out}Bob").contains("Check out A-3")
     screen = press(program, "{escape}b")
     expect screen.contains("Find") and screen.contains("│ b  ") and not screen.contains("Check out")
-    expect read_file("assets.json") == school_file
+    expect read_file("assets.json") == example_file
   })
 }

@@ -17,7 +17,7 @@ fn Driver.move(edit self, item: Str, destination: Str) {
 }
 
 fn after_a_loan() -> Driver {
-  var driver = Driver.at_school()
+  var driver = Driver.at_example_school()
   driver.move("CT-1", "102")
   driver.move("A-2", "101")
   _ = driver.press("CS-1\r{key.check_out}Bo\r{key.check_out}Cy\r{key.check_in}\r")
@@ -60,7 +60,7 @@ test "a room's history has what entered or left it, and no move within it" {
 }
 
 test "a room's history has its own changes, and what was added to it or deleted" {
-  var driver = Driver.at_school()
+  var driver = Driver.at_example_school()
   _ = driver.press("{key.new_room}103\rGym\r{key.new_item}B-1\rBall\r\r{key.edit_entry}0\r\r\r")
   _ = driver.press("{key.delete}{key.confirm}103\r{key.edit_entry}\r hall\r")
   expect driver.history_of("103") == [
@@ -72,7 +72,7 @@ test "a room's history has its own changes, and what was added to it or deleted"
 }
 
 test "a person's history has what was put into or taken out of a container that they had" {
-  var driver = Driver.at_school()
+  var driver = Driver.at_example_school()
   _ = driver.press("CT-1\r{key.move}CS-1\r")
   _ = driver.press(escape)
   driver.move("A-3", "101")
@@ -96,7 +96,7 @@ test "a person's history has what was put into or taken out of a container that 
 }
 
 test "lines are in the order saved, whatever the clock said" {
-  var driver = Driver.at_school()
+  var driver = Driver.at_example_school()
   driver.move("A-3", "102")
   Clock.ms -= 3_600_000
   driver.move("A-3", "CS-1")
@@ -107,7 +107,7 @@ test "lines are in the order saved, whatever the clock said" {
 }
 
 test "an addition gives its place, and an edit the old and new values" {
-  var driver = Driver.at_school()
+  var driver = Driver.at_example_school()
   _ = driver.press("CS-1\r{key.new_item}B-1\r\r\r{key.edit_entry}0\rBag\r{right}\r")
   expect driver.history_of("B-10") == [
     `B-1 edited tag from B-1 to B-10, name from "" to "Bag", kind from asset to case`,
@@ -116,7 +116,7 @@ test "an addition gives its place, and an edit the old and new values" {
 }
 
 test "a change that's overtaken isn't in the history, and the colleague's is" {
-  var first = Driver.at_school(), second = Driver.open()
+  var first = Driver.at_example_school(), second = Driver.open()
   _ = first.press("A-3\r{key.move}")
   _ = second.press("A-4\r{key.check_out}Bo\r")
   expect first.press("102\r").contains("Not saved")
@@ -133,7 +133,7 @@ test "a change that's overtaken isn't in the history, and the colleague's is" {
 }
 
 test "a history opens with a colleague's latest records, unless they've deleted the selection" {
-  var first = Driver.at_school(), second = Driver.open()
+  var first = Driver.at_example_school(), second = Driver.open()
   second.move("A-3", "102")
   expect first.history_of("A-3").size == 1 and first.history_of("A-3") != empty
   _ = second.press("{key.delete}{key.confirm}")
@@ -142,7 +142,7 @@ test "a history opens with a colleague's latest records, unless they've deleted 
 }
 
 test "a history scrolls" {
-  var driver = Driver.at_school()
+  var driver = Driver.at_example_school()
   driver.move("A-3", "CS-1")
   for _ in 0..10 {
     driver.move("A-3", "102")
@@ -174,7 +174,7 @@ test "a place that's longer than the screen can be read in full" {
 }
 
 test "looking at a file that has no history doesn't write it" {
-  var driver = Driver.at_school()
+  var driver = Driver.at_example_school()
   expect history_lines(driver.press("A-1\r{key.history}")) == empty
   unknown = driver.press("ZZ-9\r")
   expect unknown.contains("ZZ-9 isn't known.") and history_lines(unknown).is_empty()
@@ -205,7 +205,7 @@ test "a borrower is found by name, even with nothing, unless that is or was a ta
 }
 
 test "a history follows its entry through a change of tag, and outlasts it" {
-  var driver = Driver.at_school()
+  var driver = Driver.at_example_school()
   driver.move("A-3", "102")
   _ = driver.press("102\r{key.edit_entry}{key.clear_field}L-1\r{key.clear_field}Media centre\r")
   _ = driver.press("A-3\r{key.edit_entry}0\r\r\r")
@@ -237,7 +237,7 @@ test "what was deleted can be looked up when there's nothing to select" {
 }
 
 test "the next scan replaces the text, however the last one ended" {
-  var driver = Driver.at_school()
+  var driver = Driver.at_example_school()
   _ = driver.press("{key.history}{each("A-1", "ZZ-9")}{each(TagEnd.all).text}")
   expect driver.press(each("A-2", pasted("A-2")) + "\r").contains("History of A-2 Charger")
   expect driver.press("\x7f4\r").contains("History of A-4 Projector")
@@ -245,13 +245,13 @@ test "the next scan replaces the text, however the last one ended" {
 }
 
 test "a pasted line break ends the text, and doesn't act as Enter" {
-  var driver = Driver.at_school()
+  var driver = Driver.at_example_school()
   expect driver.press(key.history + pasted("A-1\n") + pasted("A-2\n")).contains("History of 101")
   expect driver.press("\r").contains("History of A-2 Charger")
 }
 
 test "a scan shows a colleague's latest records, from the newest line" {
-  var first = Driver.at_school(), second = Driver.open()
+  var first = Driver.at_example_school(), second = Driver.open()
   for _ in 0..10 {
     first.move("A-3", "102")
     first.move("A-3", "101")
@@ -266,7 +266,7 @@ test "a scan shows a colleague's latest records, from the newest line" {
 const gap: Text = "A later change wasn't recorded."
 
 test "a move by hand is reported as not recorded, where it happened" {
-  var driver = Driver.at_school()
+  var driver = Driver.at_example_school()
   driver.move("A-3", "102")
   edit_by_hand(`"Microscope","in":"102"`, `"Microscope","in":"CS-1"`)
   driver = Driver.open()
@@ -281,7 +281,7 @@ test "a move by hand is reported as not recorded, where it happened" {
 }
 
 test "a hand edit doesn't change who went along, before it or after" {
-  var driver = Driver.at_school()
+  var driver = Driver.at_example_school()
   driver.move("CS-1", "102")
   edit_by_hand(`"ThinkPad","in":"CS-1"`, `"ThinkPad","in":"101"`)
   edit_by_hand(`"Microscope","in":"101"`, `"Microscope","in":"A-2"`)
@@ -294,7 +294,7 @@ test "a hand edit doesn't change who went along, before it or after" {
 }
 
 test "a container that's moved by hand leaves a gap for what's in it" {
-  var driver = Driver.at_school()
+  var driver = Driver.at_example_school()
   driver.move("A-3", "CS-1")
   edit_by_hand(`"Laptop cart","in":"101"`, `"Laptop cart","in":"102"`)
   expect driver.history_of("A-3")
@@ -303,7 +303,7 @@ test "a container that's moved by hand leaves a gap for what's in it" {
 }
 
 test "a name that's changed by hand leaves no gap, and old lines as they were" {
-  var driver = Driver.at_school()
+  var driver = Driver.at_example_school()
   _ = driver.press("A-3\r{key.check_out}Bo\r")
   edit_by_hand(`"with":"Bo"`, `"with":"BO"`)
   edit_by_hand(`"Science lab"},`, `"Lab"},`)
@@ -314,7 +314,7 @@ test "a name that's changed by hand leaves no gap, and old lines as they were" {
 }
 
 test "an entry that's removed by hand keeps its history, and isn't said to have been deleted" {
-  var driver = Driver.at_school()
+  var driver = Driver.at_example_school()
   driver.move("A-3", "102")
   edit_by_hand(`"tag":"A-3","name":"Microscope","in"`, `"tag":"A-6","name":"Scales","in"`)
   screen = driver.press("101\r{key.history}A-3\r")
@@ -323,7 +323,7 @@ test "an entry that's removed by hand keeps its history, and isn't said to have 
 }
 
 test "a room that's turned into an item by hand is a new entry" {
-  var driver = Driver.at_school()
+  var driver = Driver.at_example_school()
   driver.move("A-3", "102")
   edit_by_hand(`"room","tag":"102","name":"Library"},`, `"cart","tag":"102","in":"101"},`)
   _ = driver.wait(2s)

@@ -16,7 +16,7 @@ const after_both_moves = "101 .CT-1 ..CS-1 ...A-1 ...A-2 .A-4 102 .A-3 Ann Lee .
 
 // Makes two moves, and puts the file back as it was after the first.
 fn with_older_file() -> Driver {
-  var driver = Driver.at_school()
+  var driver = Driver.at_example_school()
   _ = driver.press("A-3\r{key.move}102\r")
   older = io.read("assets.json")
   _ = driver.press("A-4\r{key.move}101\r")
@@ -43,7 +43,7 @@ test "an older file doesn't wipe out saved work, and can be moved away and writt
 }
 
 test "a new copy's file doesn't replace a vanished inventory, until a restart" {
-  var first = Driver.at_school()
+  var first = Driver.at_example_school()
   _ = first.press("A-3\r{key.move}102\r")
   school = shape(first.app.inventory.value)
   io.remove("assets.json")
@@ -57,7 +57,7 @@ test "a new copy's file doesn't replace a vanished inventory, until a restart" {
 }
 
 test "a hand edit that keeps the records is loaded with no warning" {
-  var driver = Driver.at_school()
+  var driver = Driver.at_example_school()
   _ = driver.press("A-3\r{key.move}102\r")
   edit_by_hand(`"Projector","in":"102"`, `"Projector","in":"101"`)
   expect not driver.wait(2s).contains(warning)
@@ -76,7 +76,7 @@ test "Ctrl-S never replaces the older file, and works as soon as that has been m
 }
 
 test "any record that's missing or altered counts, and their order doesn't" {
-  var driver = Driver.at_school()
+  var driver = Driver.at_example_school()
   _ = driver.press("A-3\r{key.move}102\rA-4\r{key.move}101\r")
   (inventory, records) = (saved(), saved_records())
   [.., first, :made(second)] = records else panic("there were two moves")
@@ -96,7 +96,7 @@ test "any record that's missing or altered counts, and their order doesn't" {
 }
 
 test "an audit brings nothing while the file is older, and can once the newer one is back" {
-  var driver = Driver.at_school()
+  var driver = Driver.at_example_school()
   _ = driver.press("A-3\r{key.move}102\r")
   older = io.read("assets.json")
   _ = driver.press("A-4\r{key.move}101\r")
@@ -141,7 +141,7 @@ test "whatever becomes of the file, a copy keeps its records, and warns if that 
   steps: Steps,
 ) {
   set_time_limit(120s)
-  var copies: List<Driver> = [Driver.at_school(), Driver.open()]
+  var copies: List<Driver> = [Driver.at_example_school(), Driver.open()]
   var versions: List<Text> = [io.read_text("assets.json")]
   for number, (is_second, step) in [(false, Step.move)] + steps {
     edit driver = copies[Int(is_second)]

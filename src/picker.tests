@@ -12,7 +12,7 @@ import ./plain
 with Fs, Disk, FileInfo, FileControl = FakeDisk.new()
 
 test "a destination that isn't listed moves nothing, and Down chooses a match" {
-  var driver = Driver.at("A-3")
+  var driver = Driver.at_stocked_school("A-3")
   screen = driver.press("{key.move}CS-2\r\n")
   expect driver.is_file_untouched()
   expect screen.contains("│ CS-20 Red case") and screen.contains("CS-2 isn't a tag")
@@ -23,7 +23,7 @@ test "a destination that isn't listed moves nothing, and Down chooses a match" {
 }
 
 test "a check-in asks for a destination if the origin has been deleted" {
-  var driver = Driver.at("A-3")
+  var driver = Driver.at_stocked_school("A-3")
   _ = driver.press("{key.move}CS-20\r{key.check_out}Bo\rCS-20\r{key.delete}{key.confirm}")
   screen = driver.press("A-3\r{key.check_in}\r")
   expect saved_location("A-3") == "Bo" and screen.contains("Scan or type a destination")
@@ -34,7 +34,7 @@ test "a check-in asks for a destination if the origin has been deleted" {
 
 // Lends the laptop to Cy and one of the containers that it was in to Bo, and begins to check it in.
 fn with_lent_origin(container: Str) -> Driver {
-  var driver = Driver.at_school()
+  var driver = Driver.at_example_school()
   _ = driver.press("A-1\r{key.check_out}Cy\r{container}\r{key.check_out}Bo\rA-1\r{key.check_in}")
   driver
 }
@@ -60,14 +60,14 @@ test "the user may still give that origin's tag, or choose its row" {
 }
 
 test "Find says so when it takes a partial match" {
-  var driver = Driver.at("A-3")
+  var driver = Driver.at_stocked_school("A-3")
   expect driver.press("CS-2\r").contains("CS-2 isn't a tag. Selected CS-20 Red case.")
   expect driver.selected_tag() == "CS-20"
   expect not driver.press(each("CS-20\r", " cs-20 \r", "/\r")).contains("isn't a tag")
 }
 
 test "a scan after a refusal isn't joined to the one before" {
-  var driver = Driver.at("CT-1")
+  var driver = Driver.at_stocked_school("CT-1")
   expect driver.press("{key.move}CS-1\r").contains("it would be inside itself")
   _ = driver.press("102\r")
   expect saved_shape().starts_with("101 .A-3 102 .CT-1 ..CS-1 ...A-1 ...A-2 .CS-20")
@@ -145,7 +145,7 @@ type Presses = List<Press> where it.size <= 8
 test "an item only goes where the user has said" (presses: Presses) {
   set_time_limit(120s)
   errand = each(Errand.all)
-  var driver = Driver.at(errand.item), asked = Asked {}
+  var driver = Driver.at_stocked_school(errand.item), asked = Asked {}
   driver.session.resize((120, 40))
   var screen = driver.press(errand.command)
   for press in presses + [:end(:cr)] {
@@ -168,7 +168,7 @@ test "an item only goes where the user has said" (presses: Presses) {
 }
 
 test "however a scan ends, the next one replaces it, and Backspace edits it" {
-  var driver = Driver.at("A-5")
+  var driver = Driver.at_stocked_school("A-5")
   opening = each("/", key.move, key.check_in)
   expect dialog_lines(driver.press("{opening}zz-1{each(TagEnd.all).text}"))[0] == "zz-1"
   (keys, text) = each(("102", "102"), (pasted("102"), "102"), ("\x7f23", "zz-23"))
@@ -176,13 +176,13 @@ test "however a scan ends, the next one replaces it, and Backspace edits it" {
 }
 
 test "typing the same text again drops the choice" {
-  var driver = Driver.at("A-3")
+  var driver = Driver.at_stocked_school("A-3")
   expect driver.press("{key.move}l\r{down}{each("l", pasted("l"))}\r").contains("l isn't a tag")
   expect driver.is_file_untouched()
 }
 
 test "a row is highlighted just when it's chosen, and a click chooses one" {
-  var driver = Driver.at("A-3")
+  var driver = Driver.at_stocked_school("A-3")
   _ = driver.press("{key.move}libr")
   expect not ui.highlighted_text(driver.render()).contains("Library")
   _ = driver.press(each(down, "\x1b[<0;10;9M\x1b[<0;10;9m"))
@@ -204,7 +204,7 @@ test "a pasted tab or line break ends a destination, and doesn't act as Enter" {
 }
 
 test "a scan replaces a pasted destination" {
-  var driver = Driver.at("A-3")
+  var driver = Driver.at_stocked_school("A-3")
   _ = driver.press(key.move + pasted("101\n"))
   expect driver.is_file_untouched()
   _ = driver.press("102\r")

@@ -3,6 +3,7 @@ import clock { FakeClock }
 import io
 import system { FakeDisk }
 import ./file_format
+import ./helpers/changes { Change }
 import ./helpers/disk { changes_made, edit_by_hand, saved_records, saved_shape }
 import ./helpers/driver { Driver }
 import ./helpers/key { escape, pasted }
@@ -10,34 +11,21 @@ import ./record { Login }
 
 with Clock = FakeClock { frozen: true }, Fs, Disk, FileInfo, FileControl = FakeDisk.new()
 
-// Each of these changes `samples.stocked_file`.
-table Command    | keys: Text                         | json: Str {
-  move           | "A-3\r{key.move}102\r"             | `"moved":{"item":"A-3","from":{"inside":"101"},"to":{"inside":"102"}}`
-  move_container | "A-1\r{key.move_container}102\r"   | `"moved":{"item":"CS-1","from":{"inside":"CT-1"},"to":{"inside":"102"}}`
-  check_out      | "A-4\r{key.check_out}Bo\r"         | `"moved":{"item":"A-4","from":{"inside":"102"},"to":{"borrower":"Bo"}}`
-  pass_on        | "A-5\r{key.check_out}Bo\r"         | `"moved":{"item":"A-5","from":{"borrower":"Ann Lee"},"to":{"borrower":"Bo"}}`
-  check_in       | "A-5\r{key.check_in}\r"            | `"moved":{"item":"A-5","from":{"borrower":"Ann Lee"},"to":{"inside":"102"}}`
-  new_item       | "102\r{key.new_item}X\r\r\r"       | `"added":{"entry":{"kind":"asset","tag":"X","name":""},"location":{"inside":"102"}}`
-  new_room       | "{key.new_room}103\rGym\r"         | `"added":{"entry":{"kind":"room","tag":"103","name":"Gym"}}`
-  edit_entry     | "102\r{key.edit_entry}b\r\r"       | `"edited":{"from":{"kind":"room","tag":"102","name":"Library"},"to":{"kind":"room","tag":"102b","name":"Library"}}`
-  delete         | "MON-7\r{key.delete}{key.confirm}" | `"deleted":{"entry":{"kind":"asset","tag":"MON-7","name":"Monitor"},"location":{"inside":"102"}}`
-}
-
 test "each change is saved with one record, which has its time and login name" {
-  var driver = Driver.at("101")
-  command = each(Command.all)
-  _ = driver.press(command.keys)
+  var driver = Driver.at_stocked_school("101")
+  change = each(Change.all)
+  _ = driver.press(change.keys)
   expect changes_made() == 1
   expect io.read_text("assets.json").lines().last_items(2) == [
-    `{"made":{"at":"2027-03-01T09:00:00.000Z","by":"sam","change":{` + command.json + "}}}",
+    `{"made":{"at":"2027-03-01T09:00:00.000Z","by":"sam","change":{` + change.json + "}}}",
     "]}",
   ]
 }
 
 test "a change that isn't saved records nothing, then or later" {
-  var driver = Driver.at("101")
+  var driver = Driver.at_stocked_school("101")
   Fs.free_bytes = 0
-  expect driver.press(each(Command.all).keys).contains("Not saved") and driver.is_file_untouched()
+  expect driver.press(each(Change.all).keys).contains("Not saved") and driver.is_file_untouched()
   Fs.free_bytes = 1 << 20
   _ = driver.press(escape)
   _ = driver.press("{key.new_room}104\r\r")
@@ -45,7 +33,7 @@ test "a change that isn't saved records nothing, then or later" {
 }
 
 test "nor does one that's refused or cancelled, or leaves everything as it was, nor an audit" {
-  var driver = Driver.at("101")
+  var driver = Driver.at_stocked_school("101")
   _ = driver.press(
     each(
       "CT-1\r{key.move}CS-1\r",
@@ -62,11 +50,11 @@ test "nor does one that's refused or cancelled, or leaves everything as it was, 
 }
 
 test "a colleague's records are kept, and so are all of them when the file is written again" {
-  var sam = Driver.at("101"), kit = Driver.open("kit")
-  _ = sam.press(Command.move.keys)
+  var sam = Driver.at_stocked_school("101"), kit = Driver.open("kit")
+  _ = sam.press(Change.move.keys)
   earlier = saved_records()
   _ = kit.wait(2s)
-  _ = kit.press(Command.check_out.keys)
+  _ = kit.press(Change.check_out.keys)
   expect saved_records()[..earlier.size] == earlier
   expect saved_records()[earlier.size..] is [:made(made)] and made.by == "kit"
 
@@ -78,24 +66,22 @@ test "a colleague's records are kept, and so are all of them when the file is wr
 }
 
 test "the first change also notes every entry, and a later one just what was done by hand" {
-  var driver = Driver.at("101")
-  _ = driver.press(Command.move.keys)
+  var driver = Driver.at_stocked_school("101")
+  _ = driver.press(Change.move.keys)
   expect saved_records().size == 12 and changes_made() == 1
 
   edit_by_hand(`"Charger","in":"CS-1"`, `"Charger","in":"102"`)
   _ = driver.wait(2s)
   expect saved_records().size == 12
-  _ = driver.press(Command.new_room.keys)
+  _ = driver.press(Change.new_room.keys)
   expect saved_records()[12..] is [:found(:moved(move)), :made(_)] and move.item == "A-2"
-  _ = driver.press(Command.check_out.keys)
+  _ = driver.press(Change.check_out.keys)
   expect saved_records().size == 15
 }
 
 test "a damaged record is damage like any other" {
-  var driver = Driver.at("101")
-  for command in Command.all.filter(each => each is not :check_in) {
-    _ = driver.press(command.keys)
-  }
+  var driver = Driver.at_stocked_school("101")
+  for change in Change.all.filter(each => each is not :check_in) { _ = driver.press(change.keys) }
 
   (sound, damaged, reason) = each(
     (`"at":"2027-03-01T`, `"at":"2027-13-01T`, "history[11]"),
@@ -132,11 +118,11 @@ test "a damaged record is damage like any other" {
 }
 
 test "a power cut leaves a change and its record, or neither" {
-  var driver = Driver.at("101")
-  _ = driver.press(Command.move.keys)
+  var driver = Driver.at_stocked_school("101")
+  _ = driver.press(Change.move.keys)
   before = io.read_text("assets.json")
   Disk.power_loss_after = each(0..12)
-  is_done = driver.press(Command.check_out.keys).contains("Checked out")
+  is_done = driver.press(Change.check_out.keys).contains("Checked out")
   Disk.restart(each(0..10))
   if io.read_text("assets.json") == before {
     expect not is_done
@@ -147,7 +133,7 @@ test "a power cut leaves a change and its record, or neither" {
 
 test "records read back, whatever the tags and names" (tag: Text, name: Text, login: Login) {
   set_time_limit(120s)
-  var driver = Driver.at("101")
+  var driver = Driver.at_stocked_school("101")
   driver = Driver.open(login)
   for keys in [
     key.new_item,

@@ -7,7 +7,7 @@ import ./helpers/key { Printable, TagEnd, pasted, printed }
 with Fs, Disk, FileInfo, FileControl = FakeDisk.new()
 
 test "a scan on the tree only looks its tag up" {
-  var driver = Driver.at("A-2")
+  var driver = Driver.at_stocked_school("A-2")
   _ = driver.press("MON-7\r\n")
   expect driver.is_file_untouched() and driver.selected_tag() == "MON-7"
 
@@ -17,7 +17,7 @@ test "a scan on the tree only looks its tag up" {
 }
 
 test "a scan doesn't confirm a deletion" {
-  var driver = Driver.at("A-2")
+  var driver = Driver.at_stocked_school("A-2")
   expect driver.press("{key.delete}yoga-1\r").contains("Delete A-2 Charger")
     and driver.is_file_untouched()
   _ = driver.press(key.confirm)
@@ -51,7 +51,7 @@ type Scans = List<Scan> where it.size <= 8
 
 test "no run of scans on the tree, or at its question, changes anything or quits" (scans: Scans) {
   set_time_limit(120s)
-  var driver = Driver.at("A-2")
+  var driver = Driver.at_stocked_school("A-2")
   _ = driver.press(each("", key.delete))
   for scan in scans {
     _ = driver.press(scan.keys())
@@ -61,7 +61,7 @@ test "no run of scans on the tree, or at its question, changes anything or quits
 
 test "no run of scans in a history changes anything or leaves it" (scans: Scans) {
   set_time_limit(120s)
-  var driver = Driver.at("A-2")
+  var driver = Driver.at_stocked_school("A-2")
   _ = driver.press(key.history)
   for scan in scans {
     _ = driver.press(scan.keys())
@@ -74,7 +74,7 @@ test "no run of scans in an audit, or at its question, changes anything or leave
   scans: Scans,
 ) {
   set_time_limit(120s)
-  var driver = Driver.at("A-2")
+  var driver = Driver.at_stocked_school("A-2")
   _ = driver.press("{key.audit}A-4\r")
   is_asked = each(false, true)
   for scan in scans {
@@ -89,7 +89,7 @@ test "no run of scans in an audit, or at its question, changes anything or leave
 }
 
 test "nor does a scanner that frames its tags with control characters, or a paste of the keys" {
-  var driver = Driver.at("A-2")
+  var driver = Driver.at_stocked_school("A-2")
   _ = driver.press("{key.audit}A-4\r{each("", key.bring)}")
   _ = driver.press(
     each(
@@ -103,7 +103,7 @@ test "nor does a scanner that frames its tags with control characters, or a past
 }
 
 fn expect_same_as_in_find(keys: Str) {
-  var on_tree = Driver.at("A-2"), in_find = Driver.at("A-2")
+  var on_tree = Driver.at_stocked_school("A-2"), in_find = Driver.at_stocked_school("A-2")
   expect on_tree.press(keys) == in_find.press("/{keys}")
   expect on_tree.press("1\r") == in_find.press("1\r")
 }

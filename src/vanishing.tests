@@ -3,6 +3,7 @@ import file_details
 import io
 import system { FakeDisk }
 import ./file_format
+import ./helpers/changes { Change }
 import ./helpers/disk { file_text, saved_shape }
 import ./helpers/driver { Driver }
 import ./helpers/key { escape }
@@ -13,7 +14,7 @@ with Fs, Disk, FileInfo, FileControl = FakeDisk.new()
 const warning = "The file is gone"
 
 test "a change in a stale copy doesn't write a vanished file again" {
-  var first = Driver.at("A-3"), second = Driver.at("A-4")
+  var first = Driver.at_stocked_school("A-3"), second = Driver.at_stocked_school("A-4")
   _ = first.press(key.move)
   _ = second.press("{key.check_out}Bo\r")
   io.rename("assets.json", "renamed.json")
@@ -29,20 +30,8 @@ test "a change in a stale copy doesn't write a vanished file again" {
   expect shape(second.app.inventory.value) == saved_shape()
 }
 
-// Each of these could be saved, in `samples.stocked_file`.
-table Change     | keys: Text {
-  move           | "A-3\r{key.move}102\r"
-  move_container | "A-1\r{key.move_container}102\r"
-  check_out      | "A-4\r{key.check_out}Bo\r"
-  check_in       | "A-5\r{key.check_in}\r"
-  new_item       | "102\r{key.new_item}X\r\r\r"
-  new_room       | "{key.new_room}103\r\r"
-  edit_entry     | "A-2\r{key.edit_entry}\rs\r\r"
-  delete         | "MON-7\r{key.delete}{key.confirm}"
-}
-
 test "every change is refused until the file is back" {
-  var driver = Driver.at("101")
+  var driver = Driver.at_stocked_school("101")
   io.rename("assets.json", "renamed.json")
   change = each(Change.all)
   screen = driver.press(change.keys)
@@ -83,7 +72,7 @@ test "a vanished file is only written when that's asked for, and never over anot
   steps: Steps,
 ) {
   set_time_limit(120s)
-  var copies: List<Driver> = [Driver.at("101"), Driver.at("101")]
+  var copies: List<Driver> = [Driver.at_stocked_school("101"), Driver.at_stocked_school("101")]
   io.remove("assets.json")
   for (is_second, step) in steps {
     edit driver = copies[Int(is_second)]
@@ -113,7 +102,7 @@ test "a vanished file is only written when that's asked for, and never over anot
 }
 
 test "the key leaves a file that has come back, and shows what it holds" {
-  var driver = Driver.at("A-3")
+  var driver = Driver.at_stocked_school("A-3")
   io.remove("assets.json")
   expect driver.wait(2s).contains("may lack colleagues' latest changes")
   theirs = samples.stocked_file.replace("Library", "Gym")
@@ -123,7 +112,7 @@ test "the key leaves a file that has come back, and shows what it holds" {
 }
 
 test "the warning stays if the file can't be written, and the key works from a dialog" {
-  var driver = Driver.at("A-3")
+  var driver = Driver.at_stocked_school("A-3")
   io.remove("assets.json")
   expect driver.press("{key.move}102\r").contains("Press Ctrl-S")
   Fs.free_bytes = 0
@@ -137,7 +126,7 @@ test "the warning stays if the file can't be written, and the key works from a d
 
 test "a file that was opened through a link is written again where the link leads" {
   file_details.make_symlink("shared.json", "assets.json")
-  var driver = Driver.at("A-3")
+  var driver = Driver.at_stocked_school("A-3")
   io.remove("shared.json")
   expect driver.wait(2s).contains(warning)
   expect driver.press(key.write_again).contains("Wrote the file again.")

@@ -7,7 +7,7 @@ import ../app { App }
 import ../file_format
 import ../inventory { Inventory }
 import ../keyboard { Keys }
-import ../record { Login, Record }
+import ../record { Login }
 import ../view
 import ./disk { file_text }
 import ./key { escape }
@@ -32,13 +32,13 @@ pub fn Driver.new(inventory: Inventory) -> Driver {
 }
 
 // Starts the program on examples/school.json.
-pub fn Driver.at_school() -> Driver {
-  io.save("assets.json", samples.school_file)
+pub fn Driver.at_example_school() -> Driver {
+  io.save("assets.json", samples.example_file)
   Driver.open()
 }
 
 // Starts the program on `samples.stocked_file`, and selects the entry that has this tag.
-pub fn Driver.at(tag: Str) -> Driver {
+pub fn Driver.at_stocked_school(tag: Str) -> Driver {
   io.save("assets.json", samples.stocked_file)
   var driver = Driver.open()
   _ = driver.press("/{tag}\r")

@@ -1,4 +1,4 @@
-// A small inventory for tests, and ways to look at one by tag.
+// Three small schools for tests, and ways to look at one by tag.
 import ../inventory { Entry, EntryId, Inventory, Kind }
 import ../outline
 
@@ -10,6 +10,7 @@ pub fn put(edit inventory: Inventory, kind: Kind, tag: Str, name: Str, location:
   _ = inventory.add(Entry { kind, tag, name }, location.map(outer => id_of(inventory, outer)))
 }
 
+// The example school without its loan.
 pub fn school() -> Inventory {
   var inventory = Inventory.new()
   put(edit inventory, :room, "101", "Science lab")
@@ -31,7 +32,7 @@ pub fn shape(inventory: Inventory) -> Text {
 }
 
 // The file in examples/school.json.
-pub const school_file = """
+pub const example_file = """
   \{"entries":[
   \{"kind":"room","tag":"101","name":"Science lab"},
   \{"kind":"cart","tag":"CT-1","name":"Laptop cart","in":"101"},
