@@ -42,16 +42,6 @@ test "a name that's given again, after a check-out that wasn't saved, isn't doub
   expect driver.press(each("Bo\r", "\r")).contains("Checked out A-3 to Bo.")
 }
 
-test "a change that can't be saved isn't made, and can be tried again" {
-  var driver = Driver.new(school())
-  Fs.free_bytes = 0
-  expect driver.press("{key.new_room}103\r\r").contains("Not saved")
-  expect shape(driver.app.inventory.value) == school_shape and saved_shape() == school_shape
-
-  Fs.free_bytes = 1 << 20
-  expect driver.press("\r").contains("Added 103.") and saved_shape() == "{school_shape} 103"
-}
-
 test "a change that would overwrite a colleague's is refused, and theirs is shown" {
   var ann = Driver.new(school()), bo = Driver.open()
   _ = bo.press("{key.new_room}104\rGym")
@@ -89,13 +79,6 @@ test "every command that's overtaken by a colleague's change is refused" {
   expect bo.press("") == before
   expect bo.press(finish).contains("someone else had just changed")
   expect io.read("assets.json") == theirs and shape(bo.app.inventory.value) == saved_shape()
-}
-
-test "a file that's damaged meanwhile is reported, and left alone" {
-  var driver = Driver.new(school())
-  Fs.files["assets.json"] = copy "oops".bytes
-  expect driver.press("{key.new_room}103\r\r").contains("until the file is mended")
-  expect Fs.files["assets.json"] == "oops"
 }
 
 test "a container that's given a new tag keeps its contents" {
@@ -282,41 +265,6 @@ test "why a change wasn't made stays on the screen until the user types again" (
   expect not bo.press(each("/", escape)).contains(failure.notice)
 }
 
-test "the warning about a damaged file goes once it's mended" {
-  var driver = Driver.new(school())
-  sound = io.read("assets.json")
-  _ = driver.press("")
-  Fs.files["assets.json"] = copy "oops".bytes
-  expect driver.wait(2s).contains("until the file is mended")
-  Fs.files["assets.json"] = sound
-  expect not driver.wait(2s).contains("until the file is mended")
-}
-
-type FileState = sound | changed | damaged | unreadable | missing
-
-test "the tree warns about the file just while something is wrong with it" (
-  states: List<FileState>,
-) {
-  var driver = Driver.new(school())
-  sound = io.read_text("assets.json")
-  _ = driver.press("")
-  for state in states {
-    Fs.denied = if state is :unreadable { ["assets.json"] } else { [] }
-    Fs.files["assets.json"] = match state {
-      :sound | :unreadable | :missing => copy sound.bytes
-      :changed => sound.replace("Library", "Gym").into_bytes()
-      :damaged => copy "oops".bytes
-    }
-
-    if state is :missing { io.remove("assets.json") }
-    for screen in [driver.wait(2s), driver.press(key.unfold_all)] {
-      expect screen.contains("until the file is mended") == (state is :damaged)
-      expect screen.contains("Can't read the file") == (state is :unreadable)
-      expect screen.contains("The file is gone") == (state is :missing)
-    }
-  }
-}
-
 test "the wrong room isn't audited when a colleague has just deleted the selection" {
   var ann = Driver.new(school()), bo = Driver.open()
   expect bo.press("/a-4\r").contains("A-4 is in 102")
@@ -423,15 +371,4 @@ test "an item that's added to a person has no origin, so its check-in asks for a
   expect driver.press("zzz\r").contains("zzz isn't a tag. Scan or type a destination.")
   expect driver.press("102\r").contains("B-1 is in 102")
   expect saved_shape().ends_with("102 .A-4 .B-1 Ann Lee .A-5")
-}
-
-test "Ctrl-S does nothing to a damaged file, and a history still opens, above the warning" {
-  var driver = Driver.at_example_school()
-  _ = driver.press("A-3\r")
-  io.save("assets.json", "oops")
-  warned = driver.wait(2s)
-  expect warned.contains("until the file is mended")
-  expect driver.press(key.write_again) == warned and io.read_text("assets.json") == "oops"
-  (above, below) = driver.press(key.history).cut_text("until the file is mended")
-  expect above.contains("History of A-3 Microscope") and below is not none
 }

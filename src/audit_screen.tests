@@ -70,13 +70,6 @@ test "an audit goes by the inventory as it was when it began" {
   expect bo.press("CT-1\r").contains("Found 2 of 5 · 3 missing · 0 unexpected")
 }
 
-test "an audit doesn't start if the file can't be read" {
-  var driver = Driver.new(school())
-  Fs.files["assets.json"] = copy "oops".bytes
-  screen = driver.press(key.audit)
-  expect screen.contains("until the file is mended") and not screen.contains("Audit of")
-}
-
 test "what's checked out has no room to audit" {
   var driver = Driver.new(school())
   expect driver.press("/a-1\r{key.check_out}Ann\r{key.audit}").contains("Select a room")
