@@ -27,21 +27,6 @@ test "a form that's refused stays open, until Esc" {
   expect not driver.press(escape).contains("Annex") and saved_shape() == school_shape
 }
 
-test "a form that refuses a tag goes back to it, and the next scan replaces it" {
-  var driver = Driver.at_example_school()
-  expect driver.press("{key.new_room}101\rGym\r").contains("the tag 101 is already in use")
-  expect driver.press("103\r\r").contains("Added 103 Gym.")
-}
-
-test "a name that's given again, after a check-out that wasn't saved, isn't doubled" {
-  var driver = Driver.at_example_school()
-  _ = driver.press("A-3\r{key.check_out}")
-  io.rename("assets.json", "renamed.json")
-  expect driver.press("Bo\r").contains("Not saved")
-  io.rename("renamed.json", "assets.json")
-  expect driver.press(each("Bo\r", "\r")).contains("Checked out A-3 to Bo.")
-}
-
 test "a change that would overwrite a colleague's is refused, and theirs is shown" {
   var ann = Driver.new(school()), bo = Driver.open()
   _ = bo.press("{key.new_room}104\rGym")

@@ -4,7 +4,7 @@ import io
 import system { FakeDisk }
 import ./helpers/disk { edit_by_hand }
 import ./helpers/driver { Driver }
-import ./helpers/key { TagEnd, down, escape, pasted, right, up }
+import ./helpers/key { down, escape, right, up }
 import ./helpers/samples { put }
 import ./helpers/screens { history_lines }
 
@@ -234,20 +234,6 @@ test "what was deleted can be looked up when there's nothing to select" {
   var driver = Driver.open()
   screen = driver.press("{key.new_room}101\r\r{key.delete}{key.confirm}{key.history}101\r")
   expect history_lines(screen) == ["101 deleted", "101 added"]
-}
-
-test "the next scan replaces the text, however the last one ended" {
-  var driver = Driver.at_example_school()
-  _ = driver.press("{key.history}{each("A-1", "ZZ-9")}{each(TagEnd.all).text}")
-  expect driver.press(each("A-2", pasted("A-2")) + "\r").contains("History of A-2 Charger")
-  expect driver.press("\x7f4\r").contains("History of A-4 Projector")
-  expect driver.press(" \r").contains("History of A-4 Projector")
-}
-
-test "a pasted line break ends the text, and doesn't act as Enter" {
-  var driver = Driver.at_example_school()
-  expect driver.press(key.history + pasted("A-1\n") + pasted("A-2\n")).contains("History of 101")
-  expect driver.press("\r").contains("History of A-2 Charger")
 }
 
 test "a scan shows a colleague's latest records, from the newest line" {

@@ -1,12 +1,11 @@
 // How a destination, or something to find, is chosen.
 import io
 import system { FakeDisk }
-import ./helpers/disk { saved_location, saved_shape }
+import ./helpers/disk { saved_location }
 import ./helpers/driver { Driver }
 import ./helpers/key { TagEnd, down, escape, pasted }
 import ./helpers/samples
 import ./helpers/screens { dialog_lines }
-import ./inventory { Inventory }
 import ./plain
 
 with Fs, Disk, FileInfo, FileControl = FakeDisk.new()
@@ -64,13 +63,6 @@ test "Find says so when it takes a partial match" {
   expect driver.press("CS-2\r").contains("CS-2 isn't a tag. Selected CS-20 Red case.")
   expect driver.selected_tag() == "CS-20"
   expect not driver.press(each("CS-20\r", " cs-20 \r", "/\r")).contains("isn't a tag")
-}
-
-test "a scan after a refusal isn't joined to the one before" {
-  var driver = Driver.at_stocked_school("CT-1")
-  expect driver.press("{key.move}CS-1\r").contains("it would be inside itself")
-  _ = driver.press("102\r")
-  expect saved_shape().starts_with("101 .A-3 102 .CT-1 ..CS-1 ...A-1 ...A-2 .CS-20")
 }
 
 // These make up whole tags, parts of tags and names, and text that matches nothing.
@@ -167,14 +159,6 @@ test "an item only goes where the user has said" (presses: Presses) {
   }
 }
 
-test "however a scan ends, the next one replaces it, and Backspace edits it" {
-  var driver = Driver.at_stocked_school("A-5")
-  opening = each("/", key.move, key.check_in)
-  expect dialog_lines(driver.press("{opening}zz-1{each(TagEnd.all).text}"))[0] == "zz-1"
-  (keys, text) = each(("102", "102"), (pasted("102"), "102"), ("\x7f23", "zz-23"))
-  expect dialog_lines(driver.press(keys))[0] == text
-}
-
 test "typing the same text again drops the choice" {
   var driver = Driver.at_stocked_school("A-3")
   expect driver.press("{key.move}l\r{down}{each("l", pasted("l"))}\r").contains("l isn't a tag")
@@ -188,26 +172,6 @@ test "a row is highlighted just when it's chosen, and a click chooses one" {
   _ = driver.press(each(down, "\x1b[<0;10;9M\x1b[<0;10;9m"))
   expect ui.highlighted_text(driver.render()).contains("102 Library")
   _ = driver.press("\r")
-  expect saved_location("A-3") == "102"
-}
-
-test "a pasted tab or line break ends a destination, and doesn't act as Enter" {
-  var rooms = Inventory.new()
-  for tag in ["1", "2", "12", "Store"] { samples.put(edit rooms, :room, tag, "") }
-  samples.put(edit rooms, :asset, "A-1", "", "Store")
-  var driver = Driver.new(rooms)
-  end = each(TagEnd.all).text
-  _ = driver.press("A-1\r{key.move}{pasted("1{end}")}{pasted("2{end}")}")
-  expect saved_location("A-1") == "Store"
-  _ = driver.press("\r")
-  expect saved_location("A-1") == "2"
-}
-
-test "a scan replaces a pasted destination" {
-  var driver = Driver.at_stocked_school("A-3")
-  _ = driver.press(key.move + pasted("101\n"))
-  expect driver.is_file_untouched()
-  _ = driver.press("102\r")
   expect saved_location("A-3") == "102"
 }
 

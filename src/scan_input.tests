@@ -1,11 +1,12 @@
 // A scan is never joined to text that has ended, in any input.
 import io
 import system { FakeDisk }
-import ./helpers/disk { saved }
+import ./helpers/disk { saved, saved_location, saved_shape }
 import ./helpers/driver { Driver }
 import ./helpers/key { TagEnd, left, pasted }
 import ./helpers/samples { id_of }
 import ./helpers/screens { dialog_lines, sections }
+import ./inventory { Inventory }
 
 with Fs, Disk, FileInfo, FileControl = FakeDisk.new()
 
@@ -34,7 +35,7 @@ fn Stroke.text(self) -> Str {
   }
 }
 
-// What the input should hold, by the rules in NOTES.md.
+// What the input should hold, by the rules in README.md and NOTES.md.
 type Expected { text: Text, is_ended: Bool = false }
 
 // Returns the keys to send.
@@ -90,6 +91,70 @@ test "a paste never acts as Enter" {
   screen = driver.press(pasted(each(end, "101{end}", "102{end}101{end}")))
   expect driver.is_file_untouched() and driver.app.mode is not :browsing
   expect not screen.contains("History of 101") and not screen.contains("Scan or type a destination")
+}
+
+test "however a scan ends, the next one replaces it, and Backspace edits it" {
+  var driver = Driver.at_stocked_school("A-5")
+  opening = each("/", key.move, key.check_in)
+  expect dialog_lines(driver.press("{opening}zz-1{each(TagEnd.all).text}"))[0] == "zz-1"
+  (keys, text) = each(("102", "102"), (pasted("102"), "102"), ("\x7f23", "zz-23"))
+  expect dialog_lines(driver.press(keys))[0] == text
+}
+
+test "a scan after a refusal isn't joined to the one before" {
+  var driver = Driver.at_stocked_school("CT-1")
+  expect driver.press("{key.move}CS-1\r").contains("it would be inside itself")
+  _ = driver.press("102\r")
+  expect saved_shape().starts_with("101 .A-3 102 .CT-1 ..CS-1 ...A-1 ...A-2 .CS-20")
+}
+
+test "a pasted tab or line break ends a destination, and doesn't act as Enter" {
+  var rooms = Inventory.new()
+  for tag in ["1", "2", "12", "Store"] { samples.put(edit rooms, :room, tag, "") }
+  samples.put(edit rooms, :asset, "A-1", "", "Store")
+  var driver = Driver.new(rooms)
+  end = each(TagEnd.all).text
+  _ = driver.press("A-1\r{key.move}{pasted("1{end}")}{pasted("2{end}")}")
+  expect saved_location("A-1") == "Store"
+  _ = driver.press("\r")
+  expect saved_location("A-1") == "2"
+}
+
+test "a scan replaces a pasted destination" {
+  var driver = Driver.at_stocked_school("A-3")
+  _ = driver.press(key.move + pasted("101\n"))
+  expect driver.is_file_untouched()
+  _ = driver.press("102\r")
+  expect saved_location("A-3") == "102"
+}
+
+test "a name that's given again, after a check-out that wasn't saved, isn't doubled" {
+  var driver = Driver.at_example_school()
+  _ = driver.press("A-3\r{key.check_out}")
+  io.rename("assets.json", "renamed.json")
+  expect driver.press("Bo\r").contains("Not saved")
+  io.rename("renamed.json", "assets.json")
+  expect driver.press(each("Bo\r", "\r")).contains("Checked out A-3 to Bo.")
+}
+
+test "in a history, the next scan replaces the text, however the last one ended" {
+  var driver = Driver.at_example_school()
+  _ = driver.press("{key.history}{each("A-1", "ZZ-9")}{each(TagEnd.all).text}")
+  expect driver.press(each("A-2", pasted("A-2")) + "\r").contains("History of A-2 Charger")
+  expect driver.press("\x7f4\r").contains("History of A-4 Projector")
+  expect driver.press(" \r").contains("History of A-4 Projector")
+}
+
+test "in a history, a pasted line break ends the text, and doesn't act as Enter" {
+  var driver = Driver.at_example_school()
+  expect driver.press(key.history + pasted("A-1\n") + pasted("A-2\n")).contains("History of 101")
+  expect driver.press("\r").contains("History of A-2 Charger")
+}
+
+test "a form that refuses a tag goes back to it, and the next scan replaces it" {
+  var driver = Driver.at_example_school()
+  expect driver.press("{key.new_room}101\rGym\r").contains("the tag 101 is already in use")
+  expect driver.press("103\r\r").contains("Added 103 Gym.")
 }
 
 // Each has the keys that open it, and that submit it from its name.
