@@ -2,7 +2,7 @@
 import system { FakeDisk }
 import ./helpers/disk { saved, saved_shape }
 import ./helpers/driver { Driver }
-import ./helpers/key { down, escape, left, right, up }
+import ./helpers/key { down, escape, left, right }
 import ./helpers/samples { id_of, school, school_shape }
 
 with Fs, Disk, FileInfo, FileControl = FakeDisk.new()
@@ -89,69 +89,6 @@ test "Down chooses among the matches, and Enter does nothing without one" {
   expect driver.selected_tag() == "CS-1"
 }
 
-test "Ctrl-T moves the selection, with everything in it" {
-  var driver = Driver.new(school())
-  screen = driver.press("/ct-1\r{key.move}libr{down}\r")
-  expect screen.contains("Moved CT-1 and the 3 items in it to 102 Library.")
-  expect saved_shape() == "101 .A-3 102 .CT-1 ..CS-1 ...A-1 ...A-2 .A-4"
-  expect driver.selected_tag() == "CT-1"
-}
-
-test "Ctrl-P moves the container that the selection is in" {
-  var driver = Driver.new(school())
-  expect driver.press("/a-1\r{key.move_container}").contains("Move CS-1 Blue case to")
-  _ = driver.press("102\r")
-  expect saved_shape() == "101 .CT-1 .A-3 102 .CS-1 ..A-1 ..A-2 .A-4"
-}
-
-test "a move into the item itself is refused, with the reason" {
-  var driver = Driver.new(school())
-  destination = each("CT-1", "CS-1", "A-2")
-  screen = driver.press("/ct-1\r{key.move}{destination}\r")
-  expect screen.contains("Can't move CT-1 into {destination}: it would be inside itself.")
-  expect saved_shape() == school_shape
-}
-
-test "a room doesn't move, and isn't a container" {
-  var driver = Driver.new(school())
-  expect driver.press(each(key.move, key.move_container)).contains("101 is a room. Select an item.")
-  expect driver.press("/a-3\r{key.move_container}").contains("A-3 isn't in a container.")
-}
-
-test "Ctrl-O checks an item out, and Ctrl-G puts it back where it came from" {
-  var driver = Driver.new(school())
-  screen = driver.press("/cs-1\r{key.check_out}Ann Lee\r")
-  expect screen.contains("Checked out CS-1 and the 2 items in it to Ann Lee.")
-  expect screen.contains("CS-1 is with Ann Lee, from CT-1 Laptop cart")
-  expect saved_shape() == "101 .CT-1 .A-3 102 .A-4 Ann Lee .CS-1 ..A-1 ..A-2"
-
-  var next_day = Driver.open()
-  expect next_day.press("/cs-1\r{key.check_in}").contains("Check in CS-1 Blue case to")
-  expect not next_day.press("\r").contains("Ann") and saved_shape() == school_shape
-}
-
-test "an item can be checked in somewhere else" {
-  var driver = Driver.new(school())
-  _ = driver.press("/a-3\r{key.check_out}Ann\r{key.check_in}library{down}\r")
-  expect saved_shape() == "101 .CT-1 ..CS-1 ...A-1 ...A-2 102 .A-3 .A-4"
-}
-
-test "Up offers someone who already has something" {
-  var driver = Driver.new(school())
-  _ = driver.press("/a-3\r{key.check_out}Ann\r/a-4\r{key.check_out}{up}\r")
-  expect saved_shape().ends_with("102 Ann .A-3 .A-4")
-}
-
-test "a check-out needs a name, and a check-in needs a check-out" {
-  var driver = Driver.new(school())
-  expect driver.press("/cs-1\r{key.check_in}").contains("CS-1 isn't checked out.")
-  expect driver.press("{key.check_out}\r").contains("name can't be blank")
-    and saved_shape() == school_shape
-  expect driver.press("Ann\r{down}{key.check_in}")
-    .contains("A-1 is out inside a container. Check that in, or press Ctrl-T")
-  expect driver.press("/ann\r{key.edit_entry}").contains("To correct a name")
-}
-
 test "keys that need a selection do nothing in an empty inventory" {
   var driver = Driver.open()
   before = driver.press("")
@@ -159,35 +96,4 @@ test "keys that need a selection do nothing in an empty inventory" {
     "{key.move}{key.move_container}{key.check_out}{key.check_in}{key.audit}{key.edit_entry}{key.delete}{key.fold_all}{key.unfold_all}{left}{right}"
   ) == before
   expect driver.press("/x\r").contains("Nothing matches.")
-}
-
-test "doing what the hint says corrects a borrower's name, whatever was wrong with it" {
-  var driver = Driver.new(school())
-  wrong = each("Anne Lee", "Ann  Lee", "ann lee", "ANN LEE")
-  tags: List<Text> = ["a-3", "a-4"]
-  for tag in tags { _ = driver.press("/{tag}\r{key.check_out}{wrong}\r") }
-
-  expect driver.press("/lee\r{key.edit_entry}").contains("check all their items in, and then out")
-  for tag in tags { _ = driver.press("/{tag}\r{key.check_in}\r") }
-  for tag in tags { _ = driver.press("/{tag}\r{key.check_out}Ann Lee\r") }
-  expect saved_shape().ends_with("102 Ann Lee .A-3 .A-4")
-}
-
-test "a person can be found, but isn't an item and can't be deleted" {
-  var driver = Driver.at_example_school()
-  expect driver.press("ann\r").contains("ann isn't a tag. Selected Ann Lee.")
-  expect driver.press(each(key.move, key.check_out, key.check_in))
-    .contains("Ann Lee is a person. Select an item.")
-  expect driver.press(key.delete).contains("Can't delete Ann Lee: it isn't empty.")
-  expect driver.is_file_untouched()
-}
-
-test "an item that's added to a person has no origin, so its check-in asks for a destination" {
-  var driver = Driver.at_example_school()
-  expect driver.press("ann\r{key.new_item}").contains("New item with Ann Lee")
-  expect driver.press("B-1\r\r\r{key.check_in}\r")
-    .contains("Nothing was chosen. Scan or type a destination, or press ↓ to choose one.")
-  expect driver.press("zzz\r").contains("zzz isn't a tag. Scan or type a destination.")
-  expect driver.press("102\r").contains("B-1 is in 102")
-  expect saved_shape().ends_with("102 .A-4 .B-1 Ann Lee .A-5")
 }

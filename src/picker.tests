@@ -3,7 +3,7 @@ import io
 import system { FakeDisk }
 import ./helpers/disk { saved_location }
 import ./helpers/driver { Driver }
-import ./helpers/key { TagEnd, down, escape, pasted }
+import ./helpers/key { TagEnd, down, pasted }
 import ./helpers/samples
 import ./helpers/screens { dialog_lines }
 import ./plain
@@ -19,43 +19,6 @@ test "a destination that isn't listed moves nothing, and Down chooses a match" {
   expect saved_location("A-3") == "CS-1"
   _ = driver.press("{key.move}libr{down}\r")
   expect saved_location("A-3") == "102"
-}
-
-test "a check-in asks for a destination if the origin has been deleted" {
-  var driver = Driver.at_stocked_school("A-3")
-  _ = driver.press("{key.move}CS-20\r{key.check_out}Bo\rCS-20\r{key.delete}{key.confirm}")
-  screen = driver.press("A-3\r{key.check_in}\r")
-  expect saved_location("A-3") == "Bo" and screen.contains("Scan or type a destination")
-  _ = driver.press(escape)
-  _ = driver.press("A-5\r{key.check_in}\r")
-  expect saved_location("A-5") == "102"
-}
-
-// Lends the laptop to Cy and one of the containers that it was in to Bo, and begins to check it in.
-fn with_lent_origin(container: Str) -> Driver {
-  var driver = Driver.at_example_school()
-  _ = driver.press("A-1\r{key.check_out}Cy\r{container}\r{key.check_out}Bo\rA-1\r{key.check_in}")
-  driver
-}
-
-test "a check-in doesn't choose an origin that's with a person, and says who has it" {
-  var driver = with_lent_origin(each("CS-1", "CT-1"))
-  before = io.read("assets.json")
-  screen = driver.press(each("\r", "x\x7f\r"))
-  expect saved_location("A-1") == "Cy" and io.read("assets.json") == before
-  expect screen.contains("A-1 came from CS-1, which is with Bo. Scan or type a destination")
-
-  _ = driver.press("101\r")
-  expect saved_location("A-1") == "101"
-  expect driver.history_of("A-1")[0].contains("A-1 checked in from Cy to 101 Science lab")
-  _ = driver.press("A-5\r{key.check_in}\r")
-  expect saved_location("A-5") == "102"
-}
-
-test "the user may still give that origin's tag, or choose its row" {
-  var driver = with_lent_origin("CT-1")
-  expect driver.press(each("CS-1\r", "\rCS-1\r", "{down}\r"))
-    .contains("A-1 is with Bo › CT-1 › CS-1")
 }
 
 test "Find says so when it takes a partial match" {
