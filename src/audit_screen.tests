@@ -1,3 +1,4 @@
+// Scanning in an audit, and what its screen lists. bringing.tests has bringing items to the room.
 import system { FakeDisk }
 import ./helpers/disk { saved_shape }
 import ./helpers/driver { Driver }

@@ -1,5 +1,4 @@
-// Bringing an audit's unexpected items into its room. These include the cases of the ticket that
-// asked for it.
+// Bringing an audit's unexpected items into its room.
 import clock { FakeClock }
 import io
 import system { FakeDisk }

@@ -1,4 +1,4 @@
-// What a history shows, at 80 columns. These include the cases of the ticket that asked for it.
+// What a history shows, at 80 columns.
 import clock { FakeClock }
 import io
 import system { FakeDisk }
@@ -71,7 +71,7 @@ test "a room's history has its own changes, and what was added to it or deleted"
   ]
 }
 
-test "a person's history has what was put into or taken out of a container that they had" {
+test "a command that's refused or changes nothing is in no history" {
   var driver = Driver.at_example_school()
   _ = driver.press("CT-1\r{key.move}CS-1\r")
   _ = driver.press(escape)
@@ -82,8 +82,12 @@ test "a person's history has what was put into or taken out of a container that 
     expect driver.history_of(tag) == empty
   }
 
-  expect history_lines(driver.press(up + key.history)) == empty
-  _ = driver.press(escape)
+  screen = driver.press(up + key.history)
+  expect screen.contains("History of Ann Lee") and history_lines(screen) == empty
+}
+
+test "a person's history has what was put into or taken out of a container that they had" {
+  var driver = Driver.at_example_school()
   driver.move("A-4", "A-5")
   came = "A-4 came from 102 Library to Ann Lee › A-5"
   screen = driver.press(up + up + key.history)

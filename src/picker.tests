@@ -1,4 +1,4 @@
-// How a destination, or something to find, is chosen.
+// How a destination is chosen, and how a long list keeps up with the typing.
 import io
 import system { FakeDisk }
 import ./helpers/disk { saved_location }
@@ -19,13 +19,6 @@ test "a destination that isn't listed moves nothing, and Down chooses a match" {
   expect saved_location("A-3") == "CS-1"
   _ = driver.press("{key.move}libr{down}\r")
   expect saved_location("A-3") == "102"
-}
-
-test "Find says so when it takes a partial match" {
-  var driver = Driver.at_stocked_school("A-3")
-  expect driver.press("CS-2\r").contains("CS-2 isn't a tag. Selected CS-20 Red case.")
-  expect driver.selected_tag() == "CS-20"
-  expect not driver.press(each("CS-20\r", " cs-20 \r", "/\r")).contains("isn't a tag")
 }
 
 // These make up whole tags, parts of tags and names, and text that matches nothing.

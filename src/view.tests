@@ -1,3 +1,4 @@
+// What the tree shows, how it folds, and what holds on every screen.
 import system { FakeDisk }
 import ./file_format
 import ./helpers/disk { saved, saved_records }
@@ -87,4 +88,13 @@ test "the help gives every key, and wraps between them" {
     "Ctrl-E edit  Ctrl-X delete  Ctrl-F fold all  Ctrl-U unfold all  Ctrl-Q quit",
     "←→ fold",
   ]
+}
+
+test "keys that need a selection do nothing in an empty inventory" {
+  var driver = Driver.open()
+  before = driver.press("")
+  expect driver.press(
+    "{key.move}{key.move_container}{key.check_out}{key.check_in}{key.audit}{key.edit_entry}{key.delete}{key.fold_all}{key.unfold_all}{left}{right}"
+  ) == before
+  expect driver.press("/x\r").contains("Nothing matches.")
 }

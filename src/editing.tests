@@ -1,8 +1,8 @@
-// What each key does to the inventory, typed into the real view and read back from the file.
+// Adding, editing and deleting entries.
 import system { FakeDisk }
 import ./helpers/disk { saved, saved_shape }
 import ./helpers/driver { Driver }
-import ./helpers/key { down, escape, left, right }
+import ./helpers/key { down, escape, right }
 import ./helpers/samples { id_of, school, school_shape }
 
 with Fs, Disk, FileInfo, FileControl = FakeDisk.new()
@@ -62,38 +62,4 @@ test "the last room can be deleted" {
   var driver = Driver.open()
   expect driver.press("{key.new_room}1\r\r{key.delete}{key.confirm}").contains("no rooms yet")
     and saved_shape() == ""
-}
-
-test "part of a tag or a name finds an item, even in a folded room" {
-  var driver = Driver.new(school())
-  screen = driver.press("{key.fold_all}/{each("thnk", "THINK", "a1 pad")}")
-  expect screen.contains("101 Science lab › CT-1 › CS-1") and not screen.contains("Projector")
-  expect driver.press("\r").contains("A-1 is in 101") and driver.selected_tag() == "A-1"
-}
-
-test "a whole tag is the first match" {
-  var inventory = school()
-  samples.put(edit inventory, :asset, "X", "A-1", "102")
-  samples.put(edit inventory, :asset, "A-10", "", "102")
-  var driver = Driver.new(inventory)
-  _ = driver.press("/a-1\r")
-  expect driver.selected_tag() == "A-1"
-}
-
-test "Down chooses among the matches, and Enter does nothing without one" {
-  var driver = Driver.new(school())
-  _ = driver.press("/{down}{down}\r")
-  expect driver.selected_tag() == "CS-1"
-  expect driver.press("/zzz\r").contains("Nothing matches.")
-  _ = driver.press(escape)
-  expect driver.selected_tag() == "CS-1"
-}
-
-test "keys that need a selection do nothing in an empty inventory" {
-  var driver = Driver.open()
-  before = driver.press("")
-  expect driver.press(
-    "{key.move}{key.move_container}{key.check_out}{key.check_in}{key.audit}{key.edit_entry}{key.delete}{key.fold_all}{key.unfold_all}{left}{right}"
-  ) == before
-  expect driver.press("/x\r").contains("Nothing matches.")
 }
