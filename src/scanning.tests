@@ -1,4 +1,4 @@
-// What a scan does on the tree, where the user may not be looking.
+// A scan on the tree, in a history or in an audit changes nothing, as its user may not be looking.
 import system { FakeDisk }
 import ./helpers/disk { saved }
 import ./helpers/driver { Driver }
