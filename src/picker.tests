@@ -47,7 +47,7 @@ const tags: List<Text> = [
   "101", "102", "CT-1", "CS-1", "CS-20", "A-1", "A-2", "A-3", "A-4", "A-5", "MON-7",
 ]
 
-// What the user has asked for so far, by the rules in NOTES.md.
+// What the user has asked for so far, by the rules in README.md and NOTES.md.
 type Asked { text: Text = "", downs: Size = 0, is_ended: Bool = false }
 
 // Returns the keys to send.

@@ -1,5 +1,5 @@
-// A slow, plain inventory that's written from SPEC.md and NOTES.md. It shares no code with the real
-// one, and only knows ASCII tags.
+// A slow, plain inventory that's written from SPEC.md, README.md and NOTES.md. It shares no code
+// with the real one, and only knows ASCII tags.
 
 // A thing keeps its number whatever its tag becomes, and no number is used again.
 pub type Number = Int

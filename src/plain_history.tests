@@ -1,5 +1,5 @@
-// Slow, plain histories that are written from NOTES.md. They keep the whole model before and after
-// each change, and replay nothing.
+// Slow, plain histories that are written from README.md and NOTES.md. They keep the whole model
+// before and after each change, and replay nothing.
 import ./plain { Model, Number, Thing, is_same }
 
 pub data Snapshots { before: Model, after: Model, subject: Number }
